@@ -7,11 +7,11 @@ import server/row
 import server/row_ids { Id }
 import server/verbs { Verbs }
 import ./access { Moves, Office }
+import ./geometry { Clearance }
 
 pub fn add_routes(edit router: http.Router<Text>) { router.change("POST /moves", add_move) }
 
 type Name = Text where 1 <= it.char_count() <= 100
-type Clearance = Int where 0 <= it <= 1_000
 
 data NewMove is Json { name: Name, clearance: Clearance }
 data Move is Json, Row { id: Id<Moves>, name: Text, clearance: Clearance }

@@ -1,0 +1,282 @@
+// Boxes, the six ways to hold one, and whether it fits. Every length is in whole millimeters.
+//
+// A home is surveyed on a grid, whose two level axes are called east-west and north-south. So a
+// piece that goes around a corner either travels sideways, or has to be turned.
+import json { Json }
+import sql { Row }
+
+pub type Millimeters = Int where 1 <= it <= 100_000
+
+// The slack that's needed in each direction, counting both sides together.
+pub type Clearance = Int where 0 <= it <= 1_000
+
+// A piece's own measurements, as it stands in use.
+pub data Dimensions is Json, Row { width: Millimeters, depth: Millimeters, height: Millimeters }
+pub type Dimension = width | depth | height
+
+// Lengths on the home's grid: a room's clear space, or the space that a piece takes up.
+pub data Extent { east_west: Millimeters, north_south: Millimeters, height: Millimeters }
+
+pub type Direction = east_west | north_south
+pub Direction is Json
+pub Direction is Row
+
+pub type Axis = east_west | north_south | vertical
+
+// The clear cross-section of an opening, and the direction of travel through it.
+pub data Gap { runs: Direction, width: Millimeters, height: Millimeters }
+
+// Which of a piece's dimensions lies along each axis. A name ends with the way that the piece's
+// width runs, or for one that's on its end, its height.
+pub table Pose        | east_west: Dimension | north_south: Dimension | vertical: Dimension {
+  upright_east_west   | :width               | :depth                 | :height
+  upright_north_south | :depth               | :width                 | :height
+  on_back_east_west   | :width               | :height                | :depth
+  on_back_north_south | :height              | :width                 | :depth
+  on_end_east_west    | :height              | :depth                 | :width
+  on_end_north_south  | :depth               | :height                | :width
+}
+
+// The table has every way to lay the three dimensions along the three axes, and no other.
+claim every a: Dimension, b: Dimension, c: Dimension {
+  (a != b and b != c and a != c) == any pose: Pose {
+    pose.east_west == a and pose.north_south == b and pose.vertical == c
+  }
+}
+
+// ## The rules, for claims
+
+pub spec fn lies_along(pose: Pose, axis: Axis) -> Dimension {
+  match axis {
+    :east_west => pose.east_west
+    :north_south => pose.north_south
+    :vertical => pose.vertical
+  }
+}
+
+pub spec fn length_along(size: Dimensions, pose: Pose, axis: Axis) -> Int {
+  match lies_along(pose, axis) {
+    :width => size.width
+    :depth => size.depth
+    :height => size.height
+  }
+}
+
+pub spec fn space_along(space: Extent, axis: Axis) -> Int {
+  match axis {
+    :east_west => space.east_west
+    :north_south => space.north_south
+    :vertical => space.height
+  }
+}
+
+pub spec fn fits_inside(size: Dimensions, pose: Pose, space: Extent, clearance: Int) -> Bool {
+  space.east_west - length_along(size, pose, :east_west) >= clearance
+    and space.north_south - length_along(size, pose, :north_south) >= clearance
+    and space.height - length_along(size, pose, :vertical) >= clearance
+}
+
+pub spec fn fits_through(size: Dimensions, pose: Pose, gap: Gap, clearance: Int) -> Bool {
+  across: Axis = if gap.runs is :east_west { :north_south } else { :east_west }
+  gap.width - length_along(size, pose, across) >= clearance
+    and gap.height - length_along(size, pose, :vertical) >= clearance
+}
+
+// A quarter turn leaves one dimension on its axis, and swaps the other two.
+pub spec fn is_quarter_turn(from: Pose, to: Pose, axis: Axis) -> Bool {
+  from != to and lies_along(from, axis) == lies_along(to, axis)
+}
+
+// During a quarter turn, the diagonal of the turning face points along each of the other two axes.
+pub spec fn has_room_to_turn(
+  size: Dimensions,
+  pose: Pose,
+  axis: Axis,
+  space: Extent,
+  clearance: Int,
+) -> Bool {
+  first: Axis = if axis is :east_west { :north_south } else { :east_west }
+  second: Axis = if axis is :vertical { :north_south } else { :vertical }
+  (a, b) = (length_along(size, pose, first), length_along(size, pose, second))
+  (p, q) = (space_along(space, first) - clearance, space_along(space, second) - clearance)
+  fits_inside(size, pose, space, clearance) and a * a + b * b <= p * p and a * a + b * b <= q * q
+}
+
+// ## The code
+
+pub fn Pose.upright(width_runs: Direction) -> Pose {
+  claim result.vertical == :height
+  claim (if width_runs is :east_west { result.east_west } else { result.north_south }) == :width
+
+  match width_runs {
+    :east_west => :upright_east_west
+    :north_south => :upright_north_south
+  }
+}
+
+pub fn Pose.turned(self, axis: Axis) -> Pose {
+  claim every to: Pose { is_quarter_turn(self, to, axis) == (to == result) }
+
+  after_turn(self, axis)
+}
+
+table after_turn(pose: Pose, axis: Axis) -> Pose {
+  :upright_east_west   | :vertical    => :upright_north_south
+  :upright_east_west   | :east_west   => :on_back_east_west
+  :upright_east_west   | :north_south => :on_end_east_west
+  :upright_north_south | :vertical    => :upright_east_west
+  :upright_north_south | :east_west   => :on_end_north_south
+  :upright_north_south | :north_south => :on_back_north_south
+  :on_back_east_west   | :vertical    => :on_back_north_south
+  :on_back_east_west   | :east_west   => :upright_east_west
+  :on_back_east_west   | :north_south => :on_end_north_south
+  :on_back_north_south | :vertical    => :on_back_east_west
+  :on_back_north_south | :east_west   => :on_end_east_west
+  :on_back_north_south | :north_south => :upright_north_south
+  :on_end_east_west    | :vertical    => :on_end_north_south
+  :on_end_east_west    | :east_west   => :on_back_north_south
+  :on_end_east_west    | :north_south => :upright_east_west
+  :on_end_north_south  | :vertical    => :on_end_east_west
+  :on_end_north_south  | :east_west   => :upright_north_south
+  :on_end_north_south  | :north_south => :on_back_east_west
+}
+
+fn Dimensions.length(self, dimension: Dimension) -> Millimeters {
+  match dimension {
+    :width => @width
+    :depth => @depth
+    :height => @height
+  }
+}
+
+pub fn Dimensions.held(self, pose: Pose) -> Extent {
+  Extent {
+    east_west: @length(pose.east_west),
+    north_south: @length(pose.north_south),
+    height: @length(pose.vertical),
+  }
+}
+
+pub fn fits(size: Dimensions, pose: Pose, space: Extent, clearance: Clearance) -> Bool {
+  claim result == fits_inside(size, pose, space, clearance)
+
+  held = size.held(pose)
+  held.east_west + clearance <= space.east_west
+    and held.north_south + clearance <= space.north_south
+    and held.height + clearance <= space.height
+}
+
+pub fn passes(size: Dimensions, pose: Pose, gap: Gap, clearance: Clearance) -> Bool {
+  claim result == fits_through(size, pose, gap, clearance)
+
+  held = size.held(pose)
+  across = match gap.runs {
+    :east_west => held.north_south
+    :north_south => held.east_west
+  }
+
+  across + clearance <= gap.width and held.height + clearance <= gap.height
+}
+
+pub fn can_turn(
+  size: Dimensions,
+  pose: Pose,
+  axis: Axis,
+  space: Extent,
+  clearance: Clearance,
+) -> Bool {
+  claim result == has_room_to_turn(size, pose, axis, space, clearance)
+
+  if not fits(size, pose, space, clearance) { return false }
+  held = size.held(pose)
+  match axis {
+    :vertical =>
+      clears(held.east_west, held.north_south, space.east_west, space.north_south, clearance)
+    :east_west => clears(held.north_south, held.height, space.north_south, space.height, clearance)
+    :north_south => clears(held.east_west, held.height, space.east_west, space.height, clearance)
+  }
+}
+
+// Whether the diagonal of an `a` by `b` face clears both spans. Comparing squares keeps this exact.
+fn clears(
+  a: Millimeters,
+  b: Millimeters,
+  span: Millimeters,
+  other_span: Millimeters,
+  clearance: Clearance,
+) -> Bool {
+  (free, other_free) = (span - clearance, other_span - clearance)
+  a * a + b * b <= min(free * free, other_free * other_free)
+}
+
+// ## The harm that those rules are there to prevent
+
+// A piece never scrapes a wall, the floor or the ceiling partway through a turn. At an angle whose
+// cosine and sine are `cos / unit` and `sin / unit`, the length that began along `wall` counts by
+// the cosine, and the one that's swinging into its place counts by the sine.
+pub proof fn a_turn_never_scrapes(
+  size: Dimensions,
+  pose: Pose,
+  axis: Axis,
+  space: Extent,
+  clearance: Clearance,
+  wall: Axis,
+  other: Axis,
+  cos: Int,
+  sin: Int,
+  unit: Int,
+) {
+  require has_room_to_turn(size, pose, axis, space, clearance)
+  require wall != axis, other != axis, other != wall
+  require cos >= 0, sin >= 0, unit > 0, cos * cos + sin * sin == unit * unit
+  claim length_along(size, pose, wall) * cos + length_along(size, pose, other) * sin
+    <= (space_along(space, wall) - clearance) * unit
+
+  within_the_diagonal(
+    length_along(size, pose, wall),
+    length_along(size, pose, other),
+    space_along(space, wall) - clearance,
+    cos,
+    sin,
+    unit,
+  )
+}
+
+proof fn within_the_diagonal(a: Int, b: Int, limit: Int, cos: Int, sin: Int, unit: Int) {
+  require limit >= 0, a * a + b * b <= limit * limit
+  require unit > 0, cos * cos + sin * sin == unit * unit
+  claim a * cos + b * sin <= limit * unit
+
+  cauchy_schwarz(a, b, cos, sin)
+  scaled(a * a + b * b, limit * limit, unit * unit)
+  prove (a * a + b * b) * (cos * cos + sin * sin) == (a * a + b * b) * (unit * unit)
+  prove (limit * limit) * (unit * unit) == (limit * unit) * (limit * unit)
+  roots_keep_order(a * cos + b * sin, limit * unit)
+}
+
+proof fn cauchy_schwarz(a: Int, b: Int, c: Int, d: Int) {
+  claim (a * c + b * d) * (a * c + b * d) <= (a * a + b * b) * (c * c + d * d)
+
+  square_is_not_negative(a * d - b * c)
+}
+
+proof fn square_is_not_negative(n: Int) { claim n * n >= 0 }
+
+proof fn scaled(small: Int, large: Int, factor: Int) {
+  require small <= large, factor >= 0
+  claim small * factor <= large * factor
+}
+
+proof fn roots_keep_order(small: Int, large: Int) {
+  require large >= 0, small * small <= large * large
+  claim small <= large
+}
+
+// However a piece is held, it never passes a gap that's smaller than its smallest face.
+pub proof fn nothing_is_squeezed(size: Dimensions, pose: Pose, gap: Gap, clearance: Clearance) {
+  require fits_through(size, pose, gap, clearance)
+  claim min(size.width, min(size.depth, size.height)) + clearance <= min(gap.width, gap.height)
+  claim [size.width, size.depth, size.height].count(
+    length => length + clearance > max(gap.width, gap.height)
+  ) <= 1
+}
