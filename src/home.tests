@@ -1,0 +1,31 @@
+import ./samples { carried, flat, sofa }
+
+fn actions(load: Load, place: Place, pose: Pose) -> List<Action> {
+  flat().steps_from(load, Position { place, pose }).map(step => step.action)
+}
+
+const every_turn: List<Action> = [:turn(:east_west), :turn(:north_south), :turn(:vertical)]
+
+test "a sofa that fits a door can't go through if it doesn't fit the room beyond" {
+  expect actions(carried(sofa), :room(0), :on_back_east_west) == every_turn
+  expect actions(carried(sofa), :room(0), :on_end_north_south).has(:pass(0))
+}
+
+test "a narrow corridor has room to tip a sofa along it, but not to swing it around" {
+  expect actions(carried(sofa), :room(1), :on_end_north_south) == [:pass(0), :turn(:east_west)]
+}
+
+test "a window takes a hoist" {
+  expect not actions(carried(sofa), :room(0), :upright_east_west).has(:pass(2))
+  expect actions(Load { ..carried(sofa), has_hoist: true }, :room(0), :upright_east_west)
+    .has(:pass(2))
+}
+
+test "a piece that's kept upright is only swung around, even at the truck" {
+  load = Load { ..carried(sofa), keep_upright: true }
+  expect actions(load, each(Place.truck, Place.room(0)), :upright_east_west) == [:turn(:vertical)]
+}
+
+test "there's no step from a position that the piece doesn't fit" {
+  expect actions(carried(sofa), :room(1), :upright_east_west).is_empty()
+}

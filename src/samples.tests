@@ -1,0 +1,31 @@
+// Homes and furniture that several modules' tests use.
+import ./geometry { Dimensions, Direction, Extent, Gap, Millimeters }
+import ./home { Home, Kind, Load, Opening, Place, Room }
+
+pub const sofa = Dimensions { width: 1_900, depth: 900, height: 750 }
+
+pub fn carried(size: Dimensions) -> Load {
+  Load { size, keep_upright: false, clearance: 20, has_hoist: false }
+}
+
+pub fn room(name: Str, east_west: Millimeters, north_south: Millimeters, height: Millimeters) -> Room {
+  Room { name, space: Extent { east_west, north_south, height } }
+}
+
+pub fn opening(
+  kind: Kind, from: Place, to: Place, runs: Direction, width: Millimeters, height: Millimeters,
+) -> Opening {
+  Opening { name: "{kind.name} to {to}", kind, from, to, gap: Gap { runs, width, height } }
+}
+
+// The lounge's door is in the side of a narrow corridor, and the front door is at its end.
+pub fn flat() -> Home {
+  Home {
+    rooms: [room("lounge", 4_000, 4_000, 2_400), room("corridor", 1_000, 5_000, 2_400)],
+    openings: [
+      opening(:door, :room(0), :room(1), :east_west, 800, 2_000),
+      opening(:door, :room(1), :truck, :north_south, 800, 1_900),
+      opening(:window, :room(0), :truck, :east_west, 1_500, 1_200),
+    ],
+  }
+}
