@@ -1,8 +1,17 @@
 // Homes and furniture that several modules' tests use.
+import ./furniture { Part, Savings }
 import ./geometry { Dimensions, Direction, Extent, Gap, Millimeters }
 import ./home { Home, Kind, Load, Opening, Place, Room }
 
 pub const sofa = Dimensions { width: 1_900, depth: 900, height: 750 }
+
+pub fn legs() -> Part {
+  Part { name: "legs", size: Dimensions { width: 200, depth: 200, height: 100 }, saves: Savings { height: 100 } }
+}
+
+pub fn arm(side: Str) -> Part {
+  Part { name: "{side} arm", size: Dimensions { width: 150, depth: 900, height: 500 }, saves: Savings { width: 150 } }
+}
 
 pub fn carried(size: Dimensions) -> Load {
   Load { size, keep_upright: false, clearance: 20, has_hoist: false }

@@ -1,0 +1,94 @@
+// A piece of furniture as a box, which shrinks as its parts come off.
+import json { Json }
+import sql { Row }
+import ./geometry { Dimensions }
+
+pub type Name = Text where 1 <= it.char_count() <= 100
+
+pub type Saving = Int where 0 <= it <= 100_000
+
+// How much smaller the piece is without a part. The savings of several parts add up.
+pub data Savings is Json, Row { width: Saving = 0, depth: Saving = 0, height: Saving = 0 }
+
+// `size` is the part's own box, measured as it sits on the piece.
+pub data Part is Json { name: Name, size: Dimensions, saves: Savings }
+
+// The parts are in the order that the crew would rather take them off.
+pub data Piece { size: Dimensions, keep_upright: Bool, parts: List<Part> }
+  where leaves_a_body(size, parts)
+
+pub fn leaves_a_body(size: Dimensions, parts: [Part]) -> Bool {
+  parts.sum(part => i128(part.saves.width)) < size.width
+    and parts.sum(part => i128(part.saves.depth)) < size.depth
+    and parts.sum(part => i128(part.saves.height)) < size.height
+}
+
+// ## The rules, for claims
+
+// What's saved by the parts that are off, among the first `count`.
+pub spec data Saved { width: Int, depth: Int, height: Int }
+
+pub spec fn saved(parts: [Part], is_off: [Bool], count: Int) -> Saved {
+  if count <= 0 or count > parts.size or count > is_off.size {
+    return Saved { width: 0, depth: 0, height: 0 }
+  }
+
+  (before, last) = (saved(parts, is_off, count - 1), parts[count - 1].saves)
+  if not is_off[count - 1] { return before }
+  Saved {
+    width: before.width + last.width,
+    depth: before.depth + last.depth,
+    height: before.height + last.height,
+  }
+}
+
+pub spec fn is_left(piece: Piece, is_off: [Bool], body: Dimensions) -> Bool {
+  total = saved(piece.parts, is_off, piece.parts.size)
+  is_off.size == piece.parts.size
+    and body.width + total.width == piece.size.width
+    and body.depth + total.depth == piece.size.depth
+    and body.height + total.height == piece.size.height
+}
+
+// ## The code
+
+// `is_off` has a flag for each part.
+pub fn Piece.without(self, is_off: [Bool]) -> Dimensions {
+  require is_off.size == @parts.size
+  claim is_left(self, is_off, result)
+
+  var width: Int = @size.width, depth: Int = @size.depth, height: Int = @size.height
+  for index, part in @parts {
+    invariant width + saved(@parts, is_off, index).width == @size.width
+    invariant depth + saved(@parts, is_off, index).depth == @size.depth
+    invariant height + saved(@parts, is_off, index).height == @size.height
+
+    if is_off[index] {
+      width -= part.saves.width
+      depth -= part.saves.depth
+      height -= part.saves.height
+    }
+  }
+
+  Dimensions { width, depth, height }
+}
+
+pub proof fn more_parts_save_more(parts: [Part], fewer: [Bool], more: [Bool], count: Int) {
+  require fewer.size == parts.size, more.size == parts.size, 0 <= count <= parts.size
+  require every i in 0..parts.size {
+    if fewer[i] { more[i] }
+  }
+
+  claim saved(parts, fewer, count).width <= saved(parts, more, count).width
+  claim saved(parts, fewer, count).depth <= saved(parts, more, count).depth
+  claim saved(parts, fewer, count).height <= saved(parts, more, count).height
+
+  if count > 0 { more_parts_save_more(parts, fewer, more, count - 1) }
+}
+
+pub proof fn no_parts_save_nothing(parts: [Part], is_off: [Bool], count: Int) {
+  require every flag in is_off { not flag }
+  claim saved(parts, is_off, count) == Saved { width: 0, depth: 0, height: 0 }
+
+  if count > 0 { no_parts_save_nothing(parts, is_off, count - 1) }
+}

@@ -1,0 +1,16 @@
+import ./samples { arm, legs, sofa }
+
+test "the savings of the parts that are off add up" {
+  piece = Piece { size: sofa, keep_upright: false, parts: [legs(), arm("left"), arm("right")] }
+  expect piece.without([false, false, false]) == sofa
+  expect piece.without([true, false, false]) == Dimensions { ..sofa, height: 650 }
+  expect piece.without([false, true, true]) == Dimensions { ..sofa, width: 1_600 }
+}
+
+test "the parts can't be all of a piece" {
+  expect leaves_a_body(Dimensions { ..sofa, width: 301 }, [arm("left"), arm("right")])
+  expect not leaves_a_body(Dimensions { ..sofa, width: 300 }, [arm("left"), arm("right")])
+  expect not leaves_a_body(Dimensions { ..sofa, height: 100 }, [legs()])
+  back = Part { name: "back", size: sofa, saves: Savings { depth: 900 } }
+  expect not leaves_a_body(sofa, [back])
+}
