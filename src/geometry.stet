@@ -280,3 +280,20 @@ pub proof fn nothing_is_squeezed(size: Dimensions, pose: Pose, gap: Gap, clearan
     length => length + clearance > max(gap.width, gap.height)
   ) <= 1
 }
+
+pub proof fn smaller_turns_too(
+  small: Dimensions, large: Dimensions, pose: Pose, axis: Axis, space: Extent, clearance: Clearance,
+) {
+  require small.width <= large.width, small.depth <= large.depth, small.height <= large.height
+  require has_room_to_turn(large, pose, axis, space, clearance)
+  claim has_room_to_turn(small, pose, axis, space, clearance)
+
+  squares_keep_order(small.width, large.width)
+  squares_keep_order(small.depth, large.depth)
+  squares_keep_order(small.height, large.height)
+}
+
+proof fn squares_keep_order(small: Int, large: Int) {
+  require 0 <= small <= large
+  claim small * small <= large * large
+}
