@@ -71,6 +71,12 @@ pub spec fn is_legal(home: Home, load: Load, step: Step) -> Bool {
   }
 }
 
+pub spec fn passes_a_window(home: Home, steps: [Step]) -> Bool {
+  any step in steps {
+    step.action is :pass(index) and index < home.openings.size and home.openings[index].kind == :window
+  }
+}
+
 // ## The code
 
 pub fn Home.holds(self, load: Load, at: Position) -> Bool {
@@ -142,4 +148,10 @@ pub fn Home.steps_from(self, load: Load, from: Position) -> List<Step> {
   }
 
   steps
+}
+
+pub fn Home.needs_hoist(self, steps: [Step]) -> Bool {
+  claim result == passes_a_window(self, steps)
+
+  steps.any(step => step.action is :pass(index) and @openings[index].kind is :window)
 }

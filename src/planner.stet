@@ -1,4 +1,5 @@
-// Decides how a piece makes a trip: intact if it can, and otherwise with some of its parts off.
+// Decides how a piece makes a trip. It's carried intact if it can be, and otherwise with some parts
+// off. Only if neither works is it hoisted, again intact if it can be.
 import ./furniture { Part, Piece }
 import ./geometry { Clearance, Dimensions }
 import ./home { Home, Load, Step }
@@ -12,7 +13,13 @@ pub data Terms { clearance: Clearance, has_hoist: Bool }
 // each of the piece's parts, which is none if the part stays on.
 pub data Method { body: Dimensions, route: List<Step>, part_routes: List<List<Step>?> }
 
+// Dismantling is no help to a piece that couldn't stand in its room when it's whole.
+pub type Plan = too_big_for_room | stuck | possible(Method)
+
 // ## The rules, for claims
+
+pub spec fn by_hand(clearance: Clearance) -> Terms { Terms { clearance, has_hoist: false } }
+pub spec fn with_hoist(clearance: Clearance) -> Terms { Terms { clearance, has_hoist: true } }
 
 pub spec fn as_body(piece: Piece, size: Dimensions, terms: Terms) -> Load {
   Load {
@@ -52,9 +59,55 @@ pub spec fn nothing_works(site: Home, piece: Piece, terms: Terms, trip: Trip) ->
   every method: Method { not works(site, piece, terms, trip, method) }
 }
 
+pub spec fn uses_a_window(site: Home, method: Method) -> Bool {
+  home.passes_a_window(site, method.route) or any route in method.part_routes {
+    route is some(steps) and home.passes_a_window(site, steps)
+  }
+}
+
 // ## The code
 
 pub fn Method.is_dismantled(self) -> Bool { @part_routes.any(route => route is not none) }
+
+pub fn Method.needs_hoist(self, site: Home) -> Bool {
+  claim result == uses_a_window(site, self)
+
+  site.needs_hoist(@route)
+    or @part_routes.any(route => route is some(steps) and site.needs_hoist(steps))
+}
+
+pub fn plan(site: Home, piece: Piece, clearance: Clearance, trip: Trip) -> Plan {
+  claim (result is :too_big_for_room)
+    == not home.may_be_at(site, as_body(piece, piece.size, by_hand(0)), trip.spot)
+  claim if result is :stuck { nothing_works(site, piece, with_hoist(clearance), trip) }
+  claim if result is :possible(method) { works(site, piece, with_hoist(clearance), trip, method) }
+
+  // Nobody takes apart a piece that could have been carried.
+  claim if result is :possible(method) and any route in method.part_routes { route is not none } {
+    search.has_no_route(site, as_body(piece, piece.size, by_hand(clearance)), trip)
+  }
+
+  // Nobody pays for a hoist that they could do without, or finds on the day that they need one.
+  claim if result is :possible(method) {
+    if uses_a_window(site, method) {
+      nothing_works(site, piece, by_hand(clearance), trip)
+    } else {
+      works(site, piece, by_hand(clearance), trip, method)
+    }
+  }
+
+  standing = Terms { clearance: 0, has_hoist: false }.body(piece, piece.size)
+  if not site.holds(standing, trip.spot) { return :too_big_for_room }
+  if find_method(site, piece, Terms { clearance, has_hoist: false }, trip) is some(carried) {
+    proof hoist_is_optional(site, piece, clearance, trip, carried)
+    return :possible(carried)
+  }
+
+  hoisted = find_method(site, piece, Terms { clearance, has_hoist: true }, trip) else return :stuck
+  proof hoist_is_optional(site, piece, clearance, trip, hoisted)
+  proof route_without_hoist(site, as_body(piece, piece.size, by_hand(clearance)), trip)
+  :possible(hoisted)
+}
 
 pub fn Terms.body(self, piece: Piece, size: Dimensions) -> Load {
   Load { size, keep_upright: piece.keep_upright, clearance: @clearance, has_hoist: @has_hoist }
@@ -78,7 +131,7 @@ fn find_method(site: Home, piece: Piece, terms: Terms, trip: Trip) -> Method? {
 
   // A smaller body goes wherever a larger one does, so the best chance is to take off every part
   // that can make the trip by itself.
-  part_routes = piece.parts.map(part => search.find_route(site, terms.loose(part), trip))
+  part_routes = piece.parts.map(part => easiest_route(site, terms.loose(part), trip))
   spec tried = part_routes
   var method = try_method(site, piece, terms, trip, part_routes) else {
     proof smallest_body_decides(site, piece, terms, trip, tried)
@@ -115,6 +168,20 @@ fn try_method(
   claim if result is none { body_is_stuck(site, piece, terms, trip, part_routes) }
 
   body = piece.without(part_routes.map(route => route is not none))
-  route = try search.find_route(site, terms.body(piece, body), trip)
+  route = try easiest_route(site, terms.body(piece, body), trip)
   Method { body, route, part_routes }
+}
+
+// Even with a hoist at hand, whatever can be carried is carried.
+fn easiest_route(site: Home, load: Load, trip: Trip) -> List<Step>? {
+  claim if result is some(steps) { search.is_route(site, load, trip, steps) }
+  claim if result is none { search.has_no_route(site, load, trip) }
+
+  carried = Load { ..load, has_hoist: false }
+  if load.has_hoist and search.find_route(site, carried, trip) is some(steps) {
+    proof route_stays_legal(site, load, carried, trip, steps)
+    return steps
+  }
+
+  search.find_route(site, load, trip)
 }

@@ -3,8 +3,6 @@ import ./geometry { Millimeters }
 import ./home { Position }
 import ./samples { arm, legs, opening, room, sofa }
 
-const by_hand = Terms { clearance: 20, has_hoist: false }
-
 fn from_lounge(leg: search.Leg) -> Trip {
   Trip { leg, spot: Position { place: :room(0), pose: :upright_east_west } }
 }
@@ -20,8 +18,13 @@ fn sofa_with(parts: [Part]) -> Piece {
   Piece { size: sofa, keep_upright: false, parts: copy parts }
 }
 
+fn method_for(site: Home, piece: Piece) -> Method? {
+  :possible(method) = plan(site, piece, 20, from_lounge(each(search.Leg.all))) else return none
+  method
+}
+
 fn removed(site: Home, piece: Piece) -> List<Bool>? {
-  method = try find_method(site, piece, by_hand, from_lounge(each(search.Leg.all)))
+  method = try method_for(site, piece)
   method.part_routes.map(route => route is not none)
 }
 
@@ -52,4 +55,56 @@ test "a part that can't get out by itself is no help" {
 test "a loose part may be tipped, though its piece has to stay upright" {
   lid = Part { name: "lid", size: Dimensions { ..sofa, height: 30 }, saves: Savings { depth: 200 } }
   expect removed(studio(770), Piece { ..sofa_with([lid]), keep_upright: true }) == [true]
+}
+
+fn with_window(door_width: Millimeters, window_height: Millimeters) -> Home {
+  var site = studio(door_width)
+  site.openings.insert(0, opening(:window, :room(0), :truck, :east_west, 1_000, window_height))
+  site
+}
+
+test "dismantling is tried before a hoist" {
+  site = with_window(700, 1_000)
+  expect method_for(site, sofa_with([legs()])) is some(method)
+    and method.is_dismantled()
+    and not method.needs_hoist(site)
+}
+
+test "a piece that has to be hoisted anyway stays intact if it can" {
+  site = with_window(600, 1_000)
+  expect method_for(site, sofa_with([legs()])) is some(method)
+    and not method.is_dismantled()
+    and method.needs_hoist(site)
+}
+
+test "when the body is hoisted, a part that can be carried still is" {
+  site = with_window(600, 700)
+  method = method_for(site, sofa_with([legs()])) else panic("it fits the window without its legs")
+  expect method.needs_hoist(site)
+  expect method.part_routes[0] is some(route) and not site.needs_hoist(route)
+}
+
+test "a hoist is needed even if it's only for a part" {
+  site = with_window(700, 1_000)
+  shell = Part { name: "shell", size: sofa, saves: Savings { depth: 300 } }
+  method = method_for(site, Piece {
+    ..sofa_with([shell]),
+    size: Dimensions { ..sofa, height: 1_100 },
+  }) else panic("the shell fits the window, and the rest fits the door")
+
+  expect method.needs_hoist(site) and not site.needs_hoist(method.route)
+}
+
+test "a piece that fits no door or window is stuck" {
+  expect plan(with_window(600, 600), sofa_with([legs()]), 20, from_lounge(each(search.Leg.all)))
+    is :stuck
+}
+
+test "a piece isn't brought in parts to a room where it couldn't be put together" {
+  var site = studio(2_000)
+  site.rooms[0].space.east_west = 1_899
+  piece = sofa_with([arm("left"), arm("right")])
+  expect plan(site, piece, 20, from_lounge(:way_in)) is :too_big_for_room
+  site.rooms[0].space.east_west = 1_900
+  expect plan(site, piece, 20, from_lounge(:way_in)) is :possible(method) and method.is_dismantled()
 }

@@ -1,4 +1,4 @@
-// Why the planner needn't try every choice of parts.
+// Why the planner needn't try every choice of parts, and what a hoist adds.
 part of planner
 
 spec fn body_is_stuck(
@@ -85,4 +85,51 @@ proof fn smallest_body_decides(
       method.route,
     )
   }
+}
+
+// A hoist takes no route away.
+proof fn route_without_hoist(site: Home, load: Load, trip: Trip) {
+  claim if search.has_no_route(site, Load { ..load, has_hoist: true }, trip) {
+    search.has_no_route(site, load, trip)
+  }
+
+  prove every steps: List<Step> {
+    if search.is_route(site, load, trip, steps) {
+      search.is_route(site, Load { ..load, has_hoist: true }, trip, steps)
+    }
+  } by {
+    route_stays_legal(site, Load { ..load, has_hoist: true }, load, trip, steps)
+  }
+}
+
+// A method works by hand just if it works with a hoist and passes no window.
+proof fn hoist_is_optional(
+  site: Home,
+  piece: Piece,
+  clearance: Clearance,
+  trip: Trip,
+  method: Method,
+) {
+  claim works(site, piece, by_hand(clearance), trip, method)
+    == (works(site, piece, with_hoist(clearance), trip, method) and not uses_a_window(site, method))
+
+  windows_decide(site, as_body(piece, method.body, by_hand(clearance)), trip, method.route)
+  prove every i in 0..min(piece.parts.size, method.part_routes.size) {
+    if method.part_routes[i] is some(steps) {
+      search.is_route(site, as_loose(piece.parts[i], by_hand(clearance)), trip, steps)
+        == (search.is_route(site, as_loose(piece.parts[i], with_hoist(clearance)), trip, steps)
+          and not home.passes_a_window(site, steps))
+    }
+  } by {
+    if method.part_routes[i] is some(steps) {
+      windows_decide(site, as_loose(piece.parts[i], by_hand(clearance)), trip, steps)
+    }
+  }
+}
+
+proof fn windows_decide(site: Home, load: Load, trip: Trip, steps: [Step]) {
+  require not load.has_hoist
+  claim search.is_route(site, load, trip, steps)
+    == (search.is_route(site, Load { ..load, has_hoist: true }, trip, steps)
+      and not home.passes_a_window(site, steps))
 }
