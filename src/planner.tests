@@ -1,6 +1,8 @@
+import random { Rng }
 import ./furniture { Savings }
-import ./geometry { Millimeters }
-import ./home { Position }
+import ./geometry { Direction, Millimeters, Pose }
+import ./home { Kind, Place, Position }
+import ./model
 import ./samples { arm, legs, opening, room, sofa }
 
 fn from_lounge(leg: search.Leg) -> Trip {
@@ -107,4 +109,79 @@ test "a piece isn't brought in parts to a room where it couldn't be put together
   expect plan(site, piece, 20, from_lounge(:way_in)) is :too_big_for_room
   site.rooms[0].space.east_west = 1_900
   expect plan(site, piece, 20, from_lounge(:way_in)) is :possible(method) and method.is_dismantled()
+}
+
+// ## Against the model
+// The lengths are small and close together, so that many fits are exact or miss by a millimeter.
+
+fn between(edit rng: Rng, least: Int, most: Int) -> Int { least + rng.below(most - least + 1) }
+
+// Openings may repeat, lead back to their own room, or leave a room cut off.
+fn random_home(edit rng: Rng) -> Home {
+  var site = Home { rooms: [], openings: [] }
+  for _ in 0..between(edit rng, 1, 4) {
+    site.rooms.push(
+      room("room", between(edit rng, 8, 22), between(edit rng, 8, 22), between(edit rng, 10, 18))
+    )
+  }
+
+  places = List.filled_by(site.rooms.size, index => Place.room(index)) + [Place.truck]
+  for _ in 0..between(edit rng, 1, 10) {
+    (from, to) = (places[rng.below(places.size)], places[rng.below(places.size)])
+    (kind, runs) = (Kind.all[rng.below(4)], Direction.all[rng.below(2)])
+    site.openings.push(
+      opening(kind, from, to, runs, between(edit rng, 3, 10), between(edit rng, 5, 13))
+    )
+  }
+
+  site
+}
+
+fn random_piece(edit rng: Rng) -> Piece {
+  size = Dimensions {
+    width: between(edit rng, 7, 14),
+    depth: between(edit rng, 4, 9),
+    height: between(edit rng, 4, 11),
+  }
+
+  var parts = List<Part>()
+  for _ in 0..rng.below(4) {
+    saves = Savings { width: rng.below(3), depth: rng.below(2), height: rng.below(2) }
+    own = Dimensions {
+      width: between(edit rng, 1, size.width),
+      depth: between(edit rng, 1, size.depth),
+      height: between(edit rng, 1, size.height),
+    }
+
+    parts.push(Part { name: "part", size: own, saves })
+  }
+
+  Piece { size, keep_upright: rng.below(4) == 0, parts }
+}
+
+test "plans agree with the model on the verdict, the parts and the number of steps" {
+  var rng = random.new(1), verdicts = Map<Text, Int>()
+  for _ in 0..3_000 {
+    (site, piece, clearance) = (random_home(edit rng), random_piece(edit rng), rng.below(2))
+    spot = Position { place: :room(0), pose: Pose.upright(Direction.all[rng.below(2)]) }
+    trip = Trip { leg: search.Leg.all[rng.below(2)], spot }
+    match plan(site, piece, clearance, trip) {
+      :too_big_for_room => verdicts.increment("too big")
+      :stuck => {
+        expect model.answer(site, piece, clearance, trip) is none
+        verdicts.increment("stuck")
+      }
+      :possible(method) => {
+        expect model.answer(site, piece, clearance, trip) == model.Answer {
+          is_off: method.part_routes.map(route => route is not none),
+          needs_hoist: method.needs_hoist(site),
+          steps: method.route.size,
+        }
+
+        verdicts.increment("{method.is_dismantled()} {method.needs_hoist(site)}")
+      }
+    }
+  }
+
+  expect verdicts.size == 6 and verdicts.all((_, count) => count >= 20)
 }
