@@ -5,7 +5,7 @@ import json { Json }
 import keys
 import sql { Row }
 import server/auth
-import server/http { Staff }
+import server/http { SignedIn, Staff }
 import server/row_ids
 import server/tables
 
@@ -16,10 +16,11 @@ pub type Role = crew | surveyor | office
 pub Role is Json
 pub Role is Row
 
+pub type Employee = SignedIn<Text>
 pub type Office = Staff<Text>
 
 // The first migration adds this account, which is the office's.
-const admin_id: Str = "1"
+pub const admin_id: Str = "1"
 
 data TokenOwner is Row { id: Int, role: Role }
 
@@ -63,5 +64,7 @@ pub Moves is row_ids.Table {
 pub fn editable_accounts(office: Office) -> sql.Writable<Accounts, sql.Everyone> {
   Accounts.whole().for_staff(office)
 }
+
+pub fn moves(_: Employee) -> sql.Rows<Moves> { Moves.rows().read_only() }
 
 pub fn editable_moves(_: Office) -> sql.Writable<Moves, sql.Everyone> { Moves.rows() }

@@ -1,15 +1,19 @@
 // The office adds accounts, and hands out their tokens.
+import error
 import json { Json }
 import sql { Row }
 import server/auth
-import server/db { Tx }
+import server/db { Page, Tx }
 import server/http { Created }
+import server/owned
 import server/row
 import server/verbs { Verbs }
 import ./access { Office, Role }
 
 pub fn add_routes(edit router: http.Router<Text>) {
   router.change("POST /accounts", add_account)
+  router.read("GET /accounts", list_accounts)
+  router.change("DELETE /accounts/:id", delete_account)
 
   // A token is never stored, so a retry can't be sent the same one. It gets a new one.
   router.change("POST /accounts/:id/token", replace_token, key: :ignored)
@@ -25,6 +29,18 @@ fn add_account(office: Office, edit tx: Tx, new: NewAccount) -> Created<Added> {
     insert into {access.editable_accounts(office)} (name, role) values ({new.name}, {new.role})
     returning *
     """)))
+}
+
+data Account is Json, Row { id: Int, name: Text, role: Role }
+
+fn list_accounts(office: Office, paging: owned.Wanted<100>) -> Page<Account> {
+  db.page<Account>(access.editable_accounts(office).read_only(), "id", paging.page())
+}
+
+fn delete_account(office: Office, edit tx: Tx, id: Int) {
+  // ADMIN_TOKEN would go on working, so this mustn't seem to have shut it out.
+  if "{id}" == access.admin_id { fail error.conflict("the admin's account can't be deleted") }
+  tx.must_change("delete from {access.editable_accounts(office)} where id = {id}")
 }
 
 // The account's last token stops working. `must_change` fails with 404 if no row matches.

@@ -282,7 +282,12 @@ pub proof fn nothing_is_squeezed(size: Dimensions, pose: Pose, gap: Gap, clearan
 }
 
 pub proof fn smaller_turns_too(
-  small: Dimensions, large: Dimensions, pose: Pose, axis: Axis, space: Extent, clearance: Clearance,
+  small: Dimensions,
+  large: Dimensions,
+  pose: Pose,
+  axis: Axis,
+  space: Extent,
+  clearance: Clearance,
 ) {
   require small.width <= large.width, small.depth <= large.depth, small.height <= large.height
   require has_room_to_turn(large, pose, axis, space, clearance)

@@ -73,7 +73,9 @@ pub spec fn is_legal(home: Home, load: Load, step: Step) -> Bool {
 
 pub spec fn passes_a_window(home: Home, steps: [Step]) -> Bool {
   any step in steps {
-    step.action is :pass(index) and index < home.openings.size and home.openings[index].kind == :window
+    step.action is :pass(index)
+      and index < home.openings.size
+      and home.openings[index].kind == :window
   }
 }
 

@@ -48,3 +48,34 @@ test "only the office opens a move, whose clearance is in whole millimeters" {
     }
   })
 }
+
+test "someone who has left can't read the moves" {
+  with_server(() => {
+    bo = hire("bo", "crew")
+    expect bo.get("/moves").status() == 200 and bo.get("/accounts").status() == 403
+    expect bo.delete("/accounts/2").status() == 403
+    expect office().get("/accounts").json_at("items.1") == `{"id":2,"name":"bo","role":"crew"}`
+    expect office().delete("/accounts/2").status() == 204
+    expect bo.get("/moves").status() == 401
+    expect office().delete("/accounts/1").status() == 409
+  })
+}
+
+test "everyone sees the moves, newest first, and only the office changes them" {
+  with_server(() => {
+    for _ in 0..2 { _ = office().post("/moves", new_move) }
+    changed = `{"name":"Okafor","clearance":35}`
+    for employee in [hire("ann", "surveyor"), hire("bo", "crew")] {
+      expect employee.get("/moves").int_at("items.0.id") == 2
+      expect employee.put("/moves/1", changed).status() == 403
+      expect employee.delete("/moves/1").status() == 403
+    }
+
+    expect office().put("/moves/1", changed).status() == 200
+    expect office().get("/moves/1").int_at("clearance") == 35
+    expect office().delete("/moves/1").status() == 204
+    expect office().get("/moves/1").status() == 404
+      and office().put("/moves/1", changed).status() == 404
+    expect office().get("/moves/2").int_at("clearance") == 20
+  })
+}

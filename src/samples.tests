@@ -6,23 +6,41 @@ import ./home { Home, Kind, Load, Opening, Place, Room }
 pub const sofa = Dimensions { width: 1_900, depth: 900, height: 750 }
 
 pub fn legs() -> Part {
-  Part { name: "legs", size: Dimensions { width: 200, depth: 200, height: 100 }, saves: Savings { height: 100 } }
+  Part {
+    name: "legs",
+    size: Dimensions { width: 200, depth: 200, height: 100 },
+    saves: Savings { height: 100 },
+  }
 }
 
 pub fn arm(side: Str) -> Part {
-  Part { name: "{side} arm", size: Dimensions { width: 150, depth: 900, height: 500 }, saves: Savings { width: 150 } }
+  Part {
+    name: "{side} arm",
+    size: Dimensions { width: 150, depth: 900, height: 500 },
+    saves: Savings { width: 150 },
+  }
 }
 
 pub fn carried(size: Dimensions) -> Load {
   Load { size, keep_upright: false, clearance: 20, has_hoist: false }
 }
 
-pub fn room(name: Str, east_west: Millimeters, north_south: Millimeters, height: Millimeters) -> Room {
+pub fn room(
+  name: Str,
+  east_west: Millimeters,
+  north_south: Millimeters,
+  height: Millimeters,
+) -> Room {
   Room { name, space: Extent { east_west, north_south, height } }
 }
 
 pub fn opening(
-  kind: Kind, from: Place, to: Place, runs: Direction, width: Millimeters, height: Millimeters,
+  kind: Kind,
+  from: Place,
+  to: Place,
+  runs: Direction,
+  width: Millimeters,
+  height: Millimeters,
 ) -> Opening {
   Opening { name: "{kind.name} to {to}", kind, from, to, gap: Gap { runs, width, height } }
 }
