@@ -24,7 +24,7 @@ pub Direction is Row
 pub type Axis = east_west | north_south | vertical
 
 // The clear cross-section of an opening, and the direction of travel through it.
-pub data Gap { runs: Direction, width: Millimeters, height: Millimeters }
+pub data Gap { travel: Direction, width: Millimeters, height: Millimeters }
 
 // Which of a piece's dimensions lies along each axis. A name ends with the way that the piece's
 // width runs, or for one that's on its end, its height.
@@ -77,7 +77,7 @@ pub spec fn fits_inside(size: Dimensions, pose: Pose, space: Extent, clearance: 
 }
 
 pub spec fn fits_through(size: Dimensions, pose: Pose, gap: Gap, clearance: Int) -> Bool {
-  across: Axis = if gap.runs is :east_west { :north_south } else { :east_west }
+  across: Axis = if gap.travel is :east_west { :north_south } else { :east_west }
   gap.width - length_along(size, pose, across) >= clearance
     and gap.height - length_along(size, pose, :vertical) >= clearance
 }
@@ -170,7 +170,7 @@ pub fn passes(size: Dimensions, pose: Pose, gap: Gap, clearance: Clearance) -> B
   claim result == fits_through(size, pose, gap, clearance)
 
   held = size.held(pose)
-  across = match gap.runs {
+  across = match gap.travel {
     :east_west => held.north_south
     :north_south => held.east_west
   }

@@ -1,6 +1,8 @@
 const sofa = Dimensions { width: 2_000, depth: 900, height: 750 }
 
-fn door(width: Millimeters, height: Millimeters) -> Gap { Gap { runs: :east_west, width, height } }
+fn door(width: Millimeters, height: Millimeters) -> Gap {
+  Gap { travel: :east_west, width, height }
+}
 
 fn room(east_west: Millimeters, north_south: Millimeters, height: Millimeters) -> Extent {
   Extent { east_west, north_south, height }

@@ -45,7 +45,7 @@ fn neighbors(site: Home, rules: Rules, place: Place, held: Held) -> List<(Place,
   }
 
   for opening in site.openings {
-    across = held[if opening.gap.runs is :east_west { 1 } else { 0 }].1
+    across = held[if opening.gap.travel is :east_west { 1 } else { 0 }].1
     if across + rules.clearance > opening.gap.width { continue }
     if held[2].1 + rules.clearance > opening.gap.height { continue }
     if opening.kind is :window and not rules.has_hoist { continue }

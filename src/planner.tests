@@ -128,9 +128,9 @@ fn random_home(edit rng: Rng) -> Home {
   places = List.filled_by(site.rooms.size, index => Place.room(index)) + [Place.truck]
   for _ in 0..between(edit rng, 1, 10) {
     (from, to) = (places[rng.below(places.size)], places[rng.below(places.size)])
-    (kind, runs) = (Kind.all[rng.below(4)], Direction.all[rng.below(2)])
+    (kind, travel) = (Kind.all[rng.below(4)], Direction.all[rng.below(2)])
     site.openings.push(
-      opening(kind, from, to, runs, between(edit rng, 3, 10), between(edit rng, 5, 13))
+      opening(kind, from, to, travel, between(edit rng, 3, 10), between(edit rng, 5, 13))
     )
   }
 

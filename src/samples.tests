@@ -38,11 +38,11 @@ pub fn opening(
   kind: Kind,
   from: Place,
   to: Place,
-  runs: Direction,
+  travel: Direction,
   width: Millimeters,
   height: Millimeters,
 ) -> Opening {
-  Opening { name: "{kind.name} to {to}", kind, from, to, gap: Gap { runs, width, height } }
+  Opening { name: "{kind.name} to {to}", kind, from, to, gap: Gap { travel, width, height } }
 }
 
 // The lounge's door is in the side of a narrow corridor, and the front door is at its end.
