@@ -8,6 +8,7 @@ import server/auth
 import server/http { SignedIn, Staff }
 import server/row_ids
 import server/tables
+import server/verbs
 
 // ## Callers
 
@@ -17,6 +18,7 @@ pub Role is Json
 pub Role is Row
 
 pub type Employee = SignedIn<Text>
+pub type Surveyor = verbs.HasRole<Text, 1>  // or the office, which outranks them
 pub type Office = Staff<Text>
 
 // The first migration adds this account, which is the office's.
@@ -61,6 +63,12 @@ pub Moves is row_ids.Table {
   fn column() -> row_ids.Column { Moves.whole().ids_in("id") }
 }
 
+pub type Rooms {}
+Rooms is tables.Shared { name = "room" }
+
+pub type Openings {}
+Openings is tables.Shared { name = "opening" }
+
 pub fn editable_accounts(office: Office) -> sql.Writable<Accounts, sql.Everyone> {
   Accounts.whole().for_staff(office)
 }
@@ -68,3 +76,9 @@ pub fn editable_accounts(office: Office) -> sql.Writable<Accounts, sql.Everyone>
 pub fn moves(_: Employee) -> sql.Rows<Moves> { Moves.rows().read_only() }
 
 pub fn editable_moves(_: Office) -> sql.Writable<Moves, sql.Everyone> { Moves.rows() }
+
+pub fn rooms(_: Employee) -> sql.Rows<Rooms> { Rooms.rows().read_only() }
+pub fn editable_rooms(_: Surveyor) -> sql.Writable<Rooms, sql.Everyone> { Rooms.rows() }
+
+pub fn openings(_: Employee) -> sql.Rows<Openings> { Openings.rows().read_only() }
+pub fn editable_openings(_: Surveyor) -> sql.Writable<Openings, sql.Everyone> { Openings.rows() }

@@ -33,5 +33,32 @@ pub Migrations is db.Schema {
           clearance integer not null check (clearance >= 0))
         """,
     ),
+    db.step(
+      "create_survey",
+      """
+        create domain millimeters as integer check (value between 1 and 100000);
+        create table room (
+          move_id bigint not null references move on delete cascade,
+          home text not null check (home in ('old', 'new')),
+          position integer not null,
+          name text not null,
+          east_west millimeters not null,
+          north_south millimeters not null,
+          height millimeters not null,
+          primary key (move_id, home, name));
+        create table opening (
+          move_id bigint not null references move on delete cascade,
+          home text not null check (home in ('old', 'new')),
+          position integer not null,
+          name text not null,
+          kind text not null,
+          from_place text not null,
+          to_place text not null,
+          travel text not null,
+          width millimeters not null,
+          height millimeters not null,
+          primary key (move_id, home, name))
+        """,
+    ),
   ]
 }

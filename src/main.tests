@@ -1,6 +1,7 @@
 // These tests run the real server beside an empty database, on a simulated network and clock.
 import json
 import keys { FakeKeys }
+import tasks
 import server/db { Schema }
 import server/scenarios { TestClient, anonymous, as_user }
 import server/test_db
@@ -77,5 +78,78 @@ test "everyone sees the moves, newest first, and only the office changes them" {
     expect office().get("/moves/1").status() == 404
       and office().put("/moves/1", changed).status() == 404
     expect office().get("/moves/2").int_at("clearance") == 20
+  })
+}
+
+// ## Surveys
+
+// The lounge's door is in the side of a narrow corridor, and the front door is at its end.
+const flat: Str = """
+  \{"rooms":[
+  \{"name":"lounge","east_west":4000,"north_south":4100,"height":2400},
+  \{"name":"corridor","east_west":1000,"north_south":5000,"height":2300}],
+  "openings":[
+  \{"name":"lounge door","kind":"door","from":"lounge","to":"corridor","travel":"east_west","width":800,"height":2000},
+  \{"name":"front door","kind":"door","from":"corridor","to":"truck","travel":"north_south","width":920,"height":1900},
+  \{"name":"bay","kind":"window","from":"lounge","to":"truck","travel":"east_west","width":1500,"height":1200}]}
+  """
+
+const cottage: Str = """
+  \{"rooms":[\{"name":"parlor","east_west":3000,"north_south":3000,"height":2300}],
+  "openings":[
+  \{"name":"porch","kind":"hall","from":"truck","to":"parlor","travel":"north_south","width":700,"height":1900}]}
+  """
+
+fn one_line(body: Str) -> Text { body.replace("\n", "") }
+
+test "a survey reads back as it was sent, and a new one replaces it" {
+  with_server(() => {
+    (ann, bo) = (hire("ann", "surveyor"), hire("bo", "crew"))
+    expect ann.put("/moves/1/homes/old", flat).status() == 404
+    _ = office().post("/moves", new_move)
+    expect bo.put("/moves/1/homes/old", flat).status() == 403
+    expect ann.put("/moves/1/homes/other", flat).status() == 404
+    expect ann.put("/moves/1/homes/old", flat).status() == 204
+    expect bo.get("/moves/1/homes/new").status() == 404
+    expect office().put("/moves/1/homes/new", flat).status() == 204
+    expect ann.put("/moves/1/homes/new", cottage).status() == 204
+    expect bo.get("/moves/1/homes/old").body == one_line(flat)
+    expect bo.get("/moves/1/homes/new").body == one_line(cottage)
+  })
+}
+
+test "a survey with a mistake is refused, and the last one is kept" {
+  with_server(() => {
+    _ = office().post("/moves", new_move)
+    _ = office().put("/moves/1/homes/old", flat)
+    mistakes = [
+      (`"name":"corridor"`, `"name":"lounge"`, "rooms[1].name"),
+      (`"name":"corridor"`, `"name":"truck"`, "rooms[1].name"),
+      (`"name":"bay"`, `"name":"front door"`, "openings[2].name"),
+      (`"from":"corridor"`, `"from":"attic"`, "openings[1].from"),
+      (`"to":"corridor"`, `"to":"attic"`, "openings[0].to"),
+      (`"to":"corridor"`, `"to":"lounge"`, "openings[0].to"),
+      ("920", "0", "openings[1].width"),
+      ("920", "920.5", "openings[1].width"),
+      ("2300", "100001", "rooms[1].height"),
+    ]
+    for (right, wrong, field) in mistakes {
+      reply = office().put("/moves/1/homes/old", flat.replace(right, wrong))
+      expect reply.status() == 400 and reply.text_at("field") == field
+    }
+
+    expect office().put("/moves/1/homes/old", `{"rooms":[],"openings":[]}`).status() == 400
+    expect office().get("/moves/1/homes/old").body == one_line(flat)
+  })
+}
+
+test "two surveys that are sent at once are never mixed" {
+  with_server(() => {
+    _ = office().post("/moves", new_move)
+    (surveyors, surveys) = ([hire("ann", "surveyor"), hire("cy", "surveyor")], [flat, cottage])
+    expect tasks.map_index(2, i => surveyors[i].put("/moves/1/homes/old", surveys[i]).status())
+      == [204, 204]
+    saved = office().get("/moves/1/homes/old").body
+    expect saved == one_line(flat) or saved == one_line(cottage)
   })
 }
