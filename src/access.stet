@@ -69,6 +69,13 @@ Rooms is tables.Shared { name = "room" }
 pub type Openings {}
 Openings is tables.Shared { name = "opening" }
 
+pub type Items {}
+
+Items is tables.Shared {
+  name = "item"
+  fixed = ["move_id"]
+}
+
 pub fn editable_accounts(office: Office) -> sql.Writable<Accounts, sql.Everyone> {
   Accounts.whole().for_staff(office)
 }
@@ -82,3 +89,13 @@ pub fn editable_rooms(_: Surveyor) -> sql.Writable<Rooms, sql.Everyone> { Rooms.
 
 pub fn openings(_: Employee) -> sql.Rows<Openings> { Openings.rows().read_only() }
 pub fn editable_openings(_: Surveyor) -> sql.Writable<Openings, sql.Everyone> { Openings.rows() }
+
+pub fn items(_: Employee, move_id: Int) -> sql.Rows<Items> { items_of(move_id).read_only() }
+
+pub fn editable_items(_: Surveyor, move_id: Int) -> sql.Writable<Items, sql.Everyone> {
+  items_of(move_id)
+}
+
+fn items_of(move_id: Int) -> sql.Writable<Items, sql.Everyone> {
+  Items.rows().where("move_id = {move_id}")
+}

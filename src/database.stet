@@ -60,5 +60,31 @@ pub Migrations is db.Schema {
           primary key (move_id, home, name))
         """,
     ),
+    // The keys to rooms are checked at the commit, since a new survey deletes the rooms and adds
+    // them again.
+    db.step(
+      "create_item",
+      """
+        create table item (
+          id bigserial primary key,
+          move_id bigint not null references move on delete cascade,
+          name text not null,
+          width millimeters not null,
+          depth millimeters not null,
+          height millimeters not null,
+          keep_upright boolean not null,
+          parts jsonb not null,
+          from_home text not null default 'old' check (from_home = 'old'),
+          from_room text not null,
+          from_width_runs text not null,
+          to_home text not null default 'new' check (to_home = 'new'),
+          to_room text,
+          to_width_runs text,
+          check ((to_room is null) = (to_width_runs is null)),
+          foreign key (move_id, from_home, from_room) references room deferrable initially deferred,
+          foreign key (move_id, to_home, to_room) references room deferrable initially deferred);
+        create index item_by_move on item (move_id, id)
+        """,
+    ),
   ]
 }

@@ -37,6 +37,14 @@ pub fn find(edit tx: Tx, employee: Employee, move_id: Int, which: Which) -> Surv
   Survey { rooms, openings }
 }
 
+pub fn has_room(edit tx: Tx, employee: Employee, move_id: Int, which: Which, name: Str) -> Bool {
+  tx.one<Int>("""
+    select position from {access.rooms(employee)}
+    where move_id = {move_id} and home = {which} and name = {name}
+    """)
+    is not none
+}
+
 fn show_survey(employee: Employee, edit tx: Tx, move_id: Int, which: Which) -> Survey {
   error.found(find(edit tx, employee, move_id, which))
 }
@@ -44,6 +52,7 @@ fn show_survey(employee: Employee, edit tx: Tx, move_id: Int, which: Which) -> S
 fn save_survey(surveyor: Surveyor, edit tx: Tx, move_id: Int, which: Which, new: Survey) {
   _ = moves.find(edit tx, surveyor.caller, move_id)
   _ = new.to_home()
+  check_keeps_rooms(edit tx, surveyor.caller, move_id, which, new)
 
   (rooms, openings) = (access.editable_rooms(surveyor), access.editable_openings(surveyor))
   tx.execute("delete from {openings} where move_id = {move_id} and home = {which}")
@@ -55,4 +64,20 @@ fn save_survey(surveyor: Surveyor, edit tx: Tx, move_id: Int, which: Which, new:
   _ = tx.insert_all(openings, List.filled_by(new.openings.size, position => {
     OpeningRow { move_id, home: which, position, opening: new.openings[position] }
   }))
+}
+
+// The database would refuse this too, but wouldn't say which item is in the way.
+fn check_keeps_rooms(edit tx: Tx, employee: Employee, move_id: Int, which: Which, new: Survey) {
+  names: List<Text> = new.rooms.map(room => room.name)
+  stranded = tx.one<Int>("""
+    select id from {access.items(employee, move_id)}
+    where (case when {which is :old} then from_room else to_room end) <> all({names})
+    order by id limit 1
+    """)
+  if stranded is some(item_id) {
+    fail error.conflict(
+      "item {item_id} is in a room that this survey leaves out",
+      code: "room_in_use",
+    )
+  }
 }

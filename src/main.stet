@@ -13,12 +13,14 @@ import ./access { Role }
 import ./accounts
 import ./database
 import ./homes
+import ./items
 import ./moves
 
 fn add_routes(edit router: http.Router<Text>) {
   accounts.add_routes(edit router)
   moves.add_routes(edit router)
   homes.add_routes(edit router)
+  items.add_routes(edit router)
   router.health("/healthz", () => true)
 }
 

@@ -153,3 +153,113 @@ test "two surveys that are sent at once are never mixed" {
     expect saved == one_line(flat) or saved == one_line(cottage)
   })
 }
+
+// ## Items
+
+const sofa: Str = """
+  \{"name":"sofa","size":\{"width":1900,"depth":900,"height":750},"keep_upright":false,
+  "parts":[\{"name":"legs","size":\{"width":200,"depth":200,"height":100},"saves":\{"width":0,"depth":0,"height":100}}],
+  "from":\{"room":"lounge","width_runs":"north_south"},"to":\{"room":"parlor","width_runs":"east_west"}}
+  """
+
+// A box with no parts, which has no place in the new home yet.
+fn plain_item(name: Str, width: Int, depth: Int, height: Int) -> Text {
+  json.object()
+    .put("name", name)
+    .object("size", json.object().put("width", width).put("depth", depth).put("height", height))
+    .object("from", json.object().put("room", "lounge").put("width_runs", "east_west"))
+    .finish()
+}
+
+// Returns the path of a move from the flat to the cottage.
+fn surveyed_move() -> Text {
+  path = "/moves/{office().post("/moves", new_move).int_at("id")}"
+  expect office().put("{path}/homes/old", flat).status() == 204
+  expect office().put("{path}/homes/new", cottage).status() == 204
+  path
+}
+
+test "a surveyor lists, corrects and removes items, and a crew only reads them" {
+  with_server(() => {
+    (move, ann, bo) = (surveyed_move(), hire("ann", "surveyor"), hire("bo", "crew"))
+    expect ann.post("{move}/items", plain_item("chest", 900, 500, 700)).int_at("id") == 1
+    expect ann.put("{move}/items/1", sofa).status() == 204
+    expect bo.post("{move}/items", sofa).status() == 403
+    expect bo.put("{move}/items/1", sofa).status() == 403
+      and bo.delete("{move}/items/1").status() == 403
+    expect bo.get("{move}/items/1").body == `{"id":1,` + one_line(sofa)[1..]
+    expect bo.get("{move}/items").text_at("items.0.name") == "sofa"
+    expect ann.delete("{move}/items/1").status() == 204
+    expect bo.get("{move}/items").int_at("items.size") == 0
+  })
+}
+
+test "an item is reached only through its own move, and is deleted with it" {
+  with_server(() => {
+    (move, other) = (surveyed_move(), surveyed_move())
+    _ = office().post("{move}/items", sofa)
+    expect office().get("{other}/items/1").status() == 404
+    expect office().put("{other}/items/1", sofa).status() == 404
+    expect office().delete("{other}/items/1").status() == 404
+    expect office().get("{other}/items").int_at("items.size") == 0
+    expect office().delete(move).status() == 204
+    expect office().get("{move}/items").status() == 404
+      and office().post("{move}/items", sofa).status() == 404
+    expect test_db.rows("select id from item").is_empty()
+    expect test_db.rows("select name from room where move_id = 1").is_empty()
+  })
+}
+
+test "an item with a mistake is refused" {
+  with_server(() => {
+    move = surveyed_move()
+    _ = office().post("{move}/items", sofa)
+    twin = `{"name":"legs","size":{"width":1,"depth":1,"height":1},"saves":{}},`
+    mistakes = [
+      (`"lounge"`, `"parlor"`, "from.room"),
+      (`"parlor"`, `"lounge"`, "to.room"),
+      (`"depth":200`, `"depth":901`, "parts[0].size"),
+      (`"depth":0`, `"depth":900`, "parts"),
+      (`"depth":0`, `"depth":-1`, "parts[0].saves.depth"),
+      (`"parts":[`, `"parts":[` + twin, "parts[1].name"),
+      (`"parts":[`, `"parts":[` + twin.repeat(10), "parts"),
+    ]
+    for (right, wrong, field) in mistakes {
+      body = sofa.replace(right, wrong)
+      for reply in [office().post("{move}/items", body), office().put("{move}/items/1", body)] {
+        expect reply.status() == 400 and reply.text_at("field") == field
+      }
+    }
+  })
+}
+
+test "a new survey can't leave out a room that an item needs" {
+  with_server(() => {
+    move = surveyed_move()
+    _ = office().post("{move}/items", plain_item("chest", 900, 500, 700))
+    expect office().put("{move}/homes/old", cottage).text_at("code") == "room_in_use"
+    expect office().put("{move}/homes/old", flat).status() == 204
+    expect office().put("{move}/homes/new", flat).status() == 204
+
+    // The item and the survey race, and whichever is second is refused.
+    ann = hire("ann", "surveyor")
+    statuses = tasks.map_index(2, i => {
+      if i == 0 {
+        return ann.post("{move}/items", sofa.replace("parlor", "lounge")).status()
+      }
+
+      office().put("{move}/homes/new", cottage).status()
+    })
+
+    expect statuses == [201, 409] or statuses == [400, 204]
+  })
+}
+
+test "a retry doesn't list an item twice, even if a reply is lost" {
+  with_server(() => {
+    (move, client) = (surveyed_move(), office().with_header("idempotency-key", "k"))
+    _ = simulate(only: [:lost_reply], () => client.post("{move}/items", sofa))
+    expect client.post("{move}/items", sofa).status() == 201
+    expect office().get("{move}/items").int_at("items.size") == 1
+  })
+}

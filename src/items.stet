@@ -1,0 +1,144 @@
+// Saves and reads a move's list of furniture.
+import error
+import format { Flat }
+import json { AsText, Json }
+import sql { Row }
+import server/db { Page, Tx }
+import server/http { Created }
+import server/owned
+import server/row
+import server/verbs { Verbs }
+import ./access { Employee, Surveyor }
+import ./furniture { Name, Part }
+import ./geometry { Dimensions, Direction }
+import ./homes
+import ./listing { Listing, Spot }
+import ./moves
+
+const max_items = 500
+
+pub fn add_routes(edit router: http.Router<Text>) {
+  router.change("POST /moves/:move_id/items", add_item)
+  router.query("GET /moves/:move_id/items", list_items)
+  router.query("GET /moves/:move_id/items/:item_id", show_item)
+  router.change("PUT /moves/:move_id/items/:item_id", replace_item)
+  router.change("DELETE /moves/:move_id/items/:item_id", delete_item)
+}
+
+pub data Item { id: Int, listing: Listing }
+
+type SavedParts = distinct List<Part>
+SavedParts is Json { is_saved = true }
+
+data Columns is Row {
+  name: Name,
+  size: Dimensions,
+  keep_upright: Bool,
+  parts: AsText<SavedParts>,
+  from_room: Name,
+  from_width_runs: Direction,
+  to_room: Name?,
+  to_width_runs: Direction?,
+}
+
+data ItemRow is Row { id: Int, columns: Columns }
+
+fn Columns.of(new: Listing) -> Columns {
+  Columns {
+    name: new.name,
+    size: new.size,
+    keep_upright: new.keep_upright,
+    parts: AsText(SavedParts(new.parts)),
+    from_room: new.from.room,
+    from_width_runs: new.from.width_runs,
+    to_room: new.to?.room,
+    to_width_runs: new.to?.width_runs,
+  }
+}
+
+fn Columns.destination(self) -> Spot? {
+  Spot { room: try @to_room, width_runs: try @to_width_runs }
+}
+
+fn ItemRow.item(self) -> Item {
+  Item {
+    id: @id,
+    listing: Listing {
+      name: @columns.name,
+      size: @columns.size,
+      keep_upright: @columns.keep_upright,
+      parts: @columns.parts.value.value,
+      from: Spot { room: @columns.from_room, width_runs: @columns.from_width_runs },
+      to: @columns.destination(),
+    },
+  }
+}
+
+// Fails with 404 unless the item is in that move.
+pub fn find(edit tx: Tx, employee: Employee, move_id: Int, item_id: Int) -> Item {
+  error.found(tx.find<ItemRow>(access.items(employee, move_id), item_id)).item()
+}
+
+data ItemView is Json { id: Int, listing: Flat<Listing> }
+
+fn Item.view(self) -> ItemView { ItemView { id: @id, listing: Flat(@listing) } }
+
+fn show_item(employee: Employee, edit tx: Tx, move_id: Int, item_id: Int) -> ItemView {
+  find(edit tx, employee, move_id, item_id).view()
+}
+
+fn list_items(
+  employee: Employee,
+  edit tx: Tx,
+  move_id: Int,
+  paging: owned.Wanted<100>,
+) -> Page<ItemView> {
+  _ = moves.find(edit tx, employee, move_id)
+  page = tx.page<ItemRow>(access.items(employee, move_id), "id", paging.page())
+  Page { items: page.items.map(saved => saved.item().view()), next: page.next }
+}
+
+fn check_listing(edit tx: Tx, employee: Employee, move_id: Int, new: Listing) {
+  _ = new.to_piece()
+  if not homes.has_room(edit tx, employee, move_id, :old, new.from.room) {
+    fail error.with_field(error.bad_request("isn't in the old home's survey"), "from.room")
+  }
+
+  if new.to is some(spot) and not homes.has_room(edit tx, employee, move_id, :new, spot.room) {
+    fail error.with_field(error.bad_request("isn't in the new home's survey"), "to.room")
+  }
+}
+
+data Added is Json, Row { id: Int }
+
+fn add_item(surveyor: Surveyor, edit tx: Tx, move_id: Int, new: Listing) -> Created<Added> {
+  _ = moves.find(edit tx, surveyor.caller, move_id)
+  check_listing(edit tx, surveyor.caller, move_id, new)
+  items = access.editable_items(surveyor, move_id)
+  if row.required(tx.one<Int>("select count(*) from {items}")) >= max_items {
+    fail error.conflict("a move can have at most {max_items} items", code: "too_many_items")
+  }
+
+  Columns { name, size, keep_upright, parts, from_room, from_width_runs, to_room, to_width_runs } =
+    Columns.of(new)
+  Created(row.required(tx.execute_one<Added>("""
+    insert into {items} (
+      move_id, name, width, depth, height, keep_upright, parts,
+      from_room, from_width_runs, to_room, to_width_runs)
+    values (
+      {move_id}, {name}, {size.width}, {size.depth}, {size.height}, {keep_upright}, {parts},
+      {from_room}, {from_width_runs}, {to_room}, {to_width_runs})
+    returning id
+    """)))
+}
+
+fn replace_item(surveyor: Surveyor, edit tx: Tx, move_id: Int, item_id: Int, new: Listing) {
+  items = access.editable_items(surveyor, move_id)
+  saved = error.found(tx.find<ItemRow>(items, item_id))
+  check_listing(edit tx, surveyor.caller, move_id, new)
+  tx.save(items, saved, ItemRow { id: item_id, columns: Columns.of(new) })
+}
+
+fn delete_item(surveyor: Surveyor, edit tx: Tx, move_id: Int, item_id: Int) {
+  tx.must_change("delete from {access.editable_items(surveyor, move_id)} where id = {item_id}")
+}

@@ -1,0 +1,47 @@
+// An item as the surveyor lists it: a piece of furniture, where it stands, and where it's going.
+import error
+import json { Json }
+import ./furniture { Name, Part, Piece }
+import ./geometry { Dimensions, Direction }
+import ./survey
+
+const max_parts = 10
+
+// The piece stands upright in this room, with its width running this way.
+pub data Spot is Json { room: Name, width_runs: Direction }
+
+pub type PartList = List<Part> where it.size <= max_parts, "can have at most 10 parts"
+
+// `to` may be left out until the new home has been surveyed.
+pub data Listing is Json {
+  name: Name,
+  size: Dimensions,
+  keep_upright: Bool = false,
+  parts: PartList = [],
+  from: Spot,
+  to: Spot? = none,
+}
+
+// Fails with 400 if the parts couldn't belong to the piece.
+pub fn Listing.to_piece(self) -> Piece {
+  for index, part in @parts {
+    if @parts[..index].any(earlier => earlier.name == part.name) {
+      fail survey.used_twice("parts[{index}].name")
+    }
+
+    if part.size.width > @size.width
+        or part.size.depth > @size.depth
+        or part.size.height > @size.height {
+      fail error.with_field(
+        error.bad_request("can't be larger than the piece"),
+        "parts[{index}].size",
+      )
+    }
+  }
+
+  if not furniture.leaves_a_body(@size, @parts) {
+    fail error.with_field(error.bad_request("must leave something of the piece"), "parts")
+  }
+
+  Piece { size: @size, keep_upright: @keep_upright, parts: @parts }
+}
