@@ -141,7 +141,15 @@ table after_turn(pose: Pose, axis: Axis) -> Pose {
   :on_end_north_south  | :north_south => :on_back_east_west
 }
 
-fn Dimensions.length(self, dimension: Dimension) -> Millimeters {
+// The dimension that lies across an opening.
+pub fn Pose.across(self, travel: Direction) -> Dimension {
+  match travel {
+    :east_west => @north_south
+    :north_south => @east_west
+  }
+}
+
+pub fn Dimensions.length(self, dimension: Dimension) -> Millimeters {
   match dimension {
     :width => @width
     :depth => @depth
@@ -169,13 +177,8 @@ pub fn fits(size: Dimensions, pose: Pose, space: Extent, clearance: Clearance) -
 pub fn passes(size: Dimensions, pose: Pose, gap: Gap, clearance: Clearance) -> Bool {
   claim result == fits_through(size, pose, gap, clearance)
 
-  held = size.held(pose)
-  across = match gap.travel {
-    :east_west => held.north_south
-    :north_south => held.east_west
-  }
-
-  across + clearance <= gap.width and held.height + clearance <= gap.height
+  size.length(pose.across(gap.travel)) + clearance <= gap.width
+    and size.length(pose.vertical) + clearance <= gap.height
 }
 
 pub fn can_turn(

@@ -120,7 +120,8 @@ fn Home.pass(self, load: Load, from: Position, opening: Opening) -> Position? {
   if @holds(load, to) { to } else { none }
 }
 
-// Passes come before turns, so that of two equally short routes, a search prefers to turn later.
+// The order breaks ties between equally short routes: carry on if possible, or else swing the piece
+// around, before tipping it.
 pub fn Home.steps_from(self, load: Load, from: Position) -> List<Step> {
   claim every step in result { step.from == from and is_legal(self, load, step) }
   claim every step: Step {
@@ -145,7 +146,7 @@ pub fn Home.steps_from(self, load: Load, from: Position) -> List<Step> {
     }
   }
 
-  for axis in Axis.all {
+  for axis in [Axis.vertical, :east_west, :north_south] {
     if @turn(load, from, axis) is some(to) { steps.push(Step { from, action: :turn(axis), to }) }
   }
 

@@ -4,7 +4,7 @@ fn actions(load: Load, place: Place, pose: Pose) -> List<Action> {
   flat().steps_from(load, Position { place, pose }).map(step => step.action)
 }
 
-const every_turn: List<Action> = [:turn(:east_west), :turn(:north_south), :turn(:vertical)]
+const every_turn: List<Action> = [:turn(:vertical), :turn(:east_west), :turn(:north_south)]
 
 test "a sofa that fits a door can't go through if it doesn't fit the room beyond" {
   expect actions(carried(sofa), :room(0), :on_back_east_west) == every_turn

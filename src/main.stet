@@ -15,12 +15,14 @@ import ./database
 import ./homes
 import ./items
 import ./moves
+import ./plans
 
 fn add_routes(edit router: http.Router<Text>) {
   accounts.add_routes(edit router)
   moves.add_routes(edit router)
   homes.add_routes(edit router)
   items.add_routes(edit router)
+  plans.add_routes(edit router)
   router.health("/healthz", () => true)
 }
 

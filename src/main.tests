@@ -3,7 +3,7 @@ import json
 import keys { FakeKeys }
 import tasks
 import server/db { Schema }
-import server/scenarios { TestClient, anonymous, as_user }
+import server/scenarios { Reply, TestClient, anonymous, as_user }
 import server/test_db
 
 with scenarios
@@ -261,5 +261,63 @@ test "a retry doesn't list an item twice, even if a reply is lost" {
     _ = simulate(only: [:lost_reply], () => client.post("{move}/items", sofa))
     expect client.post("{move}/items", sofa).status() == 201
     expect office().get("{move}/items").int_at("items.size") == 1
+  })
+}
+
+// ## Routes
+
+fn sayings(reply: Reply, load: Str) -> List<Text> {
+  List.filled_by(
+    reply.int_at("{load}.steps.size"),
+    index => reply.text_at("{load}.steps.{index}.say"),
+  )
+}
+
+test "a crew gets the sofa's way out intact, and its way in without its legs" {
+  with_server(() => {
+    move = surveyed_move()
+    _ = office().post("{move}/items", sofa)
+    routes = hire("bo", "crew").get("{move}/items/1/routes")
+    expect routes.text_at("way_out.verdict") == "carry" and routes.int_at("way_out.loads.size") == 1
+    expect sayings(routes, "way_out.loads.0") == [
+      "In lounge, tip it until it's on its end, with its depth running east-west.",
+      "Carry it on its end through lounge door to corridor, with its height across the opening.",
+      "In corridor, tip it until it's upright, with its depth running east-west.",
+      "Carry it upright through front door to truck, with its depth across the opening.",
+    ]
+    expect routes.json_at("way_out.loads.0.steps.3").starts_with(one_line("""
+      \{"action":"pass","through":"front door","from":"corridor","to":"truck",
+      "held":\{"east_west":"depth","north_south":"width","vertical":"height"},
+      "spare_width":20,"spare_height":1150,
+      """))
+
+    expect routes.text_at("way_in.verdict") == "dismantle"
+      and routes.json_at("way_in.remove") == `["legs"]`
+    expect routes.int_at("way_in.loads.0.size.height") == 650
+    expect sayings(routes, "way_in.loads.0") == [
+      "Carry it on its back through porch to parlor, with its height across the opening.",
+      "In parlor, swing it a quarter turn, with its width running east-west.",
+      "In parlor, tip it until it's upright, with its width running east-west.",
+    ]
+    expect routes.text_at("way_in.loads.1.name") == "legs"
+    expect routes.text_at("way_in.loads.1.steps.0.through") == "porch"
+  })
+}
+
+test "routes follow each change to the clearance, the survey and the item" {
+  with_server(() => {
+    move = surveyed_move()
+    _ = office().post("{move}/items", sofa)
+    routes = "{move}/items/1/routes"
+    expect office().get(routes).text_at("way_out.verdict") == "carry"
+    _ = office().put(move, new_move.replace("20", "21"))
+    expect office().get(routes).text_at("way_out.verdict") == "hoist"
+    expect sayings(office().get(routes), "way_out.loads.0").last()
+      == "Hoist it upright through bay to truck, with its depth across the opening."
+    _ = office().put("{move}/homes/old", flat.replace("1200", "700"))
+    expect office().get(routes).text_at("way_out.verdict") == "dismantle_and_hoist"
+    _ = office().put("{move}/items/1", plain_item("safe", 1_000, 1_000, 1_000))
+    expect office().get(routes).text_at("way_out.verdict") == "stuck"
+    expect office().get(routes).text_at("way_in.verdict") == "unplaced"
   })
 }
