@@ -79,6 +79,11 @@ pub fn find(edit tx: Tx, employee: Employee, move_id: Int, item_id: Int) -> Item
   error.found(tx.find<ItemRow>(access.items(employee, move_id), item_id)).item()
 }
 
+pub fn find_all(edit tx: Tx, employee: Employee, move_id: Int) -> List<Item> {
+  tx.all<ItemRow>("select * from {access.items(employee, move_id)} order by id")
+    .map(saved => saved.item())
+}
+
 data ItemView is Json { id: Int, listing: Flat<Listing> }
 
 fn Item.view(self) -> ItemView { ItemView { id: @id, listing: Flat(@listing) } }

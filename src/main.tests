@@ -3,7 +3,7 @@ import json
 import keys { FakeKeys }
 import tasks
 import server/db { Schema }
-import server/scenarios { Reply, TestClient, anonymous, as_user }
+import server/scenarios { Reply, TestClient, anonymous, as_user, kill, start }
 import server/test_db
 
 with scenarios
@@ -319,5 +319,73 @@ test "routes follow each change to the clearance, the survey and the item" {
     _ = office().put("{move}/items/1", plain_item("safe", 1_000, 1_000, 1_000))
     expect office().get(routes).text_at("way_out.verdict") == "stuck"
     expect office().get(routes).text_at("way_in.verdict") == "unplaced"
+  })
+}
+
+// ## Reports
+
+test "the office learns what has to be dismantled or hoisted at each end" {
+  with_server(() => {
+    move = surveyed_move()
+    listed = [
+      copy sofa,
+      plain_item("chest", 900, 500, 700),
+      plain_item("safe", 1_000, 1_000, 1_000),
+      plain_item("statue", 1_600, 1_600, 1_600),
+      plain_item("canoe", 4_001, 700, 400),
+      sofa.replace(`"depth":900,"height":750`, `"depth":1400,"height":1250`),
+    ]
+    for item in listed { expect office().post("{move}/items", item).status() == 201 }
+    _ = office().post("{surveyed_move()}/items", sofa)
+
+    reply = office().get("{move}/report")
+    expect List.filled_by(
+      reply.int_at("items.size"),
+      index => reply.text_at("items.{index}.way_out.verdict"),
+    ) == ["carry", "carry", "hoist", "stuck", "too_big_for_room", "dismantle_and_hoist"]
+    expect reply.json_at("items.0") == one_line("""
+      \{"id":1,"name":"sofa","way_out":\{"verdict":"carry","remove":[]},
+      "way_in":\{"verdict":"dismantle","remove":["legs"]}}
+      """)
+    expect reply.json_at("old_home")
+      == `{"carry":2,"dismantle":1,"hoist":2,"no_way":2,"unplaced":0}`
+    expect reply.json_at("new_home")
+      == `{"carry":0,"dismantle":1,"hoist":0,"no_way":1,"unplaced":4}`
+  })
+}
+
+test "a move that hasn't been surveyed has an empty report" {
+  with_server(() => {
+    expect office().get("/moves/1/report").status() == 404
+    _ = office().post("/moves", new_move)
+    expect office().get("/moves/1/report").int_at("items.size") == 0
+  })
+}
+
+test "a fridge that has to stay upright isn't tipped under a low door" {
+  with_server(() => {
+    move = surveyed_move()
+    fridge = plain_item("fridge", 600, 650, 1_950)
+    _ = office().post("{move}/items", fridge)
+    _ = office().post("{move}/items", `{"keep_upright":true,` + fridge[1..])
+    reply = office().get("{move}/report")
+    expect reply.text_at("items.0.way_out.verdict") == "carry"
+    expect reply.text_at("items.1.way_out.verdict") == "stuck"
+  })
+}
+
+test "strangers read nothing, and what's saved outlasts a restart" {
+  with_server(() => {
+    move = surveyed_move()
+    _ = office().post("{move}/items", sofa)
+    paths = ["", "/homes/old", "/items", "/items/1", "/items/1/routes", "/report"]
+    before = paths.map(path => office().get("{move}{path}").body)
+    kill()
+    start([])
+    for index, path in paths {
+      expect with_token("eve", "a token that was never issued").get("{move}{path}").status() == 401
+      reply = office().get("{move}{path}")
+      expect reply.status() == 200 and reply.body == before[index]
+    }
   })
 }

@@ -11,9 +11,11 @@ import ./home { Home }
 import ./homes { Which }
 import ./items
 import ./moves
+import ./report { Report }
 
 pub fn add_routes(edit router: http.Router<Text>) {
   router.read("GET /moves/:move_id/items/:item_id/routes", show_routes)
+  router.read("GET /moves/:move_id/report", show_report)
 }
 
 data Job { clearance: Clearance, old_home: Home, new_home: Home }
@@ -58,4 +60,12 @@ fn show_routes(
     way_out: directions.for_leg(job.old_home, item.listing, job.clearance, :way_out),
     way_in: directions.for_leg(job.new_home, item.listing, job.clearance, :way_in),
   })
+}
+
+fn show_report(employee: Employee, request: http.Request, move_id: Int) -> Report {
+  (job, listed) = db.snapshot(tx => {
+    (find_job(edit tx, employee, move_id), items.find_all(edit tx, employee, move_id))
+  })
+
+  request.compute(() => report.make(job.old_home, job.new_home, listed, job.clearance))
 }
