@@ -91,70 +91,125 @@ pub fn Home.holds(self, load: Load, at: Position) -> Bool {
   }
 }
 
-fn Home.turn(self, load: Load, from: Position, axis: Axis) -> Position? {
-  claim every to: Position {
-    (result == to) == (may_turn(self, load, from, axis, to) and may_be_at(self, load, to))
+// Where an action would lead, whether or not there's room for it.
+pub fn Home.step(self, from: Position, action: Action) -> Step {
+  claim result.from == from
+  claim every load: Load, step: Step {
+    if step.from == from and step.action == action and is_legal(self, load, step) { step == result }
   }
 
-  if from.place is :room(index)
-      and not geometry.can_turn(load.size, from.pose, axis, @rooms[index].space, load.clearance) {
-    return none
+  to = match action {
+    :turn(axis) => Position { ..from, pose: from.pose.turned(axis) }
+    :pass(index) => Position { ..from, place: @openings[index].far_side(from.place) }
   }
 
-  to = Position { place: from.place, pose: from.pose.turned(axis) }
-  if @holds(load, to) { to } else { none }
+  Step { from, action, to }
 }
 
-pub fn Opening.far_side(self, near: Place) -> Place? {
-  if @from == near { @to } else if @to == near { @from } else { none }
+fn Opening.far_side(self, near: Place) -> Place {
+  if @from == near { @to } else { @from }
 }
 
-fn Home.pass(self, load: Load, from: Position, opening: Opening) -> Position? {
-  claim every to: Position {
-    (result == to) == (may_pass(opening, load, from, to) and may_be_at(self, load, to))
+pub fn Home.allows(self, load: Load, step: Step) -> Bool {
+  claim result == is_legal(self, load, step)
+
+  has_room = match step.action {
+    :turn(axis) => @allows_turn(load, step.from, axis, step.to)
+    :pass(index) => @openings[index].allows(load, step.from, step.to)
   }
 
-  to = Position { place: try opening.far_side(from.place), pose: from.pose }
-  if opening.kind is :window and not load.has_hoist { return none }
-  if not geometry.passes(load.size, from.pose, opening.gap, load.clearance) { return none }
-  if @holds(load, to) { to } else { none }
+  has_room and @holds(load, step.to) and @holds(load, step.from)
 }
 
-// The order breaks ties between equally short routes: carry on if possible, or else swing the piece
-// around, before tipping it.
-pub fn Home.steps_from(self, load: Load, from: Position) -> List<Step> {
-  claim every step in result { step.from == from and is_legal(self, load, step) }
-  claim every step: Step {
-    if step.from == from and is_legal(self, load, step) { result.has(step) }
-  }
+fn Home.allows_turn(self, load: Load, from: Position, axis: Axis, to: Position) -> Bool {
+  if to != (Position { ..from, pose: from.pose.turned(axis) }) { return false }
+  :room(index) = from.place else return true
+  geometry.can_turn(load.size, from.pose, axis, @rooms[index].space, load.clearance)
+}
 
-  var steps = List<Step>()
-  if not @holds(load, from) { return steps }
-  for index, opening in @openings {
-    invariant every step in steps { step.from == from and is_legal(self, load, step) }
-    invariant every step: Step {
-      if step.from == from
-          and is_legal(self, load, step)
-          and step.action is :pass(used)
-          and used < index {
-        steps.has(step)
-      }
-    }
-
-    if @pass(load, from, opening) is some(to) {
-      steps.push(Step { from, action: :pass(index), to })
-    }
-  }
-
-  for axis in [Axis.vertical, :east_west, :north_south] {
-    if @turn(load, from, axis) is some(to) { steps.push(Step { from, action: :turn(axis), to }) }
-  }
-
-  steps
+fn Opening.allows(self, load: Load, from: Position, to: Position) -> Bool {
+  if from.place != @from and from.place != @to { return false }
+  if to != (Position { ..from, place: @far_side(from.place) }) { return false }
+  if @kind is :window and not load.has_hoist { return false }
+  geometry.passes(load.size, from.pose, @gap, load.clearance)
 }
 
 pub fn Home.needs_hoist(self, steps: [Step]) -> Bool {
   claim result == passes_a_window(self, steps)
 
   steps.any(step => step.action is :pass(index) and @openings[index].kind is :window)
+}
+
+// ## What to try at each place
+
+// Every place has the three turns, and a pass for each of its own openings.
+pub type Choices = Map<Place, List<Action>>
+
+spec fn offers(choices: Choices, place: Place, action: Action) -> Bool {
+  choices.get(place) is some(actions) and actions.has(action)
+}
+
+spec fn offers_turns(choices: Choices, room_count: Int) -> Bool {
+  every place: Place, axis: Axis {
+    if place is :truck or (place is :room(index) and index < room_count) {
+      offers(choices, place, :turn(axis))
+    }
+  }
+}
+
+spec fn offers_passes(choices: Choices, openings: [Opening]) -> Bool {
+  every index: Size {
+    if index < openings.size {
+      offers(choices, openings[index].from, :pass(index))
+        and offers(choices, openings[index].to, :pass(index))
+    }
+  }
+}
+
+pub spec fn misses_nothing(choices: Choices, home: Home) -> Bool {
+  every load: Load, step: Step {
+    if is_legal(home, load, step) { offers(choices, step.from.place, step.action) }
+  }
+}
+
+// Their order breaks ties between equally short routes: carry on if possible, or else swing the
+// piece around, before tipping it.
+pub fn Home.choices(self) -> Choices {
+  claim misses_nothing(result, self)
+
+  var choices = Choices()
+  for index, opening in @openings {
+    invariant offers_passes(choices, @openings[..index])
+
+    offer(edit choices, opening.from, :pass(index))
+    offer(edit choices, opening.to, :pass(index))
+  }
+
+  offer_turns(edit choices, :truck)
+  for index in 0..@rooms.size {
+    invariant offers_passes(choices, @openings)
+    invariant offers_turns(choices, index)
+
+    offer_turns(edit choices, :room(index))
+  }
+
+  choices
+}
+
+fn offer_turns(edit choices: Choices, place: Place) {
+  claim every axis: Axis { offers(choices, place, :turn(axis)) }
+  claim every other: Place, earlier: Action {
+    if offers(old choices, other, earlier) { offers(choices, other, earlier) }
+  }
+
+  for axis in [Axis.vertical, :east_west, :north_south] { offer(edit choices, place, :turn(axis)) }
+}
+
+fn offer(edit choices: Choices, place: Place, action: Action) {
+  claim offers(choices, place, action)
+  claim every other: Place, earlier: Action {
+    if offers(old choices, other, earlier) { offers(choices, other, earlier) }
+  }
+
+  choices.get_or_insert(place, []).push(action)
 }

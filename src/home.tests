@@ -1,7 +1,9 @@
 import ./samples { carried, flat, sofa }
 
 fn actions(load: Load, place: Place, pose: Pose) -> List<Action> {
-  flat().steps_from(load, Position { place, pose }).map(step => step.action)
+  site = flat()
+  site.choices()[place]
+    .filter(action => site.allows(load, site.step(Position { place, pose }, action)))
 }
 
 const every_turn: List<Action> = [:turn(:vertical), :turn(:east_west), :turn(:north_south)]

@@ -15,7 +15,11 @@ import ./report { Report }
 
 pub fn add_routes(edit router: http.Router<Text>) {
   router.read("GET /moves/:move_id/items/:item_id/routes", show_routes)
-  router.read("GET /moves/:move_id/report", show_report)
+
+  // A usual report takes milliseconds, but the hardest that the limits allow takes many seconds.
+  router.with(http.Options { cpu: 60s, time_limit: 2m }, group => {
+    group.read("GET /moves/:move_id/report", show_report)
+  })
 }
 
 data Job { clearance: Clearance, old_home: Home, new_home: Home }

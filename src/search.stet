@@ -1,6 +1,6 @@
 // Finds a route between a room and the truck, by a breadth-first search over places and poses.
 import ./geometry { Pose }
-import ./home { Home, Load, Position, Step }
+import ./home { Action, Home, Load, Position, Step }
 
 pub type Leg = way_out | way_in
 
@@ -37,14 +37,53 @@ pub spec fn has_no_route(site: Home, load: Load, trip: Trip) -> Bool {
 
 // ## The code
 
-// Each position that the search has reached, and the step that got there. A start has no step.
-type Trail = Map<Position, Step?>
+// How the search got to a position.
+type Mark = unseen | start | after(Step)
+
+// A mark for each pose at each place. This is several times as fast as a Map.
+type Trail { marks: List<Mark> }
+
+const pose_count = 6
+
+fn slot(at: Position) -> Int {
+  place = match at.place {
+    :truck => 0
+    :room(index) => index + 1
+  }
+
+  place * pose_count + Int(at.pose)
+}
+
+fn Trail.new(site: Home) -> Trail {
+  claim every at: Position { not is_reached(result, at) }
+
+  Trail { marks: List.filled((site.rooms.size + 1) * pose_count, Mark.unseen) }
+}
+
+spec fn mark_at(trail: Trail, at: Position) -> Mark { trail.marks.get(slot(at)) else :unseen }
+spec fn is_reached(trail: Trail, at: Position) -> Bool { mark_at(trail, at) is not :unseen }
+
+fn Trail.get(self, at: Position) -> Mark {
+  claim result == mark_at(self, at)
+
+  @marks[slot(at)]
+}
+
+fn Trail.put(edit self, at: Position, mark: Mark) {
+  claim every other: Position {
+    mark_at(self, other) == if other == at { mark } else { mark_at(old self, other) }
+  }
+
+  @marks[slot(at)] = mark
+}
 
 spec fn is_sound(trail: Trail, site: Home, load: Load, trip: Trip) -> Bool {
-  every at, arrival in trail {
-    match arrival {
-      some(step) => step.to == at and home.is_legal(site, load, step) and trail.has(step.from)
-      none => may_begin(trip, at)
+  every at: Position {
+    match mark_at(trail, at) {
+      :unseen => true
+      :start => may_begin(trip, at)
+      :after(step) =>
+        step.to == at and home.is_legal(site, load, step) and is_reached(trail, step.from)
     }
   }
 }
@@ -52,7 +91,7 @@ spec fn is_sound(trail: Trail, site: Home, load: Load, trip: Trip) -> Bool {
 // The search has looked at this position, and found that the trip doesn't end there.
 spec fn is_explored(trail: Trail, site: Home, load: Load, trip: Trip, at: Position) -> Bool {
   not may_end(trip, at) and every step: Step {
-    if step.from == at and home.is_legal(site, load, step) { trail.has(step.to) }
+    if step.from == at and home.is_legal(site, load, step) { is_reached(trail, step.to) }
   }
 }
 
@@ -78,28 +117,23 @@ pub fn find_route(site: Home, load: Load, trip: Trip) -> List<Step>? {
   claim if result is some(steps) { is_route(site, load, trip, steps) }
   claim if result is none { has_no_route(site, load, trip) }
 
+  choices = site.choices()
   var queue = trip.starts(), next = 0
-  var trail = Trail()
-  for start in queue { trail[start] = none }
+  var trail = Trail(site)
+  for start in queue { trail.put(start, :start) }
   while next < queue.size {
     invariant 0 <= next <= queue.size
     invariant is_sound(trail, site, load, trip)
     invariant every at: Position {
-      if may_begin(trip, at) { trail.has(at) }
+      if may_begin(trip, at) { is_reached(trail, at) }
     }
 
-    invariant every at: Position { trail.has(at) == queue.has(at) }
+    invariant every at: Position { is_reached(trail, at) == queue.has(at) }
     invariant every i in 0..next { is_explored(trail, site, load, trip, queue[i]) }
 
     here = queue[next]
     if trip.ends_at(here) { return retrace(trail, site, load, trip, here) }
-    for step in site.steps_from(load, here) {
-      if not trail.has(step.to) {
-        trail[step.to] = step
-        queue.push(step.to)
-      }
-    }
-
+    explore(edit trail, edit queue, site, load, trip, here, choices[here.place])
     next += 1
   }
 
@@ -107,14 +141,57 @@ pub fn find_route(site: Home, load: Load, trip: Trip) -> List<Step>? {
   none
 }
 
+// Marks and queues each new position that's one legal step from here.
+fn explore(
+  edit trail: Trail,
+  edit queue: List<Position>,
+  site: Home,
+  load: Load,
+  trip: Trip,
+  here: Position,
+  actions: [Action],
+) {
+  proved require is_sound(trail, site, load, trip) and is_reached(trail, here)
+  proved require every at: Position { is_reached(trail, at) == queue.has(at) }
+  claim is_sound(trail, site, load, trip) and (old queue).is_prefix_of(queue)
+  claim every at: Position { is_reached(trail, at) == queue.has(at) }
+  claim every step: Step {
+    if step.from == here and actions.has(step.action) and home.is_legal(site, load, step) {
+      is_reached(trail, step.to)
+    }
+  }
+
+  for done, action in actions {
+    invariant is_sound(trail, site, load, trip)
+      and (old queue).is_prefix_of(queue)
+      and is_reached(trail, here)
+    invariant every at: Position { is_reached(trail, at) == queue.has(at) }
+    invariant every step: Step {
+      if step.from == here
+          and actions[..done].has(step.action)
+          and home.is_legal(site, load, step) {
+        is_reached(trail, step.to)
+      }
+    }
+
+    step = site.step(here, action)
+    if trail.get(step.to) is :unseen and site.allows(load, step) {
+      trail.put(step.to, :after(step))
+      queue.push(step.to)
+    }
+  }
+}
+
 fn retrace(trail: Trail, site: Home, load: Load, trip: Trip, end: Position) -> List<Step> {
-  proved require is_sound(trail, site, load, trip) and trail.has(end) and not may_begin(trip, end)
+  proved require is_sound(trail, site, load, trip)
+    and is_reached(trail, end)
+    and not may_begin(trip, end)
   claim result.size > 0 and may_begin(trip, result[0].from) and result[result.size - 1].to == end
   claim is_walk(site, load, result)
 
   var steps = List<Step>(), at = end
-  while trail[at] is some(step) {
-    invariant trail.has(at) and is_walk(site, load, steps)
+  while trail.get(at) is :after(step) {
+    invariant is_reached(trail, at) and is_walk(site, load, steps)
     invariant if steps.is_empty() {
       at == end
     } else {
@@ -131,10 +208,13 @@ fn retrace(trail: Trail, site: Home, load: Load, trip: Trip, end: Position) -> L
 // Once every position in the trail is explored, no walk from a start can leave it.
 proof fn no_way_through(trail: Trail, site: Home, load: Load, trip: Trip) {
   require every at: Position {
-    if may_begin(trip, at) { trail.has(at) }
+    if may_begin(trip, at) { is_reached(trail, at) }
   }
 
-  require every at, _ in trail { is_explored(trail, site, load, trip, at) }
+  require every at: Position {
+    if is_reached(trail, at) { is_explored(trail, site, load, trip, at) }
+  }
+
   claim has_no_route(site, load, trip)
 
   prove every steps: List<Step> { not is_route(site, load, trip, steps) } by {
@@ -152,9 +232,12 @@ proof fn stays_on_trail(
   steps: [Step],
   last: Int,
 ) {
-  require every at, _ in trail { is_explored(trail, site, load, trip, at) }
-  require 0 <= last < steps.size, is_walk(site, load, steps), trail.has(steps[0].from)
-  claim trail.has(steps[last].to)
+  require every at: Position {
+    if is_reached(trail, at) { is_explored(trail, site, load, trip, at) }
+  }
+
+  require 0 <= last < steps.size, is_walk(site, load, steps), is_reached(trail, steps[0].from)
+  claim is_reached(trail, steps[last].to)
 
   if last > 0 { stays_on_trail(trail, site, load, trip, steps, last - 1) }
 }

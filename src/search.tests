@@ -1,5 +1,4 @@
 import ./geometry { Dimensions }
-import ./home { Action }
 import ./samples { carried, flat, opening, room, sofa }
 
 const lounge = Position { place: :room(0), pose: :upright_north_south }
