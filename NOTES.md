@@ -22,3 +22,22 @@
 5. Nobody is quoted for a hoist, or told that a piece can't be moved, if there's a way without.
 6. A part that comes off isn't left behind. It has a route of its own.
 7. Routes and reports always follow the latest measurements, and crews can't change those.
+
+## Other rules
+- The service is one company's. Everyone who is signed in can read every move.
+- The clearance applies in rooms as well as in openings, including the room where the piece stands.
+- A piece has to fit wholly inside each room that it enters.
+- A piece that couldn't stand whole in its room is `too_big_for_room`, even if it would go in as parts.
+- The two homes are planned separately. A piece that was dismantled to get out may be shown going in
+  intact, and at the truck it can be turned any way.
+- A hoisted piece stays intact if it can. Whatever can be carried is still carried.
+- No part comes off that could stay on. Where there's a choice, parts that are listed later stay on,
+  even if that takes more of the earlier ones off.
+- A loose part may be tipped, even if its piece has to stay upright.
+- A part can't be larger than its piece, and the parts together must leave something of it.
+- Names of rooms, of openings, and of one item's parts have to be unique, and are matched exactly.
+  No room may be called `truck`.
+- An item's rooms have to be in the surveys, and a survey that leaves out a room in use gets 409.
+- Deleting a move deletes its surveys and items. The admin's account can't be deleted.
+- A length is 1 to 100,000 mm, a clearance is 0 to 1,000 mm, and a name is 1 to 100 characters. A home
+  has at most 100 rooms and 300 openings, a move 500 items, and an item 10 parts.
