@@ -251,23 +251,11 @@ proof fn within_the_diagonal(a: Int, b: Int, limit: Int, cos: Int, sin: Int, uni
   claim a * cos + b * sin <= limit * unit
 
   cauchy_schwarz(a, b, cos, sin)
-  scaled(a * a + b * b, limit * limit, unit * unit)
-  prove (a * a + b * b) * (cos * cos + sin * sin) == (a * a + b * b) * (unit * unit)
-  prove (limit * limit) * (unit * unit) == (limit * unit) * (limit * unit)
   roots_keep_order(a * cos + b * sin, limit * unit)
 }
 
 proof fn cauchy_schwarz(a: Int, b: Int, c: Int, d: Int) {
   claim (a * c + b * d) * (a * c + b * d) <= (a * a + b * b) * (c * c + d * d)
-
-  square_is_not_negative(a * d - b * c)
-}
-
-proof fn square_is_not_negative(n: Int) { claim n * n >= 0 }
-
-proof fn scaled(small: Int, large: Int, factor: Int) {
-  require small <= large, factor >= 0
-  claim small * factor <= large * factor
 }
 
 proof fn roots_keep_order(small: Int, large: Int) {

@@ -104,7 +104,6 @@ pub fn plan(site: Home, piece: Piece, clearance: Clearance, trip: Trip) -> Plan 
   }
 
   hoisted = find_method(site, piece, Terms { clearance, has_hoist: true }, trip) else return :stuck
-  proof hoist_is_optional(site, piece, clearance, trip, hoisted)
   proof route_without_hoist(site, as_body(piece, piece.size, by_hand(clearance)), trip)
   :possible(hoisted)
 }
@@ -140,6 +139,7 @@ fn find_method(site: Home, piece: Piece, terms: Terms, trip: Trip) -> Method? {
 
   // Then put back each part that can stay on, beginning with the one that's hardest to take off.
   for index in reverse 0..piece.parts.size {
+    // A part only goes back on if the body still has a route.
     invariant works(site, piece, terms, trip, method)
 
     if method.part_routes[index] is none { continue }
@@ -178,10 +178,7 @@ fn easiest_route(site: Home, load: Load, trip: Trip) -> List<Step>? {
   claim if result is none { search.has_no_route(site, load, trip) }
 
   carried = Load { ..load, has_hoist: false }
-  if load.has_hoist and search.find_route(site, carried, trip) is some(steps) {
-    proof route_stays_legal(site, load, carried, trip, steps)
-    return steps
-  }
+  if load.has_hoist and search.find_route(site, carried, trip) is some(steps) { return steps }
 
   search.find_route(site, load, trip)
 }

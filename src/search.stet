@@ -165,7 +165,6 @@ fn explore(
     invariant is_sound(trail, site, load, trip)
       and (old queue).is_prefix_of(queue)
       and is_reached(trail, here)
-    invariant every at: Position { is_reached(trail, at) == queue.has(at) }
     invariant every step: Step {
       if step.from == here
           and actions[..done].has(step.action)

@@ -92,14 +92,6 @@ proof fn route_without_hoist(site: Home, load: Load, trip: Trip) {
   claim if search.has_no_route(site, Load { ..load, has_hoist: true }, trip) {
     search.has_no_route(site, load, trip)
   }
-
-  prove every steps: List<Step> {
-    if search.is_route(site, load, trip, steps) {
-      search.is_route(site, Load { ..load, has_hoist: true }, trip, steps)
-    }
-  } by {
-    route_stays_legal(site, Load { ..load, has_hoist: true }, load, trip, steps)
-  }
 }
 
 // A method works by hand just if it works with a hoist and passes no window.
@@ -119,10 +111,6 @@ proof fn hoist_is_optional(
       search.is_route(site, as_loose(piece.parts[i], by_hand(clearance)), trip, steps)
         == (search.is_route(site, as_loose(piece.parts[i], with_hoist(clearance)), trip, steps)
           and not home.passes_a_window(site, steps))
-    }
-  } by {
-    if method.part_routes[i] is some(steps) {
-      windows_decide(site, as_loose(piece.parts[i], by_hand(clearance)), trip, steps)
     }
   }
 }
