@@ -65,6 +65,30 @@ pub spec fn uses_a_window(site: Home, method: Method) -> Bool {
   }
 }
 
+// A route passes a window only if its load has no way without one.
+pub spec fn is_carried_if_possible(site: Home, load: Load, trip: Trip, steps: [Step]) -> Bool {
+  if home.passes_a_window(site, steps) {
+    search.has_no_route(site, Load { ..load, has_hoist: false }, trip)
+  } else {
+    true
+  }
+}
+
+pub spec fn hoists_only_what_it_must(
+  site: Home,
+  piece: Piece,
+  terms: Terms,
+  trip: Trip,
+  method: Method,
+) -> Bool {
+  is_carried_if_possible(site, as_body(piece, method.body, terms), trip, method.route)
+    and every i in 0..min(piece.parts.size, method.part_routes.size) {
+      if method.part_routes[i] is some(route) {
+        is_carried_if_possible(site, as_loose(piece.parts[i], terms), trip, route)
+      }
+    }
+}
+
 // ## The code
 
 pub fn Method.is_dismantled(self) -> Bool { @part_routes.any(route => route is not none) }
@@ -96,6 +120,14 @@ pub fn plan(site: Home, piece: Piece, clearance: Clearance, trip: Trip) -> Plan 
     }
   }
 
+  // A piece that's hoisted stays intact if it can, and whatever can be carried is still carried.
+  claim if result is :possible(method) and uses_a_window(site, method) {
+    hoists_only_what_it_must(site, piece, with_hoist(clearance), trip, method)
+      and if any route in method.part_routes { route is not none } {
+        search.has_no_route(site, as_body(piece, piece.size, with_hoist(clearance)), trip)
+      }
+  }
+
   standing = Terms { clearance: 0, has_hoist: false }.body(piece, piece.size)
   if not site.holds(standing, trip.spot) { return :too_big_for_room }
   if find_method(site, piece, Terms { clearance, has_hoist: false }, trip) is some(carried) {
@@ -118,6 +150,7 @@ fn Terms.loose(self, part: Part) -> Load {
 
 fn find_method(site: Home, piece: Piece, terms: Terms, trip: Trip) -> Method? {
   claim if result is some(method) { works(site, piece, terms, trip, method) }
+  claim if result is some(method) { hoists_only_what_it_must(site, piece, terms, trip, method) }
   claim if result is some(method) and method.is_dismantled() {
     search.has_no_route(site, as_body(piece, piece.size, terms), trip)
   }
@@ -141,6 +174,7 @@ fn find_method(site: Home, piece: Piece, terms: Terms, trip: Trip) -> Method? {
   for index in reverse 0..piece.parts.size {
     // A part only goes back on if the body still has a route.
     invariant works(site, piece, terms, trip, method)
+    invariant hoists_only_what_it_must(site, piece, terms, trip, method)
 
     if method.part_routes[index] is none { continue }
     var fewer = method.part_routes
@@ -163,6 +197,7 @@ fn try_method(
     method.part_routes == part_routes
       and furniture.is_left(piece, is_off(part_routes), method.body)
       and search.is_route(site, as_body(piece, method.body, terms), trip, method.route)
+      and is_carried_if_possible(site, as_body(piece, method.body, terms), trip, method.route)
   }
 
   claim if result is none { body_is_stuck(site, piece, terms, trip, part_routes) }
@@ -175,6 +210,7 @@ fn try_method(
 // Even with a hoist at hand, whatever can be carried is carried.
 fn easiest_route(site: Home, load: Load, trip: Trip) -> List<Step>? {
   claim if result is some(steps) { search.is_route(site, load, trip, steps) }
+  claim if result is some(steps) { is_carried_if_possible(site, load, trip, steps) }
   claim if result is none { search.has_no_route(site, load, trip) }
 
   carried = Load { ..load, has_hoist: false }
