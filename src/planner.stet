@@ -89,6 +89,38 @@ pub spec fn hoists_only_what_it_must(
     }
 }
 
+// This part could only stay on if a later one, which `part_routes` leaves on, came off instead.
+pub spec fn has_to_come_off(
+  site: Home,
+  piece: Piece,
+  terms: Terms,
+  trip: Trip,
+  part_routes: [List<Step>?],
+  index: Int,
+) -> Bool {
+  0 <= index < piece.parts.size and part_routes.size == piece.parts.size and every other: Method {
+    if works(site, piece, terms, trip, other) and other.part_routes[index] is none {
+      any later in index + 1..piece.parts.size {
+        other.part_routes[later] is not none and part_routes[later] is none
+      }
+    }
+  }
+}
+
+pub spec fn removes_only_what_it_must(
+  site: Home,
+  piece: Piece,
+  terms: Terms,
+  trip: Trip,
+  method: Method,
+) -> Bool {
+  every index, route in method.part_routes {
+    if route is not none {
+      has_to_come_off(site, piece, terms, trip, method.part_routes, index)
+    }
+  }
+}
+
 // ## The code
 
 pub fn Method.is_dismantled(self) -> Bool { @part_routes.any(route => route is not none) }
@@ -128,6 +160,12 @@ pub fn plan(site: Home, piece: Piece, clearance: Clearance, trip: Trip) -> Plan 
       }
   }
 
+  // No part comes off that could stay on, unless keeping it would call for a hoist.
+  claim if result is :possible(method) {
+    terms = Terms { clearance, has_hoist: uses_a_window(site, method) }
+    removes_only_what_it_must(site, piece, terms, trip, method)
+  }
+
   standing = Terms { clearance: 0, has_hoist: false }.body(piece, piece.size)
   if not site.holds(standing, trip.spot) { return :too_big_for_room }
   if find_method(site, piece, Terms { clearance, has_hoist: false }, trip) is some(carried) {
@@ -151,6 +189,7 @@ fn Terms.loose(self, part: Part) -> Load {
 fn find_method(site: Home, piece: Piece, terms: Terms, trip: Trip) -> Method? {
   claim if result is some(method) { works(site, piece, terms, trip, method) }
   claim if result is some(method) { hoists_only_what_it_must(site, piece, terms, trip, method) }
+  claim if result is some(method) { removes_only_what_it_must(site, piece, terms, trip, method) }
   claim if result is some(method) and method.is_dismantled() {
     search.has_no_route(site, as_body(piece, piece.size, terms), trip)
   }
@@ -175,11 +214,22 @@ fn find_method(site: Home, piece: Piece, terms: Terms, trip: Trip) -> Method? {
     // A part only goes back on if the body still has a route.
     invariant works(site, piece, terms, trip, method)
     invariant hoists_only_what_it_must(site, piece, terms, trip, method)
+    invariant every earlier in 0..index { method.part_routes[earlier] == tried[earlier] }
+    invariant every done in index..piece.parts.size {
+      if method.part_routes[done] is not none {
+        has_to_come_off(site, piece, terms, trip, method.part_routes, done)
+      }
+    }
 
     if method.part_routes[index] is none { continue }
     var fewer = method.part_routes
     fewer[index] = none
-    if try_method(site, piece, terms, trip, fewer) is some(simpler) { method = simpler }
+    spec attempt = fewer
+    if try_method(site, piece, terms, trip, fewer) is some(simpler) {
+      method = simpler
+    } else {
+      proof it_cannot_stay_on(site, piece, terms, trip, method.part_routes, attempt, index)
+    }
   }
 
   method

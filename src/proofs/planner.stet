@@ -48,6 +48,12 @@ proof fn route_stays_legal(site: Home, easy: Load, hard: Load, trip: Trip, steps
   }
 }
 
+spec fn takes_off_no_more(method: Method, part_routes: [List<Step>?]) -> Bool {
+  method.part_routes.size == part_routes.size and every i in 0..part_routes.size {
+    if method.part_routes[i] is not none { part_routes[i] is not none }
+  }
+}
+
 // If the body is stuck with every part off that has a route, it's stuck with any other choice.
 proof fn smallest_body_decides(
   site: Home,
@@ -65,8 +71,25 @@ proof fn smallest_body_decides(
 
   claim nothing_works(site, piece, terms, trip)
 
+  fewer_parts_are_no_help(site, piece, terms, trip, part_routes)
+}
+
+// If the body is stuck with these parts off, it's stuck with only some of them off.
+proof fn fewer_parts_are_no_help(
+  site: Home,
+  piece: Piece,
+  terms: Terms,
+  trip: Trip,
+  part_routes: [List<Step>?],
+) {
+  require body_is_stuck(site, piece, terms, trip, part_routes)
+  claim every method: Method {
+    if takes_off_no_more(method, part_routes) { not works(site, piece, terms, trip, method) }
+  }
+
   prove every method: Method, body: Dimensions {
-    if works(site, piece, terms, trip, method)
+    if takes_off_no_more(method, part_routes)
+        and works(site, piece, terms, trip, method)
         and furniture.is_left(piece, is_off(part_routes), body) {
       search.is_route(site, as_body(piece, body, terms), trip, method.route)
     }
@@ -84,6 +107,36 @@ proof fn smallest_body_decides(
       trip,
       method.route,
     )
+  }
+}
+
+// `fewer` is `part_routes` with one part put back, while each earlier part is off if it can be.
+proof fn it_cannot_stay_on(
+  site: Home,
+  piece: Piece,
+  terms: Terms,
+  trip: Trip,
+  part_routes: [List<Step>?],
+  fewer: [List<Step>?],
+  index: Int,
+) {
+  require 0 <= index < piece.parts.size, part_routes.size == piece.parts.size
+  require body_is_stuck(site, piece, terms, trip, fewer)
+  require every i in 0..piece.parts.size {
+    if i != index { fewer[i] == part_routes[i] }
+  }
+
+  require every i in 0..index {
+    if part_routes[i] is none {
+      search.has_no_route(site, as_loose(piece.parts[i], terms), trip)
+    }
+  }
+
+  claim has_to_come_off(site, piece, terms, trip, part_routes, index)
+
+  fewer_parts_are_no_help(site, piece, terms, trip, fewer)
+  prove every other: Method {
+    if works(site, piece, terms, trip, other) { not takes_off_no_more(other, fewer) }
   }
 }
 
