@@ -22,9 +22,37 @@ pub data Listing is Json {
   to: Spot? = none,
 }
 
+// ## The rules, for claims
+
+spec fn is_sound_part(item: Listing, index: Size) -> Bool {
+  part = item.parts.get(index) else return false
+  part.size.width <= item.size.width
+    and part.size.depth <= item.size.depth
+    and part.size.height <= item.size.height
+    and every earlier in 0..index { item.parts[earlier].name != part.name }
+}
+
+pub spec fn is_sound(item: Listing) -> Bool {
+  (every index in 0..item.parts.size { is_sound_part(item, index) })
+    and item.parts.sum(part => part.saves.width) < item.size.width
+    and item.parts.sum(part => part.saves.depth) < item.size.depth
+    and item.parts.sum(part => part.saves.height) < item.size.height
+}
+
+pub spec fn describes(item: Listing, piece: Piece) -> Bool {
+  piece.size == item.size and piece.keep_upright == item.keep_upright and piece.parts == item.parts
+}
+
+// ## The code
+
 // Fails with 400 if the parts couldn't belong to the piece.
 pub fn Listing.to_piece(self) -> Piece {
+  claim succeeds == is_sound(self)
+  claim if succeeds { describes(self, result) }
+
   for index, part in @parts {
+    invariant every earlier in 0..index { is_sound_part(self, earlier) }
+
     if @parts[..index].any(earlier => earlier.name == part.name) {
       fail survey.used_twice("parts[{index}].name")
     }

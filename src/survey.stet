@@ -41,10 +41,77 @@ pub type OpeningList = List<SurveyedOpening>
 
 pub data Survey is Json { rooms: RoomList, openings: OpeningList }
 
+// ## The rules, for claims
+
+pub spec fn has_room(survey: Survey, name: Str) -> Bool {
+  any room in survey.rooms { room.name == name }
+}
+
+// Its name is its own, so there's no doubt where an opening leads or where an item stands.
+spec fn is_sound_room(survey: Survey, index: Size) -> Bool {
+  index < survey.rooms.size
+    and survey.rooms[index].name != truck
+    and every earlier in 0..index { survey.rooms[earlier].name != survey.rooms[index].name }
+}
+
+spec fn is_sound_opening(survey: Survey, index: Size) -> Bool {
+  opening = survey.openings.get(index) else return false
+  opening.from != opening.to
+    and (opening.from == truck or has_room(survey, opening.from))
+    and (opening.to == truck or has_room(survey, opening.to))
+    and every earlier in 0..index { survey.openings[earlier].name != opening.name }
+}
+
+pub spec fn is_sound(survey: Survey) -> Bool {
+  (every index in 0..survey.rooms.size { is_sound_room(survey, index) })
+    and (every index in 0..survey.openings.size { is_sound_opening(survey, index) })
+}
+
+pub spec fn is_called(rooms: [Room], place: Place, name: Str) -> Bool {
+  :room(index) = place else return name == truck
+  index < rooms.size and rooms[index].name == name
+}
+
+spec fn is_same_room(surveyed: SurveyedRoom, room: Room) -> Bool {
+  room.name == surveyed.name
+    and room.space.east_west == surveyed.east_west
+    and room.space.north_south == surveyed.north_south
+    and room.space.height == surveyed.height
+}
+
+spec fn is_same_opening(rooms: [Room], surveyed: SurveyedOpening, opening: Opening) -> Bool {
+  opening.name == surveyed.name
+    and opening.kind == surveyed.kind
+    and is_called(rooms, opening.from, surveyed.from)
+    and is_called(rooms, opening.to, surveyed.to)
+    and opening.gap.travel == surveyed.travel
+    and opening.gap.width == surveyed.width
+    and opening.gap.height == surveyed.height
+}
+
+// The home has every room and opening just as it was measured, and no others.
+pub spec fn describes(survey: Survey, site: Home) -> Bool {
+  site.rooms.size == survey.rooms.size
+    and site.openings.size == survey.openings.size
+    and (every i, room in site.rooms { is_same_room(survey.rooms[i], room) })
+    and every i, opening in site.openings {
+      is_same_opening(site.rooms, survey.openings[i], opening)
+    }
+}
+
+// ## The code
+
 // Fails with 400 if a name is ambiguous, or an opening doesn't join two of the survey's places.
 pub fn Survey.to_home(self) -> Home {
+  claim succeeds == is_sound(self)
+  claim if succeeds { describes(self, result) }
+
   var site = Home { rooms: [], openings: [] }
   for index, room in @rooms {
+    invariant site.rooms.size == index and site.openings.is_empty()
+    invariant every i in 0..index { is_same_room(@rooms[i], site.rooms[i]) }
+    invariant every i in 0..index { is_sound_room(self, i) }
+
     field = "rooms[{index}].name"
     if room.name == truck {
       fail error.with_field(error.bad_request("can't be truck"), field)
@@ -56,6 +123,10 @@ pub fn Survey.to_home(self) -> Home {
   }
 
   for index, opening in @openings {
+    invariant site.openings.size == index
+    invariant every i in 0..index { is_same_opening(site.rooms, @openings[i], site.openings[i]) }
+    invariant every i in 0..index { is_sound_opening(self, i) }
+
     field = "openings[{index}]"
     if site.openings.any(earlier => earlier.name == opening.name) {
       fail used_twice("{field}.name")
@@ -79,6 +150,9 @@ pub fn used_twice(field: Str) -> error.Error {
 }
 
 pub fn find_room(site: Home, name: Str) -> Place? {
+  claim (result is none) == every room in site.rooms { room.name != name }
+  claim if result is some(place) { place is :room(_) and is_called(site.rooms, place, name) }
+
   :room(try site.rooms.find_where(room => room.name == name))
 }
 
