@@ -3,7 +3,7 @@ import json { Json }
 import ./geometry { Axis, Clearance, Dimension, Dimensions, Pose }
 import ./home { Home, Opening, Place, Step }
 import ./listing { Listing }
-import ./planner { Plan }
+import ./planner { Method }
 import ./search { Leg }
 import ./survey
 import ./verdicts { Verdict }
@@ -37,17 +37,16 @@ pub data Pass {
 }
 
 pub fn for_leg(site: Home, item: Listing, clearance: Clearance, leg: Leg) -> Directions {
-  trip = verdicts.trip_for(site, item, leg) else return Directions { verdict: :unplaced }
-  plan = planner.plan(site, item.to_piece(), clearance, trip)
+  answer = verdicts.answer(site, item, clearance, leg)
+  method = answer.method else return Directions { verdict: answer.verdict }
   Directions {
-    verdict: verdicts.verdict(site, plan),
-    remove: verdicts.parts_to_remove(item, plan),
-    loads: load_routes(site, item, plan),
+    verdict: answer.verdict,
+    remove: answer.remove,
+    loads: load_routes(site, item, method),
   }
 }
 
-fn load_routes(site: Home, item: Listing, plan: Plan) -> List<LoadRoute> {
-  :possible(method) = plan else return []
+fn load_routes(site: Home, item: Listing, method: Method) -> List<LoadRoute> {
   var loads: List<LoadRoute> = [load_route(site, item.name, method.body, method.route)]
   for index, part in item.parts {
     if method.part_routes[index] is some(route) {

@@ -4,7 +4,6 @@ import ./geometry { Clearance }
 import ./home { Home }
 import ./items { Item }
 import ./listing { Listing }
-import ./planner
 import ./search { Leg }
 import ./verdicts { Verdict }
 
@@ -33,9 +32,8 @@ pub fn make(old_home: Home, new_home: Home, listed: [Item], clearance: Clearance
 }
 
 fn outcome(site: Home, item: Listing, clearance: Clearance, leg: Leg) -> Outcome {
-  trip = verdicts.trip_for(site, item, leg) else return Outcome { verdict: :unplaced }
-  plan = planner.plan(site, item.to_piece(), clearance, trip)
-  Outcome { verdict: verdicts.verdict(site, plan), remove: verdicts.parts_to_remove(item, plan) }
+  answer = verdicts.answer(site, item, clearance, leg)
+  Outcome { verdict: answer.verdict, remove: answer.remove }
 }
 
 fn totals(all: [Verdict]) -> Totals {

@@ -1,9 +1,10 @@
 // Plans each leg of a listed item's move, and sums up the plan in a word.
 import json { Json }
-import ./geometry { Pose }
+import ./furniture { Part, Piece }
+import ./geometry { Clearance, Pose }
 import ./home { Home, Position }
 import ./listing { Listing, Spot }
-import ./planner { Plan }
+import ./planner { Method, Plan, Terms }
 import ./search { Leg, Trip }
 import ./survey
 
@@ -19,8 +20,103 @@ pub type Verdict =
 
 pub Verdict is Json
 
+// `remove` names the parts that come off. There's a method unless the item can't make the trip.
+pub data Answer { verdict: Verdict, remove: List<Text> = [], method: Method? = none }
+
+// ## The rules, for claims
+
+// The least work that gets the piece there. This looks at every possible route, and at no plan.
+pub spec fn least_work(site: Home, piece: Piece, clearance: Clearance, trip: Trip) -> Verdict {
+  (by_hand, with_hoist) = (planner.by_hand(clearance), planner.with_hoist(clearance))
+  if not home.may_be_at(site, planner.as_body(piece, piece.size, planner.by_hand(0)), trip.spot) {
+    :too_big_for_room
+  } else if not search.has_no_route(site, planner.as_body(piece, piece.size, by_hand), trip) {
+    :carry
+  } else if not planner.nothing_works(site, piece, by_hand, trip) {
+    :dismantle
+  } else if not search.has_no_route(site, planner.as_body(piece, piece.size, with_hoist), trip) {
+    :hoist
+  } else if not planner.nothing_works(site, piece, with_hoist, trip) {
+    :dismantle_and_hoist
+  } else {
+    :stuck
+  }
+}
+
+pub spec fn spot_for(item: Listing, leg: Leg) -> Spot? {
+  if leg is :way_out { item.from } else { item.to }
+}
+
+// The piece stands upright in the room of that name, with its width running as it was listed.
+pub spec fn stands_at(site: Home, spot: Spot, at: Position) -> Bool {
+  along = if spot.width_runs is :east_west { at.pose.east_west } else { at.pose.north_south }
+  at.place is :room(_)
+    and survey.is_called(site.rooms, at.place, spot.room)
+    and at.pose.vertical == :height
+    and along == :width
+}
+
+// The indexes of the parts that come off, among the first `count`.
+pub spec fn parts_off(method: Method, count: Int) -> [Int] {
+  range_list(0, count).filter(index => method.part_routes.get(index) is some(some(_)))
+}
+
+spec fn names_parts_off(names: [Text], parts: [Part], method: Method, count: Int) -> Bool {
+  off = parts_off(method, count)
+  names.size == off.size
+    and every i, index in off { 0 <= index < parts.size and names[i] == parts[index].name }
+}
+
+// The method does the work that the verdict calls for, and no more.
+pub spec fn settles(
+  answer: Answer,
+  site: Home,
+  piece: Piece,
+  clearance: Clearance,
+  trip: Trip,
+) -> Bool {
+  if answer.verdict != least_work(site, piece, clearance, trip) { return false }
+  method = answer.method
+    else return answer.verdict is :stuck | :too_big_for_room and answer.remove.is_empty()
+  terms = Terms { clearance, has_hoist: answer.verdict is :hoist | :dismantle_and_hoist }
+  answer.verdict is not :stuck | :too_big_for_room
+    and planner.works(site, piece, terms, trip, method)
+    and planner.uses_a_window(site, method) == terms.has_hoist
+    and planner.hoists_only_what_it_must(site, piece, terms, trip, method)
+    and planner.removes_only_what_it_must(site, piece, terms, trip, method)
+    and names_parts_off(answer.remove, piece.parts, method, piece.parts.size)
+}
+
+pub spec fn is_right(
+  answer: Answer,
+  site: Home,
+  item: Listing,
+  clearance: Clearance,
+  leg: Leg,
+) -> Bool {
+  spot = spot_for(item, leg)
+    else return answer.verdict is :unplaced and answer.remove.is_empty() and answer.method is none
+  any piece: Piece, trip: Trip {
+    listing.describes(item, piece)
+      and trip.leg == leg
+      and stands_at(site, spot, trip.spot)
+      and settles(answer, site, piece, clearance, trip)
+  }
+}
+
+// ## The code
+
+// Both the crew's routes and the office's report come from this.
+pub fn answer(site: Home, item: Listing, clearance: Clearance, leg: Leg) -> Answer {
+  claim if listing.is_sound(item) { succeeds }
+  claim if succeeds { is_right(result, site, item, clearance, leg) }
+
+  trip = trip_for(site, item, leg) else return Answer { verdict: :unplaced }
+  settle(site, item.to_piece(), clearance, trip)
+}
+
 // Returns none if the item has no room in this leg's home.
-pub fn trip_for(site: Home, item: Listing, leg: Leg) -> Trip? {
+fn trip_for(site: Home, item: Listing, leg: Leg) -> Trip? {
   spot: Spot = match leg {
     :way_out => item.from
     :way_in => try item.to
@@ -30,7 +126,16 @@ pub fn trip_for(site: Home, item: Listing, leg: Leg) -> Trip? {
   Trip { leg, spot: Position { place, pose: Pose.upright(spot.width_runs) } }
 }
 
-pub fn verdict(site: Home, plan: Plan) -> Verdict {
+fn settle(site: Home, piece: Piece, clearance: Clearance, trip: Trip) -> Answer {
+  claim settles(result, site, piece, clearance, trip)
+
+  plan = planner.plan(site, piece, clearance, trip)
+  word = verdict(site, plan)
+  :possible(method) = take plan else return Answer { verdict: word }
+  Answer { verdict: word, remove: parts_to_remove(piece.parts, method), method }
+}
+
+fn verdict(site: Home, plan: Plan) -> Verdict {
   claim (result is :dismantle | :dismantle_and_hoist)
     == (plan is :possible(method) and any route in method.part_routes { route is not none })
   claim (result is :hoist | :dismantle_and_hoist)
@@ -53,10 +158,13 @@ table work_needed(is_dismantled: Bool, needs_hoist: Bool) -> Verdict {
   true  | true  => :dismantle_and_hoist
 }
 
-pub fn parts_to_remove(item: Listing, plan: Plan) -> List<Text> {
+fn parts_to_remove(parts: [Part], method: Method) -> List<Text> {
+  claim names_parts_off(result, parts, method, parts.size)
+
   var names = List<Text>()
-  :possible(method) = plan else return names
-  for index, part in item.parts {
+  for index, part in parts {
+    invariant names_parts_off(names, parts, method, index)
+
     if method.part_routes[index] is not none { names.push(part.name) }
   }
 
