@@ -5,7 +5,7 @@ import ./home { Home }
 import ./items { Item }
 import ./listing { Listing }
 import ./search { Leg }
-import ./verdicts { Verdict }
+import ./verdicts { Answer, Verdict }
 
 pub data Report is Json { clearance: Int, old_home: Totals, new_home: Totals, items: List<Line> }
 
@@ -15,7 +15,67 @@ pub data Outcome { verdict: Verdict, remove: List<Text> = [] }
 // Counts of items. One that's both dismantled and hoisted is counted under each.
 pub data Totals { carry: Int, dismantle: Int, hoist: Int, no_way: Int, unplaced: Int }
 
+// ## The rules, for claims
+
+spec fn sums_up(
+  outcome: Outcome,
+  site: Home,
+  item: Listing,
+  clearance: Clearance,
+  leg: Leg,
+) -> Bool {
+  any answer: Answer {
+    verdicts.is_right(answer, site, item, clearance, leg)
+      and outcome.verdict == answer.verdict
+      and outcome.remove == answer.remove
+  }
+}
+
+spec fn is_line_for(
+  line: Line,
+  old_home: Home,
+  new_home: Home,
+  item: Item,
+  clearance: Clearance,
+) -> Bool {
+  line.id == item.id
+    and line.name == item.listing.name
+    and sums_up(line.way_out, old_home, item.listing, clearance, :way_out)
+    and sums_up(line.way_in, new_home, item.listing, clearance, :way_in)
+}
+
+spec fn are_totals_of(totals: Totals, all: [Verdict]) -> Bool {
+  both = all.count_of(:dismantle_and_hoist)
+  totals.carry == all.count_of(:carry)
+    and totals.dismantle == all.count_of(:dismantle) + both
+    and totals.hoist == all.count_of(:hoist) + both
+    and totals.no_way == all.count_of(:stuck) + all.count_of(:too_big_for_room)
+    and totals.unplaced == all.count_of(:unplaced)
+}
+
+// Every item has its line, and is counted under its own heading for each home.
+pub spec fn is_right(
+  report: Report,
+  old_home: Home,
+  new_home: Home,
+  listed: [Item],
+  clearance: Clearance,
+) -> Bool {
+  report.clearance == clearance
+    and report.items.size == listed.size
+    and (every i, line in report.items {
+      is_line_for(line, old_home, new_home, listed[i], clearance)
+    })
+    and are_totals_of(report.old_home, report.items.map(line => line.way_out.verdict))
+    and are_totals_of(report.new_home, report.items.map(line => line.way_in.verdict))
+}
+
+// ## The code
+
 pub fn make(old_home: Home, new_home: Home, listed: [Item], clearance: Clearance) -> Report {
+  claim if every item in listed { listing.is_sound(item.listing) } { succeeds }
+  claim if succeeds { is_right(result, old_home, new_home, listed, clearance) }
+
   lines = listed.map(item => Line {
     id: item.id,
     name: item.listing.name,
@@ -32,11 +92,15 @@ pub fn make(old_home: Home, new_home: Home, listed: [Item], clearance: Clearance
 }
 
 fn outcome(site: Home, item: Listing, clearance: Clearance, leg: Leg) -> Outcome {
+  claim if succeeds { sums_up(result, site, item, clearance, leg) }
+
   answer = verdicts.answer(site, item, clearance, leg)
   Outcome { verdict: answer.verdict, remove: answer.remove }
 }
 
 fn totals(all: [Verdict]) -> Totals {
+  claim are_totals_of(result, all)
+
   // No item drops out of the totals.
   claim result.carry + result.dismantle + result.hoist + result.no_way + result.unplaced
     == all.size + all.count(verdict => verdict is :dismantle_and_hoist)
