@@ -6,7 +6,9 @@ import ./listing { Listing }
 import ./planner { Method }
 import ./search { Leg }
 import ./survey
-import ./verdicts { Verdict }
+import ./verdicts { Answer, Verdict }
+
+part proofs/directions
 
 // `loads` has the piece itself, or what's left of it, and then each part that's in `remove`.
 pub data Directions is Json {
@@ -36,19 +38,171 @@ pub data Pass {
   say: Text,
 }
 
-pub fn for_leg(site: Home, item: Listing, clearance: Clearance, leg: Leg) -> Directions {
-  answer = verdicts.answer(site, item, clearance, leg)
-  method = answer.method else return Directions { verdict: answer.verdict }
-  Directions {
-    verdict: answer.verdict,
-    remove: answer.remove,
-    loads: load_routes(site, item, method),
+// ## The rules, for claims
+
+spec fn is_held(held: Held, pose: Pose) -> Bool {
+  held.east_west == pose.east_west
+    and held.north_south == pose.north_south
+    and held.vertical == pose.vertical
+}
+
+spec fn word_for(dimension: Dimension) -> [u8] {
+  match dimension {
+    :width => "width"
+    :depth => "depth"
+    :height => "height"
   }
 }
 
+// A piece is on its back when its depth points up, and on its end when its width does.
+spec fn way_up(held: Held) -> [u8] {
+  match held.vertical {
+    :width => "on its end"
+    :depth => "on its back"
+    :height => "upright"
+  }
+}
+
+spec fn turn_sentence(room: [u8], about: Axis, held: Held) -> [u8] {
+  motion = if about is :vertical {
+    "swing it a quarter turn".bytes
+  } else {
+    "tip it until it's ".bytes + way_up(held)
+  }
+
+  "In ".bytes
+    + room
+    + ", "
+    + motion
+    + ", with its "
+    + word_for(held.east_west)
+    + " running east-west."
+}
+
+spec fn pass_sentence(opening: Opening, to: [u8], held: Held) -> [u8] {
+  verb = if opening.kind is :window { "Hoist it ".bytes } else { "Carry it ".bytes }
+  across = if opening.gap.travel is :east_west { held.north_south } else { held.east_west }
+  verb
+    + way_up(held)
+    + " through "
+    + opening.name
+    + " to "
+    + to
+    + ", with its "
+    + word_for(across)
+    + " across the opening."
+}
+
+spec fn tells_turn(turn: Turn, site: Home, step: Step, about: Axis) -> Bool {
+  survey.is_called(site.rooms, step.to.place, turn.room)
+    and turn.about == about
+    and is_held(turn.held, step.to.pose)
+    and turn.say == turn_sentence(turn.room, turn.about, turn.held)
+}
+
+spec fn tells_pass(pass: Pass, site: Home, step: Step, opening: Opening, size: Dimensions) -> Bool {
+  across: Axis = if opening.gap.travel is :east_west { :north_south } else { :east_west }
+  pass.through == opening.name
+    and survey.is_called(site.rooms, step.from.place, pass.from)
+    and survey.is_called(site.rooms, step.to.place, pass.to)
+    and is_held(pass.held, step.to.pose)
+    and pass.spare_width == opening.gap.width - geometry.length_along(size, step.to.pose, across)
+    and pass.spare_height
+      == opening.gap.height - geometry.length_along(size, step.to.pose, :vertical)
+    and pass.say == pass_sentence(opening, pass.to, pass.held)
+}
+
+spec fn tells_step(instruction: Instruction, site: Home, step: Step, size: Dimensions) -> Bool {
+  match step.action {
+    :turn(axis) => instruction is :turn(turn) and tells_turn(turn, site, step, axis)
+    :pass(index) => instruction is :pass(pass)
+      and index < site.openings.size
+      and tells_pass(pass, site, step, site.openings[index], size)
+  }
+}
+
+spec fn tells_route(
+  load: LoadRoute,
+  site: Home,
+  name: Str,
+  size: Dimensions,
+  route: [Step],
+) -> Bool {
+  load.name == name
+    and load.size == size
+    and load.steps.size == route.size
+    and every i, step in route { tells_step(load.steps[i], site, step, size) }
+}
+
+// The body comes first, and then each part that comes off, among the first `count`.
+spec fn tells_method(
+  loads: [LoadRoute],
+  site: Home,
+  item: Listing,
+  method: Method,
+  count: Int,
+) -> Bool {
+  off = verdicts.parts_off(method, count)
+  loads.size == 1 + off.size
+    and tells_route(loads[0], site, item.name, method.body, method.route)
+    and every i, index in off {
+      item.parts.get(index) is some(part)
+        and method.part_routes.get(index) is some(some(route))
+        and tells_route(loads[1 + i], site, part.name, part.size, route)
+    }
+}
+
+pub spec fn are_right(
+  directions: Directions,
+  site: Home,
+  item: Listing,
+  clearance: Clearance,
+  leg: Leg,
+) -> Bool {
+  any answer: Answer {
+    verdicts.is_right(answer, site, item, clearance, leg)
+      and directions.verdict == answer.verdict
+      and directions.remove == answer.remove
+      and match answer.method {
+        some(method) => tells_method(directions.loads, site, item, method, item.parts.size)
+        none => directions.loads.is_empty()
+      }
+  }
+}
+
+spec fn has_spare(load: LoadRoute, clearance: Int) -> Bool {
+  every step in load.steps {
+    if step is :pass(pass) {
+      pass.spare_width >= clearance and pass.spare_height >= clearance
+    }
+  }
+}
+
+// ## The code
+
+pub fn for_leg(site: Home, item: Listing, clearance: Clearance, leg: Leg) -> Directions {
+  claim if listing.is_sound(item) { succeeds }
+  claim if succeeds { are_right(result, site, item, clearance, leg) }
+
+  // No crew is told to use an opening that leaves less than the clearance.
+  claim if succeeds {
+    every load in result.loads { has_spare(load, clearance) }
+  }
+
+  answer = verdicts.answer(site, item, clearance, leg)
+  method = answer.method else return Directions { verdict: answer.verdict }
+  loads = load_routes(site, item, method)
+  proof every_load_has_spare(loads, site, item, method, clearance)
+  Directions { verdict: answer.verdict, remove: answer.remove, loads }
+}
+
 fn load_routes(site: Home, item: Listing, method: Method) -> List<LoadRoute> {
+  claim tells_method(result, site, item, method, item.parts.size)
+
   var loads: List<LoadRoute> = [load_route(site, item.name, method.body, method.route)]
   for index, part in item.parts {
+    invariant tells_method(loads, site, item, method, index)
+
     if method.part_routes[index] is some(route) {
       loads.push(load_route(site, part.name, part.size, route))
     }
@@ -58,6 +212,8 @@ fn load_routes(site: Home, item: Listing, method: Method) -> List<LoadRoute> {
 }
 
 fn load_route(site: Home, name: Str, size: Dimensions, route: [Step]) -> LoadRoute {
+  claim tells_route(result, site, name, size, route)
+
   steps = route.map(step => match step.action {
     :turn(axis) => Instruction.turn(describe_turn(site, step, axis))
     :pass(index) => Instruction.pass(describe_pass(site, step, site.openings[index], size))
@@ -67,6 +223,8 @@ fn load_route(site: Home, name: Str, size: Dimensions, route: [Step]) -> LoadRou
 }
 
 fn describe_turn(site: Home, step: Step, about: Axis) -> Turn {
+  claim tells_turn(result, site, step, about)
+
   (room, pose) = (place_name(site, step.to.place), step.to.pose)
   motion = if about is :vertical {
     "swing it a quarter turn"
@@ -79,6 +237,8 @@ fn describe_turn(site: Home, step: Step, about: Axis) -> Turn {
 }
 
 fn describe_pass(site: Home, step: Step, opening: Opening, size: Dimensions) -> Pass {
+  claim tells_pass(result, site, step, opening, size)
+
   (to, pose) = (place_name(site, step.to.place), step.to.pose)
   across = pose.across(opening.gap.travel)
   verb = if opening.kind is :window { "Hoist" } else { "Carry" }
@@ -108,4 +268,18 @@ fn place_name(site: Home, place: Place) -> Str {
     :truck => survey.truck
     :room(index) => site.rooms[index].name
   }
+}
+
+// ## The harm that those rules are there to prevent
+// A crew may hear nothing but the sentence, so no two ways to do a step may sound the same.
+
+pub proof fn a_turn_is_unmistakable(room: Str, from: Pose, about: Axis, other: Axis) {
+  require about != other
+  claim turn_sentence(room, about, held(from.turned(about)))
+    != turn_sentence(room, other, held(from.turned(other)))
+}
+
+pub proof fn a_pass_is_unmistakable(opening: Opening, to: Str, pose: Pose, other: Pose) {
+  require pose != other
+  claim pass_sentence(opening, to, held(pose)) != pass_sentence(opening, to, held(other))
 }

@@ -1,0 +1,41 @@
+// Why the spare lengths that a crew is told are never under the clearance.
+part of directions
+
+import ../furniture
+
+proof fn a_walk_has_spare(told: LoadRoute, site: Home, name: Str, load: home.Load, route: [Step]) {
+  require tells_route(told, site, name, load.size, route), search.is_walk(site, load, route)
+  claim has_spare(told, load.clearance)
+}
+
+proof fn every_load_has_spare(
+  loads: [LoadRoute],
+  site: Home,
+  item: Listing,
+  method: Method,
+  clearance: Clearance,
+) {
+  require tells_method(loads, site, item, method, item.parts.size)
+  claim every piece: furniture.Piece, terms: planner.Terms, trip: search.Trip {
+    if piece.parts == item.parts
+        and terms.clearance == clearance
+        and planner.works(site, piece, terms, trip, method) {
+      every load in loads { has_spare(load, clearance) }
+    }
+  } by {
+    a_walk_has_spare(
+      loads[0],
+      site,
+      item.name,
+      planner.as_body(piece, method.body, terms),
+      method.route,
+    )
+    prove every i in 1..loads.size { has_spare(loads[i], clearance) } by {
+      index = verdicts.parts_off(method, item.parts.size)[i - 1]
+      part = item.parts[index]
+      if method.part_routes[index] is some(route) {
+        a_walk_has_spare(loads[i], site, part.name, planner.as_loose(part, terms), route)
+      }
+    }
+  }
+}
