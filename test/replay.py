@@ -2,7 +2,8 @@
 """Follows the routes that the built program gives for random homes, as a crew would.
 
 It knows only the JSON that went in and came out, so it covers what the proofs leave out: saving
-the measurements, reading them back, and writing down each step.
+the measurements, reading them back, and writing the replies. A plain model says which verdict is
+due, which parts have to come off, and how short each route can be.
 """
 import math
 import random
@@ -10,12 +11,17 @@ import sys
 from collections import Counter
 
 sys.dont_write_bytecode = True
+import model
 from service import call, running
 
 rng = random.Random(1)
 DIRECTIONS = ["east_west", "north_south"]
 DIMENSIONS = ["width", "depth", "height"]
 SPANS = {"east_west": "east_west", "north_south": "north_south", "vertical": "height"}
+ENDS = {"way_out": "from", "way_in": "to"}
+HEADINGS = {"carry": ["carry"], "dismantle": ["dismantle", "dismantle_and_hoist"],
+            "hoist": ["hoist", "dismantle_and_hoist"], "no_way": ["stuck", "too_big_for_room"],
+            "unplaced": ["unplaced"]}
 
 
 def length(least, most):
@@ -43,9 +49,23 @@ def random_item():
     return {"name": "piece", "size": size, "keep_upright": rng.random() < 0.2, "parts": parts, **spots}
 
 
+def tighten(home, clearance, items, end):
+    """Makes some of the home's lengths an exact fit for an item, or a millimeter either side of one."""
+    for room in home["rooms"]:
+        here = [item for item in items if item.get(end, {}).get("room") == room["name"]]
+        if here:
+            item, axis = rng.choice(here), rng.choice(list(SPANS))
+            needed = item["size"][standing(item[end])[1][axis]]
+            room[SPANS[axis]] = needed + rng.choice([0, clearance]) + rng.choice([-1, 0, 1])
+    for opening in home["openings"]:
+        item = rng.choice(items)
+        size = model.body(item, [part for part in item["parts"] if rng.random() < 0.5])
+        opening["width"] = min(size.values()) + clearance + rng.choice([-1, 0, 1])
+
+
 def standing(spot):
-    level = ["width", "depth"] if spot["width_runs"] == "east_west" else ["depth", "width"]
-    return spot["room"], dict(zip(SPANS, level + ["height"]))
+    place, held = model.standing(spot)
+    return place, dict(zip(SPANS, held))
 
 
 def follow(home, clearance, load, place, held, keep_upright):
@@ -80,43 +100,60 @@ def follow(home, clearance, load, place, held, keep_upright):
 
 
 def check_leg(home, clearance, item, leg, directions):
-    if directions["verdict"] in ["stuck", "too_big_for_room"]:
-        assert directions["loads"] == directions["remove"] == []
+    spot = item.get(ENDS[leg])
+    verdict, removed, routes = model.answer(home, clearance, item, spot)
+    assert directions["verdict"] == verdict, (directions, verdict, home, clearance, item)
+    assert directions["remove"] == [part["name"] for part in removed]
+    if not routes:
+        assert directions["loads"] == []
         return
 
-    removed = [part for part in item["parts"] if part["name"] in directions["remove"]]
-    body = {side: item["size"][side] - sum(part["saves"].get(side, 0) for part in removed) for side in DIMENSIONS}
-    expected = [(item["name"], body)] + [(part["name"], part["size"]) for part in removed]
+    expected = [(item["name"], model.body(item, removed))] + [(part["name"], part["size"]) for part in removed]
     assert [(load["name"], load["size"]) for load in directions["loads"]] == expected
 
     needs_hoist = False
     for index, load in enumerate(directions["loads"]):
-        start = standing(item["from"]) if leg == "way_out" else ("truck", load["steps"][0]["held"])
+        start = standing(spot) if leg == "way_out" else ("truck", load["steps"][0]["held"])
         place, held, was_hoisted = follow(home, clearance, load, *start, item["keep_upright"] and index == 0)
-        assert place == "truck" if leg == "way_out" else (place, held) == standing(item["to"])
+        assert place == "truck" if leg == "way_out" else (place, held) == standing(spot)
+        assert (was_hoisted, len(load["steps"])) == routes[index]
         needs_hoist |= was_hoisted
     work = ["dismantle"] * bool(removed) + ["hoist"] * needs_hoist
     assert directions["verdict"] == ("_and_".join(work) or "carry")
 
 
+def check_move(clearance, homes, items):
+    """Returns how often each verdict was given."""
+    move = "/moves/%d" % call("POST", "/moves", {"name": "random", "clearance": clearance})["id"]
+    call("PUT", f"{move}/homes/old", homes["way_out"])
+    call("PUT", f"{move}/homes/new", homes["way_in"])
+    for item in items:
+        call("POST", f"{move}/items", item)
+
+    report = call("GET", f"{move}/report")
+    for item, line in zip(items, report["items"], strict=True):
+        routes = call("GET", f"{move}/items/{line['id']}/routes")
+        for leg, home in homes.items():
+            assert line[leg] == {key: routes[leg][key] for key in ["verdict", "remove"]}
+            check_leg(home, clearance, item, leg, routes[leg])
+
+    for leg, totals in [("way_out", report["old_home"]), ("way_in", report["new_home"])]:
+        assert totals == {heading: sum(line[leg]["verdict"] in counted for line in report["items"])
+                          for heading, counted in HEADINGS.items()}
+    return Counter(line[leg]["verdict"] for line in report["items"] for leg in homes)
+
+
 with running():
     verdicts = Counter()
-    for _ in range(25):
+    for is_tight in [False] * 25 + [True] * 25:
         clearance = rng.choice([0, 20, 50])
-        move = "/moves/%d" % call("POST", "/moves", {"name": "random", "clearance": clearance})["id"]
         homes = {"way_out": random_home(), "way_in": random_home()}
-        call("PUT", f"{move}/homes/old", homes["way_out"])
-        call("PUT", f"{move}/homes/new", homes["way_in"])
         items = [random_item() for _ in range(20)]
-        for item in items:
-            call("POST", f"{move}/items", item)
-
-        for item, line in zip(items, call("GET", f"{move}/report")["items"], strict=True):
-            routes = call("GET", f"{move}/items/{line['id']}/routes")
+        if is_tight:
+            del rng.choice(items)["to"]
             for leg, home in homes.items():
-                assert line[leg] == {key: routes[leg][key] for key in ["verdict", "remove"]}
-                check_leg(home, clearance, item, leg, routes[leg])
-                verdicts[line[leg]["verdict"]] += 1
+                tighten(home, clearance, items, ENDS[leg])
+        verdicts += check_move(clearance, homes, items)
 
     print(dict(verdicts))
-    assert len(verdicts) == 6, "the random homes should reach every verdict"
+    assert len(verdicts) == 7 and min(verdicts.values()) >= 20, "the random homes should reach every verdict"
