@@ -7,6 +7,7 @@ due, which parts have to come off, and how short each route can be.
 """
 import math
 import random
+import re
 import sys
 from collections import Counter
 
@@ -15,9 +16,11 @@ import model
 from service import call, running
 
 rng = random.Random(1)
+sayings = Counter()
 DIRECTIONS = ["east_west", "north_south"]
 DIMENSIONS = ["width", "depth", "height"]
 SPANS = {"east_west": "east_west", "north_south": "north_south", "vertical": "height"}
+POINTS_UP = {"upright": "height", "on its back": "depth", "on its end": "width"}
 ENDS = {"way_out": "from", "way_in": "to"}
 HEADINGS = {"carry": ["carry"], "dismantle": ["dismantle", "dismantle_and_hoist"],
             "hoist": ["hoist", "dismantle_and_hoist"], "no_way": ["stuck", "too_big_for_room"],
@@ -68,6 +71,30 @@ def standing(spot):
     return place, dict(zip(SPANS, held))
 
 
+def held_as(known):
+    """Two of the axes settle the third."""
+    [axis], [side] = set(SPANS) - set(known), set(DIMENSIONS) - set(known.values())
+    return {**known, axis: side}
+
+
+def understood(say, openings, held):
+    """Returns what a crew would do who heard only this sentence, with the load held as it is now."""
+    if words := re.fullmatch(r"In (.+), (?:swing it a quarter turn|tip it until it's (.+)), "
+                             r"with its (\w+) running east-west\.", say):
+        room, way_up, east_west = words.groups()
+        after = held_as({"east_west": east_west, "vertical": POINTS_UP[way_up] if way_up else held["vertical"]})
+        [about] = [axis for axis in SPANS if after[axis] == held[axis]]
+        assert (about != "vertical") == bool(way_up), say
+        return {"action": "turn", "room": room, "about": about, "held": after}
+
+    verb, way_up, through, to, across = re.fullmatch(
+        r"(Carry|Hoist) it (.+) through (.+) to (.+), with its (\w+) across the opening\.", say).groups()
+    assert (verb == "Hoist") == (openings[through]["kind"] == "window"), say
+    [axis] = [axis for axis in DIRECTIONS if axis != openings[through]["travel"]]
+    after = held_as({axis: across, "vertical": POINTS_UP[way_up]})
+    return {"action": "pass", "through": through, "to": to, "held": after}
+
+
 def follow(home, clearance, load, place, held, keep_upright):
     """Checks each step. Returns where the load ends up, how it's held, and whether it was hoisted."""
     rooms = {room["name"]: room for room in home["rooms"]}
@@ -81,6 +108,9 @@ def follow(home, clearance, load, place, held, keep_upright):
 
     check_position()
     for step in load["steps"]:
+        heard = understood(step["say"], openings, held)
+        assert heard == {key: step[key] for key in heard}, step
+        sayings[step["action"], step.get("about"), *step["held"].values()] += 1
         if step["action"] == "turn":
             first, second = [axis for axis in SPANS if axis != step["about"]]
             assert step["room"] == place and step["held"] == {**held, first: held[second], second: held[first]}
@@ -157,3 +187,4 @@ with running():
 
     print(dict(verdicts))
     assert len(verdicts) == 7 and min(verdicts.values()) >= 20, "the random homes should reach every verdict"
+    assert len(sayings) == 6 * 4, "they should reach each pose by a pass, and by a turn about each axis"
