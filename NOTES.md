@@ -41,3 +41,4 @@
 - Deleting a move deletes its surveys and items. The admin's account can't be deleted.
 - A length is 1 to 100,000 mm, a clearance is 0 to 1,000 mm, and a name is 1 to 100 characters. A home
   has at most 100 rooms and 300 openings, a move 500 items, and an item 10 parts.
+- A name can't have a NUL character, which Postgres can't store. It gets 400.

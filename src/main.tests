@@ -5,6 +5,15 @@ import tasks
 import server/db { Schema }
 import server/scenarios { Reply, TestClient, anonymous, as_user, kill, start }
 import server/test_db
+import ./directions
+import ./furniture { Name }
+import ./geometry { Clearance, Dimensions, Direction }
+import ./homes { Which }
+import ./items { Item }
+import ./listing { Listing, Spot }
+import ./report
+import ./samples
+import ./survey { Survey }
 
 with scenarios
 
@@ -388,4 +397,160 @@ test "strangers read nothing, and what's saved outlasts a restart" {
       expect reply.status() == 200 and reply.body == before[index]
     }
   })
+}
+
+// ## Against a plain record of what was sent
+// The answers are proved for the measurements that a request reads. These tests cover the rest:
+// that it reads just what was last accepted for that move.
+
+type Customer = okafor | lindqvist
+type House = flat | widened_flat | cottage
+
+data Thing {
+  is_tall: Bool,
+  keep_upright: Bool,
+  has_legs: Bool,
+  is_in_corridor: Bool,
+  from_runs: Direction,
+  to_runs: Direction?,
+}
+
+type Change =
+  | set_clearance(is_strict: Bool)
+  | survey(Which, House)
+  | add(Thing)
+  | replace_oldest(Thing)
+  | delete_oldest
+
+type Changes = List<(Customer, Change)> where it.size <= 10
+
+data Record { clearance: Clearance, old_home: Survey, new_home: Survey, items: List<Item> }
+
+fn House.survey(self) -> Survey {
+  json.decode<Survey>(match self {
+    :flat => copy flat
+    :widened_flat => flat.replace("920", "1200").replace("corridor", "parlor")
+    :cottage => copy cottage
+  })
+}
+
+fn Thing.listing(self) -> Listing {
+  Listing {
+    name: if @is_tall { "fridge" } else { "sofa" },
+    size: if @is_tall {
+      Dimensions { width: 600, depth: 650, height: 1_950 }
+    } else {
+      samples.sofa
+    },
+    keep_upright: @keep_upright,
+    parts: if @has_legs { [samples.legs()] } else { [] },
+    from: Spot {
+      room: if @is_in_corridor { "corridor" } else { "lounge" },
+      width_runs: @from_runs,
+    },
+    to: @to_runs.map(width_runs => Spot { room: "parlor", width_runs }),
+  }
+}
+
+fn Record.has_rooms_for(self, listed: Listing) -> Bool {
+  @old_home.rooms.any(room => room.name == listed.from.room)
+    and (listed.to is none or @new_home.rooms.any(room => room.name == listed.to?.room))
+}
+
+// Sends the change, and keeps it only if the server should have accepted it.
+fn Record.send(edit self, move: Str, change: Change) {
+  var next = self
+  (reply, accepted, refused) = match change {
+    :set_clearance(is_strict) => {
+      next.clearance = if is_strict { 21 } else { 20 }
+      (office().put(move, new_move.replace("20", "{next.clearance}")), 200, 0)
+    }
+    :survey(which, house) => {
+      if which is :old { next.old_home = house.survey() } else { next.new_home = house.survey() }
+      (office().put("{move}/homes/{which.name}", json.encode(house.survey())), 204, 409)
+    }
+    :add(thing) => {
+      added = office().post("{move}/items", json.encode(thing.listing()))
+      id = if added.status() == 201 { added.int_at("id") } else { 0 }
+      next.items.push(Item { id, listing: thing.listing() })
+      (added, 201, 400)
+    }
+    :replace_oldest(thing) => {
+      edit oldest = next.items.get(0) else return
+      oldest.listing = thing.listing()
+      (office().put("{move}/items/{oldest.id}", json.encode(oldest.listing)), 204, 400)
+    }
+    :delete_oldest => {
+      if next.items.is_empty() { return }
+      (office().delete("{move}/items/{next.items.remove(0).id}"), 204, 0)
+    }
+  }
+
+  is_sound = next.items.all(item => next.has_rooms_for(item.listing))
+  expect reply.status() == if is_sound { accepted } else { refused }
+  if is_sound { self = next }
+}
+
+fn Record.compare_with(self, move: Str) {
+  expect office().get("{move}/homes/old").body == json.encode(@old_home)
+  expect office().get("{move}/homes/new").body == json.encode(@new_home)
+  (old_home, new_home) = (@old_home.to_home(), @new_home.to_home())
+  expect office().get("{move}/report").body
+    == json.encode(report.make(old_home, new_home, @items, @clearance))
+  for item in @items {
+    path = "{move}/items/{item.id}"
+    expect office().get(path).body == "\{\"id\":{item.id}," + json.encode(item.listing)[1..]
+    routes = office().get("{path}/routes")
+    expect routes.json_at("way_out")
+      == json.encode(directions.for_leg(old_home, item.listing, @clearance, :way_out))
+    expect routes.json_at("way_in")
+      == json.encode(directions.for_leg(new_home, item.listing, @clearance, :way_in))
+  }
+}
+
+test "after any changes, two moves each answer from their own latest measurements" (
+  changes: Changes,
+) {
+  set_time_limit(120s)
+  with_server(() => {
+    paths = [surveyed_move(), surveyed_move()]
+    var records = List.filled(2, Record {
+      clearance: 20,
+      old_home: House.flat.survey(),
+      new_home: House.cottage.survey(),
+      items: [],
+    })
+
+    for (customer, change) in changes {
+      records[Int(customer)].send(paths[Int(customer)], change)
+      for index, record in records { record.compare_with(paths[index]) }
+    }
+  })
+}
+
+// Postgres can't store a NUL, so a name that has one is refused. Any other comes back as it was
+// sent.
+fn check_name(name: Str) {
+  with_server(() => {
+    (move, quoted) = (surveyed_move(), json.quote(name))
+    statuses = [
+      office().put("{move}/homes/new", cottage.replace(`"porch"`, quoted)).status(),
+      office().post("{move}/items", sofa.replace(`"legs"`, quoted)).status(),
+    ]
+    (saved, answers) = (office().get("{move}/homes/new"), office().get("{move}/report"))
+    if name.contains("\x00") {
+      expect statuses == [400, 400]
+      expect saved.body == one_line(cottage) and answers.int_at("items.size") == 0
+    } else {
+      expect statuses == [204, 201]
+      expect saved.text_at("openings.0.name") == name
+      expect answers.text_at("items.0.way_in.remove.0") == name
+    }
+  })
+}
+
+test "a name is never changed by being saved" (name: Name) { check_name(name) }
+
+test "a name may look like SQL or JSON, but can't have a NUL" {
+  check_name(each("\x00", "NULL", `a"b\,{}'`, " "))
 }
