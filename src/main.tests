@@ -1,4 +1,5 @@
 // These tests run the real server beside an empty database, on a simulated network and clock.
+import error
 import json
 import keys { FakeKeys }
 import tasks
@@ -553,4 +554,76 @@ test "a name is never changed by being saved" (name: Name) { check_name(name) }
 
 test "a name may look like SQL or JSON, but can't have a NUL" {
   check_name(each("\x00", "NULL", `a"b\,{}'`, " "))
+}
+
+// ## Callers at the same time
+
+test "a crew that reads during a new survey gets the old answer or the new, and never a mix" {
+  set_time_limit(120s)
+  with_server(() => {
+    (move, ann, bo) = (surveyed_move(), hire("ann", "surveyor"), hire("bo", "crew"))
+    _ = ann.post("{move}/items", sofa)
+    paths = ["/homes/old", "/items/1/routes", "/report"]
+    before = paths.map(path => bo.get("{move}{path}").body)
+
+    // Its rooms don't go with the last survey's openings, nor its openings with those rooms.
+    narrowed = flat.replace("corridor", "passage").replace("920", "600")
+    replies = simulate(only: [], () => tasks.map_index(paths.size + 1, i => {
+      if i < paths.size {
+        bo.get("{move}{paths[i]}")
+      } else {
+        ann.put("{move}/homes/old", narrowed)
+      }
+    }))
+
+    expect replies[paths.size].status() == 204
+    for i, path in paths {
+      after = bo.get("{move}{path}").body
+      expect after != before[i]
+      expect replies[i].body == before[i] or replies[i].body == after
+    }
+  })
+}
+
+test "however an item races a survey that drops its room, just one of them is saved" {
+  set_time_limit(120s)
+  with_server(() => {
+    (move, ann) = (surveyed_move(), hire("ann", "surveyor"))
+    statuses = simulate(only: [], () => tasks.map_index(2, i => {
+      if i == 0 { return ann.post("{move}/items", sofa).status() }
+      office().put("{move}/homes/new", flat).status()
+    }))
+
+    expect statuses == [201, 409] or statuses == [400, 204]
+    expect office().get("{move}/report").int_at("items.size")
+      == if statuses[0] == 201 { 1 } else { 0 }
+  })
+}
+
+test "a survey is saved whole or not at all, whatever fails" {
+  set_time_limit(120s)
+  with_server(() => {
+    move = surveyed_move()
+    reply = simulate(() => office().put("{move}/homes/new", flat))
+    saved = office().get("{move}/homes/new").body
+    expect saved == one_line(flat) or (saved == one_line(cottage) and reply.end is not :status(204))
+  })
+}
+
+// The planner panics on an item whose room is missing, so it counts on these keys.
+test "the database itself keeps the rooms that an item needs" {
+  with_server(() => {
+    move = surveyed_move()
+    _ = office().post("{move}/items", sofa)
+    with Db = test_db.of_scene() {
+      db.transaction(tx => tx.execute("delete from room where name = 'corridor'"))
+      for name in ["lounge", "parlor"] {
+        expect db.transaction(
+          tx => tx.execute("delete from room where name = {name}")
+        ) fails error.Error { .. }
+      }
+    }
+
+    expect test_db.rows("select name from room").size == 2
+  })
 }
