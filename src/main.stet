@@ -18,6 +18,11 @@ import ./moves
 import ./plans
 
 fn add_routes(edit router: http.Router<Text>) {
+  // Only the health check is open to someone who hasn't signed in.
+  claim before http.Router.adds(_, route, _) {
+    route.entry is :credential | :staff or route.text == "GET /healthz"
+  }
+
   accounts.add_routes(edit router)
   moves.add_routes(edit router)
   homes.add_routes(edit router)

@@ -3,7 +3,9 @@ import error
 import json
 import keys { FakeKeys }
 import tasks
+import server/access_test
 import server/db { Schema }
+import server/request_search
 import server/scenarios { Reply, TestClient, anonymous, as_user, kill, start }
 import server/test_db
 import ./directions
@@ -626,4 +628,45 @@ test "the database itself keeps the rooms that an item needs" {
 
     expect test_db.rows("select name from room").size == 2
   })
+}
+
+// ## Every route
+// These find the routes by themselves, so they also cover any that are added later.
+
+fn set_up_staff(name: Str) -> access_test.Customer {
+  (surveyor, crew) = (hire("{name} surveyor", "surveyor"), hire("{name} crew", "crew"))
+  (move, house) = (surveyed_move(), flat.replace(`"kind":"door"`, `"kind":"stairs"`))
+
+  // The tests copy these requests, and may not find one for each home, so a crew tries both here.
+  for which in Which.all {
+    expect surveyor.put("{move}/homes/{which.name}", house).status() == 204
+    expect crew.put("{move}/homes/{which.name}", house).status() == 403
+  }
+
+  listed = sofa.replace("parlor", "lounge")
+  item = "{move}/items/{surveyor.post("{move}/items", listed).int_at("id")}"
+  expect surveyor.put(item, listed).status() == 204
+  access_test.Customer {
+    people: [office(), surveyor, crew],
+    never_changes: [
+      ([crew], "select * from room"),
+      ([crew], "select * from opening"),
+      ([crew], "select * from item"),
+      ([crew, surveyor], "select * from move"),
+      ([crew, surveyor], "select id, name, role, token_hash::text from account"),
+    ],
+    refused: [(crew, "POST PUT PATCH DELETE /*"), (crew, "/accounts/*"), (surveyor, "/accounts/*")],
+  }
+}
+
+test "no route lets a crew change anything, or a surveyor change a move or an account" {
+  set_time_limit(5m)
+  access_test.run(with_server, set_up_staff, [:shared("/*")], read_rows: test_db.rows)
+}
+
+type Seed = u8 where it < 8  // Each run takes several seconds.
+
+test "no run of requests gets a 500" (seed: Seed) {
+  set_time_limit(5m)
+  request_search.run(with_server, seed, set_up_staff, requests: 300)
 }
