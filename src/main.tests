@@ -245,6 +245,24 @@ test "an item with a mistake is refused" {
   })
 }
 
+test "a name has 1 to 100 characters and is matched exactly, and a clearance may be 0 to 1,000" {
+  with_server(() => {
+    move = surveyed_move()
+    for (name, status) in [("", 400), ("é", 201), ("é".repeat(100), 201), ("é".repeat(101), 400)] {
+      expect office().post("{move}/items", sofa.replace("sofa", name)).status() == status
+    }
+
+    for near_miss in ["Lounge", "lounge "] {
+      expect office().post("{move}/items", sofa.replace("lounge", near_miss)).status() == 400
+    }
+
+    for clearance in [0, 1_000] {
+      _ = office().put(move, new_move.replace("20", "{clearance}"))
+      expect office().get("{move}/report").int_at("clearance") == clearance
+    }
+  })
+}
+
 test "a new survey can't leave out a room that an item needs" {
   with_server(() => {
     move = surveyed_move()
