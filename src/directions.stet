@@ -201,6 +201,7 @@ fn load_routes(site: Home, item: Listing, method: Method) -> List<LoadRoute> {
 
   var loads: List<LoadRoute> = [load_route(site, item.name, method.body, method.route)]
   for index, part in item.parts {
+    // Each part so far has a load if it comes off.
     invariant tells_method(loads, site, item, method, index)
 
     if method.part_routes[index] is some(route) {

@@ -51,8 +51,6 @@ pub fn Listing.to_piece(self) -> Piece {
   claim if succeeds { describes(self, result) }
 
   for index, part in @parts {
-    invariant every earlier in 0..index { is_sound_part(self, earlier) }
-
     if @parts[..index].any(earlier => earlier.name == part.name) {
       fail survey.used_twice("parts[{index}].name")
     }

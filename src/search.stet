@@ -165,6 +165,8 @@ fn explore(
     invariant is_sound(trail, site, load, trip)
       and (old queue).is_prefix_of(queue)
       and is_reached(trail, here)
+
+    // Each legal action that has been tried leads to a marked position.
     invariant every step: Step {
       if step.from == here
           and actions[..done].has(step.action)

@@ -163,6 +163,7 @@ fn parts_to_remove(parts: [Part], method: Method) -> List<Text> {
 
   var names = List<Text>()
   for index, part in parts {
+    // Each part so far is named if it comes off.
     invariant names_parts_off(names, parts, method, index)
 
     if method.part_routes[index] is not none { names.push(part.name) }

@@ -23,6 +23,7 @@ proof fn every_load_has_spare(
       every load in loads { has_spare(load, clearance) }
     }
   } by {
+    // The body is the first load, and each of the others is a loose part.
     a_walk_has_spare(
       loads[0],
       site,

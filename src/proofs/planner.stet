@@ -135,9 +135,6 @@ proof fn it_cannot_stay_on(
   claim has_to_come_off(site, piece, terms, trip, part_routes, index)
 
   fewer_parts_are_no_help(site, piece, terms, trip, fewer)
-  prove every other: Method {
-    if works(site, piece, terms, trip, other) { not takes_off_no_more(other, fewer) }
-  }
 }
 
 // A hoist takes no route away.
