@@ -87,21 +87,45 @@ A verdict is `carry`, `dismantle`, `hoist`, `dismantle_and_hoist`, `stuck` (ther
 `next`, to send as `?after=`. To retry a write safely, send an `idempotency-key` header.
 
 ## What's proved, and what's tested
-These are proved of every plan that the planner returns, for boxes and quarter turns as above:
+These are proved of the routes and the report, for boxes and quarter turns as above. The proofs run
+from the surveys, items and clearance that a request reads to the reply that its handler returns.
+- The planner gets every room, opening and item just as it was read. The way out uses the old home,
+  and the way in uses the new one.
 - The piece fits each opening and room on its route the way it's held, with the clearance to spare.
 - It's turned only where it clears the walls, floor and ceiling at every angle of the swing.
 - Its route has no gaps, and joins the truck to where it stands. If it has to stay upright, it does.
-- Dismantling is proposed only if no route by doors, halls and stairs exists for the intact piece.
-- A hoist is called for just when a route passes a window, and only if no choice of parts and routes
-  would do without. A piece is `stuck` only if none would do even with a hoist.
-- Each part that comes off has a route of its own, and what's left is smaller by just those parts.
+- The verdict is the least work that would do, in this order: `carry`, `dismantle`, `hoist`,
+  `dismantle_and_hoist`. So dismantling is proposed only if no route by doors, halls and stairs
+  exists for the intact piece, and a hoisted piece stays intact if it can.
+- A piece is `stuck` only if no choice of parts and routes would do, even with a hoist, and is
+  `too_big_for_room` just when it couldn't stand in its room whole, even with no clearance.
+- A hoist is called for just when a route passes a window. Even then, the body and each loose part
+  are carried if they can be.
+- Each part that comes off is named in `remove` and has a route of its own, and what's left is
+  smaller by just those parts. None could stay on, unless that took a hoist that isn't otherwise
+  needed, or a later part came off instead.
+- Each step's names, `held`, `about` and spare lengths are those of the planned step, and its `say`
+  puts them in words. No two ways to hold a piece through an opening get the same sentence, and
+  nor do two turns from the same position.
+- The report has a line for each item that was read, and counts it under the right heading.
+- A request plans from what it has just read, and never from an earlier answer.
 
-These are only tested:
-- That planning always finishes, that routes are the shortest, that no part comes off needlessly,
-  and that nothing is hoisted that could be carried when something else needs the hoist. Tests have
-  examples, and compare thousands of small homes with a plain model.
-- Saving the measurements, handing them to the planner, and writing its plans as JSON. A script
-  replays the built program's answers for a thousand random trips.
-- Roles, refusals of bad input, retries, writes that race, and that answers follow each change.
+It's also proved that every route but `GET /healthz` is only for callers who have signed in, and that
+the checks of a survey's names and openings and of an item's parts refuse just what breaks a rule.
+
+The proofs say nothing about a request that panics or runs out of time, or about what a SQL statement
+does. So these are only tested:
+- That a request reads just what was last saved for its move, and that its reply is written
+  correctly as JSON. A test makes random changes to two moves, and compares the answers after each.
+  A script checks the built program's answers for two thousand random trips against a plain model,
+  and follows each route by its sentences alone.
+- That planning always finishes, and that routes are the shortest. Both are compared with plain
+  models, on thousands of homes.
+- That a survey or an item is checked before it's saved, the limits on sizes, and retries.
+- That a survey is saved whole even if the server fails, and that callers who race never see or
+  save a mixture.
+- Who a token belongs to, and what each role may do. That test finds the routes by itself.
 - The largest move that the limits allow. At its hardest, its report takes about 15 seconds, while
   other requests are still served.
+
+The database checks at each commit that an item's rooms are in the surveys.
