@@ -334,6 +334,28 @@ test "a crew gets the sofa's way out intact, and its way in without its legs" {
   })
 }
 
+test "a bed isn't sent through a gap that its headboard won't pass" {
+  with_server(() => {
+    move = surveyed_move()
+    _ = office().put("{move}/homes/new", cottage.replace("700", "1100"))
+
+    // The headboard reaches the floor, so taking the legs off leaves the bed as tall as it was.
+    _ = office().post(
+      "{move}/items",
+      """
+        \{"name":"bed","size":\{"width":1500,"depth":2000,"height":1200},"parts":[
+        \{"name":"legs","size":\{"width":200,"depth":200,"height":150},"saves":\{"height":150}},
+        \{"name":"headboard","size":\{"width":1500,"depth":60,"height":1200},"saves":\{"depth":60,"height":600}}],
+        "from":\{"room":"lounge","width_runs":"east_west"},"to":\{"room":"parlor","width_runs":"east_west"}}
+        """,
+    )
+    routes = office().get("{move}/items/1/routes")
+    expect routes.json_at("way_in.remove") == `["headboard"]`
+    expect routes.json_at("way_in.loads.0.size") == `{"width":1500,"depth":1940,"height":600}`
+    expect office().get("{move}/report").json_at("items.0.way_in.remove") == `["headboard"]`
+  })
+}
+
 test "routes follow each change to the clearance, the survey and the item" {
   with_server(() => {
     move = surveyed_move()
