@@ -189,6 +189,13 @@ pub fn for_leg(site: Home, item: Listing, clearance: Clearance, leg: Leg) -> Dir
     every load in result.loads { has_spare(load, clearance) }
   }
 
+  // Each part is taken off, or else lies within the box that's checked against the openings.
+  claim if succeeds and result.loads.first() is some(body) {
+    every part in item.parts {
+      result.remove.has(part.name) or geometry.lies_within(part.size, body.size)
+    }
+  }
+
   answer = verdicts.answer(site, item, clearance, leg)
   method = answer.method else return Directions { verdict: answer.verdict }
   loads = load_routes(site, item, method)

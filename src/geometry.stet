@@ -70,6 +70,10 @@ pub spec fn space_along(space: Extent, axis: Axis) -> Int {
   }
 }
 
+pub spec fn lies_within(inner: Dimensions, outer: Dimensions) -> Bool {
+  inner.width <= outer.width and inner.depth <= outer.depth and inner.height <= outer.height
+}
+
 pub spec fn fits_inside(size: Dimensions, pose: Pose, space: Extent, clearance: Int) -> Bool {
   space.east_west - length_along(size, pose, :east_west) >= clearance
     and space.north_south - length_along(size, pose, :north_south) >= clearance
