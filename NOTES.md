@@ -15,7 +15,7 @@
 
 ## Rules that must always hold
 1. A crew is never sent through an opening, or into a room, that the piece doesn't fit the way it's
-   held, with the move's clearance to spare.
+   held, with the move's clearance to spare. That goes for each part that's still on it, too.
 2. A piece is only turned or tipped where there's room for the whole swing.
 3. A route has no gaps. It joins the truck to the piece as it stands in its room.
 4. Nobody is told to dismantle a piece that could be carried intact.

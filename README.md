@@ -65,7 +65,8 @@ Every length is in whole millimeters. Pick one of the home's walls to call north
   `keep_upright` if it mustn't be tipped. `to` can be left out until the new home is surveyed.
 - **A part** has its own box, measured as it sits on the piece, and what taking it off `saves`.
   Savings add up, so list things that only help together, such as four legs or two doors, as one
-  part. List first the parts that are easiest to take off.
+  part. What's left is never taken to be smaller than a part that's still on it. List first the parts
+  that are easiest to take off.
 
 ## Routes
 Send a token as `Authorization: Bearer …`. A `crew` reads, a `surveyor` also measures, and the
@@ -101,9 +102,9 @@ from the surveys, items and clearance that a request reads to the reply that its
   `too_big_for_room` just when it couldn't stand in its room whole, even with no clearance.
 - A hoist is called for just when a route passes a window. Even then, the body and each loose part
   are carried if they can be.
-- Each part that comes off is named in `remove` and has a route of its own, and what's left is
-  smaller by just those parts. None could stay on, unless that took a hoist that isn't otherwise
-  needed, or a later part came off instead.
+- Each part that comes off is named in `remove` and has a route of its own. None could stay on,
+  unless that took a hoist that isn't otherwise needed, or a later part came off instead.
+- What's left is smaller by just what those parts save, but never smaller than a part that stays on.
 - Each step's names, `held`, `about` and spare lengths are those of the planned step, and its `say`
   puts them in words. No two ways to hold a piece through an opening get the same sentence, and
   nor do two turns from the same position.

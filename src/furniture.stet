@@ -15,7 +15,7 @@ pub data Part is Json { name: Name, size: Dimensions, saves: Savings }
 
 // The parts are in the order that the crew would rather take them off.
 pub data Piece { size: Dimensions, keep_upright: Bool, parts: List<Part> }
-  where leaves_a_body(size, parts)
+  where leaves_a_body(size, parts) and parts.all(part => size.encloses(part.size))
 
 pub fn leaves_a_body(size: Dimensions, parts: [Part]) -> Bool {
   parts.sum(part => i128(part.saves.width)) < size.width
@@ -42,12 +42,21 @@ pub spec fn saved(parts: [Part], is_off: [Bool], count: Int) -> Saved {
   }
 }
 
-pub spec fn is_left(piece: Piece, is_off: [Bool], body: Dimensions) -> Bool {
+// The box is short of the piece by no more than what's saved, and no part that stays on sticks out.
+pub spec fn holds_the_rest(piece: Piece, is_off: [Bool], box: Dimensions) -> Bool {
   total = saved(piece.parts, is_off, piece.parts.size)
   is_off.size == piece.parts.size
-    and body.width + total.width == piece.size.width
-    and body.depth + total.depth == piece.size.depth
-    and body.height + total.height == piece.size.height
+    and box.width + total.width >= piece.size.width
+    and box.depth + total.depth >= piece.size.depth
+    and box.height + total.height >= piece.size.height
+    and every i, part in piece.parts { is_off[i] or geometry.lies_within(part.size, box) }
+}
+
+// The body is the smallest such box.
+pub spec fn is_left(piece: Piece, is_off: [Bool], body: Dimensions) -> Bool {
+  holds_the_rest(piece, is_off, body) and every box: Dimensions {
+    if holds_the_rest(piece, is_off, box) { geometry.lies_within(body, box) }
+  }
 }
 
 // ## The code
@@ -70,7 +79,13 @@ pub fn Piece.without(self, is_off: [Bool]) -> Dimensions {
     }
   }
 
-  Dimensions { width, depth, height }
+  // Taking a bed's legs off saves nothing while a headboard that reaches the floor is still on.
+  var body = Dimensions { width, depth, height }
+  for index, part in @parts {
+    if not is_off[index] { body = body.enclosing(part.size) }
+  }
+
+  body
 }
 
 pub proof fn more_parts_save_more(parts: [Part], fewer: [Bool], more: [Bool], count: Int) {

@@ -7,6 +7,20 @@ test "the savings of the parts that are off add up" {
   expect piece.without([false, true, true]) == Dimensions { ..sofa, width: 1_600 }
 }
 
+test "a piece is never smaller than a part that's still on it" {
+  frame = Part {
+    name: "frame",
+    size: Dimensions { width: 1_800, depth: 880, height: 720 },
+    saves: Savings {},
+  }
+
+  cover = Part { name: "cover", size: sofa, saves: Savings { width: 200, depth: 40, height: 60 } }
+  piece = Piece { size: sofa, keep_upright: false, parts: [cover, frame] }
+  expect piece.without([true, false]) == frame.size
+  expect piece.without([false, true]) == sofa
+  expect piece.without([true, true]) == Dimensions { width: 1_700, depth: 860, height: 690 }
+}
+
 test "the parts can't be all of a piece" {
   expect leaves_a_body(Dimensions { ..sofa, width: 301 }, [arm("left"), arm("right")])
   expect not leaves_a_body(Dimensions { ..sofa, width: 300 }, [arm("left"), arm("right")])

@@ -161,6 +161,21 @@ pub fn Dimensions.length(self, dimension: Dimension) -> Millimeters {
   }
 }
 
+pub fn Dimensions.encloses(self, inner: Dimensions) -> Bool {
+  claim result == lies_within(inner, self)
+
+  inner.width <= @width and inner.depth <= @depth and inner.height <= @height
+}
+
+// The smallest box that encloses both.
+pub fn Dimensions.enclosing(self, other: Dimensions) -> Dimensions {
+  Dimensions {
+    width: max(@width, other.width),
+    depth: max(@depth, other.depth),
+    height: max(@height, other.height),
+  }
+}
+
 pub fn Dimensions.held(self, pose: Pose) -> Extent {
   Extent {
     east_west: @length(pose.east_west),

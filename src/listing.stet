@@ -55,9 +55,7 @@ pub fn Listing.to_piece(self) -> Piece {
       fail survey.used_twice("parts[{index}].name")
     }
 
-    if part.size.width > @size.width
-        or part.size.depth > @size.depth
-        or part.size.height > @size.height {
+    if not @size.encloses(part.size) {
       fail error.with_field(
         error.bad_request("can't be larger than the piece"),
         "parts[{index}].size",

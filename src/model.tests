@@ -91,6 +91,13 @@ pub fn answer(site: Home, piece: Piece, clearance: Int, trip: Trip) -> Answer? {
         if fewest_steps(site, loose, part.size, trip) is none { parts_get_there = false }
       }
 
+      for index, part in piece.parts {
+        if is_off[index] { continue }
+        body.width = max(body.width, part.size.width)
+        body.depth = max(body.depth, part.size.depth)
+        body.height = max(body.height, part.size.height)
+      }
+
       rules = Rules { ..loose, keep_upright: piece.keep_upright }
       best = fewest_steps(site, Rules { ..rules, has_hoist: false }, body, trip)
         else fewest_steps(site, rules, body, trip)

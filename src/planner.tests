@@ -51,7 +51,11 @@ test "two parts come off if neither is enough" {
 test "a part that can't get out by itself is no help" {
   shell = Part { name: "shell", size: sofa, saves: Savings { height: 300 } }
   expect removed(studio(700), sofa_with([shell])) is none
-  expect removed(studio(700), sofa_with([shell, legs()])) == [false, true]
+
+  // It can stay on while the legs come off, but only if it's then within the door.
+  expect removed(studio(700), sofa_with([shell, legs()])) is none
+  low_shell = Part { ..shell, size: Dimensions { ..sofa, height: 680 } }
+  expect removed(studio(700), sofa_with([legs(), low_shell])) == [true, false]
 }
 
 test "a loose part may be tipped, though its piece has to stay upright" {

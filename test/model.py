@@ -64,7 +64,9 @@ def easiest(home, clearance, spot, size, keep_upright, may_hoist):
 
 
 def body(item, removed):
-    return {side: item["size"][side] - sum(part["saves"].get(side, 0) for part in removed) for side in DIMENSIONS}
+    kept = [part for part in item["parts"] if part not in removed]
+    return {side: max([item["size"][side] - sum(part["saves"].get(side, 0) for part in removed)]
+                      + [part["size"][side] for part in kept]) for side in DIMENSIONS}
 
 
 def answer(home, clearance, item, spot):
