@@ -6,7 +6,7 @@ import tasks
 import server/access_test
 import server/db { Schema }
 import server/request_search
-import server/scenarios { Reply, TestClient, anonymous, as_user, kill, start }
+import server/scenarios { Reply, TestClient, anonymous, as_user, kill, start, wait }
 import server/test_db
 import ./directions
 import ./furniture { Name }
@@ -71,6 +71,23 @@ test "someone who has left can't read the moves" {
     expect office().delete("/accounts/2").status() == 204
     expect bo.get("/moves").status() == 401
     expect office().delete("/accounts/1").status() == 409
+  })
+}
+
+test "someone who has left can't get a new token by a request that they began earlier" {
+  with_server(() => {
+    (leaver, colleague) = (hire("di", "office"), hire("ed", "office"))
+    statuses = tasks.map_index(2, i => {
+      if i == 0 {
+        return leaver.with_slow_body(2s).post("/accounts/3/token", "\{}").status()
+      }
+
+      wait(1s)
+      office().delete("/accounts/2").status()
+    })
+
+    expect statuses == [401, 204]
+    expect colleague.get("/accounts").status() == 200
   })
 }
 
