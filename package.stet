@@ -8,3 +8,6 @@ limits src/main.stet
   // One file says which rows a statement can reach. Plain SQL can reach any.
   only src/access may use server/tables
   nobody may use db.unchecked
+
+  // These callers go by a token that was looked up before the request's transaction began.
+  nobody may use http.Staff.admit, verbs.HasRole.admit

@@ -687,6 +687,46 @@ test "the database itself keeps the rooms that an item needs" {
   })
 }
 
+// Ends the token of account 2.
+type Ending = new_token | deleted_account
+
+fn Ending.send(self) -> Reply {
+  match self {
+    :new_token => office().post("/accounts/2/token", "")
+    :deleted_account => office().delete("/accounts/2")
+  }
+}
+
+test "no write is saved once its token has ended, even if it began before that" {
+  set_time_limit(120s)
+  (method, path, body, status) = each([
+    ("POST", "/accounts", `{"name":"fay","role":"office"}`, 201),
+    ("POST", "/accounts/3/token", `{}`, 201),
+    ("DELETE", "/accounts/3", `{}`, 204),
+    ("POST", "/moves", new_move, 201),
+    ("PUT", "/moves/1", new_move, 200),
+    ("DELETE", "/moves/1", `{}`, 204),
+    ("PUT", "/moves/1/homes/old", flat, 204),
+    ("POST", "/moves/1/items", sofa, 201),
+    ("PUT", "/moves/1/items/1", sofa, 204),
+    ("DELETE", "/moves/1/items/1", `{}`, 204),
+  ])
+
+  ending = each(Ending.all)
+  with_server(() => {
+    (leaver, stayer) = (hire("di", "office"), hire("ed", "office"))
+    _ = office().post("{surveyed_move()}/items", sofa)
+    replies = tasks.map_index(2, i => {
+      if i == 0 { return leaver.with_slow_body(2s).call(method, path, body) }
+      wait(1s)
+      ending.send()
+    })
+
+    expect replies[0].status() == 401 and replies[1].status() < 300
+    expect stayer.with_slow_body(2s).call(method, path, body).status() == status
+  })
+}
+
 // ## Every route
 // These find the routes by themselves, so they also cover any that are added later.
 
