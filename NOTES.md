@@ -22,6 +22,8 @@
 5. Nobody is quoted for a hoist, or told that a piece can't be moved, if there's a way without.
 6. A part that comes off isn't left behind. It has a route of its own.
 7. Routes and reports always follow the latest measurements, and crews can't change those.
+8. A token that has been replaced, or whose account has been deleted, changes nothing more, even by
+   a request that had already begun.
 
 ## Other rules
 - The service is one company's. Everyone who is signed in can read every move.

@@ -126,6 +126,7 @@ does. So these are only tested:
 - That a survey is saved whole even if the server fails, and that callers who race never see or
   save a mixture.
 - Who a token belongs to, and what each role may do. That test finds the routes by itself.
+- That a token stops working when it's ended, even for a write that's under way.
 - The largest move that the limits allow. At its hardest, its report takes about 15 seconds, while
   other requests are still served.
 

@@ -1,10 +1,12 @@
 // Who is calling, and which rows they may reach. A statement takes each table from one of these
 // functions, and each asks for a caller in the right role, so a handler can't forget the check.
 
+import error
 import json { Json }
 import keys
 import sql { Row }
 import server/auth
+import server/db { Tx }
 import server/http { SignedIn, Staff }
 import server/row_ids
 import server/tables
@@ -17,29 +19,67 @@ pub type Role = crew | surveyor | office
 pub Role is Json
 pub Role is Row
 
-pub type Employee = SignedIn<Text>
-pub type Surveyor = verbs.HasRole<Text, 1>  // or the office, which outranks them
-pub type Office = Staff<Text>
-
 // The first migration adds this account, which is the office's.
-pub const admin_id: Str = "1"
+pub const admin_id = 1
+
+// Who signed in, and by which stored token. There's no hash for ADMIN_TOKEN, which is a setting.
+pub type Bearer { account_id: Int, token_hash: [u8; 32]? }
+
+fn Bearer.account(self) -> Text { "{@account_id}" }
 
 data TokenOwner is Row { id: Int, role: Role }
 
-// The admin's token is a setting. Every other is stored, as its hash.
-pub fn sign_in(request: http.SignInRequest, admin_token: keys.Key) -> auth.SignIn<Text> {
+pub fn sign_in(request: http.SignInRequest, admin_token: keys.Key) -> auth.SignIn<Bearer> {
   proof = auth.verify_key("ADMIN_TOKEN", request.bearer(), admin_token) catch e {
     return auth.key_unavailable(e)
   }
 
   if proof is not none {
-    return auth.by_proof_lookup(proof, _ => :found(copy admin_id, Int(Role.office)))
+    admin = Bearer { account_id: admin_id, token_hash: none }
+    return auth.by_proof_lookup_with_id(proof, _ => :found(admin, Int(Role.office)), Bearer.account)
   }
 
-  auth.by_hash(request.bearer(), hash => {
-    owner = Accounts.whole().find_by_token<TokenOwner>("token_hash", hash) else return :unknown
-    :found("{owner.id}", Int(owner.role))
-  })
+  auth.by_hash_with_id(request.bearer(), find_bearer, Bearer.account)
+}
+
+fn find_bearer(take hash: [u8; 32]) -> auth.LookupResult<Bearer> {
+  owner = Accounts.whole().find_by_token<TokenOwner>("token_hash", hash) else return :unknown
+  :found(Bearer { account_id: owner.id, token_hash: hash }, Int(owner.role))
+}
+
+// Anyone who has signed in may read.
+pub type Employee = SignedIn<Bearer>
+
+// These two may write. A request signs in before its body arrives, and its token can end in
+// between, so they're only admitted if it's still there in the write's own transaction.
+pub check Surveyor { pub caller: Employee }  // or the office, which outranks them
+pub check Office { staff: Staff<Bearer> }
+
+pub Surveyor is verbs.Caller<Bearer> {
+  checks = ["surveyor", "live token"]
+  role = Int(Role.surveyor)
+
+  fn admit(take by: Employee, _given: (), edit tx: Tx) -> Surveyor {
+    check_token(edit tx, by)
+    Surveyor { caller: by }
+  }
+}
+
+pub Office is verbs.Caller<Bearer> {
+  checks = ["office", "live token"]
+
+  fn admit(take by: Staff<Bearer>, _given: (), edit tx: Tx) -> Office {
+    check_token(edit tx, http.caller_of_staff(by))
+    Office { staff: by }
+  }
+}
+
+fn check_token(edit tx: Tx, caller: Employee) {
+  hash = caller.id.token_hash else return
+  own_account = Accounts.readable(caller.owner())
+  if tx.one<Int>("select id from {own_account} where token_hash = {hash}") is none {
+    fail error.new(401, code: "token_ended")
+  }
 }
 
 // ## Tables
@@ -77,7 +117,7 @@ Items is tables.Shared {
 }
 
 pub fn editable_accounts(office: Office) -> sql.Writable<Accounts, sql.Everyone> {
-  Accounts.whole().for_staff(office)
+  Accounts.whole().for_staff(office.staff)
 }
 
 pub fn moves(_: Employee) -> sql.Rows<Moves> { Moves.rows().read_only() }

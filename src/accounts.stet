@@ -8,9 +8,9 @@ import server/http { Created }
 import server/owned
 import server/row
 import server/verbs { Verbs }
-import ./access { Office, Role }
+import ./access { Bearer, Office, Role }
 
-pub fn add_routes(edit router: http.Router<Text>) {
+pub fn add_routes(edit router: http.Router<Bearer>) {
   router.change("POST /accounts", add_account)
   router.read("GET /accounts", list_accounts)
   router.change("DELETE /accounts/:id", delete_account)
@@ -39,7 +39,7 @@ fn list_accounts(office: Office, paging: owned.Wanted<100>) -> Page<Account> {
 
 fn delete_account(office: Office, edit tx: Tx, id: Int) {
   // ADMIN_TOKEN would go on working, so this mustn't seem to have shut it out.
-  if "{id}" == access.admin_id { fail error.conflict("the admin's account can't be deleted") }
+  if id == access.admin_id { fail error.conflict("the admin's account can't be deleted") }
   tx.must_change("delete from {access.editable_accounts(office)} where id = {id}")
 }
 

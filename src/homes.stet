@@ -5,11 +5,11 @@ import sql { Row }
 import server/db { Tx }
 import server/http
 import server/verbs { Verbs }
-import ./access { Employee, Surveyor }
+import ./access { Bearer, Employee, Surveyor }
 import ./moves
 import ./survey { Survey, SurveyedOpening, SurveyedRoom }
 
-pub fn add_routes(edit router: http.Router<Text>) {
+pub fn add_routes(edit router: http.Router<Bearer>) {
   router.query("GET /moves/:move_id/homes/:which", show_survey)
   router.with(http.Options { max_body: 2_000_000 }, group => {
     group.change("PUT /moves/:move_id/homes/:which", save_survey)

@@ -8,7 +8,7 @@ import server/http { Created }
 import server/owned
 import server/row
 import server/verbs { Verbs }
-import ./access { Employee, Surveyor }
+import ./access { Bearer, Employee, Surveyor }
 import ./furniture { Name, Part }
 import ./geometry { Dimensions, Direction }
 import ./homes
@@ -17,7 +17,7 @@ import ./moves
 
 const max_items = 500
 
-pub fn add_routes(edit router: http.Router<Text>) {
+pub fn add_routes(edit router: http.Router<Bearer>) {
   router.change("POST /moves/:move_id/items", add_item)
   router.query("GET /moves/:move_id/items", list_items)
   router.query("GET /moves/:move_id/items/:item_id", show_item)

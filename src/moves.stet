@@ -8,11 +8,11 @@ import server/owned
 import server/row
 import server/row_ids { Id }
 import server/verbs { Verbs }
-import ./access { Employee, Moves, Office }
+import ./access { Bearer, Employee, Moves, Office }
 import ./furniture { Name }
 import ./geometry { Clearance }
 
-pub fn add_routes(edit router: http.Router<Text>) {
+pub fn add_routes(edit router: http.Router<Bearer>) {
   router.change("POST /moves", add_move)
   router.read("GET /moves", list_moves)
   router.query("GET /moves/:move_id", show_move)

@@ -4,7 +4,7 @@ import json { Json }
 import server/db { Tx }
 import server/http
 import server/verbs { Verbs }
-import ./access { Employee }
+import ./access { Bearer, Employee }
 import ./directions { Directions }
 import ./geometry { Clearance }
 import ./home { Home }
@@ -14,7 +14,7 @@ import ./moves
 import ./report { Report }
 import ./survey { Survey }
 
-pub fn add_routes(edit router: http.Router<Text>) {
+pub fn add_routes(edit router: http.Router<Bearer>) {
   router.read("GET /moves/:move_id/items/:item_id/routes", show_routes)
 
   // A usual report takes milliseconds, but the hardest that the limits allow takes many seconds.
