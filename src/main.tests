@@ -51,6 +51,13 @@ test "only the office hands out tokens, and a new token ends the last one" {
   })
 }
 
+test "the admin isn't issued a token, since that couldn't end ADMIN_TOKEN" {
+  with_server(() => {
+    expect office().post("/accounts/1/token", "").status() == 409
+    expect office().get("/accounts").status() == 200
+  })
+}
+
 test "only the office opens a move, whose clearance is in whole millimeters" {
   with_server(() => {
     expect anonymous().post("/moves", new_move).status() == 401
