@@ -622,6 +622,55 @@ test "a name may look like SQL or JSON, but can't have a NUL" {
   check_name(each("\x00", "NULL", `a"b\,{}'`, " "))
 }
 
+// ## Ending tokens
+
+type Ending = new_token | deleted_account
+
+fn Ending.send(self, account: Int) -> Reply {
+  match self {
+    :new_token => office().post("/accounts/{account}/token", "")
+    :deleted_account => office().delete("/accounts/{account}")
+  }
+}
+
+type AccountId = Int where 1 <= it <= 3
+type Endings = List<(AccountId, Ending)> where it.size <= 6
+
+data Issued { account: Int, client: TestClient, has_ended: Bool = false }
+
+test "a token works until the office is told that it has ended, and never after" (
+  endings: Endings,
+) {
+  set_time_limit(120s)
+  with_server(() => {
+    var tokens: List<Issued> = [
+      Issued { account: 1, client: office() },
+      Issued { account: 2, client: hire("di", "office") },
+      Issued { account: 3, client: hire("bo", "crew") },
+    ]
+    for (account, ending) in endings {
+      reply = ending.send(account)
+      if account != 1 and tokens.any(token => token.account == account and not token.has_ended) {
+        expect reply.status() < 300
+      }
+
+      if reply.status() < 300 {
+        for edit token in tokens {
+          if token.account == account { token.has_ended = true }
+        }
+
+        if ending is :new_token {
+          tokens.push(Issued { account, client: with_token("new", reply.text_at("token")) })
+        }
+      }
+
+      for token in tokens {
+        expect token.client.get("/moves").status() == if token.has_ended { 401 } else { 200 }
+      }
+    }
+  })
+}
+
 // ## Callers at the same time
 
 test "a crew that reads during a new survey gets the old answer or the new, and never a mix" {
@@ -694,16 +743,6 @@ test "the database itself keeps the rooms that an item needs" {
   })
 }
 
-// Ends the token of account 2.
-type Ending = new_token | deleted_account
-
-fn Ending.send(self) -> Reply {
-  match self {
-    :new_token => office().post("/accounts/2/token", "")
-    :deleted_account => office().delete("/accounts/2")
-  }
-}
-
 test "no write is saved once its token has ended, even if it began before that" {
   set_time_limit(120s)
   (method, path, body, status) = each([
@@ -726,7 +765,7 @@ test "no write is saved once its token has ended, even if it began before that" 
     replies = tasks.map_index(2, i => {
       if i == 0 { return leaver.with_slow_body(2s).call(method, path, body) }
       wait(1s)
-      ending.send()
+      ending.send(2)
     })
 
     expect replies[0].status() == 401 and replies[1].status() < 300
