@@ -70,12 +70,13 @@ Every length is in whole millimeters. Pick one of the home's walls to call north
 
 ## Routes
 Send a token as `Authorization: Bearer …`. A `crew` reads, a `surveyor` also measures, and the
-`office` may do everything. ADMIN_TOKEN is the office's first token.
+`office` may do everything. ADMIN_TOKEN is the token of the office's first account, `admin`. To
+replace it, change that setting and restart.
 
 | Route | Who | What it does |
 |-|-|-|
 | `POST /accounts`, `GET /accounts`, `DELETE /accounts/:id` | office | Keeps accounts, each with a `name` and a `role` |
-| `POST /accounts/:id/token` | office | Issues a token, and ends the account's last one |
+| `POST /accounts/:id/token` | office | Issues a token, and ends the account's last one. The admin's account gets 409 |
 | `POST /moves`, `PUT` or `DELETE /moves/:id` | office | Keeps moves, each with a `name` and a `clearance` |
 | `PUT /moves/:id/homes/old` or `/new` | surveyor | Replaces that home's survey |
 | `POST /moves/:id/items`, `PUT` or `DELETE /moves/:id/items/:id` | surveyor | Keeps the list of furniture |

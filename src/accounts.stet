@@ -37,14 +37,21 @@ fn list_accounts(office: Office, paging: owned.Wanted<100>) -> Page<Account> {
   db.page<Account>(access.editable_accounts(office).read_only(), "id", paging.page())
 }
 
+// ADMIN_TOKEN goes on working whatever is saved, so no request may seem to have shut it out.
+fn check_not_admin(id: Int) {
+  if id == access.admin_id {
+    fail error.conflict("the admin's account stays, and its only token is ADMIN_TOKEN")
+  }
+}
+
 fn delete_account(office: Office, edit tx: Tx, id: Int) {
-  // ADMIN_TOKEN would go on working, so this mustn't seem to have shut it out.
-  if id == access.admin_id { fail error.conflict("the admin's account can't be deleted") }
+  check_not_admin(id)
   tx.must_change("delete from {access.editable_accounts(office)} where id = {id}")
 }
 
 // The account's last token stops working. `must_change` fails with 404 if no row matches.
 fn replace_token(office: Office, edit tx: Tx, id: Int) -> http.Response {
+  check_not_admin(id)
   token = auth.new_token()
   tx.must_change(
     "update {access.editable_accounts(office)} set token_hash = {token.hash} where id = {id}"

@@ -85,5 +85,14 @@ pub Migrations is db.Schema {
         create index item_by_move on item (move_id, id)
         """,
     ),
+    // No request could end a token that was stored for the admin.
+    db.step(
+      "admin_has_no_stored_token",
+      """
+        update account set token_hash = null where id = 1;
+        alter table account add constraint admin_has_no_stored_token
+          check (id <> 1 or token_hash is null)
+        """,
+    ),
   ]
 }

@@ -58,6 +58,22 @@ test "the admin isn't issued a token, since that couldn't end ADMIN_TOKEN" {
   })
 }
 
+test "an upgrade ends a token that was issued to the admin, and keeps everyone else's" {
+  test_db.run(
+    main,
+    database.Migrations.steps[..6],
+    inserts: [
+      "update account set token_hash = sha256('an old token for the admin')",
+      "insert into account (name, role, token_hash) values ('bo', 'crew', sha256('an old token for a crew'))",
+    ],
+    () => {
+      expect with_token("admin", "an old token for the admin").get("/moves").status() == 401
+      expect with_token("bo", "an old token for a crew").get("/moves").status() == 200
+      expect office().get("/moves").status() == 200
+    },
+  )
+}
+
 test "only the office opens a move, whose clearance is in whole millimeters" {
   with_server(() => {
     expect anonymous().post("/moves", new_move).status() == 401
