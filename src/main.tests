@@ -796,7 +796,8 @@ fn set_up_staff(name: Str) -> access_test.Customer {
   (surveyor, crew) = (hire("{name} surveyor", "surveyor"), hire("{name} crew", "crew"))
   (move, house) = (surveyed_move(), flat.replace(`"kind":"door"`, `"kind":"stairs"`))
 
-  // The tests copy these requests, and may not find one for each home, so a crew tries both here.
+  // The access test makes up its own survey for one of the homes. That's refused as unsound, and
+  // reported as not tested, so a crew tries a sound one on both here.
   for which in Which.all {
     expect surveyor.put("{move}/homes/{which.name}", house).status() == 204
     expect crew.put("{move}/homes/{which.name}", house).status() == 403
