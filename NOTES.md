@@ -11,7 +11,17 @@
    is, so that's never counted on. Such a piece may be quoted for work that it turns out not to need.
 4. **How are stairs measured?** A flight is an opening, with its headroom taken at right angles to
    the slope. Leaning a piece to the slope isn't counted as a turn, so the surveyor has to allow for
-   a tight top or bottom step in that headroom.
+   a tight top or bottom step in that headroom. Even a `keep_upright` piece is taken to lean with
+   the slope: a 1,970 mm fridge is sent "upright" under 2,000 mm of headroom, which it couldn't pass
+   plumb. The alternative is to survey each flight's pitch.
+5. **Does the clearance apply in the room where a piece stands?** The spec only asks for it at
+   openings, but it's applied in every room. So with 20 mm, a 1,990 mm sideboard in a 2,000 mm room
+   is `stuck`, or `dismantle` if an end comes off, however large the door is. The alternative is to
+   waive it for a piece as it stands, which would quote less work and risk scraping those walls.
+6. **Should a part's savings be checked?** They're taken as listed. Legs that are 15 mm tall may
+   save 150 mm, and two doors that hang side by side save twice if they're listed apart. Either
+   slip can send a crew through a gap that's too small. Refusing a saving that's larger than its
+   part would catch the first, but also a pair of arms that's listed with the box of one.
 
 ## Rules that must always hold
 1. A crew is never sent through an opening, or into a room, that the piece doesn't fit the way it's
@@ -27,7 +37,6 @@
 
 ## Other rules
 - The service is one company's. Everyone who is signed in can read every move.
-- The clearance applies in rooms as well as in openings, including the room where the piece stands.
 - A piece has to fit wholly inside each room that it enters.
 - A piece that couldn't stand whole in its room is `too_big_for_room`, even if it would go in as parts.
 - The two homes are planned separately. A piece that was dismantled to get out may be shown going in
@@ -43,4 +52,4 @@
 - Deleting a move deletes its surveys and items. The admin's account can't be deleted.
 - A length is 1 to 100,000 mm, a clearance is 0 to 1,000 mm, and a name is 1 to 100 characters. A home
   has at most 100 rooms and 300 openings, a move 500 items, and an item 10 parts.
-- A name can't have a NUL character, which Postgres can't store. It gets 400.
+- A name can't have a NUL character, which Postgres can't store. It gets a 400 that names no field.

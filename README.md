@@ -84,18 +84,22 @@ replace it, change that setting and restart.
 | `GET /moves/:id/items/:id/routes` | crew | The steps out and in, for the piece and each part that comes off |
 | `GET /moves/:id/report` | crew | Each item's verdicts and parts to remove, with totals for each home |
 
-A verdict is `carry`, `dismantle`, `hoist`, `dismantle_and_hoist`, `stuck` (there's no way at all),
-`too_big_for_room`, or `unplaced` (it has no room in the new home yet). A list gives 100 rows and a
-`next`, to send as `?after=`. To retry a write safely, send an `idempotency-key` header.
+A verdict is `carry`, `dismantle`, `hoist`, `dismantle_and_hoist`, `stuck` (no route keeps the
+clearance), `too_big_for_room`, or `unplaced` (it has no room in the new home yet). A list gives 100
+rows and a `next`, to send as `?after=`. To retry a write safely, send an `idempotency-key` header.
 
 ## What's proved, and what's tested
 These are proved of the routes and the report, for boxes and quarter turns as above. The proofs run
 from the surveys, items and clearance that a request reads to the reply that its handler returns.
+They take each part's savings as listed, and treat a flight of stairs as a level opening, so they
+say nothing about leaning a piece to the slope. A route counts only if the piece fits wholly in each
+room on it with the clearance to spare, including the room where it stands.
 - The planner gets every room, opening and item just as it was read. The way out uses the old home,
   and the way in uses the new one.
 - The piece fits each opening and room on its route the way it's held, with the clearance to spare.
 - It's turned only where it clears the walls, floor and ceiling at every angle of the swing.
-- Its route has no gaps, and joins the truck to where it stands. If it has to stay upright, it does.
+- Its route has no gaps, and joins the truck to where it stands. If it has to stay upright, it's never
+  tipped, though on stairs it's taken to lean with the slope.
 - The verdict is the least work that would do, in this order: `carry`, `dismantle`, `hoist`,
   `dismantle_and_hoist`. So dismantling is proposed only if no route by doors, halls and stairs
   exists for the intact piece, and a hoisted piece stays intact if it can.
