@@ -1,24 +1,11 @@
 # Notes
 
 ## Open questions about the spec
-1. **Is a hoist a "route"?** The spec's routes follow "doors, halls and stairs", so a hoist isn't
-   counted as one. Taking parts off is tried before a hoist, even where a hoist could lift the
-   piece intact.
-2. **Is the clearance for each side, or in all?** In all. With 20 mm, a 780 mm piece passes an
-   800 mm door and a 781 mm piece doesn't. For 20 mm on each side, ask for 40.
-3. **What is "room" to turn?** A whole quarter turn has to fit inside one room's clear space. Crews
-   can sometimes hook a sofa around a door frame, but the survey doesn't say where in a wall a door
-   is, so that's never counted on. Such a piece may be quoted for work that it turns out not to need.
-4. **How are stairs measured?** A flight is an opening, with its headroom taken at right angles to
-   the slope. Leaning a piece to the slope isn't counted as a turn, so the surveyor has to allow for
-   a tight top or bottom step in that headroom. Even a `keep_upright` piece is taken to lean with
-   the slope: a 1,970 mm fridge is sent "upright" under 2,000 mm of headroom, which it couldn't pass
-   plumb. The alternative is to survey each flight's pitch.
-5. **Does the clearance apply in the room where a piece stands?** The spec only asks for it at
+1. **Does the clearance apply in the room where a piece stands?** The spec only asks for it at
    openings, but it's applied in every room. So with 20 mm, a 1,990 mm sideboard in a 2,000 mm room
    is `stuck`, or `dismantle` if an end comes off, however large the door is. The alternative is to
    waive it for a piece as it stands, which would quote less work and risk scraping those walls.
-6. **Should a part's savings be checked?** They're taken as listed. Legs that are 15 mm tall may
+2. **Should a part's savings be checked?** They're taken as listed. Legs that are 15 mm tall may
    save 150 mm, and two doors that hang side by side save twice if they're listed apart. Either
    slip can send a crew through a gap that's too small. Refusing a saving that's larger than its
    part would catch the first, but also a pair of arms that's listed with the box of one.
@@ -37,7 +24,14 @@
 
 ## Other rules
 - The service is one company's. Everyone who is signed in can read every move.
+- A hoist isn't a route, so parts come off before a hoist is used, even where a hoist could lift the
+  piece intact.
+- The clearance is the slack in all, not on each side. With 20 mm, a 780 mm piece passes an 800 mm
+  door and a 781 mm piece doesn't.
 - A piece has to fit wholly inside each room that it enters.
+- A quarter turn lies wholly in one room, so hooking a piece around a door frame is never counted on.
+- Stairs have no pitch. Any piece may lean with the slope, even one that's kept upright, and that
+  isn't counted as a turn.
 - A piece that couldn't stand whole in its room is `too_big_for_room`, even if it would go in as parts.
 - The two homes are planned separately. A piece that was dismantled to get out may be shown going in
   intact, and at the truck it can be turned any way.
@@ -52,4 +46,5 @@
 - Deleting a move deletes its surveys and items. The admin's account can't be deleted.
 - A length is 1 to 100,000 mm, a clearance is 0 to 1,000 mm, and a name is 1 to 100 characters. A home
   has at most 100 rooms and 300 openings, a move 500 items, and an item 10 parts.
-- A name can't have a NUL character, which Postgres can't store. It gets a 400 that names no field.
+- A name can't have a NUL character, which Postgres can't store. Its 400 needn't name a field.
+- `/healthz` says only that the service is running, and not that its database is.
