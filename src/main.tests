@@ -9,11 +9,11 @@ import server/request_search
 import server/scenarios { Reply, TestClient, anonymous, as_user, kill, start, wait }
 import server/test_db
 import ./directions
-import ./furniture { Name }
-import ./geometry { Clearance, Dimensions, Direction }
+import ./furniture { Name, Part, Savings }
+import ./geometry { Clearance, Dimensions, Direction, Millimeters }
 import ./homes { Which }
 import ./items { Item }
-import ./listing { Listing, Spot }
+import ./listing { Listing, PartList, Spot }
 import ./report
 import ./samples
 import ./survey { Survey }
@@ -478,6 +478,119 @@ test "strangers read nothing, and what's saved outlasts a restart" {
       expect with_token("eve", "a token that was never issued").get("{move}{path}").status() == 401
       reply = office().get("{move}{path}")
       expect reply.status() == 200 and reply.body == before[index]
+    }
+  })
+}
+
+// ## A piece that stands close to its own walls
+
+const snug_home: Str = """
+  \{"rooms":[
+  \{"name":"snug","east_west":2000,"north_south":3000,"height":2400},
+  \{"name":"lounge","east_west":4000,"north_south":4000,"height":2400}],
+  "openings":[
+  \{"name":"snug door","kind":"door","from":"snug","to":"truck","travel":"east_west","width":800,"height":2000},
+  \{"name":"lounge door","kind":"door","from":"lounge","to":"snug","travel":"east_west","width":800,"height":2000}]}
+  """
+
+// Returns the path of a move whose two homes have the same survey.
+fn move_within(house: Str) -> Text {
+  path = "/moves/{office().post("/moves", new_move).int_at("id")}"
+  for which in Which.all {
+    expect office().put("{path}/homes/{which.name}", house).status() == 204
+  }
+
+  path
+}
+
+fn box(width: Millimeters, depth: Millimeters, height: Millimeters) -> Dimensions {
+  Dimensions { width, depth, height }
+}
+
+fn in_snug(name: Name, size: Dimensions, take parts: PartList = []) -> Listing {
+  spot = Spot { room: "snug", width_runs: :east_west }
+  Listing { name, size, parts, from: spot, to: spot }
+}
+
+fn sideboard(width: Millimeters) -> Listing { in_snug("sideboard", box(width, 450, 800)) }
+
+// Adds the item, and returns its routes.
+fn routes_for(move: Str, item: Listing) -> Reply {
+  id = office().post("{move}/items", json.encode(item)).int_at("id")
+  office().get("{move}/items/{id}/routes")
+}
+
+fn both_ways(routes: Reply) -> Text {
+  expect routes.text_at("way_in.verdict") == routes.text_at("way_out.verdict")
+  expect routes.json_at("way_in.remove") == routes.json_at("way_out.remove")
+  routes.text_at("way_out.verdict")
+}
+
+fn spare_at(routes: Reply, step: Str) -> (Int, Int) {
+  (routes.int_at("{step}.spare_width"), routes.int_at("{step}.spare_height"))
+}
+
+const upright_through_snug_door: Str =
+  "Carry it upright through snug door to truck, with its depth across the opening."
+
+test "a sideboard that only just fits its room is carried straight out" {
+  with_server(() => {
+    move = move_within(snug_home)
+    routes = routes_for(move, sideboard(1_990))
+    expect both_ways(routes) == "carry"
+    expect sayings(routes, "way_out.loads.0") == [upright_through_snug_door]
+    expect spare_at(routes, "way_out.loads.0.steps.0") == (350, 1_200)
+    expect both_ways(routes_for(move, sideboard(2_000))) == "carry"
+    expect both_ways(routes_for(move, sideboard(2_001))) == "too_big_for_room"
+  })
+}
+
+test "nothing comes off a piece just because it stands close to its own walls" {
+  with_server(() => {
+    panel = Part { name: "end panel", size: box(20, 450, 800), saves: Savings { width: 20 } }
+    routes = routes_for(move_within(snug_home), Listing { ..sideboard(1_990), parts: [panel] })
+    expect both_ways(routes) == "carry" and routes.json_at("way_out.remove") == "[]"
+  })
+}
+
+test "a mattress may be snug along the axis that it's tipped about, but not in its swing" {
+  with_server(() => {
+    mattress = in_snug("mattress", box(1_990, 900, 200))
+    routes = routes_for(move_within(snug_home.replace("3000", "942")), mattress)
+    expect both_ways(routes) == "carry"
+    expect sayings(routes, "way_out.loads.0") == [
+      "In snug, tip it until it's on its back, with its width running east-west.",
+      "Carry it on its back through snug door to truck, with its height across the opening.",
+    ]
+    expect routes.text_at("way_out.loads.0.steps.0.about") == "east_west"
+    expect spare_at(routes, "way_out.loads.0.steps.1") == (600, 1_100)
+    expect both_ways(routes_for(move_within(snug_home.replace("3000", "941")), mattress)) == "stuck"
+  })
+}
+
+test "a piece needs the clearance in a room that isn't its own in that home" {
+  with_server(() => {
+    (move, lounge) = (move_within(snug_home), Spot { room: "lounge", width_runs: :east_west })
+    for (width, verdict) in [(1_990, "stuck"), (1_980, "carry")] {
+      item = Listing { ..sideboard(width), from: lounge, to: lounge }
+      expect both_ways(routes_for(move, item)) == verdict
+    }
+
+    routes = routes_for(move, Listing { ..sideboard(1_990), to: lounge })
+    expect routes.text_at("way_out.verdict") == "carry"
+    expect routes.text_at("way_in.verdict") == "stuck"
+  })
+}
+
+test "what's left of a piece, and each loose part, may be snug in its room too" {
+  with_server(() => {
+    top = Part { name: "top", size: box(1_990, 450, 1_000), saves: Savings { height: 1_000 } }
+    dresser = Listing { ..in_snug("dresser", box(1_990, 450, 2_100), [top]), keep_upright: true }
+    routes = routes_for(move_within(snug_home), dresser)
+    expect both_ways(routes) == "dismantle" and routes.json_at("way_out.remove") == `["top"]`
+    expect routes.json_at("way_out.loads.0.size") == json.encode(box(1_990, 450, 1_100))
+    for load in 0..2 {
+      expect sayings(routes, "way_out.loads.{load}") == [upright_through_snug_door]
     }
   })
 }
