@@ -11,7 +11,7 @@ pub data Answer { is_off: List<Bool>, needs_hoist: Bool, steps: Int }
 type Held = List<(Int, Int)>
 const height_tag = 2
 
-data Rules { clearance: Int, keep_upright: Bool, has_hoist: Bool }
+data Rules { clearance: Int, own_room: Place, keep_upright: Bool, has_hoist: Bool }
 
 fn spans(site: Home, place: Place) -> List<Int> {
   :room(index) = place else return [1 << 30, 1 << 30, 1 << 30]
@@ -20,8 +20,9 @@ fn spans(site: Home, place: Place) -> List<Int> {
 }
 
 fn is_clear(site: Home, rules: Rules, place: Place, held: Held) -> Bool {
+  slack = if place == rules.own_room { 0 } else { rules.clearance }
   (not rules.keep_upright or held[2].0 == height_tag)
-    and [0, 1, 2].all(axis => held[axis].1 + rules.clearance <= spans(site, place)[axis])
+    and [0, 1, 2].all(axis => held[axis].1 + slack <= spans(site, place)[axis])
 }
 
 // Swings the lengths on two axes into each other's place, and measures the box at each degree.
@@ -81,7 +82,7 @@ pub fn answer(site: Home, piece: Piece, clearance: Int, trip: Trip) -> Answer? {
   for has_hoist in [false, true] {
     for choice in 0..(1 << piece.parts.size) {
       is_off = List.filled_by(piece.parts.size, index => (choice >> index) % 2 == 1)
-      loose = Rules { clearance, keep_upright: false, has_hoist }
+      loose = Rules { clearance, own_room: trip.spot.place, keep_upright: false, has_hoist }
       var body = piece.size, parts_get_there = true
       for index, part in piece.parts {
         if not is_off[index] { continue }

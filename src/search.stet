@@ -1,5 +1,5 @@
 // Finds a route between a room and the truck, by a breadth-first search over places and poses.
-import ./geometry { Pose }
+import ./geometry { Axis, Extent, Pose }
 import ./home { Action, Home, Load, Position, Step }
 
 pub type Leg = way_out | way_in
@@ -241,4 +241,62 @@ proof fn stays_on_trail(
   claim is_reached(trail, steps[last].to)
 
   if last > 0 { stays_on_trail(trail, site, load, trip, steps, last - 1) }
+}
+
+// ## The harm that those rules are there to prevent
+
+// Standing close to its own walls costs a load no route. Take any route that it would have if those
+// walls were elsewhere. It still has that route, if it fits between the real walls, and doesn't
+// swing toward one that was moved.
+pub proof fn a_snug_room_costs_no_route(
+  site: Home,
+  imagined: Home,
+  load: Load,
+  trip: Trip,
+  own: Size,
+  steps: [Step],
+) {
+  require trip.spot.place == :room(own), own < site.rooms.size
+  require imagined.openings == site.openings, imagined.rooms.size == site.rooms.size
+  require every i, room in site.rooms { i == own or imagined.rooms[i] == room }
+  require is_route(imagined, load, trip, steps)
+  require every step in steps {
+    keeps_within(step, load, trip, site.rooms[own].space, imagined.rooms[own].space)
+  }
+
+  claim is_route(site, load, trip, steps)
+}
+
+spec fn keeps_within(step: Step, load: Load, trip: Trip, real: Extent, imagined: Extent) -> Bool {
+  (every at in [step.from, step.to] {
+    if at.place == trip.spot.place { geometry.fits_inside(load.size, at.pose, real, 0) }
+  })
+    and every wall: Axis {
+      if step.from.place == trip.spot.place and step.action is :turn(axis) and wall != axis {
+        geometry.space_along(real, wall) == geometry.space_along(imagined, wall)
+      }
+    }
+}
+
+// A load keeps the clearance in every opening, in every swing, and in every room but its own.
+pub proof fn a_route_keeps_its_clearance(site: Home, load: Load, trip: Trip, steps: [Step]) {
+  require is_route(site, load, trip, steps)
+  claim every step in steps {
+    if step.action is :pass(index) {
+      geometry.fits_through(load.size, step.from.pose, site.openings[index].gap, load.clearance)
+    }
+  }
+
+  claim every step in steps {
+    if step.action is :turn(axis) and step.from.place is :room(index) {
+      space = site.rooms[index].space
+      geometry.has_room_to_turn(load.size, step.from.pose, axis, space, load.clearance)
+    }
+  }
+
+  claim every step in steps {
+    if step.to.place is :room(index) and step.to.place != trip.spot.place {
+      geometry.fits_inside(load.size, step.to.pose, site.rooms[index].space, load.clearance)
+    }
+  }
 }

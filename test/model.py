@@ -25,7 +25,8 @@ def fits(home, clearance, size, place, held):
 def neighbors(home, clearance, size, has_hoist, place, held):
     spans = free_spans(home, clearance, place)
     for first, second in combinations(range(3), 2):
-        if size[held[first]] ** 2 + size[held[second]] ** 2 <= min(spans[first], spans[second]) ** 2:
+        free = min(spans[first], spans[second])
+        if free > 0 and size[held[first]] ** 2 + size[held[second]] ** 2 <= free ** 2:
             turned = list(held)
             turned[first], turned[second] = held[second], held[first]
             yield place, tuple(turned)
@@ -45,7 +46,8 @@ def fewest_steps(home, clearance, spot, size, keep_upright, has_hoist):
     seen, edge, steps = set(), {standing(spot)}, 0
     while True:
         edge = {(place, held) for place, held in edge - seen
-                if fits(home, clearance, size, place, held) and (held[2] == "height" or not keep_upright)}
+                if fits(home, 0 if place == spot["room"] else clearance, size, place, held)
+                and (held[2] == "height" or not keep_upright)}
         if not edge:
             return None
         if any(place == "truck" for place, _ in edge):

@@ -95,7 +95,7 @@ def understood(say, openings, held):
     return {"action": "pass", "through": through, "to": to, "held": after}
 
 
-def follow(home, clearance, load, place, held, keep_upright):
+def follow(home, clearance, own_room, load, place, held, keep_upright):
     """Checks each step. Returns where the load ends up, how it's held, and whether it was hoisted."""
     rooms = {room["name"]: room for room in home["rooms"]}
     openings = {opening["name"]: opening for opening in home["openings"]}
@@ -104,7 +104,8 @@ def follow(home, clearance, load, place, held, keep_upright):
     def check_position():
         assert sorted(held.values()) == sorted(DIMENSIONS)
         assert not keep_upright or held["vertical"] == "height"
-        assert place == "truck" or all(size[held[axis]] + clearance <= rooms[place][SPANS[axis]] for axis in SPANS)
+        slack = 0 if place == own_room else clearance
+        assert place == "truck" or all(size[held[axis]] + slack <= rooms[place][SPANS[axis]] for axis in SPANS)
 
     check_position()
     for step in load["steps"]:
@@ -144,7 +145,8 @@ def check_leg(home, clearance, item, leg, directions):
     needs_hoist = False
     for index, load in enumerate(directions["loads"]):
         start = standing(spot) if leg == "way_out" else ("truck", load["steps"][0]["held"])
-        place, held, was_hoisted = follow(home, clearance, load, *start, item["keep_upright"] and index == 0)
+        place, held, was_hoisted = follow(home, clearance, spot["room"], load, *start,
+                                          item["keep_upright"] and index == 0)
         assert place == "truck" if leg == "way_out" else (place, held) == standing(spot)
         assert (was_hoisted, len(load["steps"])) == routes[index]
         needs_hoist |= was_hoisted
