@@ -1,19 +1,17 @@
 # Notes
 
 ## Open questions about the spec
-1. **Does the clearance apply in the room where a piece stands?** The spec only asks for it at
-   openings, but it's applied in every room. So with 20 mm, a 1,990 mm sideboard in a 2,000 mm room
-   is `stuck`, or `dismantle` if an end comes off, however large the door is. The alternative is to
-   waive it for a piece as it stands, which would quote less work and risk scraping those walls.
-2. **Should a part's savings be checked?** They're taken as listed. Legs that are 15 mm tall may
+1. **Should a part's savings be checked?** They're taken as listed. Legs that are 15 mm tall may
    save 150 mm, and two doors that hang side by side save twice if they're listed apart. Either
    slip can send a crew through a gap that's too small. Refusing a saving that's larger than its
    part would catch the first, but also a pair of arms that's listed with the box of one.
 
 ## Rules that must always hold
 1. A crew is never sent through an opening, or into a room, that the piece doesn't fit the way it's
-   held, with the move's clearance to spare. That goes for each part that's still on it, too.
-2. A piece is only turned or tipped where there's room for the whole swing.
+   held. That goes for each part that's still on it, too. It keeps the move's clearance in every
+   opening, and in every room but its own.
+2. A piece is only turned or tipped where there's room for the whole swing, with the clearance
+   around it, even in its own room.
 3. A route has no gaps. It joins the truck to the piece as it stands in its room.
 4. Nobody is told to dismantle a piece that could be carried intact.
 5. Nobody is quoted for a hoist, or told that a piece can't be moved, if there's a way without.
@@ -21,6 +19,8 @@
 7. Routes and reports always follow the latest measurements, and crews can't change those.
 8. A token that has been replaced, or whose account has been deleted, changes nothing more, even by
    a request that had already begun.
+9. Nobody is told to dismantle or hoist a piece, or that it's stuck, just because it stands close to
+   its own walls.
 
 ## Other rules
 - The service is one company's. Everyone who is signed in can read every move.
@@ -29,6 +29,8 @@
 - The clearance is the slack in all, not on each side. With 20 mm, a 780 mm piece passes an 800 mm
   door and a 781 mm piece doesn't.
 - A piece has to fit wholly inside each room that it enters.
+- In its own room, a piece needs no clearance however it's held, even if its route leaves that room
+  and comes back. Nor does what's left of it, or a loose part.
 - A quarter turn lies wholly in one room, so hooking a piece around a door frame is never counted on.
 - Stairs have no pitch. Any piece may lean with the slope, even one that's kept upright, and that
   isn't counted as a turn.

@@ -63,6 +63,8 @@ Every length is in whole millimeters. Pick one of the home's walls to call north
   - A `window` takes a hoist, so list one only where a hoist could be set up.
 - **An item** is a box. It stands upright in its room, and `width_runs` says which way. Set
   `keep_upright` if it mustn't be tipped. `to` can be left out until the new home is surveyed.
+  Its own room is `from` in the old home and `to` in the new one. There it only has to fit, and
+  needs the clearance just around the swing of a turn.
 - **A part** has its own box, measured as it sits on the piece, and what taking it off `saves`.
   Savings add up, so list things that only help together, such as four legs or two doors, as one
   part. What's left is never taken to be smaller than a part that's still on it. List first the parts
@@ -93,11 +95,14 @@ These are proved of the routes and the report, for boxes and quarter turns as ab
 from the surveys, items and clearance that a request reads to the reply that its handler returns.
 They take each part's savings as listed, and treat a flight of stairs as a level opening, so they
 say nothing about leaning a piece to the slope. A route counts only if the piece fits wholly in each
-room on it with the clearance to spare, including the room where it stands.
+room on it.
 - The planner gets every room, opening and item just as it was read. The way out uses the old home,
   and the way in uses the new one.
-- The piece fits each opening and room on its route the way it's held, with the clearance to spare.
-- It's turned only where it clears the walls, floor and ceiling at every angle of the swing.
+- The piece fits each opening and room on its route the way it's held, with the clearance to spare
+  everywhere but in its own room. So do what's left of it, and each loose part.
+- It's turned only where the swing keeps the clearance at every angle, even in its own room. There,
+  only the length along the turn's axis may be snug.
+- Standing close to its own walls costs it no route, unless it has to swing toward them.
 - Its route has no gaps, and joins the truck to where it stands. If it has to stay upright, it's never
   tipped, though on stairs it's taken to lean with the slope.
 - The verdict is the least work that would do, in this order: `carry`, `dismantle`, `hoist`,

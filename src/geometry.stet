@@ -92,6 +92,7 @@ pub spec fn is_quarter_turn(from: Pose, to: Pose, axis: Axis) -> Bool {
 }
 
 // During a quarter turn, the diagonal of the turning face points along each of the other two axes.
+// The length along the turn's own axis doesn't swing, so the turn asks no clearance of it.
 pub spec fn has_room_to_turn(
   size: Dimensions,
   pose: Pose,
@@ -103,7 +104,9 @@ pub spec fn has_room_to_turn(
   second: Axis = if axis is :vertical { :north_south } else { :vertical }
   (a, b) = (length_along(size, pose, first), length_along(size, pose, second))
   (p, q) = (space_along(space, first) - clearance, space_along(space, second) - clearance)
-  fits_inside(size, pose, space, clearance) and a * a + b * b <= p * p and a * a + b * b <= q * q
+  length_along(size, pose, axis) <= space_along(space, axis)
+    and (p > 0 and a * a + b * b <= p * p)
+    and (q > 0 and a * a + b * b <= q * q)
 }
 
 // ## The code
@@ -209,7 +212,7 @@ pub fn can_turn(
 ) -> Bool {
   claim result == has_room_to_turn(size, pose, axis, space, clearance)
 
-  if not fits(size, pose, space, clearance) { return false }
+  if not fits(size, pose, space, 0) { return false }
   held = size.held(pose)
   match axis {
     :vertical =>
@@ -228,7 +231,7 @@ fn clears(
   clearance: Clearance,
 ) -> Bool {
   (free, other_free) = (span - clearance, other_span - clearance)
-  a * a + b * b <= min(free * free, other_free * other_free)
+  free > 0 and other_free > 0 and a * a + b * b <= min(free * free, other_free * other_free)
 }
 
 // ## The harm that those rules are there to prevent

@@ -24,7 +24,8 @@ test "turning takes the diagonal, though both poses would fit in less" {
   expect can_turn(table_top, :upright_east_west, :vertical, room(2_020, 2_020, 50), 20)
   expect not can_turn(table_top, :upright_east_west, :vertical, room(2_019, 9_000, 50), 20)
   expect not can_turn(table_top, :upright_east_west, :vertical, room(9_000, 2_019, 50), 20)
-  expect not can_turn(table_top, :upright_east_west, :vertical, room(9_000, 9_000, 49), 20)
+  expect can_turn(table_top, :upright_east_west, :vertical, room(9_000, 9_000, 30), 20)
+  expect not can_turn(table_top, :upright_east_west, :vertical, room(9_000, 9_000, 29), 20)
 }
 
 test "a tall wardrobe tips onto its back under a low ceiling, but not onto its end" {

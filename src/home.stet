@@ -32,11 +32,13 @@ pub data Step { from: Position, action: Action, to: Position }
 
 // ## The rules, for claims
 
-pub spec fn may_be_at(home: Home, load: Load, at: Position) -> Bool {
+// `own_room` is where the piece stands in this home. There it only has to fit, however it's held.
+pub spec fn may_be_at(home: Home, load: Load, own_room: Place, at: Position) -> Bool {
   if load.keep_upright and at.pose.vertical != :height { return false }
   :room(index) = at.place else return true
+  slack = if at.place == own_room { 0 } else { load.clearance }
   index < home.rooms.size
-    and geometry.fits_inside(load.size, at.pose, home.rooms[index].space, load.clearance)
+    and geometry.fits_inside(load.size, at.pose, home.rooms[index].space, slack)
 }
 
 pub spec fn may_turn(home: Home, load: Load, from: Position, axis: Axis, to: Position) -> Bool {
@@ -63,12 +65,14 @@ pub spec fn may_pass(opening: Opening, load: Load, from: Position, to: Position)
     and geometry.fits_through(load.size, from.pose, opening.gap, load.clearance)
 }
 
-pub spec fn is_legal(home: Home, load: Load, step: Step) -> Bool {
-  may_be_at(home, load, step.from) and may_be_at(home, load, step.to) and match step.action {
-    :turn(axis) => may_turn(home, load, step.from, axis, step.to)
-    :pass(index) =>
-      index < home.openings.size and may_pass(home.openings[index], load, step.from, step.to)
-  }
+pub spec fn is_legal(home: Home, load: Load, own_room: Place, step: Step) -> Bool {
+  may_be_at(home, load, own_room, step.from)
+    and may_be_at(home, load, own_room, step.to)
+    and match step.action {
+      :turn(axis) => may_turn(home, load, step.from, axis, step.to)
+      :pass(index) =>
+        index < home.openings.size and may_pass(home.openings[index], load, step.from, step.to)
+    }
 }
 
 pub spec fn passes_a_window(home: Home, steps: [Step]) -> Bool {
@@ -81,21 +85,24 @@ pub spec fn passes_a_window(home: Home, steps: [Step]) -> Bool {
 
 // ## The code
 
-pub fn Home.holds(self, load: Load, at: Position) -> Bool {
-  claim result == may_be_at(self, load, at)
+pub fn Home.holds(self, load: Load, own_room: Place, at: Position) -> Bool {
+  claim result == may_be_at(self, load, own_room, at)
 
   if load.keep_upright and at.pose.vertical is not :height { return false }
+  clearance: Clearance = if at.place == own_room { 0 } else { load.clearance }
   match at.place {
     :truck => true
-    :room(index) => geometry.fits(load.size, at.pose, @rooms[index].space, load.clearance)
+    :room(index) => geometry.fits(load.size, at.pose, @rooms[index].space, clearance)
   }
 }
 
 // Where an action would lead, whether or not there's room for it.
 pub fn Home.step(self, from: Position, action: Action) -> Step {
   claim result.from == from
-  claim every load: Load, step: Step {
-    if step.from == from and step.action == action and is_legal(self, load, step) { step == result }
+  claim every load: Load, own_room: Place, step: Step {
+    if step.from == from and step.action == action and is_legal(self, load, own_room, step) {
+      step == result
+    }
   }
 
   to = match action {
@@ -110,15 +117,15 @@ fn Opening.far_side(self, near: Place) -> Place {
   if @from == near { @to } else { @from }
 }
 
-pub fn Home.allows(self, load: Load, step: Step) -> Bool {
-  claim result == is_legal(self, load, step)
+pub fn Home.allows(self, load: Load, own_room: Place, step: Step) -> Bool {
+  claim result == is_legal(self, load, own_room, step)
 
   has_room = match step.action {
     :turn(axis) => @allows_turn(load, step.from, axis, step.to)
     :pass(index) => @openings[index].allows(load, step.from, step.to)
   }
 
-  has_room and @holds(load, step.to) and @holds(load, step.from)
+  has_room and @holds(load, own_room, step.to) and @holds(load, own_room, step.from)
 }
 
 fn Home.allows_turn(self, load: Load, from: Position, axis: Axis, to: Position) -> Bool {
@@ -167,8 +174,8 @@ spec fn offers_passes(choices: Choices, openings: [Opening]) -> Bool {
 }
 
 pub spec fn misses_nothing(choices: Choices, home: Home) -> Bool {
-  every load: Load, step: Step {
-    if is_legal(home, load, step) { offers(choices, step.from.place, step.action) }
+  every load: Load, own_room: Place, step: Step {
+    if is_legal(home, load, own_room, step) { offers(choices, step.from.place, step.action) }
   }
 }
 

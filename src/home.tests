@@ -1,9 +1,10 @@
 import ./samples { carried, flat, sofa }
 
+// The piece's own room is the lounge.
 fn actions(load: Load, place: Place, pose: Pose) -> List<Action> {
   site = flat()
   site.choices()[place]
-    .filter(action => site.allows(load, site.step(Position { place, pose }, action)))
+    .filter(action => site.allows(load, :room(0), site.step(Position { place, pose }, action)))
 }
 
 const every_turn: List<Action> = [:turn(:vertical), :turn(:east_west), :turn(:north_south)]
@@ -30,4 +31,12 @@ test "a piece that's kept upright is only swung around, even at the truck" {
 
 test "there's no step from a position that the piece doesn't fit" {
   expect actions(carried(sofa), :room(1), :upright_east_west).is_empty()
+}
+
+test "only in its own room may a piece be snug along the axis that it turns about" {
+  site = Home { rooms: [samples.room("study", 2_020, 2_020, 49)], openings: [] }
+  table_top = carried(Dimensions { width: 1_600, depth: 1_200, height: 30 })
+  swing = site.step(Position { place: :room(0), pose: :upright_east_west }, :turn(:vertical))
+  expect site.allows(table_top, :room(0), swing)
+  expect not site.allows(table_top, :room(1), swing)
 }

@@ -134,7 +134,7 @@ pub fn Method.needs_hoist(self, site: Home) -> Bool {
 
 pub fn plan(site: Home, piece: Piece, clearance: Clearance, trip: Trip) -> Plan {
   claim (result is :too_big_for_room)
-    == not home.may_be_at(site, as_body(piece, piece.size, by_hand(0)), trip.spot)
+    == not home.may_be_at(site, as_body(piece, piece.size, by_hand(0)), trip.spot.place, trip.spot)
   claim if result is :stuck { nothing_works(site, piece, with_hoist(clearance), trip) }
   claim if result is :possible(method) { works(site, piece, with_hoist(clearance), trip, method) }
 
@@ -167,7 +167,7 @@ pub fn plan(site: Home, piece: Piece, clearance: Clearance, trip: Trip) -> Plan 
   }
 
   standing = Terms { clearance: 0, has_hoist: false }.body(piece, piece.size)
-  if not site.holds(standing, trip.spot) { return :too_big_for_room }
+  if not site.holds(standing, trip.spot.place, trip.spot) { return :too_big_for_room }
   if find_method(site, piece, Terms { clearance, has_hoist: false }, trip) is some(carried) {
     proof hoist_is_optional(site, piece, clearance, trip, carried)
     return :possible(carried)

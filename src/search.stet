@@ -5,7 +5,7 @@ import ./home { Action, Home, Load, Position, Step }
 pub type Leg = way_out | way_in
 
 // `spot` is where the piece stands, before it goes out or once it has come in. At the truck, it may
-// be in any pose.
+// be in any pose. The room that `spot` is in is the own room of every load that makes the trip.
 pub data Trip { leg: Leg, spot: Position }
 
 // ## The rules, for claims
@@ -19,15 +19,15 @@ pub spec fn may_end(trip: Trip, at: Position) -> Bool {
 }
 
 // Each step is legal, and begins where the one before it ended.
-pub spec fn is_walk(site: Home, load: Load, steps: [Step]) -> Bool {
-  (every step in steps { home.is_legal(site, load, step) })
+pub spec fn is_walk(site: Home, load: Load, trip: Trip, steps: [Step]) -> Bool {
+  (every step in steps { home.is_legal(site, load, trip.spot.place, step) })
     and (every i in 1..steps.size { steps[i - 1].to == steps[i].from })
 }
 
 pub spec fn is_route(site: Home, load: Load, trip: Trip, steps: [Step]) -> Bool {
   steps.size > 0
     and may_begin(trip, steps[0].from)
-    and is_walk(site, load, steps)
+    and is_walk(site, load, trip, steps)
     and may_end(trip, steps[steps.size - 1].to)
 }
 
@@ -82,8 +82,9 @@ spec fn is_sound(trail: Trail, site: Home, load: Load, trip: Trip) -> Bool {
     match mark_at(trail, at) {
       :unseen => true
       :start => may_begin(trip, at)
-      :after(step) =>
-        step.to == at and home.is_legal(site, load, step) and is_reached(trail, step.from)
+      :after(step) => step.to == at
+        and home.is_legal(site, load, trip.spot.place, step)
+        and is_reached(trail, step.from)
     }
   }
 }
@@ -91,7 +92,9 @@ spec fn is_sound(trail: Trail, site: Home, load: Load, trip: Trip) -> Bool {
 // The search has looked at this position, and found that the trip doesn't end there.
 spec fn is_explored(trail: Trail, site: Home, load: Load, trip: Trip, at: Position) -> Bool {
   not may_end(trip, at) and every step: Step {
-    if step.from == at and home.is_legal(site, load, step) { is_reached(trail, step.to) }
+    if step.from == at and home.is_legal(site, load, trip.spot.place, step) {
+      is_reached(trail, step.to)
+    }
   }
 }
 
@@ -156,7 +159,9 @@ fn explore(
   claim is_sound(trail, site, load, trip) and (old queue).is_prefix_of(queue)
   claim every at: Position { is_reached(trail, at) == queue.has(at) }
   claim every step: Step {
-    if step.from == here and actions.has(step.action) and home.is_legal(site, load, step) {
+    if step.from == here
+        and actions.has(step.action)
+        and home.is_legal(site, load, trip.spot.place, step) {
       is_reached(trail, step.to)
     }
   }
@@ -170,13 +175,13 @@ fn explore(
     invariant every step: Step {
       if step.from == here
           and actions[..done].has(step.action)
-          and home.is_legal(site, load, step) {
+          and home.is_legal(site, load, trip.spot.place, step) {
         is_reached(trail, step.to)
       }
     }
 
     step = site.step(here, action)
-    if trail.get(step.to) is :unseen and site.allows(load, step) {
+    if trail.get(step.to) is :unseen and site.allows(load, trip.spot.place, step) {
       trail.put(step.to, :after(step))
       queue.push(step.to)
     }
@@ -188,11 +193,11 @@ fn retrace(trail: Trail, site: Home, load: Load, trip: Trip, end: Position) -> L
     and is_reached(trail, end)
     and not may_begin(trip, end)
   claim result.size > 0 and may_begin(trip, result[0].from) and result[result.size - 1].to == end
-  claim is_walk(site, load, result)
+  claim is_walk(site, load, trip, result)
 
   var steps = List<Step>(), at = end
   while trail.get(at) is :after(step) {
-    invariant is_reached(trail, at) and is_walk(site, load, steps)
+    invariant is_reached(trail, at) and is_walk(site, load, trip, steps)
     invariant if steps.is_empty() {
       at == end
     } else {
@@ -237,7 +242,7 @@ proof fn stays_on_trail(
     if is_reached(trail, at) { is_explored(trail, site, load, trip, at) }
   }
 
-  require 0 <= last < steps.size, is_walk(site, load, steps), is_reached(trail, steps[0].from)
+  require 0 <= last < steps.size, is_walk(site, load, trip, steps), is_reached(trail, steps[0].from)
   claim is_reached(trail, steps[last].to)
 
   if last > 0 { stays_on_trail(trail, site, load, trip, steps, last - 1) }

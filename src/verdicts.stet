@@ -28,7 +28,8 @@ pub data Answer { verdict: Verdict, remove: List<Text> = [], method: Method? = n
 // The least work that gets the piece there. This looks at every possible route, and at no plan.
 pub spec fn least_work(site: Home, piece: Piece, clearance: Clearance, trip: Trip) -> Verdict {
   (by_hand, with_hoist) = (planner.by_hand(clearance), planner.with_hoist(clearance))
-  if not home.may_be_at(site, planner.as_body(piece, piece.size, planner.by_hand(0)), trip.spot) {
+  standing = planner.as_body(piece, piece.size, planner.by_hand(0))
+  if not home.may_be_at(site, standing, trip.spot.place, trip.spot) {
     :too_big_for_room
   } else if not search.has_no_route(site, planner.as_body(piece, piece.size, by_hand), trip) {
     :carry

@@ -3,8 +3,15 @@ part of directions
 
 import ../furniture
 
-proof fn a_walk_has_spare(told: LoadRoute, site: Home, name: Str, load: home.Load, route: [Step]) {
-  require tells_route(told, site, name, load.size, route), search.is_walk(site, load, route)
+proof fn a_walk_has_spare(
+  told: LoadRoute,
+  site: Home,
+  name: Str,
+  load: home.Load,
+  trip: search.Trip,
+  route: [Step],
+) {
+  require tells_route(told, site, name, load.size, route), search.is_walk(site, load, trip, route)
   claim has_spare(told, load.clearance)
 }
 
@@ -29,13 +36,14 @@ proof fn every_load_has_spare(
       site,
       item.name,
       planner.as_body(piece, method.body, terms),
+      trip,
       method.route,
     )
     prove every i in 1..loads.size { has_spare(loads[i], clearance) } by {
       index = verdicts.parts_off(method, item.parts.size)[i - 1]
       part = item.parts[index]
       if method.part_routes[index] is some(route) {
-        a_walk_has_spare(loads[i], site, part.name, planner.as_loose(part, terms), route)
+        a_walk_has_spare(loads[i], site, part.name, planner.as_loose(part, terms), trip, route)
       }
     }
   }

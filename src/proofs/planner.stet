@@ -23,9 +23,9 @@ spec fn is_no_harder(easy: Load, hard: Load) -> Bool {
     and (easy.has_hoist or not hard.has_hoist)
 }
 
-proof fn step_stays_legal(site: Home, easy: Load, hard: Load, step: Step) {
-  require is_no_harder(easy, hard), home.is_legal(site, hard, step)
-  claim home.is_legal(site, easy, step)
+proof fn step_stays_legal(site: Home, easy: Load, hard: Load, trip: Trip, step: Step) {
+  require is_no_harder(easy, hard), home.is_legal(site, hard, trip.spot.place, step)
+  claim home.is_legal(site, easy, trip.spot.place, step)
 
   if step.action is :turn(axis) and step.from.place is :room(index) {
     geometry.smaller_turns_too(
@@ -43,8 +43,8 @@ proof fn route_stays_legal(site: Home, easy: Load, hard: Load, trip: Trip, steps
   require is_no_harder(easy, hard), search.is_route(site, hard, trip, steps)
   claim search.is_route(site, easy, trip, steps)
 
-  prove every step in steps { home.is_legal(site, easy, step) } by {
-    step_stays_legal(site, easy, hard, step)
+  prove every step in steps { home.is_legal(site, easy, trip.spot.place, step) } by {
+    step_stays_legal(site, easy, hard, trip, step)
   }
 }
 
