@@ -595,6 +595,95 @@ test "what's left of a piece, and each loose part, may be snug in its room too" 
   })
 }
 
+// ## A part that saves more than its own size
+
+fn cupboard(leg_height: Millimeters) -> Listing {
+  legs = Part { name: "legs", size: box(200, 200, leg_height), saves: Savings { height: 150 } }
+  Listing { ..in_snug("cupboard", box(1_900, 600, 2_100), [legs]), keep_upright: true }
+}
+
+fn refused_field(reply: Reply) -> Text {
+  expect reply.status() == 400
+  reply.text_at("field")
+}
+
+test "a cupboard is refused if its legs save more than their own height" {
+  with_server(() => {
+    move = move_within(snug_home)
+    for leg_height in [15, 149] {
+      expect refused_field(office().post("{move}/items", json.encode(cupboard(leg_height))))
+        == "parts[0].saves.height"
+      expect office().get("{move}/items").int_at("items.size") == 0
+    }
+
+    expect office().post("{move}/items", json.encode(cupboard(150))).status() == 201
+    expect both_ways(office().get("{move}/items/1/routes")) == "dismantle"
+  })
+}
+
+test "a sofa isn't replaced by one whose arms save more than their own width" {
+  with_server(() => {
+    move = move_within(snug_home)
+    var listed = in_snug("sofa", samples.sofa, [
+      Part { name: "legs", size: box(200, 200, 150), saves: Savings { height: 150 } },
+      Part { name: "arms", size: box(300, 900, 600), saves: Savings { width: 300 } },
+    ])
+    expect office().post("{move}/items", json.encode(listed)).status() == 201
+    listed.parts[1].size.width = 150
+    expect refused_field(office().put("{move}/items/1", json.encode(listed)))
+      == "parts[1].saves.width"
+    expect office().get("{move}/items/1").int_at("parts.1.size.width") == 300
+  })
+}
+
+test "an item that was saved with too large a saving is planned as listed, until it's replaced" {
+  with_server(() => {
+    (move, listed) = (move_within(snug_home), json.encode(cupboard(15)))
+    with Db = test_db.of_scene() {
+      db.transaction(tx => tx.execute("""
+        insert into item (
+          move_id, name, width, depth, height, keep_upright, parts,
+          from_room, from_width_runs, to_room, to_width_runs)
+        values (
+          1, 'cupboard', 1900, 600, 2100, true,
+          '[\{"name":"legs","size":\{"width":200,"depth":200,"height":15},"saves":\{"width":0,"depth":0,"height":150}}]',
+          'snug', 'east_west', 'snug', 'east_west')
+        """))
+    }
+
+    expect office().get("{move}/items/1").body == `{"id":1,` + listed[1..]
+    expect both_ways(office().get("{move}/items/1/routes")) == "dismantle"
+    expect office().get("{move}/report").text_at("items.0.way_out.verdict") == "dismantle"
+    expect refused_field(office().put("{move}/items/1", listed)) == "parts[0].saves.height"
+    expect office().put("{move}/items/1", json.encode(cupboard(150))).status() == 204
+  })
+}
+
+test "any other mistake in an item is reported before too large a saving" {
+  with_server(() => {
+    move = move_within(snug_home)
+    _ = office().post("{move}/items", json.encode(cupboard(150)))
+    twin = `{"name":"legs","size":{"width":1,"depth":1,"height":1},"saves":{}}`
+    mistakes = [
+      (`"from":{"room":"snug"`, `"from":{"room":"attic"`, `"field":"from.room"`),
+      (`"to":{"room":"snug"`, `"to":{"room":"attic"`, `"field":"to.room"`),
+      (`"depth":200`, `"depth":601`, `"field":"parts[0].size"`),
+      (`"depth":0`, `"depth":600`, `"field":"parts"`),
+      ("}}]", "}}," + twin + "]", `"field":"parts[1].name"`),
+      ("cupboard", `\u0000`, `{"error":"a value is invalid"}`),
+      ("legs", `\u0000`, `{"error":"a value is invalid"}`),
+    ]
+    for (right, wrong, said) in mistakes {
+      body = json.encode(cupboard(15)).replace(right, wrong)
+      for reply in [office().post("{move}/items", body), office().put("{move}/items/1", body)] {
+        expect reply.status() == 400 and reply.body.contains(said)
+      }
+    }
+
+    expect office().put("{move}/items/2", json.encode(cupboard(15))).status() == 404
+  })
+}
+
 // ## Against a plain record of what was sent
 // The answers are proved for the measurements that a request reads. These tests cover the rest:
 // that it reads just what was last accepted for that move.

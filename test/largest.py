@@ -64,7 +64,13 @@ with running():
         replies = list(pool.map(lambda _: call("POST", f"{move}/items", item(ITEMS), [201, 409]), range(4)))
     assert [reply.get("code") for reply in replies].count("too_many_items") == 3, replies
 
+    # A full list is reported before a saving that's larger than its part.
+    slip = item(ITEMS)
+    slip["parts"][-1]["saves"]["height"] = 101
+    assert call("POST", f"{move}/items", slip, [409])["code"] == "too_many_items"
+
     first = timed(f"{move}/items")["items"][0]
+    assert call("PUT", f"{move}/items/{first['id']}", slip, [400])["field"] == f"parts[{PARTS - 1}].saves.height"
     routes = timed(f"{move}/items/{first['id']}/routes")
 
     # Others are still served while the report is worked out.
