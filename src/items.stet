@@ -43,7 +43,10 @@ data Columns is Row {
 
 data ItemRow is Row { id: Int, columns: Columns }
 
+// Every write of an item gets its columns from here.
 fn Columns.of(new: Listing) -> Columns {
+  proved require listing.has_possible_savings(new)
+
   Columns {
     name: new.name,
     size: new.size,

@@ -39,6 +39,16 @@ pub spec fn is_sound(item: Listing) -> Bool {
     and item.parts.sum(part => part.saves.height) < item.size.height
 }
 
+// This is asked of an item as it's saved. It's no part of `is_sound`, since older items may lack
+// it.
+pub spec fn has_possible_savings(item: Listing) -> Bool {
+  every part in item.parts {
+    part.saves.width <= part.size.width
+      and part.saves.depth <= part.size.depth
+      and part.saves.height <= part.size.height
+  }
+}
+
 pub spec fn describes(item: Listing, piece: Piece) -> Bool {
   piece.size == item.size and piece.keep_upright == item.keep_upright and piece.parts == item.parts
 }

@@ -659,6 +659,43 @@ test "an item that was saved with too large a saving is planned as listed, until
   })
 }
 
+// Each of a part's width, depth and height is drawn with how much more than that it saves.
+type SmallLength = Int where 2 <= it <= 50
+type Excess = Int where -2 <= it <= 1
+type DrawnParts = List<[(SmallLength, Excess); 3]> where it.size <= 4
+
+test "an item is saved just if no part saves more than its size, or else the first is named" (
+  drawn: DrawnParts,
+) {
+  set_time_limit(120s)
+  var parts = List<Part>(), mistakes = List<Text>()
+  for index, sides in drawn {
+    saves = sides.map(((length, excess)) => length + excess)
+    parts.push(Part {
+      name: "part {index}",
+      size: box(sides[0].0, sides[1].0, sides[2].0),
+      saves: Savings { width: saves[0], depth: saves[1], height: saves[2] },
+    })
+
+    for at, side in ["width", "depth", "height"] {
+      if sides[at].1 > 0 { mistakes.push("parts[{index}].saves.{side}") }
+    }
+  }
+
+  with_server(() => {
+    (move, body) = (move_within(snug_home), json.encode(Listing { ..sideboard(1_000), parts }))
+    _ = office().post("{move}/items", json.encode(sideboard(900)))
+    before = office().get("{move}/items").body
+    replies = [office().post("{move}/items", body), office().put("{move}/items/1", body)]
+    if mistakes.first() is some(field) {
+      for reply in replies { expect refused_field(reply) == field }
+      expect office().get("{move}/items").body == before
+    } else {
+      expect replies[0].status() == 201 and replies[1].status() == 204
+    }
+  })
+}
+
 test "any other mistake in an item is reported before too large a saving" {
   with_server(() => {
     move = move_within(snug_home)
