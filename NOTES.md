@@ -1,10 +1,7 @@
 # Notes
 
 ## Open questions about the spec
-1. **Should a part's savings be checked?** They're taken as listed. Legs that are 15 mm tall may
-   save 150 mm, and two doors that hang side by side save twice if they're listed apart. Either
-   slip can send a crew through a gap that's too small. Refusing a saving that's larger than its
-   part would catch the first, but also a pair of arms that's listed with the box of one.
+None.
 
 ## Rules that must always hold
 1. A crew is never sent through an opening, or into a room, that the piece doesn't fit the way it's
@@ -21,6 +18,7 @@
    a request that had already begun.
 9. Nobody is told to dismantle or hoist a piece, or that it's stuck, just because it stands close to
    its own walls.
+10. No item is added or replaced with a part that saves more than its own size.
 
 ## Other rules
 - The service is one company's. Everyone who is signed in can read every move.
@@ -42,6 +40,10 @@
   even if that takes more of the earlier ones off.
 - A loose part may be tipped, even if its piece has to stay upright.
 - A part can't be larger than its piece, and the parts together must leave something of it.
+- A saving that's larger than its part gets 400, whose `field` is the first such saving, by part and
+  then by width, depth and height. Any other error comes first, including a full list's 409.
+- An item that was saved before savings were checked is read and planned with them as listed. It has
+  to pass the check when it's next replaced.
 - Names of rooms, of openings, and of one item's parts have to be unique, and are matched exactly.
   No room may be called `truck`.
 - An item's rooms have to be in the surveys, and a survey that leaves out a room in use gets 409.

@@ -66,9 +66,14 @@ Every length is in whole millimeters. Pick one of the home's walls to call north
   Its own room is `from` in the old home and `to` in the new one. There it only has to fit, and
   needs the clearance just around the swing of a turn.
 - **A part** has its own box, measured as it sits on the piece, and what taking it off `saves`.
-  Savings add up, so list things that only help together, such as four legs or two doors, as one
-  part. What's left is never taken to be smaller than a part that's still on it. List first the parts
-  that are easiest to take off.
+  What's left is never taken to be smaller than a part that's still on it. List first the parts that
+  are easiest to take off.
+  - Savings add up, so list things that only help together, such as four legs or two doors, as one
+    part. Measure things that are listed as one part together, side by side: a pair of 150 mm arms
+    is 300 mm wide.
+  - A part can't save more than its own width, depth or height, and an item that says so gets 400.
+  - That check has a limit. Two doors that hang side by side still save twice if they're listed
+    apart, since the listing can't show that.
 
 ## Routes
 Send a token as `Authorization: Bearer …`. A `crew` reads, a `surveyor` also measures, and the
@@ -123,6 +128,8 @@ room on it.
 
 It's also proved that every route but `GET /healthz` is only for callers who have signed in, and that
 the checks of a survey's names and openings and of an item's parts refuse just what breaks a rule.
+The row for an added or replaced item is only made if no part saves more than its own size. Items
+that were saved before that check may still have such a part.
 
 The proofs say nothing about a request that panics or runs out of time, or about what a SQL statement
 does. So these are only tested:
@@ -132,7 +139,8 @@ does. So these are only tested:
   and follows each route by its sentences alone.
 - That planning always finishes, and that routes are the shortest. Both are compared with plain
   models, on thousands of homes.
-- That a survey or an item is checked before it's saved, the limits on sizes, and retries.
+- That a survey is checked before it's saved, and so is an item for anything but its savings.
+- Which error and `field` a refusal gives, the limits on sizes, and retries.
 - That a survey is saved whole even if the server fails, and that callers who race never see or
   save a mixture.
 - Who a token belongs to, and what each role may do. That test finds the routes by itself.

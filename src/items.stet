@@ -117,6 +117,16 @@ fn check_listing(edit tx: Tx, employee: Employee, move_id: Int, new: Listing) {
   }
 }
 
+// Any other error comes before one about savings, so call this last. Postgres would only refuse a
+// NUL at the write, so that's refused here first, in the same words.
+fn check_before_write(new: Listing) {
+  if new.name.contains("\x00") or new.parts.any(part => part.name.contains("\x00")) {
+    fail error.bad_request("a value is invalid")
+  }
+
+  new.check_savings()
+}
+
 data Added is Json, Row { id: Int }
 
 fn add_item(surveyor: Surveyor, edit tx: Tx, move_id: Int, new: Listing) -> Created<Added> {
@@ -127,6 +137,7 @@ fn add_item(surveyor: Surveyor, edit tx: Tx, move_id: Int, new: Listing) -> Crea
     fail error.conflict("a move can have at most {max_items} items", code: "too_many_items")
   }
 
+  check_before_write(new)
   Columns { name, size, keep_upright, parts, from_room, from_width_runs, to_room, to_width_runs } =
     Columns.of(new)
   Created(row.required(tx.execute_one<Added>("""
@@ -144,6 +155,7 @@ fn replace_item(surveyor: Surveyor, edit tx: Tx, move_id: Int, item_id: Int, new
   items = access.editable_items(surveyor, move_id)
   saved = error.found(tx.find<ItemRow>(items, item_id))
   check_listing(edit tx, surveyor.caller, move_id, new)
+  check_before_write(new)
   tx.save(items, saved, ItemRow { id: item_id, columns: Columns.of(new) })
 }
 

@@ -2,7 +2,7 @@
 import error
 import json { Json }
 import ./furniture { Name, Part, Piece }
-import ./geometry { Dimensions, Direction }
+import ./geometry { Dimension, Dimensions, Direction }
 import ./survey
 
 const max_parts = 10
@@ -78,4 +78,22 @@ pub fn Listing.to_piece(self) -> Piece {
   }
 
   Piece { size: @size, keep_upright: @keep_upright, parts: @parts }
+}
+
+// Fails with 400 at the first saving that's larger than its part.
+pub fn Listing.check_savings(self) {
+  claim succeeds == has_possible_savings(self)
+
+  for index, part in @parts {
+    if part.saves.width > part.size.width { fail saves_too_much(index, :width) }
+    if part.saves.depth > part.size.depth { fail saves_too_much(index, :depth) }
+    if part.saves.height > part.size.height { fail saves_too_much(index, :height) }
+  }
+}
+
+fn saves_too_much(index: Int, dimension: Dimension) -> error.Error {
+  error.with_field(
+    error.bad_request("can't be more than the part's own size"),
+    "parts[{index}].saves.{dimension.name}",
+  )
 }

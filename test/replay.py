@@ -48,6 +48,8 @@ def random_item():
     size = {"width": length(700, 2200), "depth": length(500, 1000), "height": length(600, 1900)}
     parts = [{"name": f"part {n}", "size": {side: length(50, size[side]) for side in DIMENSIONS},
               "saves": {rng.choice(DIMENSIONS): length(50, 160)}} for n in range(rng.randrange(4))]
+    for part in parts:  # One that saves more than its own size would be refused.
+        part["size"].update({side: max(part["size"][side], saved) for side, saved in part["saves"].items()})
     spots = {end: {"room": f"room {rng.randrange(6)}", "width_runs": rng.choice(DIRECTIONS)} for end in ["from", "to"]}
     return {"name": "piece", "size": size, "keep_upright": rng.random() < 0.2, "parts": parts, **spots}
 
