@@ -306,6 +306,7 @@ pub proof fn smaller_turns_too(
   require has_room_to_turn(large, pose, axis, space, clearance)
   claim has_room_to_turn(small, pose, axis, space, clearance)
 
+  // Whichever face turns, the smaller box has the shorter diagonal.
   squares_keep_order(small.width, large.width)
   squares_keep_order(small.depth, large.depth)
   squares_keep_order(small.height, large.height)

@@ -213,7 +213,11 @@ fn find_method(site: Home, piece: Piece, terms: Terms, trip: Trip) -> Method? {
   for index in reverse 0..piece.parts.size {
     // A part only goes back on if the body still has a route.
     invariant works(site, piece, terms, trip, method)
+
+    // Each load is still carried if it can be.
     invariant hoists_only_what_it_must(site, piece, terms, trip, method)
+
+    // The parts that haven't been tried yet are still off if they can be.
     invariant every earlier in 0..index { method.part_routes[earlier] == tried[earlier] }
     invariant every done in index..piece.parts.size {
       if method.part_routes[done] is not none {

@@ -197,6 +197,7 @@ fn retrace(trail: Trail, site: Home, load: Load, trip: Trip, end: Position) -> L
 
   var steps = List<Step>(), at = end
   while trail.get(at) is :after(step) {
+    // The steps so far are a walk from a position on the trail.
     invariant is_reached(trail, at) and is_walk(site, load, trip, steps)
     invariant if steps.is_empty() {
       at == end

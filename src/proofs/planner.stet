@@ -155,7 +155,6 @@ proof fn hoist_is_optional(
   claim works(site, piece, by_hand(clearance), trip, method)
     == (works(site, piece, with_hoist(clearance), trip, method) and not uses_a_window(site, method))
 
-  windows_decide(site, as_body(piece, method.body, by_hand(clearance)), trip, method.route)
   prove every i in 0..min(piece.parts.size, method.part_routes.size) {
     if method.part_routes[i] is some(steps) {
       search.is_route(site, as_loose(piece.parts[i], by_hand(clearance)), trip, steps)
@@ -163,11 +162,4 @@ proof fn hoist_is_optional(
           and not home.passes_a_window(site, steps))
     }
   }
-}
-
-proof fn windows_decide(site: Home, load: Load, trip: Trip, steps: [Step]) {
-  require not load.has_hoist
-  claim search.is_route(site, load, trip, steps)
-    == (search.is_route(site, Load { ..load, has_hoist: true }, trip, steps)
-      and not home.passes_a_window(site, steps))
 }
