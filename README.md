@@ -107,7 +107,8 @@ room on it.
   everywhere but in its own room. So do what's left of it, and each loose part.
 - It's turned only where the swing keeps the clearance at every angle, even in its own room. There,
   only the length along the turn's axis may be snug.
-- Standing close to its own walls costs it no route, unless it has to swing toward them.
+- Standing close to its own walls costs it no route, so long as it fits between them each way that
+  it's held, and doesn't swing toward them.
 - Its route has no gaps, and joins the truck to where it stands. If it has to stay upright, it's never
   tipped, though on stairs it's taken to lean with the slope.
 - The verdict is the least work that would do, in this order: `carry`, `dismantle`, `hoist`,
