@@ -8,7 +8,8 @@ None.
    held. That goes for each part that's still on it, too. It keeps the move's clearance in every
    opening, and in every room but its own.
 2. A piece is only turned or tipped where there's room for the whole swing, with the clearance
-   around it, even in its own room.
+   around it, even in its own room. A pivot, which is a quarter turn made partly in an opening,
+   keeps the clearance at every angle too.
 3. A route has no gaps. It joins the truck to the piece as it stands in its room.
 4. Nobody is told to dismantle a piece that could be carried intact.
 5. Nobody is quoted for a hoist, or told that a piece can't be moved, if there's a way without.
@@ -19,6 +20,9 @@ None.
 9. Nobody is told to dismantle or hoist a piece, or that it's stuck, just because it stands close to
    its own walls.
 10. No item is added or replaced with a part that saves more than its own size.
+11. No load is pivoted more often than it has to be.
+12. Nobody is told to dismantle or hoist a piece, or that it's stuck, if pivots would get it there
+    intact.
 
 ## Other rules
 - The service is one company's. Everyone who is signed in can read every move.
@@ -28,8 +32,24 @@ None.
   door and a 781 mm piece doesn't.
 - A piece has to fit wholly inside each room that it enters.
 - In its own room, a piece needs no clearance however it's held, even if its route leaves that room
-  and comes back. Nor does what's left of it, or a loose part.
-- A quarter turn lies wholly in one room, so hooking a piece around a door frame is never counted on.
+  and comes back. Nor does what's left of it, or a loose part. The swing of a turn or a pivot still
+  needs it there.
+- A quarter turn lies wholly in one room, unless it's a pivot. That's one step through a door, a hall
+  or stairs, in either direction, and never through a window. It's a swing about the vertical axis,
+  or a tip about the level axis that crosses the opening. What's kept upright may only swing.
+- On a pivot's straight side, which may be the truck, the load is held as in the opening. In its
+  turning room, which is never the truck, it's turned. It has to fit all three as it's held there.
+- In the opening, a load's length lies along the travel, and its thickness lies crosswise, which is
+  across the opening for a swing and upward for a tip. Reach is the turning room's size along the
+  travel, sweep is its size crosswise, and gap is the least crosswise size of the opening and the
+  rooms on either side. With the clearance off each of those three, and no rounding, a pivot needs:
+  - a thickness of at most the gap, and at most the reach;
+  - a length plus twice the thickness of at most the larger of those two plus 1.8 times the smaller;
+  - a diagonal of length and thickness of at most the sweep for a tip, or half of (sweep + gap) for
+    a swing.
+- Pivoting is carrying, so it comes before dismantling or a hoist. Once the verdict and the parts are
+  chosen, and what can be carried is, each load gets the fewest pivots and then the fewest steps. So
+  no part comes off, and nothing is hoisted, just to save a pivot.
 - Stairs have no pitch. Any piece may lean with the slope, even one that's kept upright, and that
   isn't counted as a turn.
 - A piece that couldn't stand whole in its room is `too_big_for_room`, even if it would go in as parts.
