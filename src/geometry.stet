@@ -26,6 +26,14 @@ pub type Axis = east_west | north_south | vertical
 // The clear cross-section of an opening, and the direction of travel through it.
 pub data Gap { travel: Direction, width: Millimeters, height: Millimeters }
 
+// A pivot is a quarter turn that's made while passing an opening. A swing is about the vertical
+// axis, and a tip is about the level axis that crosses the opening.
+pub type Motion = swing | tip
+
+// Where a pivot is made. On the straight side, which is none at the truck, the piece is held as it
+// is in the opening. In the turning room, it's turned.
+pub data Corner { straight_side: Extent?, opening: Gap, turning_room: Extent }
+
 // Which of a piece's dimensions lies along each axis. A name ends with the way that the piece's
 // width runs, or for one that's on its end, its height.
 pub table Pose        | east_west: Dimension | north_south: Dimension | vertical: Dimension {
@@ -109,6 +117,54 @@ pub spec fn has_room_to_turn(
     and (q > 0 and a * a + b * b <= q * q)
 }
 
+pub spec fn travel_axis(opening: Gap) -> Axis {
+  if opening.travel is :east_west { :east_west } else { :north_south }
+}
+
+pub spec fn crossing_axis(opening: Gap) -> Axis {
+  if opening.travel is :east_west { :north_south } else { :east_west }
+}
+
+pub spec fn pivot_axis(opening: Gap, motion: Motion) -> Axis {
+  if motion is :swing { :vertical } else { crossing_axis(opening) }
+}
+
+pub spec fn crosswise_axis(opening: Gap, motion: Motion) -> Axis {
+  if motion is :swing { crossing_axis(opening) } else { :vertical }
+}
+
+// The least crosswise size of the opening and the rooms on either side.
+pub spec fn narrowest(corner: Corner, motion: Motion) -> Int {
+  crosswise = crosswise_axis(corner.opening, motion)
+  opening = if motion is :swing { corner.opening.width } else { corner.opening.height }
+  least = min(opening, space_along(corner.turning_room, crosswise))
+  straight_side = corner.straight_side else return least
+  min(least, space_along(straight_side, crosswise))
+}
+
+// `pose` is how the piece is held in the opening. As with a turn, this asks nothing of the length
+// along the pivot's own axis.
+pub spec fn has_room_to_pivot(
+  size: Dimensions,
+  pose: Pose,
+  motion: Motion,
+  corner: Corner,
+  clearance: Int,
+) -> Bool {
+  (along, crosswise) = (travel_axis(corner.opening), crosswise_axis(corner.opening, motion))
+  (length, thickness) = (length_along(size, pose, along), length_along(size, pose, crosswise))
+  reach = space_along(corner.turning_room, along) - clearance
+  sweep = space_along(corner.turning_room, crosswise) - clearance
+  gap = narrowest(corner, motion) - clearance
+  squared_diagonal = length * length + thickness * thickness
+  (thickness <= gap and thickness <= reach)
+    and 10 * (length + 2 * thickness) <= 10 * max(gap, reach) + 18 * min(gap, reach)
+    and match motion {
+      :tip => squared_diagonal <= sweep * sweep
+      :swing => 4 * squared_diagonal <= (sweep + gap) * (sweep + gap)
+    }
+}
+
 // ## The code
 
 pub fn Pose.upright(width_runs: Direction) -> Pose {
@@ -154,6 +210,12 @@ pub fn Pose.across(self, travel: Direction) -> Dimension {
     :east_west => @north_south
     :north_south => @east_west
   }
+}
+
+pub table axis_of(motion: Motion, travel: Direction) -> Axis {
+  :swing | _            => :vertical
+  :tip   | :east_west   => :north_south
+  :tip   | :north_south => :east_west
 }
 
 pub fn Dimensions.length(self, dimension: Dimension) -> Millimeters {
@@ -232,6 +294,44 @@ fn clears(
 ) -> Bool {
   (free, other_free) = (span - clearance, other_span - clearance)
   free > 0 and other_free > 0 and a * a + b * b <= min(free * free, other_free * other_free)
+}
+
+pub fn can_pivot(
+  size: Dimensions,
+  pose: Pose,
+  motion: Motion,
+  corner: Corner,
+  clearance: Clearance,
+) -> Bool {
+  claim result == has_room_to_pivot(size, pose, motion, corner, clearance)
+
+  travel = corner.opening.travel
+  (length, thickness) = size.held(pose).in_plane(travel, motion)
+  (room_along, room_crosswise) = corner.turning_room.in_plane(travel, motion)
+  var least = min(room_crosswise, match motion {
+    :swing => corner.opening.width
+    :tip => corner.opening.height
+  })
+
+  if corner.straight_side is some(space) { least = min(least, space.in_plane(travel, motion).1) }
+  (reach, sweep, gap) = (room_along - clearance, room_crosswise - clearance, least - clearance)
+  (smaller, larger) = (min(gap, reach), max(gap, reach))
+
+  // Whole multiples keep these exact. For a swing, the opening may be in the middle of its wall.
+  twice_the_span = if motion is :tip { 2 * sweep } else { sweep + gap }
+  thickness <= smaller
+    and 5 * (length + 2 * thickness) <= 5 * larger + 9 * smaller
+    and 4 * (length * length + thickness * thickness) <= twice_the_span * twice_the_span
+}
+
+// The two lengths in the plane of a pivot: the one along the travel, and the one that's crosswise.
+fn Extent.in_plane(self, travel: Direction, motion: Motion) -> (Millimeters, Millimeters) {
+  (along, across) = match travel {
+    :east_west => (@east_west, @north_south)
+    :north_south => (@north_south, @east_west)
+  }
+
+  (along, if motion is :swing { across } else { @height })
 }
 
 // ## The harm that those rules are there to prevent

@@ -51,3 +51,51 @@ test "a turn can be undone where it was made" (
   expect can_turn(size, pose, axis, space, clearance)
     == can_turn(size, pose.turned(axis), axis, space, clearance)
 }
+
+// ## Pivots
+
+fn corner(straight_side: Extent?, opening: Gap, turning_room: Extent) -> Corner {
+  Corner { straight_side, opening, turning_room }
+}
+
+fn swings(width: Millimeters, depth: Millimeters, place: Corner) -> Bool {
+  can_pivot(Dimensions { width, depth, height: 800 }, :upright_east_west, :swing, place, 20)
+}
+
+test "a pivot's length and thickness go by the gap and the reach, whichever is the smaller" {
+  (width, east_west) = each([(800, 1_000), (1_000, 800)])
+  hall = corner(none, door(width, 2_000), room(east_west, 5_000, 2_400))
+  expect swings(1_484, 450, hall) and not swings(1_485, 450, hall)
+  expect swings(100, 780, hall) and not swings(100, 781, hall)
+}
+
+test "1.8 times the smaller isn't rounded up" {
+  hall = corner(none, door(801, 2_000), room(1_000, 5_000, 2_400))  // That's 1,405.8.
+  expect swings(1_485, 450, hall) and not swings(1_486, 450, hall)
+}
+
+test "a narrow room on either side narrows a pivot's gap" {
+  hall = room(1_000, 5_000, 2_400)
+  expect swings(1_484, 450, corner(room(4_000, 800, 2_400), door(900, 2_000), hall))
+  expect not swings(1_484, 450, corner(room(4_000, 799, 2_400), door(900, 2_000), hall))
+  expect swings(400, 300, corner(none, door(2_000, 2_000), room(1_000, 520, 2_400)))
+  expect not swings(400, 300, corner(none, door(2_000, 2_000), room(1_000, 519, 2_400)))
+}
+
+test "a swing has half of the sweep and the gap for its diagonal, and a tip has all of the sweep" {
+  // This diagonal is 1,300.
+  expect swings(1_200, 500, corner(none, door(800, 2_000), room(1_000, 1_840, 2_400)))
+  expect not swings(1_200, 500, corner(none, door(800, 2_000), room(1_000, 1_839, 2_400)))
+
+  chest = Dimensions { width: 1_200, depth: 300, height: 500 }
+  for (height, has_room) in [(1_320, true), (1_319, false)] {
+    landing = corner(none, door(400, 800), room(1_000, 400, height))
+    expect can_pivot(chest, :upright_east_west, :tip, landing, 20) == has_room
+  }
+}
+
+test "a clearance that's larger than the room leaves no room to pivot" {
+  speck = Dimensions { width: 1, depth: 1, height: 1 }
+  closet = corner(none, door(10, 10), room(10, 10, 10))
+  expect not can_pivot(speck, each(Pose.all), each(Motion.all), closet, 1_000)
+}
