@@ -367,6 +367,103 @@ pub proof fn a_turn_never_scrapes(
   )
 }
 
+// A piece keeps the clearance partway through a pivot, too. The crew slides one corner along the
+// side of the opening (for a tip, the floor), and the next one along the turning room's far wall.
+// The angle is measured from the direction of travel, and given as above.
+pub proof fn a_pivot_never_scrapes(
+  size: Dimensions,
+  pose: Pose,
+  motion: Motion,
+  corner: Corner,
+  clearance: Clearance,
+  cos: Int,
+  sin: Int,
+  unit: Int,
+) {
+  require has_room_to_pivot(size, pose, motion, corner, clearance)
+  require cos >= 0, sin >= 0, unit > 0, cos * cos + sin * sin == unit * unit
+
+  spec along = travel_axis(corner.opening)
+  spec crosswise = crosswise_axis(corner.opening, motion)
+  spec length = length_along(size, pose, along)
+  spec thickness = length_along(size, pose, crosswise)
+  spec depth = space_along(corner.turning_room, along)
+  spec breadth = space_along(corner.turning_room, crosswise)
+  spec mouth = narrowest(corner, motion)
+
+  // The piece's inner face stays short of the frame that it turns around. Both are measured from
+  // the outside of the bend, at right angles to that face.
+  claim length * sin * cos + thickness * unit * unit
+    <= ((mouth - clearance) * cos + (depth - clearance) * sin) * unit
+
+  // Its leading end clears the ceiling, or the side wall that's further from the opening. Wherever
+  // the opening is, that's no nearer than if it were in the middle.
+  claim if motion is :tip {
+    length * sin + thickness * cos <= (breadth - clearance) * unit
+  } else {
+    2 * (length * sin + thickness * cos) <= (breadth + mouth - 2 * clearance) * unit
+  }
+
+  // Its trailing end goes no further back than where it lay with its front at the opening.
+  claim length * cos + thickness * sin <= (depth - clearance + length) * unit
+
+  clears_the_frame(length, thickness, mouth - clearance, depth - clearance, cos, sin, unit)
+  if motion is :tip {
+    within_the_diagonal(length, thickness, breadth - clearance, sin, cos, unit)
+  } else {
+    within_the_diagonal(2 * length, 2 * thickness, breadth + mouth - 2 * clearance, sin, cos, unit)
+  }
+
+  roots_keep_order(cos, unit)
+  roots_keep_order(sin, unit)
+}
+
+proof fn clears_the_frame(
+  length: Int,
+  thickness: Int,
+  gap: Int,
+  reach: Int,
+  cos: Int,
+  sin: Int,
+  unit: Int,
+) {
+  require 0 <= thickness <= min(gap, reach)
+  require 5 * (length + 2 * thickness) <= 5 * max(gap, reach) + 9 * min(gap, reach)
+  require cos >= 0, sin >= 0, unit > 0, cos * cos + sin * sin == unit * unit
+  claim length * sin * cos + thickness * unit * unit <= (gap * cos + reach * sin) * unit
+
+  if gap >= reach {
+    clears_the_bend(length, thickness, gap, reach, cos, sin, unit)
+  } else {
+    clears_the_bend(length, thickness, reach, gap, sin, cos, unit)
+  }
+}
+
+// What's spare is a sum of four products, and none of them is negative.
+proof fn clears_the_bend(
+  length: Int,
+  thickness: Int,
+  larger: Int,
+  smaller: Int,
+  cos: Int,
+  sin: Int,
+  unit: Int,
+) {
+  require 0 <= thickness <= smaller <= larger
+  require 5 * (length + 2 * thickness) <= 5 * larger + 9 * smaller
+  require cos >= 0, sin >= 0, unit > 0, cos * cos + sin * sin == unit * unit
+  claim length * sin * cos + thickness * unit * unit <= (larger * cos + smaller * sin) * unit
+
+  roots_keep_order(sin, unit)
+  roots_keep_order(unit, cos + sin)
+  cauchy_schwarz(1, 1, cos, sin)
+  roots_keep_order(2 * (cos + sin), 3 * unit)
+  prove (5 * larger + 9 * smaller - 5 * (length + 2 * thickness)) * (sin * cos) >= 0
+  prove (smaller - thickness) * ((cos - sin) * (cos - sin)) >= 0
+  prove (larger - smaller) * (cos * (unit - sin)) >= 0
+  prove smaller * ((cos + sin - unit) * (3 * unit - 2 * (cos + sin))) >= 0
+}
+
 proof fn within_the_diagonal(a: Int, b: Int, limit: Int, cos: Int, sin: Int, unit: Int) {
   require limit >= 0, a * a + b * b <= limit * limit
   require unit > 0, cos * cos + sin * sin == unit * unit
