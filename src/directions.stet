@@ -1,7 +1,7 @@
 // Writes out a plan for the crew, a step at a time.
 import json { Json }
 import ./geometry { Axis, Clearance, Dimension, Dimensions, Pose }
-import ./home { Home, Opening, Place, Step }
+import ./home { Home, Opening, Place, Side, Step }
 import ./listing { Listing }
 import ./planner { Method }
 import ./search { Leg }
@@ -19,7 +19,7 @@ pub data Directions is Json {
 
 pub data LoadRoute is Json { name: Text, size: Dimensions, steps: List<Instruction> }
 
-pub type Instruction = turn(Turn) | pass(Pass)
+pub type Instruction = turn(Turn) | pass(Pass) | pivot(Pivot)
 pub Instruction is Json { tag = :member("action") }
 
 // Which of the load's dimensions lies along each axis, once the step is done.
@@ -32,6 +32,19 @@ pub data Pass {
   through: Text,
   from: Text,
   to: Text,
+  held: Held,
+  spare_width: Int,
+  spare_height: Int,
+  say: Text,
+}
+
+// `room` is the turning room. The spare lengths are for the load as it's held in the opening.
+pub data Pivot {
+  through: Text,
+  from: Text,
+  to: Text,
+  room: Text,
+  about: Axis,
   held: Held,
   spare_width: Int,
   spare_height: Int,
@@ -93,6 +106,43 @@ spec fn pass_sentence(opening: Opening, to: [u8], held: Held) -> [u8] {
     + " across the opening."
 }
 
+// How the load lies in the opening, and how it ends up.
+spec fn pivot_ending(opening: Opening, side: Side, lying: Held, held: Held) -> [u8] {
+  moment = if side is :near { " as it goes in".bytes } else { " as it comes out".bytes }
+  across = if opening.gap.travel is :east_west { lying.north_south } else { lying.east_west }
+  moment
+    + ". In the opening it's "
+    + way_up(lying)
+    + ", with its "
+    + word_for(across)
+    + " across. It ends up "
+    + way_up(held)
+    + ", with its "
+    + word_for(held.east_west)
+    + " running east-west."
+}
+
+spec fn pivot_sentence(
+  opening: Opening,
+  to: [u8],
+  room: [u8],
+  side: Side,
+  about: Axis,
+  lying: Held,
+  held: Held,
+) -> [u8] {
+  verb = if about is :vertical { "swing".bytes } else { "tip".bytes }
+  "Pivot it through ".bytes
+    + opening.name
+    + " to "
+    + to
+    + ": "
+    + verb
+    + " it in "
+    + room
+    + pivot_ending(opening, side, lying, held)
+}
+
 spec fn tells_turn(turn: Turn, site: Home, step: Step, about: Axis) -> Bool {
   survey.is_called(site.rooms, step.to.place, turn.room)
     and turn.about == about
@@ -112,12 +162,36 @@ spec fn tells_pass(pass: Pass, site: Home, step: Step, opening: Opening, size: D
     and pass.say == pass_sentence(opening, pass.to, pass.held)
 }
 
+spec fn tells_pivot(
+  told: Pivot,
+  site: Home,
+  step: Step,
+  pivot: home.Pivot,
+  size: Dimensions,
+) -> Bool {
+  opening = site.openings.get(pivot.opening) else return false
+  (pose, across) = (home.straight_end(step, pivot).pose, geometry.crossing_axis(opening.gap))
+  lying = Held { east_west: pose.east_west, north_south: pose.north_south, vertical: pose.vertical }
+  told.through == opening.name
+    and survey.is_called(site.rooms, step.from.place, told.from)
+    and survey.is_called(site.rooms, step.to.place, told.to)
+    and survey.is_called(site.rooms, home.turned_end(step, pivot).place, told.room)
+    and told.about == geometry.pivot_axis(opening.gap, pivot.motion)
+    and is_held(told.held, step.to.pose)
+    and told.spare_width == opening.gap.width - geometry.length_along(size, pose, across)
+    and told.spare_height == opening.gap.height - geometry.length_along(size, pose, :vertical)
+    and told.say == pivot_sentence(
+      opening, told.to, told.room, pivot.turning_room, told.about, lying, told.held,
+    )
+}
+
 spec fn tells_step(instruction: Instruction, site: Home, step: Step, size: Dimensions) -> Bool {
   match step.action {
     :turn(axis) => instruction is :turn(turn) and tells_turn(turn, site, step, axis)
     :pass(index) => instruction is :pass(pass)
       and index < site.openings.size
       and tells_pass(pass, site, step, site.openings[index], size)
+    :pivot(pivot) => instruction is :pivot(told) and tells_pivot(told, site, step, pivot, size)
   }
 }
 
@@ -172,8 +246,10 @@ pub spec fn are_right(
 
 spec fn has_spare(load: LoadRoute, clearance: Int) -> Bool {
   every step in load.steps {
-    if step is :pass(pass) {
-      pass.spare_width >= clearance and pass.spare_height >= clearance
+    match step {
+      :turn(_) => true
+      :pass(pass) => pass.spare_width >= clearance and pass.spare_height >= clearance
+      :pivot(pivot) => pivot.spare_width >= clearance and pivot.spare_height >= clearance
     }
   }
 }
@@ -225,6 +301,7 @@ fn load_route(site: Home, name: Str, size: Dimensions, route: [Step]) -> LoadRou
   steps = route.map(step => match step.action {
     :turn(axis) => Instruction.turn(describe_turn(site, step, axis))
     :pass(index) => Instruction.pass(describe_pass(site, step, site.openings[index], size))
+    :pivot(pivot) => Instruction.pivot(describe_pivot(site, step, pivot, size))
   })
 
   LoadRoute { name, size, steps }
@@ -258,6 +335,30 @@ fn describe_pass(site: Home, step: Step, opening: Opening, size: Dimensions) -> 
     spare_width: opening.gap.width - size.length(across),
     spare_height: opening.gap.height - size.length(pose.vertical),
     say: "{verb} it {posture(pose.vertical)} through {opening.name} to {to}, with its {across.name} across the opening.",
+  }
+}
+
+fn describe_pivot(site: Home, step: Step, pivot: home.Pivot, size: Dimensions) -> Pivot {
+  claim tells_pivot(result, site, step, pivot, size)
+
+  opening = site.openings[pivot.opening]
+  (straight, turned) = pivot.ends(step)
+  (to, room) = (place_name(site, step.to.place), place_name(site, turned.place))
+  (lying, pose) = (straight.pose, step.to.pose)
+  across = lying.across(opening.gap.travel)
+  moment = if pivot.turning_room is :near { "as it goes in" } else { "as it comes out" }
+  Pivot {
+    through: opening.name,
+    from: place_name(site, step.from.place),
+    to,
+    room,
+    about: geometry.axis_of(pivot.motion, opening.gap.travel),
+    held: held(pose),
+    spare_width: opening.gap.width - size.length(across),
+    spare_height: opening.gap.height - size.length(lying.vertical),
+    say: "Pivot it through {opening.name} to {to}: {pivot.motion.name} it in {room} {moment}. "
+      + "In the opening it's {posture(lying.vertical)}, with its {across.name} across. "
+      + "It ends up {posture(pose.vertical)}, with its {pose.east_west.name} running east-west.",
   }
 }
 

@@ -1,7 +1,7 @@
 // A home as rooms that are joined by openings, and the single steps that a crew can take in it.
 import json { Json }
 import sql { Row }
-import ./geometry { Axis, Clearance, Dimensions, Extent, Gap, Pose }
+import ./geometry { Axis, Clearance, Corner, Dimensions, Extent, Gap, Motion, Pose }
 
 // Anywhere that a piece can be set down, such as a bedroom, a landing or a yard.
 pub data Room { name: Text, space: Extent }
@@ -25,8 +25,12 @@ pub data Load { size: Dimensions, keep_upright: Bool, clearance: Clearance, has_
 
 pub data Position { place: Place, pose: Pose }
 
-// A quarter turn about an axis, or a pass through the opening that has this index.
-pub type Action = turn(Axis) | pass(Size)
+// A quarter turn about an axis, a pass through the opening that has this index, or both at once.
+pub type Action = turn(Axis) | pass(Size) | pivot(Pivot)
+
+// A pivot's turning room is either the one that the load leaves, or the one that it enters.
+pub type Side = near | far
+pub data Pivot { opening: Size, motion: Motion, turning_room: Side }
 
 pub data Step { from: Position, action: Action, to: Position }
 
@@ -65,6 +69,41 @@ pub spec fn may_pass(opening: Opening, load: Load, from: Position, to: Position)
     and geometry.fits_through(load.size, from.pose, opening.gap, load.clearance)
 }
 
+// The end of a pivot where the load is held as in the opening, and the end where it's turned.
+pub spec fn straight_end(step: Step, pivot: Pivot) -> Position {
+  if pivot.turning_room is :far { step.from } else { step.to }
+}
+
+pub spec fn turned_end(step: Step, pivot: Pivot) -> Position {
+  if pivot.turning_room is :far { step.to } else { step.from }
+}
+
+// This is none if the turning room would be the truck, or the home has no such opening or room.
+pub spec fn corner_of(home: Home, step: Step, pivot: Pivot) -> Corner? {
+  :room(turning) = turned_end(step, pivot).place else return none
+  straight_side: Extent? = match straight_end(step, pivot).place {
+    :truck => none
+    :room(index) => (try home.rooms.get(index)).space
+  }
+
+  Corner {
+    straight_side,
+    opening: (try home.openings.get(pivot.opening)).gap,
+    turning_room: (try home.rooms.get(turning)).space,
+  }
+}
+
+pub spec fn may_pivot(home: Home, load: Load, step: Step, pivot: Pivot) -> Bool {
+  opening = home.openings.get(pivot.opening) else return false
+  corner = corner_of(home, step, pivot) else return false
+  (straight, turned) = (straight_end(step, pivot), turned_end(step, pivot))
+  axis = geometry.pivot_axis(opening.gap, pivot.motion)
+  opening.kind != :window
+    and may_pass(opening, load, straight, Position { ..straight, place: turned.place })
+    and geometry.is_quarter_turn(straight.pose, turned.pose, axis)
+    and geometry.has_room_to_pivot(load.size, straight.pose, pivot.motion, corner, load.clearance)
+}
+
 pub spec fn is_legal(home: Home, load: Load, own_room: Place, step: Step) -> Bool {
   may_be_at(home, load, own_room, step.from)
     and may_be_at(home, load, own_room, step.to)
@@ -72,6 +111,7 @@ pub spec fn is_legal(home: Home, load: Load, own_room: Place, step: Step) -> Boo
       :turn(axis) => may_turn(home, load, step.from, axis, step.to)
       :pass(index) =>
         index < home.openings.size and may_pass(home.openings[index], load, step.from, step.to)
+      :pivot(pivot) => may_pivot(home, load, step, pivot)
     }
 }
 
@@ -108,6 +148,7 @@ pub fn Home.step(self, from: Position, action: Action) -> Step {
   to = match action {
     :turn(axis) => Position { ..from, pose: from.pose.turned(axis) }
     :pass(index) => Position { ..from, place: @openings[index].far_side(from.place) }
+    :pivot(pivot) => @openings[pivot.opening].after_pivot(from, pivot.motion)
   }
 
   Step { from, action, to }
@@ -117,12 +158,26 @@ fn Opening.far_side(self, near: Place) -> Place {
   if @from == near { @to } else { @from }
 }
 
+fn Opening.after_pivot(self, from: Position, motion: Motion) -> Position {
+  axis = geometry.axis_of(motion, @gap.travel)
+  Position { place: @far_side(from.place), pose: from.pose.turned(axis) }
+}
+
+// Returns the step's end on the straight side, and then its end in the turning room.
+pub fn Pivot.ends(self, step: Step) -> (Position, Position) {
+  match @turning_room {
+    :near => (step.to, step.from)
+    :far => (step.from, step.to)
+  }
+}
+
 pub fn Home.allows(self, load: Load, own_room: Place, step: Step) -> Bool {
   claim result == is_legal(self, load, own_room, step)
 
   has_room = match step.action {
     :turn(axis) => @allows_turn(load, step.from, axis, step.to)
     :pass(index) => @openings[index].allows(load, step.from, step.to)
+    :pivot(pivot) => @allows_pivot(load, step, pivot)
   }
 
   has_room and @holds(load, own_room, step.to) and @holds(load, own_room, step.from)
@@ -132,6 +187,27 @@ fn Home.allows_turn(self, load: Load, from: Position, axis: Axis, to: Position) 
   if to != (Position { ..from, pose: from.pose.turned(axis) }) { return false }
   :room(index) = from.place else return true
   geometry.can_turn(load.size, from.pose, axis, @rooms[index].space, load.clearance)
+}
+
+fn Home.allows_pivot(self, load: Load, step: Step, pivot: Pivot) -> Bool {
+  claim result == may_pivot(self, load, step, pivot)
+
+  opening = @openings[pivot.opening]
+  (straight, turned) = pivot.ends(step)
+  :room(turning) = turned.place else return false
+  if opening.kind is :window { return false }
+  if not opening.allows(load, straight, Position { ..straight, place: turned.place }) {
+    return false
+  }
+
+  if turned != opening.after_pivot(straight, pivot.motion) { return false }
+  straight_side: Extent? = match straight.place {
+    :truck => none
+    :room(index) => @rooms[index].space
+  }
+
+  corner = Corner { straight_side, opening: opening.gap, turning_room: @rooms[turning].space }
+  geometry.can_pivot(load.size, straight.pose, pivot.motion, corner, load.clearance)
 }
 
 fn Opening.allows(self, load: Load, from: Position, to: Position) -> Bool {

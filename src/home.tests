@@ -40,3 +40,47 @@ test "only in its own room may a piece be snug along the axis that it turns abou
   expect site.allows(table_top, :room(0), swing)
   expect not site.allows(table_top, :room(1), swing)
 }
+
+// ## Pivots
+
+const chest = Dimensions { width: 1_484, depth: 450, height: 800 }
+
+// The pivots that a load can make at one opening, with the lounge as its own room.
+fn pivots(site: Home, load: Load, from: Position, opening: Size) -> List<(Motion, Side)> {
+  [(Motion.swing, Side.near), (:swing, :far), (:tip, :near), (:tip, :far)].filter(
+    ((motion, turning_room)) => {
+      site.allows(load, :room(0), site.step(from, :pivot(Pivot { opening, motion, turning_room })))
+    }
+  )
+}
+
+const in_lounge = Position { place: :room(0), pose: :upright_east_west }
+const in_corridor = Position { place: :room(1), pose: :upright_north_south }
+
+test "a chest swings through a door into a narrow corridor, and back, or tips onto its end" {
+  expect pivots(flat(), carried(chest), in_lounge, 0)
+    == [(Motion.swing, Side.far), (:tip, :near), (:tip, :far)]
+  expect pivots(flat(), carried(chest), in_corridor, 0) == [(Motion.swing, Side.near)]
+}
+
+test "a piece that's kept upright is swung in a pivot, but never tipped" {
+  load = Load { ..carried(chest), keep_upright: true }
+  expect pivots(flat(), load, in_lounge, 0) == [(Motion.swing, Side.far)]
+}
+
+test "a pivot needs an opening that the piece fits, and that isn't a window, even with a hoist" {
+  var site = flat()
+  load = Load { ..carried(chest), has_hoist: true }
+  site.openings[0].kind = each(Kind.all)
+  expect pivots(site, load, in_corridor, 0).is_empty() == (site.openings[0].kind is :window)
+  site.openings[0].gap.height = 819
+  expect pivots(site, load, in_corridor, 0).is_empty()
+}
+
+test "the truck is never a pivot's turning room, even for a small box" {
+  box = carried(Dimensions { width: 100, depth: 100, height: 100 })
+  at_truck = Position { ..in_corridor, place: :truck }
+  expect pivots(flat(), box, in_corridor, 1) == [(Motion.swing, Side.near), (:tip, :near)]
+  expect pivots(flat(), box, at_truck, 1) == [(Motion.swing, Side.far), (:tip, :far)]
+  expect pivots(flat(), box, in_lounge, 1).is_empty()
+}
