@@ -225,7 +225,8 @@ pub fn Home.needs_hoist(self, steps: [Step]) -> Bool {
 
 // ## What to try at each place
 
-// Every place has the three turns, and a pass for each of its own openings.
+// Every place has the three turns, and a pass for each of its own openings. Most loads need no
+// pivot, so those are only made from the passes when they're wanted.
 pub type Choices = Map<Place, List<Action>>
 
 spec fn offers(choices: Choices, place: Place, action: Action) -> Bool {
@@ -251,7 +252,10 @@ spec fn offers_passes(choices: Choices, openings: [Opening]) -> Bool {
 
 pub spec fn misses_nothing(choices: Choices, home: Home) -> Bool {
   every load: Load, own_room: Place, step: Step {
-    if is_legal(home, load, own_room, step) { offers(choices, step.from.place, step.action) }
+    if is_legal(home, load, own_room, step) {
+      action: Action = if step.action is :pivot(pivot) { :pass(pivot.opening) } else { step.action }
+      offers(choices, step.from.place, action)
+    }
   }
 }
 
@@ -277,6 +281,20 @@ pub fn Home.choices(self) -> Choices {
   }
 
   choices
+}
+
+// The four ways to pivot in place of each of these passes. A swing comes before a tip.
+pub fn pivots_for(actions: [Action]) -> List<Action> {
+  var pivots = List<Action>()
+  for action in actions {
+    :pass(opening) = action else continue
+    for motion in [Motion.swing, :tip] {
+      pivots.push(:pivot(Pivot { opening, motion, turning_room: :far }))
+      pivots.push(:pivot(Pivot { opening, motion, turning_room: :near }))
+    }
+  }
+
+  pivots
 }
 
 fn offer_turns(edit choices: Choices, place: Place) {

@@ -343,6 +343,13 @@ fn sayings(reply: Reply, load: Str) -> List<Text> {
   )
 }
 
+fn actions(reply: Reply, load: Str) -> List<Text> {
+  List.filled_by(
+    reply.int_at("{load}.steps.size"),
+    index => reply.text_at("{load}.steps.{index}.action"),
+  )
+}
+
 test "a crew gets the sofa's way out intact, and its way in without its legs" {
   with_server(() => {
     move = surveyed_move()
@@ -403,10 +410,13 @@ test "routes follow each change to the clearance, the survey and the item" {
     routes = "{move}/items/1/routes"
     expect office().get(routes).text_at("way_out.verdict") == "carry"
     _ = office().put(move, new_move.replace("20", "21"))
+    expect office().get(routes).text_at("way_out.verdict") == "dismantle"
+    narrowed = flat.replace("920", "600")
+    _ = office().put("{move}/homes/old", narrowed)
     expect office().get(routes).text_at("way_out.verdict") == "hoist"
     expect sayings(office().get(routes), "way_out.loads.0").last()
       == "Hoist it upright through bay to truck, with its depth across the opening."
-    _ = office().put("{move}/homes/old", flat.replace("1200", "700"))
+    _ = office().put("{move}/homes/old", narrowed.replace("1200", "700"))
     expect office().get(routes).text_at("way_out.verdict") == "dismantle_and_hoist"
     _ = office().put("{move}/items/1", plain_item("safe", 1_000, 1_000, 1_000))
     expect office().get(routes).text_at("way_out.verdict") == "stuck"
@@ -571,14 +581,26 @@ test "a mattress may be snug along the axis that it's tipped about, but not in i
 test "a piece needs the clearance in a room that isn't its own in that home" {
   with_server(() => {
     (move, lounge) = (move_within(snug_home), Spot { room: "lounge", width_runs: :east_west })
+
+    // It's kept upright, since it could otherwise be pivoted onto its end in the snug.
     for (width, verdict) in [(1_990, "stuck"), (1_980, "carry")] {
-      item = Listing { ..sideboard(width), from: lounge, to: lounge }
+      item = Listing { ..sideboard(width), keep_upright: true, from: lounge, to: lounge }
       expect both_ways(routes_for(move, item)) == verdict
     }
 
-    routes = routes_for(move, Listing { ..sideboard(1_990), to: lounge })
+    routes = routes_for(move, Listing { ..sideboard(1_990), keep_upright: true, to: lounge })
     expect routes.text_at("way_out.verdict") == "carry"
     expect routes.text_at("way_in.verdict") == "stuck"
+  })
+}
+
+test "a sideboard that's too long to cross the snug is pivoted onto its end there, and back" {
+  with_server(() => {
+    lounge = Spot { room: "lounge", width_runs: :east_west }
+    routes =
+      routes_for(move_within(snug_home), Listing { ..sideboard(1_990), from: lounge, to: lounge })
+    expect both_ways(routes) == "carry"
+    expect actions(routes, "way_out.loads.0") == ["pivot", "pivot"]
   })
 }
 

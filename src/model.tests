@@ -2,10 +2,10 @@
 // calls none of the real code. It turns by degrees, and tries every choice of parts.
 import ./furniture { Piece }
 import ./geometry { Dimensions }
-import ./home { Home, Place }
+import ./home { Home, Opening, Place }
 import ./search { Trip }
 
-pub data Answer { is_off: List<Bool>, needs_hoist: Bool, steps: Int }
+pub data Answer { is_off: List<Bool>, needs_hoist: Bool, pivots: Int, steps: Int }
 
 // Each length is tagged with the dimension that it is. They run east-west, north-south and up.
 type Held = List<(Int, Int)>
@@ -57,24 +57,78 @@ fn neighbors(site: Home, rules: Rules, place: Place, held: Held) -> List<(Place,
   found.filter(((next, turned)) => is_clear(site, rules, next, turned))
 }
 
+// `straight` is how the load is held in the opening. Its lengths on `along` and `crosswise` swap.
+fn has_room_to_pivot(
+  site: Home,
+  rules: Rules,
+  opening: Opening,
+  straight_side: Place,
+  turning_room: Place,
+  straight: Held,
+  crosswise: Int,
+) -> Bool {
+  if opening.kind is :window or turning_room is :truck { return false }
+  (along, c) = (if opening.gap.travel is :east_west { 0 } else { 1 }, rules.clearance)
+  if straight[1 - along].1 + c > opening.gap.width or straight[2].1 + c > opening.gap.height {
+    return false
+  }
+
+  (length, thickness) = (F64(straight[along].1), F64(straight[crosswise].1))
+  reach = F64(spans(site, turning_room)[along] - c)
+  sweep = F64(spans(site, turning_room)[crosswise] - c)
+  mouth = if crosswise == 2 { opening.gap.height } else { opening.gap.width }
+  gap = min(sweep, F64(min(mouth, spans(site, straight_side)[crosswise]) - c))
+  diagonal = (length * length + thickness * thickness).sqrt()
+  thickness <= gap
+    and thickness <= reach
+    and length + 2.0 * thickness <= max(gap, reach) + 1.8 * min(gap, reach) + 1e-9
+    and diagonal <= if crosswise == 2 { sweep } else { (sweep + gap) / 2.0 }
+}
+
+fn after_a_pivot(site: Home, rules: Rules, place: Place, held: Held) -> List<(Place, Held)> {
+  var found = List<(Place, Held)>()
+  for opening in site.openings {
+    if opening.from != place and opening.to != place { continue }
+    beyond = if opening.from == place { opening.to } else { opening.from }
+    along = if opening.gap.travel is :east_west { 0 } else { 1 }
+    for crosswise in [1 - along, 2] {
+      var turned = held
+      turned.swap(along, crosswise)
+      if has_room_to_pivot(site, rules, opening, place, beyond, held, crosswise)
+          or has_room_to_pivot(site, rules, opening, beyond, place, turned, crosswise) {
+        found.push((beyond, turned))
+      }
+    }
+  }
+
+  found.filter(((next, turned)) => is_clear(site, rules, next, turned))
+}
+
 fn standing(size: Dimensions, trip: Trip) -> Held {
   var held: Held = [(0, size.width), (1, size.depth), (height_tag, size.height)]
   if trip.spot.pose is :upright_north_south { held.swap(0, 1) }
   held
 }
 
-// The way in is the way out, backward.
-fn fewest_steps(site: Home, rules: Rules, size: Dimensions, trip: Trip) -> Int? {
+// Returns the fewest pivots, and then the fewest steps. It improves on what it knows until it
+// can't. The way in is the way out, backward.
+fn best_route(site: Home, rules: Rules, size: Dimensions, trip: Trip) -> (Int, Int)? {
   if not is_clear(site, rules, trip.spot.place, standing(size, trip)) { return none }
-  var reached = Set.of([(trip.spot.place, standing(size, trip))]), steps = 0
-  while not reached.any(((place, _)) => place is :truck) {
-    before = reached.keys()
-    for (place, held) in before { reached.extend(neighbors(site, rules, place, held)) }
-    if reached.size == before.size { return none }
-    steps += 1
+  var best = Map.of_pairs([((trip.spot.place, standing(size, trip)), (0, 0))])
+  loop {
+    before = copy best
+    for (place, held), (pivots, steps) in before {
+      offers = neighbors(site, rules, place, held).map(next => (next, (pivots, steps + 1)))
+        + after_a_pivot(site, rules, place, held).map(next => (next, (pivots + 1, steps + 1)))
+      for (next, cost) in offers {
+        if cost <= (best.get(next) else cost) { best[next] = cost }
+      }
+    }
+
+    if best == before { break }
   }
 
-  steps
+  best.filter((at, _) => at.0 is :truck).values().min()
 }
 
 // Counting up in binary tries the choices in order of preference, beginning with the intact piece.
@@ -89,7 +143,7 @@ pub fn answer(site: Home, piece: Piece, clearance: Int, trip: Trip) -> Answer? {
         body.width -= part.saves.width
         body.depth -= part.saves.depth
         body.height -= part.saves.height
-        if fewest_steps(site, loose, part.size, trip) is none { parts_get_there = false }
+        if best_route(site, loose, part.size, trip) is none { parts_get_there = false }
       }
 
       for index, part in piece.parts {
@@ -100,10 +154,10 @@ pub fn answer(site: Home, piece: Piece, clearance: Int, trip: Trip) -> Answer? {
       }
 
       rules = Rules { ..loose, keep_upright: piece.keep_upright }
-      best = fewest_steps(site, Rules { ..rules, has_hoist: false }, body, trip)
-        else fewest_steps(site, rules, body, trip)
-      if parts_get_there and best is some(steps) {
-        return Answer { is_off, needs_hoist: has_hoist, steps }
+      best = best_route(site, Rules { ..rules, has_hoist: false }, body, trip)
+        else best_route(site, rules, body, trip)
+      if parts_get_there and best is some((pivots, steps)) {
+        return Answer { is_off, needs_hoist: has_hoist, pivots, steps }
       }
     }
   }

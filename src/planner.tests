@@ -163,29 +163,87 @@ fn random_piece(edit rng: Rng) -> Piece {
   Piece { size, keep_upright: rng.below(4) == 0, parts }
 }
 
-test "plans agree with the model on the verdict, the parts and the number of steps" {
-  var rng = random.new(1), verdicts = Map<Text, Int>()
-  for _ in 0..3_000 {
-    (site, piece, clearance) = (random_home(edit rng), random_piece(edit rng), rng.below(2))
-    spot = Position { place: :room(0), pose: Pose.upright(Direction.all[rng.below(2)]) }
-    trip = Trip { leg: search.Leg.all[rng.below(2)], spot }
-    match plan(site, piece, clearance, trip) {
-      :too_big_for_room => verdicts.increment("too big")
-      :stuck => {
-        expect model.answer(site, piece, clearance, trip) is none
-        verdicts.increment("stuck")
-      }
-      :possible(method) => {
-        expect model.answer(site, piece, clearance, trip) == model.Answer {
-          is_off: method.part_routes.map(route => route is not none),
-          needs_hoist: method.needs_hoist(site),
-          steps: method.route.size,
-        }
-
-        verdicts.increment("{method.is_dismantled()} {method.needs_hoist(site)}")
+fn checked_plan(edit rng: Rng, site: Home, piece: Piece, clearance: Clearance) -> Plan {
+  spot = Position { place: :room(0), pose: Pose.upright(Direction.all[rng.below(2)]) }
+  trip = Trip { leg: search.Leg.all[rng.below(2)], spot }
+  made = plan(site, piece, clearance, trip)
+  match made {
+    :too_big_for_room => {}
+    :stuck => { expect model.answer(site, piece, clearance, trip) is none }
+    :possible(method) => {
+      expect model.answer(site, piece, clearance, trip) == model.Answer {
+        is_off: method.part_routes.map(route => route is not none),
+        needs_hoist: method.needs_hoist(site),
+        pivots: pivots_in(method.route),
+        steps: method.route.size,
       }
     }
   }
 
+  made
+}
+
+fn pivots_in(route: [Step]) -> Int { route.count(step => step.action is :pivot(_)) }
+
+test "plans agree with the model on the verdict, the parts, and the numbers of pivots and steps" {
+  set_time_limit(120s)
+  var rng = random.new(1), verdicts = Map<Text, Int>()
+  for _ in 0..3_000 {
+    (site, piece, clearance) = (random_home(edit rng), random_piece(edit rng), rng.below(2))
+    match checked_plan(edit rng, site, piece, clearance) {
+      :too_big_for_room => verdicts.increment("too big")
+      :stuck => verdicts.increment("stuck")
+      :possible(method) => verdicts.increment("{method.is_dismantled()} {method.needs_hoist(site)}")
+    }
+  }
+
   expect verdicts.size == 6 and verdicts.all((_, count) => count >= 20)
+}
+
+// A row of narrow rooms, in which each opening leads one or two places nearer to the truck. So
+// there are many routes, which differ in their pivots and their steps.
+fn random_warren(edit rng: Rng) -> Home {
+  var site = Home { rooms: [room("first", 30, 30, 16)], openings: [] }
+  for _ in 0..6 {
+    (narrow, long, height) =
+      (between(edit rng, 7, 11), between(edit rng, 14, 24), between(edit rng, 9, 17))
+    site.rooms.push(
+      if rng.below(2) == 0 {
+        room("hall", narrow, long, height)
+      } else {
+        room("hall", long, narrow, height)
+      }
+    )
+  }
+
+  places = List.filled_by(site.rooms.size, index => Place.room(index)) + [Place.truck]
+  for at in 1..places.size {
+    for before in max(at - 2, 0)..at {
+      (kind, travel) = (Kind.all[rng.below(4)], Direction.all[rng.below(2)])
+      (width, height) = (between(edit rng, 5, 10), between(edit rng, 7, 13))
+      site.openings.push(opening(kind, places[before], places[at], travel, width, height))
+    }
+  }
+
+  site
+}
+
+test "plans for long pieces in narrow homes agree with the model, however many pivots they take" {
+  set_time_limit(120s)
+  var rng = random.new(2), counts = Map<Int, Int>()
+  for _ in 0..2_000 {
+    size = Dimensions {
+      width: between(edit rng, 11, 15),
+      depth: between(edit rng, 2, 4),
+      height: between(edit rng, 3, 6),
+    }
+
+    piece = Piece { size, keep_upright: rng.below(4) == 0, parts: [] }
+    (site, clearance) = (random_warren(edit rng), rng.below(2))
+    if checked_plan(edit rng, site, piece, clearance) is :possible(method) {
+      counts.increment(min(pivots_in(method.route), 3))
+    }
+  }
+
+  expect counts.size == 4 and counts.all((_, count) => count >= 20)
 }

@@ -37,8 +37,21 @@ pub spec fn has_no_route(site: Home, load: Load, trip: Trip) -> Bool {
 
 // ## The code
 
-// How the search got to a position.
-type Mark = unseen | start | after(Step)
+// One pivot counts for more than any number of steps.
+data Effort { pivots: Int, steps: Int }
+
+const no_effort = Effort { pivots: 0, steps: 0 }
+
+fn Effort.plus_step(self, is_pivot: Bool) -> Effort {
+  Effort { pivots: @pivots + if is_pivot { 1 } else { 0 }, steps: @steps + 1 }
+}
+
+fn Effort.is_at_most(self, other: Effort) -> Bool {
+  @pivots < other.pivots or (@pivots == other.pivots and @steps <= other.steps)
+}
+
+// How the search got to a position, and what that took in all.
+type Mark = unseen | start | after(Step, Effort)
 
 // A mark for each pose at each place. This is several times as fast as a Map.
 type Trail { marks: List<Mark> }
@@ -69,6 +82,10 @@ fn Trail.get(self, at: Position) -> Mark {
   @marks[slot(at)]
 }
 
+fn Trail.effort(self, at: Position) -> Effort {
+  if @get(at) is :after(_, effort) { effort } else { no_effort }
+}
+
 fn Trail.put(edit self, at: Position, mark: Mark) {
   claim every other: Position {
     mark_at(self, other) == if other == at { mark } else { mark_at(old self, other) }
@@ -82,7 +99,7 @@ spec fn is_sound(trail: Trail, site: Home, load: Load, trip: Trip) -> Bool {
     match mark_at(trail, at) {
       :unseen => true
       :start => may_begin(trip, at)
-      :after(step) => step.to == at
+      :after(step, _) => step.to == at
         and home.is_legal(site, load, trip.spot.place, step)
         and is_reached(trail, step.from)
     }
@@ -114,17 +131,22 @@ fn Trip.ends_at(self, at: Position) -> Bool {
   }
 }
 
-// Returns a route that has the fewest steps.
+// Returns a route that has the fewest pivots, and then the fewest steps.
+//
+// Each position in the queue is explored twice, for its turns and passes and later for its pivots.
+// Whichever of the two takes less effort in all goes next, so the queue stays in order of effort,
+// and the first way to a position is the best. No pivot is tried while there may be a route
+// without.
 pub fn find_route(site: Home, load: Load, trip: Trip) -> List<Step>? {
   require trip.spot.place is :room(_)
   claim if result is some(steps) { is_route(site, load, trip, steps) }
   claim if result is none { has_no_route(site, load, trip) }
 
   choices = site.choices()
-  var queue = trip.starts(), next = 0
+  var queue = trip.starts(), next = 0, next_to_pivot = 0
   var trail = Trail(site)
   for start in queue { trail.put(start, :start) }
-  while next < queue.size {
+  while next_to_pivot < queue.size {
     invariant 0 <= next <= queue.size
     invariant is_sound(trail, site, load, trip)
     invariant every at: Position {
@@ -134,10 +156,19 @@ pub fn find_route(site: Home, load: Load, trip: Trip) -> List<Step>? {
     invariant every at: Position { is_reached(trail, at) == queue.has(at) }
     invariant every i in 0..next { is_explored(trail, site, load, trip, queue[i]) }
 
-    here = queue[next]
-    if trip.ends_at(here) { return retrace(trail, site, load, trip, here) }
-    explore(edit trail, edit queue, site, load, trip, here, choices[here.place])
-    next += 1
+    by_pivot = trail.effort(queue[next_to_pivot]).plus_step(true)
+    if next < queue.size and trail.effort(queue[next]).plus_step(false).is_at_most(by_pivot) {
+      here = queue[next]
+      if trip.ends_at(here) { return retrace(trail, site, load, trip, here) }
+      effort = trail.effort(here).plus_step(false)
+      explore(edit trail, edit queue, site, load, trip, here, choices[here.place], effort)
+      next += 1
+    } else {
+      here = queue[next_to_pivot]
+      pivots = home.pivots_for(choices[here.place])
+      explore(edit trail, edit queue, site, load, trip, here, pivots, by_pivot)
+      next_to_pivot += 1
+    }
   }
 
   proof no_way_through(trail, site, load, trip)
@@ -153,6 +184,7 @@ fn explore(
   trip: Trip,
   here: Position,
   actions: [Action],
+  effort: Effort,
 ) {
   proved require is_sound(trail, site, load, trip) and is_reached(trail, here)
   proved require every at: Position { is_reached(trail, at) == queue.has(at) }
@@ -182,7 +214,7 @@ fn explore(
 
     step = site.step(here, action)
     if trail.get(step.to) is :unseen and site.allows(load, trip.spot.place, step) {
-      trail.put(step.to, :after(step))
+      trail.put(step.to, :after(step, effort))
       queue.push(step.to)
     }
   }
@@ -196,7 +228,7 @@ fn retrace(trail: Trail, site: Home, load: Load, trip: Trip, end: Position) -> L
   claim is_walk(site, load, trip, result)
 
   var steps = List<Step>(), at = end
-  while trail.get(at) is :after(step) {
+  while trail.get(at) is :after(step, _) {
     // The steps so far are a walk from a position on the trail.
     invariant is_reached(trail, at) and is_walk(site, load, trip, steps)
     invariant if steps.is_empty() {
