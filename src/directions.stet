@@ -14,6 +14,7 @@ part proofs/directions
 pub data Directions is Json {
   verdict: Verdict,
   remove: List<Text> = [],
+  pivot_at: List<Text> = [],
   loads: List<LoadRoute> = [],
 }
 
@@ -237,6 +238,7 @@ pub spec fn are_right(
     verdicts.is_right(answer, site, item, clearance, leg)
       and directions.verdict == answer.verdict
       and directions.remove == answer.remove
+      and directions.pivot_at == answer.pivot_at
       and match answer.method {
         some(method) => tells_method(directions.loads, site, item, method, item.parts.size)
         none => directions.loads.is_empty()
@@ -276,7 +278,7 @@ pub fn for_leg(site: Home, item: Listing, clearance: Clearance, leg: Leg) -> Dir
   method = answer.method else return Directions { verdict: answer.verdict }
   loads = load_routes(site, item, method)
   proof every_load_has_spare(loads, site, item, method, clearance)
-  Directions { verdict: answer.verdict, remove: answer.remove, loads }
+  Directions { verdict: answer.verdict, remove: answer.remove, pivot_at: answer.pivot_at, loads }
 }
 
 fn load_routes(site: Home, item: Listing, method: Method) -> List<LoadRoute> {

@@ -123,6 +123,10 @@ pub spec fn passes_a_window(home: Home, steps: [Step]) -> Bool {
   }
 }
 
+pub spec fn pivots_at(steps: [Step], opening: Int) -> Bool {
+  any step in steps { step.action is :pivot(pivot) and pivot.opening == opening }
+}
+
 // ## The code
 
 pub fn Home.holds(self, load: Load, own_room: Place, at: Position) -> Bool {
@@ -221,6 +225,18 @@ pub fn Home.needs_hoist(self, steps: [Step]) -> Bool {
   claim result == passes_a_window(self, steps)
 
   steps.any(step => step.action is :pass(index) and @openings[index].kind is :window)
+}
+
+// `flags` has one for each opening.
+pub fn flag_pivots(edit flags: List<Bool>, steps: [Step]) {
+  claim flags.size == (old flags).size
+  claim every index, is_flagged in flags {
+    is_flagged == ((old flags)[index] or pivots_at(steps, index))
+  }
+
+  for step in steps {
+    if step.action is :pivot(pivot) { flags[pivot.opening] = true }
+  }
 }
 
 // ## What to try at each place

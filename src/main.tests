@@ -446,13 +446,13 @@ test "the office learns what has to be dismantled or hoisted at each end" {
       index => reply.text_at("items.{index}.way_out.verdict"),
     ) == ["carry", "carry", "hoist", "stuck", "too_big_for_room", "dismantle_and_hoist"]
     expect reply.json_at("items.0") == one_line("""
-      \{"id":1,"name":"sofa","way_out":\{"verdict":"carry","remove":[]},
-      "way_in":\{"verdict":"dismantle","remove":["legs"]}}
+      \{"id":1,"name":"sofa","way_out":\{"verdict":"carry","remove":[],"pivot_at":[]},
+      "way_in":\{"verdict":"dismantle","remove":["legs"],"pivot_at":[]}}
       """)
     expect reply.json_at("old_home")
-      == `{"carry":2,"dismantle":1,"hoist":2,"no_way":2,"unplaced":0}`
+      == `{"carry":2,"dismantle":1,"hoist":2,"no_way":2,"unplaced":0,"pivot":0}`
     expect reply.json_at("new_home")
-      == `{"carry":0,"dismantle":1,"hoist":0,"no_way":1,"unplaced":4}`
+      == `{"carry":0,"dismantle":1,"hoist":0,"no_way":1,"unplaced":4,"pivot":0}`
   })
 }
 
@@ -614,6 +614,77 @@ test "what's left of a piece, and each loose part, may be snug in its room too" 
     for load in 0..2 {
       expect sayings(routes, "way_out.loads.{load}") == [upright_through_snug_door]
     }
+  })
+}
+
+// ## Pivots
+
+const narrow_hall: Str = """
+  \{"rooms":[
+  \{"name":"lounge","east_west":4000,"north_south":4000,"height":2400},
+  \{"name":"hall","east_west":1000,"north_south":5000,"height":2400}],
+  "openings":[
+  \{"name":"front door","kind":"door","from":"hall","to":"truck","travel":"north_south","width":900,"height":2000},
+  \{"name":"lounge door","kind":"door","from":"lounge","to":"hall","travel":"east_west","width":800,"height":2000}]}
+  """
+
+fn standing_in(room: Name, width_runs: Direction, size: Dimensions) -> Listing {
+  spot = Spot { room, width_runs }
+  Listing { name: "piece", size, from: spot, to: spot }
+}
+
+fn chest(width: Millimeters) -> Listing {
+  Listing { ..standing_in("lounge", :east_west, box(width, 450, 800)), keep_upright: true }
+}
+
+// Plans a move of just this item, and returns its routes. Both ways have to get this verdict and
+// these pivots, in the routes and in the report, and be counted under `pivot` if there are any.
+fn planned(house: Str, item: Listing, verdict: Str, pivot_at: [Str]) -> Reply {
+  move = move_within(house)
+  (routes, summary) = (routes_for(move, item), office().get("{move}/report"))
+  expect both_ways(routes) == verdict
+  for (leg, totals) in [("way_out", "old_home"), ("way_in", "new_home")] {
+    expect routes.json_at("{leg}.pivot_at") == json.encode(pivot_at)
+    expect summary.json_at("items.0.{leg}.pivot_at") == json.encode(pivot_at)
+    expect summary.text_at("items.0.{leg}.verdict") == verdict
+    expect summary.int_at("{totals}.{if verdict == "stuck" { "no_way" } else { verdict }}") == 1
+    expect summary.int_at("{totals}.pivot") == if pivot_at.is_empty() { 0 } else { 1 }
+  }
+
+  routes
+}
+
+fn fields(routes: Reply, step: Str, names: [Str]) -> Text {
+  names.map(name => routes.text_at("{step}.{name}")).join(", ")
+}
+
+fn pivot_in(routes: Reply, step: Str) -> Text {
+  fields(routes, step, ["through", "from", "to", "room", "about"])
+}
+
+test "a chest is pivoted into a narrow hall, and the office learns which door to pad" {
+  with_server(() => {
+    routes = planned(narrow_hall, chest(1_484), "carry", ["lounge door"])
+    expect actions(routes, "way_out.loads.0") == ["pivot", "pass"]
+    expect actions(routes, "way_in.loads.0") == ["pass", "pivot"]
+    (out, back) = ("way_out.loads.0.steps.0", "way_in.loads.0.steps.1")
+    expect pivot_in(routes, out) == "lounge door, lounge, hall, hall, vertical"
+    expect pivot_in(routes, back) == "lounge door, hall, lounge, hall, vertical"
+    expect spare_at(routes, out) == (350, 1_200) and spare_at(routes, back) == (350, 1_200)
+    expect routes.text_at("{out}.held.north_south") == "width"
+    expect routes.text_at("{back}.held.east_west") == "width"
+    expect routes.text_at("way_out.loads.0.steps.1.through") == "front door"
+    _ = planned(narrow_hall, chest(1_485), "stuck", [])
+  })
+}
+
+test "an item with no place in the new home has nothing to pad there" {
+  with_server(() => {
+    move = move_within(narrow_hall)
+    routes = routes_for(move, Listing { ..chest(1_484), to: none })
+    expect routes.json_at("way_in") == `{"verdict":"unplaced","remove":[],"pivot_at":[],"loads":[]}`
+    summary = office().get("{move}/report")
+    expect summary.int_at("old_home.pivot") == 1 and summary.int_at("new_home.pivot") == 0
   })
 }
 

@@ -65,6 +65,11 @@ pub spec fn uses_a_window(site: Home, method: Method) -> Bool {
   }
 }
 
+pub spec fn has_a_pivot_at(method: Method, opening: Int) -> Bool {
+  home.pivots_at(method.route, opening)
+    or any route in method.part_routes { route is some(steps) and home.pivots_at(steps, opening) }
+}
+
 // A route passes a window only if its load has no way without one.
 pub spec fn is_carried_if_possible(site: Home, load: Load, trip: Trip, steps: [Step]) -> Bool {
   if home.passes_a_window(site, steps) {
@@ -130,6 +135,20 @@ pub fn Method.needs_hoist(self, site: Home) -> Bool {
 
   site.needs_hoist(@route)
     or @part_routes.any(route => route is some(steps) and site.needs_hoist(steps))
+}
+
+// Returns a flag for each of the home's openings, which says whether any load pivots there.
+pub fn Method.pivot_flags(self, site: Home) -> List<Bool> {
+  claim result.size == site.openings.size
+  claim every index, is_flagged in result { is_flagged == has_a_pivot_at(self, index) }
+
+  var flags = List.filled(site.openings.size, false)
+  home.flag_pivots(edit flags, @route)
+  for route in @part_routes {
+    if route is some(steps) { home.flag_pivots(edit flags, steps) }
+  }
+
+  flags
 }
 
 pub fn plan(site: Home, piece: Piece, clearance: Clearance, trip: Trip) -> Plan {

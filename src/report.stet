@@ -10,10 +10,11 @@ import ./verdicts { Answer, Verdict }
 pub data Report is Json { clearance: Int, old_home: Totals, new_home: Totals, items: List<Line> }
 
 pub data Line { id: Int, name: Text, way_out: Outcome, way_in: Outcome }
-pub data Outcome { verdict: Verdict, remove: List<Text> = [] }
+pub data Outcome { verdict: Verdict, remove: List<Text> = [], pivot_at: List<Text> = [] }
 
-// Counts of items. One that's both dismantled and hoisted is counted under each.
-pub data Totals { carry: Int, dismantle: Int, hoist: Int, no_way: Int, unplaced: Int }
+// Counts of items. One that's both dismantled and hoisted is counted under each, and one that's
+// pivoted is also counted under its verdict.
+pub data Totals { carry: Int, dismantle: Int, hoist: Int, no_way: Int, unplaced: Int, pivot: Int }
 
 // ## The rules, for claims
 
@@ -28,6 +29,7 @@ spec fn sums_up(
     verdicts.is_right(answer, site, item, clearance, leg)
       and outcome.verdict == answer.verdict
       and outcome.remove == answer.remove
+      and outcome.pivot_at == answer.pivot_at
   }
 }
 
@@ -44,13 +46,15 @@ spec fn is_line_for(
     and sums_up(line.way_in, new_home, item.listing, clearance, :way_in)
 }
 
-spec fn are_totals_of(totals: Totals, all: [Verdict]) -> Bool {
+spec fn are_totals_of(totals: Totals, outcomes: [Outcome]) -> Bool {
+  all = outcomes.map(outcome => outcome.verdict)
   both = all.count_of(:dismantle_and_hoist)
   totals.carry == all.count_of(:carry)
     and totals.dismantle == all.count_of(:dismantle) + both
     and totals.hoist == all.count_of(:hoist) + both
     and totals.no_way == all.count_of(:stuck) + all.count_of(:too_big_for_room)
     and totals.unplaced == all.count_of(:unplaced)
+    and totals.pivot == outcomes.count(outcome => outcome.pivot_at.size > 0)
 }
 
 // Every item has its line, and is counted under its own heading for each home.
@@ -66,8 +70,8 @@ pub spec fn is_right(
     and (every i, line in report.items {
       is_line_for(line, old_home, new_home, listed[i], clearance)
     })
-    and are_totals_of(report.old_home, report.items.map(line => line.way_out.verdict))
-    and are_totals_of(report.new_home, report.items.map(line => line.way_in.verdict))
+    and are_totals_of(report.old_home, report.items.map(line => line.way_out))
+    and are_totals_of(report.new_home, report.items.map(line => line.way_in))
 }
 
 // ## The code
@@ -85,8 +89,8 @@ pub fn make(old_home: Home, new_home: Home, listed: [Item], clearance: Clearance
 
   Report {
     clearance,
-    old_home: totals(lines.map(line => line.way_out.verdict)),
-    new_home: totals(lines.map(line => line.way_in.verdict)),
+    old_home: totals(lines.map(line => line.way_out)),
+    new_home: totals(lines.map(line => line.way_in)),
     items: lines,
   }
 }
@@ -95,21 +99,23 @@ fn outcome(site: Home, item: Listing, clearance: Clearance, leg: Leg) -> Outcome
   claim if succeeds { sums_up(result, site, item, clearance, leg) }
 
   answer = verdicts.answer(site, item, clearance, leg)
-  Outcome { verdict: answer.verdict, remove: answer.remove }
+  Outcome { verdict: answer.verdict, remove: answer.remove, pivot_at: answer.pivot_at }
 }
 
-fn totals(all: [Verdict]) -> Totals {
-  claim are_totals_of(result, all)
+fn totals(outcomes: [Outcome]) -> Totals {
+  claim are_totals_of(result, outcomes)
 
   // No item drops out of the totals.
   claim result.carry + result.dismantle + result.hoist + result.no_way + result.unplaced
-    == all.size + all.count(verdict => verdict is :dismantle_and_hoist)
+    == outcomes.size + outcomes.count(outcome => outcome.verdict is :dismantle_and_hoist)
 
+  all = outcomes.map(outcome => outcome.verdict)
   Totals {
     carry: all.count(verdict => verdict is :carry),
     dismantle: all.count(verdict => verdict is :dismantle | :dismantle_and_hoist),
     hoist: all.count(verdict => verdict is :hoist | :dismantle_and_hoist),
     no_way: all.count(verdict => verdict is :stuck | :too_big_for_room),
     unplaced: all.count(verdict => verdict is :unplaced),
+    pivot: outcomes.count(outcome => not outcome.pivot_at.is_empty()),
   }
 }

@@ -20,8 +20,14 @@ pub type Verdict =
 
 pub Verdict is Json
 
-// `remove` names the parts that come off. There's a method unless the item can't make the trip.
-pub data Answer { verdict: Verdict, remove: List<Text> = [], method: Method? = none }
+// `remove` names the parts that come off, and `pivot_at` the openings where any load pivots.
+// There's a method unless the item can't make the trip.
+pub data Answer {
+  verdict: Verdict,
+  remove: List<Text> = [],
+  pivot_at: List<Text> = [],
+  method: Method? = none,
+}
 
 // ## The rules, for claims
 
@@ -68,6 +74,18 @@ spec fn names_parts_off(names: [Text], parts: [Part], method: Method, count: Int
     and every i, index in off { 0 <= index < parts.size and names[i] == parts[index].name }
 }
 
+// Each opening where a load pivots is named once, in the survey's order, among the first `count`.
+spec fn names_pivots(names: [Text], site: Home, method: Method, count: Int) -> Bool {
+  pivoted = range_list(0, count).filter(index => planner.has_a_pivot_at(method, index))
+  names.size == pivoted.size and every i, index in pivoted {
+    0 <= index < site.openings.size and names[i] == site.openings[index].name
+  }
+}
+
+spec fn has_no_method(answer: Answer) -> Bool {
+  answer.method is none and answer.remove.is_empty() and answer.pivot_at.is_empty()
+}
+
 // The method does the work that the verdict calls for, and no more.
 pub spec fn settles(
   answer: Answer,
@@ -77,8 +95,8 @@ pub spec fn settles(
   trip: Trip,
 ) -> Bool {
   if answer.verdict != least_work(site, piece, clearance, trip) { return false }
-  method = answer.method
-    else return answer.verdict is :stuck | :too_big_for_room and answer.remove.is_empty()
+  method =
+    answer.method else return answer.verdict is :stuck | :too_big_for_room and has_no_method(answer)
   terms = Terms { clearance, has_hoist: answer.verdict is :hoist | :dismantle_and_hoist }
   answer.verdict is not :stuck | :too_big_for_room
     and planner.works(site, piece, terms, trip, method)
@@ -86,6 +104,7 @@ pub spec fn settles(
     and planner.hoists_only_what_it_must(site, piece, terms, trip, method)
     and planner.removes_only_what_it_must(site, piece, terms, trip, method)
     and names_parts_off(answer.remove, piece.parts, method, piece.parts.size)
+    and names_pivots(answer.pivot_at, site, method, site.openings.size)
 }
 
 pub spec fn is_right(
@@ -95,8 +114,7 @@ pub spec fn is_right(
   clearance: Clearance,
   leg: Leg,
 ) -> Bool {
-  spot = spot_for(item, leg)
-    else return answer.verdict is :unplaced and answer.remove.is_empty() and answer.method is none
+  spot = spot_for(item, leg) else return answer.verdict is :unplaced and has_no_method(answer)
   any piece: Piece, trip: Trip {
     listing.describes(item, piece)
       and trip.leg == leg
@@ -133,7 +151,12 @@ fn settle(site: Home, piece: Piece, clearance: Clearance, trip: Trip) -> Answer 
   plan = planner.plan(site, piece, clearance, trip)
   word = verdict(site, plan)
   :possible(method) = take plan else return Answer { verdict: word }
-  Answer { verdict: word, remove: parts_to_remove(piece.parts, method), method }
+  Answer {
+    verdict: word,
+    remove: parts_to_remove(piece.parts, method),
+    pivot_at: openings_to_pad(site, method),
+    method,
+  }
 }
 
 fn verdict(site: Home, plan: Plan) -> Verdict {
@@ -168,6 +191,20 @@ fn parts_to_remove(parts: [Part], method: Method) -> List<Text> {
     invariant names_parts_off(names, parts, method, index)
 
     if method.part_routes[index] is not none { names.push(part.name) }
+  }
+
+  names
+}
+
+fn openings_to_pad(site: Home, method: Method) -> List<Text> {
+  claim names_pivots(result, site, method, site.openings.size)
+
+  flags = method.pivot_flags(site)
+  var names = List<Text>()
+  for index, opening in site.openings {
+    invariant names_pivots(names, site, method, index)
+
+    if flags[index] { names.push(opening.name) }
   }
 
   names
