@@ -688,6 +688,151 @@ test "an item with no place in the new home has nothing to pad there" {
   })
 }
 
+test "a pivot needs room to sweep, room on its straight side, and an opening that isn't a window" {
+  with_server(() => {
+    (short_hall, narrow_lounge) = (`"north_south":5000`, `"north_south":4000`)
+    for (was, enough) in [(short_hall, 2_342), (narrow_lounge, 800)] {
+      house = narrow_hall.replace(was, `"north_south":` + "{enough}")
+      _ = planned(house, chest(1_484), "carry", ["lounge door"])
+      _ = planned(
+        narrow_hall.replace(was, `"north_south":` + "{enough - 1}"),
+        chest(1_484),
+        "stuck",
+        [],
+      )
+    }
+
+    glazed = narrow_hall.replace(`"door","from":"lounge"`, `"window","from":"lounge"`)
+    _ = planned(glazed, chest(1_484), "stuck", [])
+  })
+}
+
+test "a tall bookcase is tipped upright as it comes through the door" {
+  with_server(() => {
+    bookcase = standing_in("lounge", :east_west, box(800, 300, 2_020))
+    routes = planned(narrow_hall, bookcase, "carry", ["lounge door"])
+    expect sayings(routes, "way_out.loads.0") == [
+      "In lounge, tip it until it's on its end, with its height running east-west.",
+      "Pivot it through lounge door to hall: tip it in hall as it comes out. "
+        + "In the opening it's on its end, with its depth across. "
+        + "It ends up upright, with its width running east-west.",
+      "In hall, tip it until it's on its back, with its width running east-west.",
+      "Carry it on its back through front door to truck, with its width across the opening.",
+    ]
+    expect pivot_in(routes, "way_out.loads.0.steps.1")
+      == "lounge door, lounge, hall, hall, north_south"
+    expect spare_at(routes, "way_out.loads.0.steps.1") == (500, 1_200)
+    _ = planned(narrow_hall, Listing { ..bookcase, keep_upright: true }, "stuck", [])
+  })
+}
+
+fn pivot_count(routes: Reply, load: Str) -> Int {
+  actions(routes, load).count(action => action == "pivot")
+}
+
+test "a pivot comes before dismantling, and each load pivots only if it has to" {
+  with_server(() => {
+    panel = Part { name: "end panel", size: box(20, 450, 800), saves: Savings { width: 20 } }
+    intact =
+      planned(narrow_hall, Listing { ..chest(1_484), parts: [panel] }, "carry", ["lounge door"])
+    expect intact.json_at("way_out.remove") == "[]"
+
+    wide =
+      planned(narrow_hall, Listing { ..chest(1_500), parts: [panel] }, "dismantle", ["lounge door"])
+    top = Part { name: "top", size: box(1_400, 450, 1_000), saves: Savings { height: 1_000 } }
+    dresser = Listing { ..chest(1_400), size: box(1_400, 450, 2_100), parts: [top] }
+    tall = planned(narrow_hall, dresser, "dismantle", ["lounge door"])
+    for leg in ["way_out", "way_in"] {
+      expect pivot_count(wide, "{leg}.loads.0") == 1 and pivot_count(wide, "{leg}.loads.1") == 0
+      expect pivot_count(tall, "{leg}.loads.0") == 1
+    }
+  })
+}
+
+test "an opening is padded even if only a loose part pivots there" {
+  with_server(() => {
+    rail = Part { name: "rail", size: box(2_100, 100, 100), saves: Savings { width: 1_300 } }
+    routes =
+      planned(narrow_hall, Listing { ..chest(2_100), parts: [rail] }, "dismantle", ["lounge door"])
+    for leg in ["way_out", "way_in"] {
+      expect pivot_count(routes, "{leg}.loads.0") == 0 and pivot_count(routes, "{leg}.loads.1") == 1
+    }
+  })
+}
+
+test "more steps come before a pivot, and a pivot comes before a hoist" {
+  with_server(() => {
+    roomy = planned(
+      narrow_hall.replace(`"east_west":1000`, `"east_west":2000`),
+      chest(1_484),
+      "carry",
+      [],
+    )
+    expect actions(roomy, "way_out.loads.0") == ["pass", "turn", "pass"]
+
+    window = `{"name":"bay","kind":"window","from":"lounge","to":"truck","travel":"north_south","width":800,"height":2000}`
+    routes = planned(narrow_hall.replace("}]}", "}," + window + "]}"), chest(1_484), "carry", [
+      "lounge door",
+    ])
+    without = planned(narrow_hall, chest(1_484), "carry", ["lounge door"])
+    for leg in ["way_out", "way_in"] { expect routes.json_at(leg) == without.json_at(leg) }
+  })
+}
+
+const porch: Str = """
+  \{"rooms":[\{"name":"porch","east_west":1000,"north_south":5000,"height":2400}],
+  "openings":[
+  \{"name":"side door","kind":"door","from":"porch","to":"truck","travel":"east_west","width":800,"height":2000}]}
+  """
+
+test "a piece pivots straight out of its own room, and needs the clearance there" {
+  with_server(() => {
+    item = Listing {
+      ..standing_in("porch", :north_south, box(1_484, 450, 800)),
+      keep_upright: true,
+    }
+
+    routes = planned(porch, item, "carry", ["side door"])
+    for leg in ["way_out", "way_in"] {
+      expect actions(routes, "{leg}.loads.0") == ["pivot"]
+      expect routes.text_at("{leg}.loads.0.steps.0.room") == "porch"
+    }
+
+    _ = planned(porch.replace("1000", "999"), item, "stuck", [])
+  })
+}
+
+const two_flights: Str = """
+  \{"rooms":[
+  \{"name":"lounge","east_west":4000,"north_south":4000,"height":2400},
+  \{"name":"landing","east_west":2200,"north_south":1150,"height":2600}],
+  "openings":[
+  \{"name":"flight 1","kind":"stairs","from":"truck","to":"landing","travel":"north_south","width":1000,"height":1750},
+  \{"name":"flight 2","kind":"stairs","from":"landing","to":"lounge","travel":"north_south","width":1000,"height":1750}]}
+  """
+
+test "a sideboard is stood on its end on a small landing, between two pivots" {
+  with_server(() => {
+    (item, flights) =
+      (standing_in("lounge", :north_south, box(1_800, 450, 800)), ["flight 1", "flight 2"])
+    routes = planned(two_flights, item, "carry", flights)
+    for leg in ["way_out", "way_in"] {
+      expect actions(routes, "{leg}.loads.0") == ["pivot", "pivot"]
+      expect routes.text_at("{leg}.loads.0.steps.0.held.vertical") == "width"
+      for step in 0..2 {
+        expect fields(routes, "{leg}.loads.0.steps.{step}", ["room", "about"])
+          == "landing, east_west"
+      }
+    }
+
+    _ = planned(two_flights, Listing { ..item, keep_upright: true }, "stuck", [])
+    low = planned(two_flights.replace("2600", "1876"), item, "carry", flights)
+    expect actions(low, "way_out.loads.0") == ["turn", "pivot", "pivot"]
+    expect low.text_at("way_out.loads.0.steps.0.held.vertical") == "depth"
+    _ = planned(two_flights.replace("2600", "1875"), item, "stuck", [])
+  })
+}
+
 // ## A part that saves more than its own size
 
 fn cupboard(leg_height: Millimeters) -> Listing {
