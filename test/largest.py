@@ -88,6 +88,6 @@ with running():
     for leg in ["way_out", "way_in"]:
         assert [len(load["steps"]) for load in routes[leg]["loads"]] == [ROOMS] * 6
         assert all(line[leg]["remove"] == [name("part", part) for part in range(5)] for line in report["items"])
-    totals = {"carry": 0, "dismantle": ITEMS, "hoist": ITEMS, "no_way": 0, "unplaced": 0}
+    totals = {"carry": 0, "dismantle": ITEMS, "hoist": ITEMS, "no_way": 0, "unplaced": 0, "pivot": 0}
     assert report["old_home"] == report["new_home"] == totals
     call("DELETE", move)

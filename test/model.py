@@ -3,6 +3,7 @@
 It shares nothing with the program. A position is a place's name, and which dimension runs along
 each axis. It only searches outward, since the way in is the way out backward.
 """
+from fractions import Fraction
 from itertools import combinations
 
 DIMENSIONS = ["width", "depth", "height"]
@@ -22,46 +23,74 @@ def fits(home, clearance, size, place, held):
     return place == "truck" or all(size[side] <= span for side, span in zip(held, free_spans(home, clearance, place)))
 
 
+def swapped(held, first, second):
+    turned = list(held)
+    turned[first], turned[second] = held[second], held[first]
+    return tuple(turned)
+
+
+def passes(opening, clearance, size, held):
+    across = held[1 if opening["travel"] == "east_west" else 0]
+    return size[across] + clearance <= opening["width"] and size[held[2]] + clearance <= opening["height"]
+
+
+def pivots(home, clearance, size, opening, straight_side, turning_room, held, along, crosswise):
+    """`held` is how the load is held in the opening. Its lengths on the last two axes change places."""
+    if opening["kind"] == "window" or turning_room == "truck" or not passes(opening, clearance, size, held):
+        return False
+    length, thickness = size[held[along]], size[held[crosswise]]
+    reach, sweep = (free_spans(home, clearance, turning_room)[axis] for axis in [along, crosswise])
+    gap = min([opening["height" if crosswise == 2 else "width"] - clearance]
+              + [free_spans(home, clearance, side)[crosswise] for side in {straight_side, turning_room} - {"truck"}])
+    return (thickness <= gap and thickness <= reach
+            and length + 2 * thickness <= max(gap, reach) + Fraction("1.8") * min(gap, reach)
+            and length ** 2 + thickness ** 2 <= (sweep if crosswise == 2 else Fraction(sweep + gap, 2)) ** 2)
+
+
 def neighbors(home, clearance, size, has_hoist, place, held):
+    """Yields each position that's a step away, and whether that step is a pivot."""
     spans = free_spans(home, clearance, place)
     for first, second in combinations(range(3), 2):
         free = min(spans[first], spans[second])
         if free > 0 and size[held[first]] ** 2 + size[held[second]] ** 2 <= free ** 2:
-            turned = list(held)
-            turned[first], turned[second] = held[second], held[first]
-            yield place, tuple(turned)
+            yield (place, swapped(held, first, second)), False
 
     for opening in home["openings"]:
-        across = held[1 if opening["travel"] == "east_west" else 0]
-        if size[across] + clearance > opening["width"] or size[held[2]] + clearance > opening["height"]:
+        if place not in [opening["from"], opening["to"]]:
             continue
-        if has_hoist or opening["kind"] != "window":
-            for near, far in [("from", "to"), ("to", "from")]:
-                if opening[near] == place:
-                    yield opening[far], held
+        [beyond] = {opening["from"], opening["to"]} - {place}
+        if passes(opening, clearance, size, held) and (has_hoist or opening["kind"] != "window"):
+            yield (beyond, held), False
+        along = 0 if opening["travel"] == "east_west" else 1
+        for crosswise in [1 - along, 2]:
+            turned = swapped(held, along, crosswise)
+            if (pivots(home, clearance, size, opening, place, beyond, held, along, crosswise)
+                    or pivots(home, clearance, size, opening, beyond, place, turned, along, crosswise)):
+                yield (beyond, turned), True
 
 
-def fewest_steps(home, clearance, spot, size, keep_upright, has_hoist):
-    """Returns None if there's no route."""
-    seen, edge, steps = set(), {standing(spot)}, 0
-    while True:
-        edge = {(place, held) for place, held in edge - seen
-                if fits(home, 0 if place == spot["room"] else clearance, size, place, held)
-                and (held[2] == "height" or not keep_upright)}
-        if not edge:
-            return None
-        if any(place == "truck" for place, _ in edge):
-            return steps
-        seen |= edge
-        edge = {after for at in edge for after in neighbors(home, clearance, size, has_hoist, *at)}
-        steps += 1
+def best_route(home, clearance, spot, size, keep_upright, has_hoist):
+    """Returns the fewest pivots and then the fewest steps, or None if there's no route."""
+    seen, edge = set(), [(0, 0, standing(spot))]
+    while edge:
+        edge.sort()
+        pivot_count, steps, (place, held) = edge.pop(0)
+        if ((place, held) in seen or not fits(home, 0 if place == spot["room"] else clearance, size, place, held)
+                or (keep_upright and held[2] != "height")):
+            continue
+        if place == "truck":
+            return pivot_count, steps
+        seen.add((place, held))
+        edge += [(pivot_count + is_pivot, steps + 1, after)
+                 for after, is_pivot in neighbors(home, clearance, size, has_hoist, place, held)]
+    return None
 
 
 def easiest(home, clearance, spot, size, keep_upright, may_hoist):
-    """Returns whether a load is hoisted and how many steps it takes, or None if it can't go."""
+    """Returns whether a load is hoisted and how many pivots and steps it takes, or None if it can't go."""
     for has_hoist in [False, True] if may_hoist else [False]:
-        if steps := fewest_steps(home, clearance, spot, size, keep_upright, has_hoist):
-            return has_hoist, steps
+        if best := best_route(home, clearance, spot, size, keep_upright, has_hoist):
+            return has_hoist, *best
     return None
 
 

@@ -3,7 +3,7 @@
 
 It knows only the JSON that went in and came out, so it covers what the proofs leave out: saving
 the measurements, reading them back, and writing the replies. A plain model says which verdict is
-due, which parts have to come off, and how short each route can be.
+due, which parts have to come off, and how few pivots and steps each route can take.
 """
 import math
 import random
@@ -16,7 +16,7 @@ import model
 from service import call, running
 
 rng = random.Random(1)
-sayings = Counter()
+sayings, pivots_made = Counter(), Counter()
 DIRECTIONS = ["east_west", "north_south"]
 DIMENSIONS = ["width", "depth", "height"]
 SPANS = {"east_west": "east_west", "north_south": "north_south", "vertical": "height"}
@@ -54,6 +54,15 @@ def random_item():
     return {"name": "piece", "size": size, "keep_upright": rng.random() < 0.2, "parts": parts, **spots}
 
 
+def narrow(home, items):
+    """Makes most rooms into narrow halls or small landings, and the items long and thin, so that many pivot."""
+    for room in home["rooms"][2:]:
+        room[rng.choice(DIRECTIONS)] = length(800, 1300)
+    for item in items:
+        item["size"] = {"width": length(1200, 2100), "depth": length(250, 500), "height": length(400, 900)}
+        item["parts"] = [{"name": "end", "size": {**item["size"], "width": 300}, "saves": {"width": length(50, 300)}}]
+
+
 def tighten(home, clearance, items, end):
     """Makes some of the home's lengths an exact fit for an item, or a millimeter either side of one."""
     for room in home["rooms"]:
@@ -89,12 +98,48 @@ def understood(say, openings, held):
         assert (about != "vertical") == bool(way_up), say
         return {"action": "turn", "room": room, "about": about, "held": after}
 
+    if words := re.fullmatch(r"Pivot it through (.+) to (.+): (swing|tip) it in (.+) as it (goes in|comes out)\. "
+                             r"In the opening it's (.+), with its (\w+) across\. "
+                             r"It ends up (.+), with its (\w+) running east-west\.", say):
+        through, to, motion, room, moment, lies, across, way_up, east_west = words.groups()
+        [crossing] = [axis for axis in DIRECTIONS if axis != openings[through]["travel"]]
+        after = held_as({"east_west": east_west, "vertical": POINTS_UP[way_up]})
+        assert (moment == "comes out") == (room == to), say
+        assert held_as({crossing: across, "vertical": POINTS_UP[lies]}) == (held if room == to else after), say
+        about = "vertical" if motion == "swing" else crossing
+        return {"action": "pivot", "through": through, "to": to, "room": room, "about": about, "held": after}
+
     verb, way_up, through, to, across = re.fullmatch(
         r"(Carry|Hoist) it (.+) through (.+) to (.+), with its (\w+) across the opening\.", say).groups()
     assert (verb == "Hoist") == (openings[through]["kind"] == "window"), say
     [axis] = [axis for axis in DIRECTIONS if axis != openings[through]["travel"]]
     after = held_as({axis: across, "vertical": POINTS_UP[way_up]})
     return {"action": "pass", "through": through, "to": to, "held": after}
+
+
+def turned(held, about):
+    first, second = [axis for axis in SPANS if axis != about]
+    return {**held, first: held[second], second: held[first]}
+
+
+def check_pivot(rooms, opening, clearance, size, step, lying):
+    """Moves the load around the bend a degree at a time, and measures what's spare, without the planner's rule.
+
+    Points are measured from the outside of the bend: x from the turning room's far wall, and y from the floor
+    or from the side of the opening. The load keeps a corner on each of those.
+    """
+    along = opening["travel"]
+    [crosswise] = set(SPANS) - {along, step["about"]}
+    long, thick = size[lying[along]], size[lying[crosswise]]
+    depth, breadth = (rooms[step["room"]][SPANS[axis]] for axis in [along, crosswise])
+    mouth = min([opening["height" if crosswise == "vertical" else "width"]]
+                + [rooms[side][SPANS[crosswise]] for side in {step["from"], step["to"]} - {"truck"}])
+    side_wall = breadth if crosswise == "vertical" else mouth + (breadth - mouth) / 2
+    for degrees in range(91):
+        cos, sin = math.cos(math.radians(degrees)), math.sin(math.radians(degrees))
+        for back in [long * n / 50 for n in range(51)]:  # These points are on the face that's inside the bend.
+            x, y = back * cos + thick * sin, (long - back) * sin + thick * cos
+            assert max(depth - x, mouth - y) >= clearance - 1e-6 and side_wall - y >= clearance - 1e-6, step
 
 
 def follow(home, clearance, own_room, load, place, held, keep_upright):
@@ -116,17 +161,23 @@ def follow(home, clearance, own_room, load, place, held, keep_upright):
         sayings[step["action"], step.get("about"), *step["held"].values()] += 1
         if step["action"] == "turn":
             first, second = [axis for axis in SPANS if axis != step["about"]]
-            assert step["room"] == place and step["held"] == {**held, first: held[second], second: held[first]}
+            assert step["room"] == place and step["held"] == turned(held, step["about"])
             diagonal = math.hypot(size[held[first]], size[held[second]])
             assert diagonal + clearance <= min(rooms[place][SPANS[first]], rooms[place][SPANS[second]])
             held = step["held"]
         else:
             opening = openings[step["through"]]
             assert step["from"] == place and {place, step["to"]} == {opening["from"], opening["to"]}
+            lying = held
+            if step["action"] == "pivot":
+                assert opening["kind"] != "window" and step["room"] in {place, step["to"]} - {"truck"}
+                lying, held = held if step["room"] == step["to"] else step["held"], turned(held, step["about"])
+                check_pivot(rooms, opening, clearance, size, step, lying)
+                pivots_made[step["about"], step["room"] == place] += 1
             assert step["held"] == held
-            [across] = [held[axis] for axis in DIRECTIONS if axis != opening["travel"]]
+            [across] = [lying[axis] for axis in DIRECTIONS if axis != opening["travel"]]
             assert step["spare_width"] == opening["width"] - size[across] >= clearance
-            assert step["spare_height"] == opening["height"] - size[held["vertical"]] >= clearance
+            assert step["spare_height"] == opening["height"] - size[lying["vertical"]] >= clearance
             place, was_hoisted = step["to"], was_hoisted or opening["kind"] == "window"
         check_position()
     return place, held, was_hoisted
@@ -137,6 +188,8 @@ def check_leg(home, clearance, item, leg, directions):
     verdict, removed, routes = model.answer(home, clearance, item, spot)
     assert directions["verdict"] == verdict, (directions, verdict, home, clearance, item)
     assert directions["remove"] == [part["name"] for part in removed]
+    pivoted = {step["through"] for load in directions["loads"] for step in load["steps"] if step["action"] == "pivot"}
+    assert directions["pivot_at"] == [opening["name"] for opening in home["openings"] if opening["name"] in pivoted]
     if not routes:
         assert directions["loads"] == []
         return
@@ -146,11 +199,14 @@ def check_leg(home, clearance, item, leg, directions):
 
     needs_hoist = False
     for index, load in enumerate(directions["loads"]):
-        start = standing(spot) if leg == "way_out" else ("truck", load["steps"][0]["held"])
+        first = load["steps"][0]
+        at_truck = turned(first["held"], first["about"]) if first["action"] == "pivot" else first["held"]
+        start = standing(spot) if leg == "way_out" else ("truck", at_truck)
         place, held, was_hoisted = follow(home, clearance, spot["room"], load, *start,
                                           item["keep_upright"] and index == 0)
         assert place == "truck" if leg == "way_out" else (place, held) == standing(spot)
-        assert (was_hoisted, len(load["steps"])) == routes[index]
+        pivot_count = sum(step["action"] == "pivot" for step in load["steps"])
+        assert (was_hoisted, pivot_count, len(load["steps"])) == routes[index]
         needs_hoist |= was_hoisted
     work = ["dismantle"] * bool(removed) + ["hoist"] * needs_hoist
     assert directions["verdict"] == ("_and_".join(work) or "carry")
@@ -168,10 +224,11 @@ def check_move(clearance, homes, items):
     for item, line in zip(items, report["items"], strict=True):
         routes = call("GET", f"{move}/items/{line['id']}/routes")
         for leg, home in homes.items():
-            assert line[leg] == {key: routes[leg][key] for key in ["verdict", "remove"]}
+            assert line[leg] == {key: routes[leg][key] for key in ["verdict", "remove", "pivot_at"]}
             check_leg(home, clearance, item, leg, routes[leg])
 
     for leg, totals in [("way_out", report["old_home"]), ("way_in", report["new_home"])]:
+        assert totals.pop("pivot") == sum(line[leg]["pivot_at"] != [] for line in report["items"])
         assert totals == {heading: sum(line[leg]["verdict"] in counted for line in report["items"])
                           for heading, counted in HEADINGS.items()}
     return Counter(line[leg]["verdict"] for line in report["items"] for leg in homes)
@@ -189,6 +246,16 @@ with running():
                 tighten(home, clearance, items, ENDS[leg])
         verdicts += check_move(clearance, homes, items)
 
-    print(dict(verdicts))
+    for _ in range(25):
+        clearance = rng.choice([0, 20, 50])
+        homes = {"way_out": random_home(), "way_in": random_home()}
+        items = [random_item() for _ in range(20)]
+        for home in homes.values():
+            narrow(home, items)
+        verdicts += check_move(clearance, homes, items)
+
+    print(dict(verdicts), dict(pivots_made))
     assert len(verdicts) == 7 and min(verdicts.values()) >= 20, "the random homes should reach every verdict"
-    assert len(sayings) == 6 * 4, "they should reach each pose by a pass, and by a turn about each axis"
+    assert sum(action != "pivot" for action, *_ in sayings) == 6 * 4, \
+        "they should reach each pose by a pass, and by a turn about each axis"
+    assert len(pivots_made) == 3 * 2, "they should pivot about each axis, both into a turning room and out of one"
