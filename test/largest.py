@@ -39,6 +39,30 @@ def item(number):
     return {"name": name("item", number), "size": size, "parts": parts, "from": spot, "to": spot}
 
 
+def home_with_a_bend(start, end):
+    """The chain's window now leads on to a low, narrow hall, which a long load only enters by a pivot.
+
+    So every search, with or without a hoist, tries each pivot in the chain before it ends.
+    """
+    chain = [name("room", number) for number in range(1, ROOMS - 2)]
+    yard, hall = name("room", ROOMS - 2), name("room", ROOMS - 1)
+    rooms = home()["rooms"]
+    rooms[-1].update(east_west=1600, height=1100)
+    openings = [opening(0, "door", start, chain[0], 100_000), opening(1, "window", chain[-1], yard, 970),
+                opening(2, "door", yard, hall, 1900), {**opening(3, "door", hall, end, 1100), "travel": "north_south"}]
+    for number in range(len(openings), OPENINGS):
+        at = number % (len(chain) - 1)
+        openings.append(opening(number, "door", chain[at], chain[at + 1], 100_000))
+    return {"rooms": rooms, "openings": openings}
+
+
+def long_item(number):
+    listed = item(number)
+    for box in [listed, *listed["parts"]]:
+        box["size"]["width"] = 2000 + number
+    return listed
+
+
 def timed(path):
     began = time.monotonic()
     reply = call("GET", path)
@@ -90,4 +114,16 @@ with running():
         assert all(line[leg]["remove"] == [name("part", part) for part in range(5)] for line in report["items"])
     totals = {"carry": 0, "dismantle": ITEMS, "hoist": ITEMS, "no_way": 0, "unplaced": 0, "pivot": 0}
     assert report["old_home"] == report["new_home"] == totals
+    call("DELETE", move)
+
+    move = "/moves/%d" % call("POST", "/moves", {"name": "largest with pivots", "clearance": 20})["id"]
+    call("PUT", f"{move}/homes/old", home_with_a_bend(name("room", 0), "truck"))
+    call("PUT", f"{move}/homes/new", home_with_a_bend("truck", name("room", 0)))
+    for number in range(ITEMS):
+        call("POST", f"{move}/items", long_item(number))
+
+    report = timed(f"{move}/report")
+    assert report["old_home"] == report["new_home"] == {**totals, "pivot": ITEMS}
+    for leg in ["way_out", "way_in"]:
+        assert all(line[leg]["pivot_at"] == [name("opening", 2)] for line in report["items"])
     call("DELETE", move)
