@@ -1,6 +1,6 @@
 // Writes out a plan for the crew, a step at a time.
 import json { Json }
-import ./geometry { Axis, Clearance, Dimension, Dimensions, Pose }
+import ./geometry { Axis, Clearance, Dimension, Dimensions, Motion, Pose }
 import ./home { Home, Opening, Place, Side, Step }
 import ./listing { Listing }
 import ./planner { Method }
@@ -393,4 +393,31 @@ pub proof fn a_turn_is_unmistakable(room: Str, from: Pose, about: Axis, other: A
 pub proof fn a_pass_is_unmistakable(opening: Opening, to: Str, pose: Pose, other: Pose) {
   require pose != other
   claim pass_sentence(opening, to, held(pose)) != pass_sentence(opening, to, held(other))
+}
+
+// Of the pivots from one position through one opening, `room` is whichever is the turning room.
+pub proof fn a_pivot_is_unmistakable(
+  opening: Opening,
+  to: Str,
+  from: Pose,
+  first: (Motion, Side, Str),
+  second: (Motion, Side, Str),
+) {
+  require first.0 != second.0 or first.1 != second.1
+  claim sentence_from(opening, to, from, first) != sentence_from(opening, to, from, second)
+}
+
+spec fn sentence_from(opening: Opening, to: Str, from: Pose, way: (Motion, Side, Str)) -> [u8] {
+  (motion, side, room) = way
+  about = geometry.pivot_axis(opening.gap, motion)
+  after = held(from.turned(about))
+  pivot_sentence(
+    opening,
+    to,
+    room,
+    side,
+    about,
+    if side is :far { held(from) } else { after },
+    after,
+  )
 }

@@ -1,4 +1,3 @@
-import ./geometry { Motion }
 import ./home { Position }
 import ./samples { flat }
 

@@ -509,6 +509,22 @@ pub proof fn smaller_turns_too(
   squares_keep_order(small.height, large.height)
 }
 
+pub proof fn smaller_pivots_too(
+  small: Dimensions,
+  large: Dimensions,
+  pose: Pose,
+  motion: Motion,
+  corner: Corner,
+  clearance: Clearance,
+) {
+  require lies_within(small, large), has_room_to_pivot(large, pose, motion, corner, clearance)
+  claim has_room_to_pivot(small, pose, motion, corner, clearance)
+
+  squares_keep_order(small.width, large.width)
+  squares_keep_order(small.depth, large.depth)
+  squares_keep_order(small.height, large.height)
+}
+
 proof fn squares_keep_order(small: Int, large: Int) {
   require 0 <= small <= large
   claim small * small <= large * large

@@ -245,7 +245,7 @@ pub fn flag_pivots(edit flags: List<Bool>, steps: [Step]) {
 // pivot, so those are only made from the passes when they're wanted.
 pub type Choices = Map<Place, List<Action>>
 
-spec fn offers(choices: Choices, place: Place, action: Action) -> Bool {
+pub spec fn offers(choices: Choices, place: Place, action: Action) -> Bool {
   choices.get(place) is some(actions) and actions.has(action)
 }
 
@@ -266,6 +266,10 @@ spec fn offers_passes(choices: Choices, openings: [Opening]) -> Bool {
   }
 }
 
+pub spec fn offers_no_pivots(choices: Choices) -> Bool {
+  every place: Place, pivot: Pivot { not offers(choices, place, :pivot(pivot)) }
+}
+
 pub spec fn misses_nothing(choices: Choices, home: Home) -> Bool {
   every load: Load, own_room: Place, step: Step {
     if is_legal(home, load, own_room, step) {
@@ -275,14 +279,21 @@ pub spec fn misses_nothing(choices: Choices, home: Home) -> Bool {
   }
 }
 
+pub spec fn are_pivots_for(pivots: [Action], actions: [Action]) -> Bool {
+  (every action in pivots { action is :pivot(_) }) and every pivot: Pivot {
+    if actions.has(:pass(pivot.opening)) { pivots.has(:pivot(pivot)) }
+  }
+}
+
 // Their order breaks ties between equally short routes: carry on if possible, or else swing the
 // piece around, before tipping it.
 pub fn Home.choices(self) -> Choices {
   claim misses_nothing(result, self)
+  claim offers_no_pivots(result)
 
   var choices = Choices()
   for index, opening in @openings {
-    invariant offers_passes(choices, @openings[..index])
+    invariant offers_passes(choices, @openings[..index]) and offers_no_pivots(choices)
 
     offer(edit choices, opening.from, :pass(index))
     offer(edit choices, opening.to, :pass(index))
@@ -290,7 +301,7 @@ pub fn Home.choices(self) -> Choices {
 
   offer_turns(edit choices, :truck)
   for index in 0..@rooms.size {
-    invariant offers_passes(choices, @openings)
+    invariant offers_passes(choices, @openings) and offers_no_pivots(choices)
     invariant offers_turns(choices, index)
 
     offer_turns(edit choices, :room(index))
@@ -301,8 +312,12 @@ pub fn Home.choices(self) -> Choices {
 
 // The four ways to pivot in place of each of these passes. A swing comes before a tip.
 pub fn pivots_for(actions: [Action]) -> List<Action> {
+  claim are_pivots_for(result, actions)
+
   var pivots = List<Action>()
-  for action in actions {
+  for done, action in actions {
+    invariant are_pivots_for(pivots, actions[..done])
+
     :pass(opening) = action else continue
     for motion in [Motion.swing, :tip] {
       pivots.push(:pivot(Pivot { opening, motion, turning_room: :far }))
@@ -315,6 +330,7 @@ pub fn pivots_for(actions: [Action]) -> List<Action> {
 
 fn offer_turns(edit choices: Choices, place: Place) {
   claim every axis: Axis { offers(choices, place, :turn(axis)) }
+  claim if offers_no_pivots(old choices) { offers_no_pivots(choices) }
   claim every other: Place, earlier: Action {
     if offers(old choices, other, earlier) { offers(choices, other, earlier) }
   }
@@ -324,6 +340,7 @@ fn offer_turns(edit choices: Choices, place: Place) {
 
 fn offer(edit choices: Choices, place: Place, action: Action) {
   claim offers(choices, place, action)
+  claim if offers_no_pivots(old choices) and action is not :pivot(_) { offers_no_pivots(choices) }
   claim every other: Place, earlier: Action {
     if offers(old choices, other, earlier) { offers(choices, other, earlier) }
   }

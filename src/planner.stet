@@ -94,6 +94,27 @@ pub spec fn hoists_only_what_it_must(
     }
 }
 
+// The route has the fewest pivots, and then the fewest steps. One that's carried is only compared
+// with others that are, since no load is hoisted to save it a pivot.
+pub spec fn is_best_of_its_kind(site: Home, load: Load, trip: Trip, steps: [Step]) -> Bool {
+  search.is_best(site, Load { ..load, has_hoist: home.passes_a_window(site, steps) }, trip, steps)
+}
+
+pub spec fn pivots_only_as_it_must(
+  site: Home,
+  piece: Piece,
+  terms: Terms,
+  trip: Trip,
+  method: Method,
+) -> Bool {
+  is_best_of_its_kind(site, as_body(piece, method.body, terms), trip, method.route)
+    and every i in 0..min(piece.parts.size, method.part_routes.size) {
+      if method.part_routes[i] is some(route) {
+        is_best_of_its_kind(site, as_loose(piece.parts[i], terms), trip, route)
+      }
+    }
+}
+
 // This part could only stay on if a later one, which `part_routes` leaves on, came off instead.
 pub spec fn has_to_come_off(
   site: Home,
@@ -185,6 +206,11 @@ pub fn plan(site: Home, piece: Piece, clearance: Clearance, trip: Trip) -> Plan 
     removes_only_what_it_must(site, piece, terms, trip, method)
   }
 
+  // No load is pivoted more often than it has to be.
+  claim if result is :possible(method) {
+    pivots_only_as_it_must(site, piece, with_hoist(clearance), trip, method)
+  }
+
   standing = Terms { clearance: 0, has_hoist: false }.body(piece, piece.size)
   if not site.holds(standing, trip.spot.place, trip.spot) { return :too_big_for_room }
   if find_method(site, piece, Terms { clearance, has_hoist: false }, trip) is some(carried) {
@@ -208,6 +234,7 @@ fn Terms.loose(self, part: Part) -> Load {
 fn find_method(site: Home, piece: Piece, terms: Terms, trip: Trip) -> Method? {
   claim if result is some(method) { works(site, piece, terms, trip, method) }
   claim if result is some(method) { hoists_only_what_it_must(site, piece, terms, trip, method) }
+  claim if result is some(method) { pivots_only_as_it_must(site, piece, terms, trip, method) }
   claim if result is some(method) { removes_only_what_it_must(site, piece, terms, trip, method) }
   claim if result is some(method) and method.is_dismantled() {
     search.has_no_route(site, as_body(piece, piece.size, terms), trip)
@@ -233,8 +260,9 @@ fn find_method(site: Home, piece: Piece, terms: Terms, trip: Trip) -> Method? {
     // A part only goes back on if the body still has a route.
     invariant works(site, piece, terms, trip, method)
 
-    // Each load is still carried if it can be.
+    // Each load is still carried if it can be, and by its best route.
     invariant hoists_only_what_it_must(site, piece, terms, trip, method)
+    invariant pivots_only_as_it_must(site, piece, terms, trip, method)
 
     // The parts that haven't been tried yet are still off if they can be.
     invariant every earlier in 0..index { method.part_routes[earlier] == tried[earlier] }
@@ -271,6 +299,7 @@ fn try_method(
       and furniture.is_left(piece, is_off(part_routes), method.body)
       and search.is_route(site, as_body(piece, method.body, terms), trip, method.route)
       and is_carried_if_possible(site, as_body(piece, method.body, terms), trip, method.route)
+      and is_best_of_its_kind(site, as_body(piece, method.body, terms), trip, method.route)
   }
 
   claim if result is none { body_is_stuck(site, piece, terms, trip, part_routes) }
@@ -284,6 +313,7 @@ fn try_method(
 fn easiest_route(site: Home, load: Load, trip: Trip) -> List<Step>? {
   claim if result is some(steps) { search.is_route(site, load, trip, steps) }
   claim if result is some(steps) { is_carried_if_possible(site, load, trip, steps) }
+  claim if result is some(steps) { is_best_of_its_kind(site, load, trip, steps) }
   claim if result is none { search.has_no_route(site, load, trip) }
 
   carried = Load { ..load, has_hoist: false }

@@ -1,6 +1,8 @@
 // Finds a route between a room and the truck, by a breadth-first search over places and poses.
 import ./geometry { Axis, Extent, Pose }
-import ./home { Action, Home, Load, Position, Step }
+import ./home { Action, Home, Load, Place, Position, Step }
+
+part proofs/search
 
 pub type Leg = way_out | way_in
 
@@ -33,6 +35,18 @@ pub spec fn is_route(site: Home, load: Load, trip: Trip, steps: [Step]) -> Bool 
 
 pub spec fn has_no_route(site: Home, load: Load, trip: Trip) -> Bool {
   every steps: List<Step> { not is_route(site, load, trip, steps) }
+}
+
+pub spec fn pivot_count(steps: [Step]) -> Int { steps.count(step => step.action is :pivot(_)) }
+
+// No route has fewer pivots, and none with as few is shorter.
+pub spec fn is_best(site: Home, load: Load, trip: Trip, steps: [Step]) -> Bool {
+  every other: List<Step> {
+    if is_route(site, load, trip, other) {
+      pivot_count(steps) <= pivot_count(other)
+        and (pivot_count(steps) < pivot_count(other) or steps.size <= other.size)
+    }
+  }
 }
 
 // ## The code
@@ -76,6 +90,10 @@ fn Trail.new(site: Home) -> Trail {
 spec fn mark_at(trail: Trail, at: Position) -> Mark { trail.marks.get(slot(at)) else :unseen }
 spec fn is_reached(trail: Trail, at: Position) -> Bool { mark_at(trail, at) is not :unseen }
 
+spec fn effort_at(trail: Trail, at: Position) -> Effort {
+  if mark_at(trail, at) is :after(_, effort) { effort } else { no_effort }
+}
+
 fn Trail.get(self, at: Position) -> Mark {
   claim result == mark_at(self, at)
 
@@ -83,6 +101,8 @@ fn Trail.get(self, at: Position) -> Mark {
 }
 
 fn Trail.effort(self, at: Position) -> Effort {
+  claim result == effort_at(self, at)
+
   if @get(at) is :after(_, effort) { effort } else { no_effort }
 }
 
@@ -99,18 +119,10 @@ spec fn is_sound(trail: Trail, site: Home, load: Load, trip: Trip) -> Bool {
     match mark_at(trail, at) {
       :unseen => true
       :start => may_begin(trip, at)
-      :after(step, _) => step.to == at
+      :after(step, effort) => step.to == at
+        and is_a_step_beyond(effort, effort_at(trail, step.from), step.action is :pivot(_))
         and home.is_legal(site, load, trip.spot.place, step)
         and is_reached(trail, step.from)
-    }
-  }
-}
-
-// The search has looked at this position, and found that the trip doesn't end there.
-spec fn is_explored(trail: Trail, site: Home, load: Load, trip: Trip, at: Position) -> Bool {
-  not may_end(trip, at) and every step: Step {
-    if step.from == at and home.is_legal(site, load, trip.spot.place, step) {
-      is_reached(trail, step.to)
     }
   }
 }
@@ -140,33 +152,53 @@ fn Trip.ends_at(self, at: Position) -> Bool {
 pub fn find_route(site: Home, load: Load, trip: Trip) -> List<Step>? {
   require trip.spot.place is :room(_)
   claim if result is some(steps) { is_route(site, load, trip, steps) }
+  claim if result is some(steps) { is_best(site, load, trip, steps) }
   claim if result is none { has_no_route(site, load, trip) }
 
   choices = site.choices()
   var queue = trip.starts(), next = 0, next_to_pivot = 0
   var trail = Trail(site)
-  for start in queue { trail.put(start, :start) }
-  while next_to_pivot < queue.size {
-    invariant 0 <= next <= queue.size
-    invariant is_sound(trail, site, load, trip)
+  for done, start in queue {
     invariant every at: Position {
-      if may_begin(trip, at) { is_reached(trail, at) }
+      mark_at(trail, at) == if queue[..done].has(at) { Mark.start } else { Mark.unseen }
     }
 
-    invariant every at: Position { is_reached(trail, at) == queue.has(at) }
-    invariant every i in 0..next { is_explored(trail, site, load, trip, queue[i]) }
+    trail.put(start, :start)
+  }
 
+  while next_to_pivot < queue.size {
+    invariant is_sound(trail, site, load, trip) and has_every_start(trail, trip)
+    invariant is_queue_of(trail, queue)
+    invariant is_done_until(trail, site, load, trip, queue, next, false)
+    invariant is_done_until(trail, site, load, trip, queue, next_to_pivot, true)
+    invariant next_to_pivot <= next and every at in queue[..next] { not may_end(trip, at) }
+
+    spec before = trail
+    spec queued = queue
     by_pivot = trail.effort(queue[next_to_pivot]).plus_step(true)
     if next < queue.size and trail.effort(queue[next]).plus_step(false).is_at_most(by_pivot) {
       here = queue[next]
-      if trip.ends_at(here) { return retrace(trail, site, load, trip, here) }
+      if trip.ends_at(here) {
+        proof no_easier_way(trail, site, load, trip, queue, next, next_to_pivot)
+        return retrace(trail, site, load, trip, here)
+      }
+
       effort = trail.effort(here).plus_step(false)
-      explore(edit trail, edit queue, site, load, trip, here, choices[here.place], effort)
+      actions = choices[here.place]
+      proof choices_are_complete(choices, site, here.place)
+      explore(edit trail, edit queue, site, load, trip, here, actions, effort)
+      proof stays_done(before, trail, site, load, trip, queued, queue, effort, next, false)
+      proof stays_done(before, trail, site, load, trip, queued, queue, effort, next_to_pivot, true)
       next += 1
     } else {
       here = queue[next_to_pivot]
       pivots = home.pivots_for(choices[here.place])
+      proof pivots_are_complete(choices, site, here.place, pivots)
       explore(edit trail, edit queue, site, load, trip, here, pivots, by_pivot)
+      proof stays_done(before, trail, site, load, trip, queued, queue, by_pivot, next, false)
+      proof stays_done(
+        before, trail, site, load, trip, queued, queue, by_pivot, next_to_pivot, true,
+      )
       next_to_pivot += 1
     }
   }
@@ -187,21 +219,21 @@ fn explore(
   effort: Effort,
 ) {
   proved require is_sound(trail, site, load, trip) and is_reached(trail, here)
-  proved require every at: Position { is_reached(trail, at) == queue.has(at) }
+  proved require is_queue_of(trail, queue) and is_the_most(trail, effort)
+
+  // The actions are all of this place's pivots, or else all of its turns and passes.
+  spec by_pivot = effort.pivots > effort_at(old trail, here).pivots
+  proved require is_a_step_beyond(effort, effort_at(trail, here), by_pivot)
+  proved require is_complete(actions, site, here.place, by_pivot)
   claim is_sound(trail, site, load, trip) and (old queue).is_prefix_of(queue)
-  claim every at: Position { is_reached(trail, at) == queue.has(at) }
-  claim every step: Step {
-    if step.from == here
-        and actions.has(step.action)
-        and home.is_legal(site, load, trip.spot.place, step) {
-      is_reached(trail, step.to)
-    }
-  }
+  claim is_queue_of(trail, queue) and only_adds(old trail, trail, effort)
+  claim every i in (old queue).size..queue.size { effort_at(trail, queue[i]) == effort }
+  claim is_explored(trail, site, load, trip, here, by_pivot)
 
   for done, action in actions {
-    invariant is_sound(trail, site, load, trip)
-      and (old queue).is_prefix_of(queue)
-      and is_reached(trail, here)
+    invariant is_sound(trail, site, load, trip) and (old queue).is_prefix_of(queue)
+    invariant is_queue_of(trail, queue) and only_adds(old trail, trail, effort)
+    invariant every i in (old queue).size..queue.size { effort_at(trail, queue[i]) == effort }
 
     // Each legal action that has been tried leads to a marked position.
     invariant every step: Step {
@@ -226,6 +258,8 @@ fn retrace(trail: Trail, site: Home, load: Load, trip: Trip, end: Position) -> L
     and not may_begin(trip, end)
   claim result.size > 0 and may_begin(trip, result[0].from) and result[result.size - 1].to == end
   claim is_walk(site, load, trip, result)
+  claim pivot_count(result) == effort_at(trail, end).pivots
+    and result.size == effort_at(trail, end).steps
 
   var steps = List<Step>(), at = end
   while trail.get(at) is :after(step, _) {
@@ -237,48 +271,14 @@ fn retrace(trail: Trail, site: Home, load: Load, trip: Trip, end: Position) -> L
       steps[0].from == at and steps[steps.size - 1].to == end
     }
 
+    invariant effort_at(trail, at).pivots + pivot_count(steps) == effort_at(trail, end).pivots
+    invariant effort_at(trail, at).steps + steps.size == effort_at(trail, end).steps
+
     steps.insert(0, step)
     at = step.from
   }
 
   steps
-}
-
-// Once every position in the trail is explored, no walk from a start can leave it.
-proof fn no_way_through(trail: Trail, site: Home, load: Load, trip: Trip) {
-  require every at: Position {
-    if may_begin(trip, at) { is_reached(trail, at) }
-  }
-
-  require every at: Position {
-    if is_reached(trail, at) { is_explored(trail, site, load, trip, at) }
-  }
-
-  claim has_no_route(site, load, trip)
-
-  prove every steps: List<Step> { not is_route(site, load, trip, steps) } by {
-    if is_route(site, load, trip, steps) {
-      stays_on_trail(trail, site, load, trip, steps, steps.size - 1)
-    }
-  }
-}
-
-proof fn stays_on_trail(
-  trail: Trail,
-  site: Home,
-  load: Load,
-  trip: Trip,
-  steps: [Step],
-  last: Int,
-) {
-  require every at: Position {
-    if is_reached(trail, at) { is_explored(trail, site, load, trip, at) }
-  }
-
-  require 0 <= last < steps.size, is_walk(site, load, trip, steps), is_reached(trail, steps[0].from)
-  claim is_reached(trail, steps[last].to)
-
-  if last > 0 { stays_on_trail(trail, site, load, trip, steps, last - 1) }
 }
 
 // ## The harm that those rules are there to prevent
@@ -299,24 +299,46 @@ pub proof fn a_snug_room_costs_no_route(
   require every i, room in site.rooms { i == own or imagined.rooms[i] == room }
   require is_route(imagined, load, trip, steps)
   require every step in steps {
-    keeps_within(step, load, trip, site.rooms[own].space, imagined.rooms[own].space)
+    keeps_within(site, step, load, trip, site.rooms[own].space, imagined.rooms[own].space)
   }
 
   claim is_route(site, load, trip, steps)
 }
 
-spec fn keeps_within(step: Step, load: Load, trip: Trip, real: Extent, imagined: Extent) -> Bool {
+// A turn swings toward the walls on both of the axes that it isn't about. So does a pivot in its
+// turning room, but on its straight side it only swings crosswise.
+spec fn swings_toward(site: Home, step: Step, place: Place, wall: Axis) -> Bool {
+  match step.action {
+    :turn(axis) => step.from.place == place and wall != axis
+    :pass(_) => false
+    :pivot(pivot) => site.openings.get(pivot.opening) is some(opening)
+      and ((home.turned_end(step, pivot).place == place
+          and wall != geometry.pivot_axis(opening.gap, pivot.motion))
+        or (home.straight_end(step, pivot).place == place
+          and wall == geometry.crosswise_axis(opening.gap, pivot.motion)))
+  }
+}
+
+spec fn keeps_within(
+  site: Home,
+  step: Step,
+  load: Load,
+  trip: Trip,
+  real: Extent,
+  imagined: Extent,
+) -> Bool {
   (every at in [step.from, step.to] {
     if at.place == trip.spot.place { geometry.fits_inside(load.size, at.pose, real, 0) }
   })
     and every wall: Axis {
-      if step.from.place == trip.spot.place and step.action is :turn(axis) and wall != axis {
+      if swings_toward(site, step, trip.spot.place, wall) {
         geometry.space_along(real, wall) == geometry.space_along(imagined, wall)
       }
     }
 }
 
-// A load keeps the clearance in every opening, in every swing, and in every room but its own.
+// A load keeps the clearance in every opening, in every swing and pivot, and in every room but its
+// own.
 pub proof fn a_route_keeps_its_clearance(site: Home, load: Load, trip: Trip, steps: [Step]) {
   require is_route(site, load, trip, steps)
   claim every step in steps {
@@ -329,6 +351,15 @@ pub proof fn a_route_keeps_its_clearance(site: Home, load: Load, trip: Trip, ste
     if step.action is :turn(axis) and step.from.place is :room(index) {
       space = site.rooms[index].space
       geometry.has_room_to_turn(load.size, step.from.pose, axis, space, load.clearance)
+    }
+  }
+
+  claim every step in steps {
+    if step.action is :pivot(pivot) {
+      pose = home.straight_end(step, pivot).pose
+      home.corner_of(site, step, pivot) is some(corner)
+        and geometry.fits_through(load.size, pose, site.openings[pivot.opening].gap, load.clearance)
+        and geometry.has_room_to_pivot(load.size, pose, pivot.motion, corner, load.clearance)
     }
   }
 

@@ -37,6 +37,11 @@ proof fn step_stays_legal(site: Home, easy: Load, hard: Load, trip: Trip, step: 
       easy.clearance,
     )
   }
+
+  if step.action is :pivot(pivot) and home.corner_of(site, step, pivot) is some(corner) {
+    pose = home.straight_end(step, pivot).pose
+    geometry.smaller_pivots_too(easy.size, hard.size, pose, pivot.motion, corner, easy.clearance)
+  }
 }
 
 proof fn route_stays_legal(site: Home, easy: Load, hard: Load, trip: Trip, steps: [Step]) {
