@@ -395,7 +395,7 @@ pub proof fn a_pass_is_unmistakable(opening: Opening, to: Str, pose: Pose, other
   claim pass_sentence(opening, to, held(pose)) != pass_sentence(opening, to, held(other))
 }
 
-// Of the pivots from one position through one opening, `room` is whichever is the turning room.
+// Each way to pivot is a motion, the side that the turning room is on, and that room's name.
 pub proof fn a_pivot_is_unmistakable(
   opening: Opening,
   to: Str,

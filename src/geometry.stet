@@ -414,7 +414,6 @@ pub proof fn a_pivot_never_scrapes(
     within_the_diagonal(2 * length, 2 * thickness, breadth + mouth - 2 * clearance, sin, cos, unit)
   }
 
-  roots_keep_order(cos, unit)
   roots_keep_order(sin, unit)
 }
 
@@ -454,13 +453,13 @@ proof fn clears_the_bend(
   require cos >= 0, sin >= 0, unit > 0, cos * cos + sin * sin == unit * unit
   claim length * sin * cos + thickness * unit * unit <= (larger * cos + smaller * sin) * unit
 
-  roots_keep_order(sin, unit)
   roots_keep_order(unit, cos + sin)
-  cauchy_schwarz(1, 1, cos, sin)
   roots_keep_order(2 * (cos + sin), 3 * unit)
   prove (5 * larger + 9 * smaller - 5 * (length + 2 * thickness)) * (sin * cos) >= 0
   prove (smaller - thickness) * ((cos - sin) * (cos - sin)) >= 0
-  prove (larger - smaller) * (cos * (unit - sin)) >= 0
+  prove (larger - smaller) * (cos * (unit - sin)) >= 0  // What the larger side adds.
+
+  // This is where 1.8 comes from. It needs a cosine and sine that add up to no more than 1.5.
   prove smaller * ((cos + sin - unit) * (3 * unit - 2 * (cos + sin))) >= 0
 }
 
@@ -505,7 +504,7 @@ pub proof fn smaller_turns_too(
 
   // Whichever face turns, the smaller box has the shorter diagonal.
   squares_keep_order(small.width, large.width)
-  squares_keep_order(small.depth, large.depth)
+  squares_keep_order(small.depth, large.depth)  // This isn't needed, but any of the three may turn.
   squares_keep_order(small.height, large.height)
 }
 

@@ -315,9 +315,7 @@ pub fn pivots_for(actions: [Action]) -> List<Action> {
   claim are_pivots_for(result, actions)
 
   var pivots = List<Action>()
-  for done, action in actions {
-    invariant are_pivots_for(pivots, actions[..done])
-
+  for action in actions {
     :pass(opening) = action else continue
     for motion in [Motion.swing, :tip] {
       pivots.push(:pivot(Pivot { opening, motion, turning_room: :far }))

@@ -169,6 +169,8 @@ pub fn find_route(site: Home, load: Load, trip: Trip) -> List<Step>? {
   while next_to_pivot < queue.size {
     invariant is_sound(trail, site, load, trip) and has_every_start(trail, trip)
     invariant is_queue_of(trail, queue)
+
+    // Each kind of step has been tried up to its own place in the queue.
     invariant is_done_until(trail, site, load, trip, queue, next, false)
     invariant is_done_until(trail, site, load, trip, queue, next_to_pivot, true)
     invariant next_to_pivot <= next and every at in queue[..next] { not may_end(trip, at) }

@@ -203,8 +203,6 @@ fn openings_to_pad(site: Home, method: Method) -> List<Text> {
   flags = method.pivot_flags(site)
   var names = List<Text>()
   for index, opening in site.openings {
-    invariant names_pivots(names, site, method, index)
-
     if flags[index] { names.push(opening.name) }
   }
 

@@ -131,15 +131,6 @@ proof fn stays_done(
   require every i in queued.size..queue.size { effort_at(trail, queue[i]) == effort }
   require next == queued.size or is_within_a_step(effort, effort_at(before, queued[next]), by_pivot)
   claim is_done_until(trail, site, load, trip, queue, next, by_pivot)
-
-  prove is_the_most(trail, effort)
-  prove every i in 0..queued.size {
-    is_reached(before, queued[i]) and effort_at(trail, queue[i]) == effort_at(before, queued[i])
-  }
-
-  prove every i in next..queue.size {
-    is_within_a_step(effort, effort_at(trail, queue[i]), by_pivot)
-  }
 }
 
 // Once every position in the trail is explored, no walk from a start can leave it.
@@ -178,7 +169,6 @@ proof fn stays_on_trail(
   claim is_reached(trail, steps[last].to)
 
   if last > 0 { stays_on_trail(trail, site, load, trip, steps, last - 1) }
-  prove is_explored(trail, site, load, trip, steps[last].from, steps[last].action is :pivot(_))
 }
 
 // Each position that took less effort than `goal` isn't the end. It's explored, except that its
@@ -213,7 +203,6 @@ proof fn no_easier_way(
   claim every steps: List<Step> {
     if is_route(site, load, trip, steps) { is_within(goal, pivot_count(steps), steps.size) }
   } by {
-    prove is_done_below(trail, site, load, trip, goal)
     keeps_up(trail, site, load, trip, goal, steps, steps.size)
   }
 }
