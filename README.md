@@ -2,8 +2,9 @@
 
 An HTTP service for a moving company. A surveyor measures two homes and lists the furniture, and the
 service finds each piece a way out of the old home and into the new one, turning it where there's
-room. Crews get routes step by step, and the office learns what needs dismantling or a hoist before
-it quotes. It's written in Stet, and keeps its data in Postgres 14 or later.
+room, or pivoting it through a doorway. Crews get routes step by step, and the office learns what
+needs dismantling, a hoist or padding before it quotes. It's written in Stet, and keeps its data in
+Postgres 14 or later.
 
 ## Running it
 Build it with `stet build`, and give it a database, whose tables it creates itself:
@@ -50,6 +51,25 @@ route gives the opening or the turn, how the piece is `held`, what's spare, and 
 > In corridor, tip it until it's upright, with its depth running east-west.
 > Carry it upright through front door to truck, with its depth across the opening.
 
+## Pivots
+Where a hall or a landing is too small to turn a piece in, it may be turned while it's partly in a
+door, a hall or stairs, though never a window. That's one step, whose `action` is `pivot`. It's a
+swing about the vertical axis, or a tip about the level axis that crosses the opening:
+
+> Pivot it through lounge door to hall: swing it in hall as it comes out. In the opening it's upright,
+> with its depth across. It ends up upright, with its depth running east-west.
+
+The step has a pass's fields, and also `about` and `room`, where the load is turned. `held` is how it
+ends up, and the spare lengths are for how it's held in the opening. Pivoting counts as carrying, but
+a load takes any number of other steps to save a pivot. NOTES.md says when there's room for one.
+
+In the routes and the report, `pivot_at` lists the openings to pad, which are those where any of the
+item's loads pivots. A home's `pivot` total counts the items that have any, and they still count
+under their verdicts.
+
+There are two limits. The rule is cautious, so a crew may manage a turn that it refuses. And stairs
+are still taken as level, so a pivot onto a landing makes no allowance for their slope.
+
 ## Surveying
 Every length is in whole millimeters. Pick one of the home's walls to call north.
 - **A room** is the clear box of any space where a piece can be set down, such as a bedroom, a
@@ -60,11 +80,13 @@ Every length is in whole millimeters. Pick one of the home's walls to call north
     between two doors that are in line, add a hall from one side to the other.
   - Stairs that turn are two flights, with the landing as a room. Take their height at right angles
     to the slope.
+  - List a flight between two small landings as a room, with stairs at each end, so that a long
+    piece can lie there between pivots.
   - A `window` takes a hoist, so list one only where a hoist could be set up.
 - **An item** is a box. It stands upright in its room, and `width_runs` says which way. Set
   `keep_upright` if it mustn't be tipped. `to` can be left out until the new home is surveyed.
   Its own room is `from` in the old home and `to` in the new one. There it only has to fit, and
-  needs the clearance just around the swing of a turn.
+  needs the clearance just around the swing of a turn or a pivot.
 - **A part** has its own box, measured as it sits on the piece, and what taking it off `saves`.
   What's left is never taken to be smaller than a part that's still on it. List first the parts that
   are easiest to take off.
@@ -89,42 +111,49 @@ replace it, change that setting and restart.
 | `POST /moves/:id/items`, `PUT` or `DELETE /moves/:id/items/:id` | surveyor | Keeps the list of furniture |
 | `GET` of `/moves`, a move, a home, its items or an item | crew | Reads them back |
 | `GET /moves/:id/items/:id/routes` | crew | The steps out and in, for the piece and each part that comes off |
-| `GET /moves/:id/report` | crew | Each item's verdicts and parts to remove, with totals for each home |
+| `GET /moves/:id/report` | crew | Each item's verdicts, parts to remove and openings to pad, with totals for each home |
 
 A verdict is `carry`, `dismantle`, `hoist`, `dismantle_and_hoist`, `stuck` (no route keeps the
 clearance), `too_big_for_room`, or `unplaced` (it has no room in the new home yet). A list gives 100
 rows and a `next`, to send as `?after=`. To retry a write safely, send an `idempotency-key` header.
 
 ## What's proved, and what's tested
-These are proved of the routes and the report, for boxes and quarter turns as above. The proofs run
-from the surveys, items and clearance that a request reads to the reply that its handler returns.
-They take each part's savings as listed, and treat a flight of stairs as a level opening, so they
-say nothing about leaning a piece to the slope. A route counts only if the piece fits wholly in each
-room on it.
+These are proved of the routes and the report, for boxes, quarter turns and pivots as above. The
+proofs run from the surveys, items and clearance that a request reads to the reply that its handler
+returns. They take each part's savings as listed, and treat a flight of stairs as a level opening,
+so they say nothing about leaning a piece to the slope. A route counts only if the piece fits wholly
+in each room on it, and each of its pivots meets the cautious rule.
 - The planner gets every room, opening and item just as it was read. The way out uses the old home,
   and the way in uses the new one.
 - The piece fits each opening and room on its route the way it's held, with the clearance to spare
   everywhere but in its own room. So do what's left of it, and each loose part.
 - It's turned only where the swing keeps the clearance at every angle, even in its own room. There,
   only the length along the turn's axis may be snug.
+- A pivot keeps the clearance at every angle, from the frame that it turns around and from the wall
+  or ceiling that it turns toward. That takes the crew to keep to the outside of the bend, and to
+  swing toward the side that has more room. It also takes the opening and the rooms to line up, so
+  that the narrowest of them is clear all the way through, since a survey can't show that.
 - Standing close to its own walls costs it no route, so long as it fits between them each way that
-  it's held, and doesn't swing toward them.
+  it's held, and doesn't swing toward them. A pivot swings crosswise in the rooms on both sides.
 - Its route has no gaps, and joins the truck to where it stands. If it has to stay upright, it's never
   tipped, though on stairs it's taken to lean with the slope.
 - The verdict is the least work that would do, in this order: `carry`, `dismantle`, `hoist`,
   `dismantle_and_hoist`. So dismantling is proposed only if no route by doors, halls and stairs
-  exists for the intact piece, and a hoisted piece stays intact if it can.
+  exists for the intact piece, even with pivots, and a hoisted piece stays intact if it can.
 - A piece is `stuck` only if no choice of parts and routes would do, even with a hoist, and is
   `too_big_for_room` just when it couldn't stand in its room whole, even with no clearance.
 - A hoist is called for just when a route passes a window. Even then, the body and each loose part
   are carried if they can be.
+- Each load's route has the fewest pivots, and then the fewest steps. That's among the routes without
+  a hoist, if it has one, and for the parts that were chosen to come off.
+- `pivot_at` names just the openings where a load pivots, once each, in the survey's order.
 - Each part that comes off is named in `remove` and has a route of its own. None could stay on,
   unless that took a hoist that isn't otherwise needed, or a later part came off instead.
 - What's left is smaller by just what those parts save, but never smaller than a part that stays on.
 - Each step's names, `held`, `about` and spare lengths are those of the planned step, and its `say`
   puts them in words. No two ways to hold a piece through an opening get the same sentence, and
-  nor do two turns from the same position.
-- The report has a line for each item that was read, and counts it under the right heading.
+  nor do two turns from the same position, or two pivots from it through the same opening.
+- The report has a line for each item that was read, and counts it under the right headings.
 - A request plans from what it has just read, and never from an earlier answer.
 
 It's also proved that every route but `GET /healthz` is only for callers who have signed in, and that
@@ -136,17 +165,16 @@ The proofs say nothing about a request that panics or runs out of time, or about
 does. So these are only tested:
 - That a request reads just what was last saved for its move, and that its reply is written
   correctly as JSON. A test makes random changes to two moves, and compares the answers after each.
-  A script checks the built program's answers for two thousand random trips against a plain model,
-  and follows each route by its sentences alone.
-- That planning always finishes, and that routes are the shortest. Both are compared with plain
-  models, on thousands of homes.
+  A script checks the built program's answers for three thousand random trips against a plain model,
+  follows each route by its sentences alone, and measures each pivot a degree at a time.
+- That planning always finishes. It's compared with plain models, on thousands of homes.
 - That a survey is checked before it's saved, and so is an item for anything but its savings.
 - Which error and `field` a refusal gives, the limits on sizes, and retries.
 - That a survey is saved whole even if the server fails, and that callers who race never see or
   save a mixture.
 - Who a token belongs to, and what each role may do. That test finds the routes by itself.
 - That a token stops working when it's ended, even for a write that's under way.
-- The largest move that the limits allow. At its hardest, its report takes about 15 seconds, while
-  other requests are still served.
+- The largest move that the limits allow. Its report takes about 7 seconds when every search has to
+  try every pivot, and is allowed 60. Other requests are still served during a large report.
 
 The database checks at each commit that an item's rooms are in the surveys.
