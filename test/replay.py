@@ -54,10 +54,11 @@ def random_item():
     return {"name": "piece", "size": size, "keep_upright": rng.random() < 0.2, "parts": parts, **spots}
 
 
-def narrow(home, items):
+def narrow(homes, items):
     """Makes most rooms into narrow halls or small landings, and the items long and thin, so that many pivot."""
-    for room in home["rooms"][2:]:
-        room[rng.choice(DIRECTIONS)] = length(800, 1300)
+    for home in homes:
+        for room in home["rooms"][2:]:
+            room[rng.choice(DIRECTIONS)] = length(800, 1300)
     for item in items:
         item["size"] = {"width": length(1200, 2100), "depth": length(250, 500), "height": length(400, 900)}
         item["parts"] = [{"name": "end", "size": {**item["size"], "width": 300}, "saves": {"width": length(50, 300)}}]
@@ -250,8 +251,7 @@ with running():
         clearance = rng.choice([0, 20, 50])
         homes = {"way_out": random_home(), "way_in": random_home()}
         items = [random_item() for _ in range(20)]
-        for home in homes.values():
-            narrow(home, items)
+        narrow(homes.values(), items)
         verdicts += check_move(clearance, homes, items)
 
     print(dict(verdicts), dict(pivots_made))
