@@ -23,6 +23,8 @@ None.
 11. No load is pivoted more often than it has to be.
 12. Nobody is told to dismantle or hoist a piece, or that it's stuck, if pivots would get it there
     intact.
+13. An item that doesn't squash gets the verdicts and steps that it would if nothing could squash.
+14. Adding a squash never makes an item's verdict worse.
 
 ## Other rules
 - The service is one company's. Everyone who is signed in can read every move.
@@ -52,7 +54,12 @@ None.
   no part comes off, and nothing is hoisted, just to save a pivot.
 - Stairs have no pitch. Any piece may lean with the slope, even one that's kept upright, and that
   isn't counted as a turn.
-- A piece that couldn't stand whole in its room is `too_big_for_room`, even if it would go in as parts.
+- A piece that couldn't stand whole and at its full size in its room is `too_big_for_room`, even if it
+  would go in as parts or strapped.
+- A piece with a `squash` is strapped from before its first step until after its last, in both homes,
+  even where it would fit without. It's still intact, so straps alone leave its verdict at `carry`.
+- The squash adds to the savings of the parts that come off. A part doesn't squash, whether it's
+  loose or still on, so by rule 1 a strapped piece is never smaller than a part that's still on it.
 - The two homes are planned separately. A piece that was dismantled to get out may be shown going in
   intact, and at the truck it can be turned any way.
 - A hoisted piece stays intact if it can. Whatever can be carried is still carried.
@@ -60,6 +67,10 @@ None.
   even if that takes more of the earlier ones off.
 - A loose part may be tipped, even if its piece has to stay upright.
 - A part can't be larger than its piece, and the parts together must leave something of it.
+- The squash and all the parts' savings together must leave something too, or the item gets 400 with
+  `field` `squash`. If the savings alone leave nothing, the `field` is `parts`.
+- Each number in a squash is 0 to 100,000 mm, and is 0 if it's left out or the item was saved before
+  there were squashes. An item and its routes always give all three.
 - A saving that's larger than its part gets 400, whose `field` is the first such saving, by part and
   then by width, depth and height. Any other error comes first, including a full list's 409.
 - An item that was saved before savings were checked is read and planned with them as listed. It has
