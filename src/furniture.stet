@@ -1,4 +1,4 @@
-// A piece of furniture as a box, which shrinks as its parts come off.
+// A piece of furniture as a box, which shrinks as it's strapped and as its parts come off.
 import json { Json }
 import sql { Row }
 import ./geometry { Dimensions }
@@ -7,20 +7,25 @@ pub type Name = Text where 1 <= it.char_count() <= 100
 
 pub type Saving = Int where 0 <= it <= 100_000
 
-// How much smaller the piece is without a part. The savings of several parts add up.
+// How much smaller the piece is without a part, or when it's strapped. These all add up.
 pub data Savings is Json, Row { width: Saving = 0, depth: Saving = 0, height: Saving = 0 }
 
 // `size` is the part's own box, measured as it sits on the piece.
 pub data Part is Json { name: Name, size: Dimensions, saves: Savings }
 
-// The parts are in the order that the crew would rather take them off.
-pub data Piece { size: Dimensions, keep_upright: Bool, parts: List<Part> }
-  where leaves_a_body(size, parts) and parts.all(part => size.encloses(part.size))
+// The parts are in the order that the crew would rather take them off. The piece stands in its
+// room at its full `size`, and is strapped for every step.
+pub data Piece {
+  size: Dimensions,
+  squash: Savings = Savings {},
+  keep_upright: Bool,
+  parts: List<Part>,
+} where leaves_a_body(size, parts, squash) and parts.all(part => size.encloses(part.size))
 
-pub fn leaves_a_body(size: Dimensions, parts: [Part]) -> Bool {
-  parts.sum(part => i128(part.saves.width)) < size.width
-    and parts.sum(part => i128(part.saves.depth)) < size.depth
-    and parts.sum(part => i128(part.saves.height)) < size.height
+pub fn leaves_a_body(size: Dimensions, parts: [Part], squash: Savings = Savings {}) -> Bool {
+  parts.sum(part => i128(part.saves.width)) < size.width - squash.width
+    and parts.sum(part => i128(part.saves.depth)) < size.depth - squash.depth
+    and parts.sum(part => i128(part.saves.height)) < size.height - squash.height
 }
 
 // ## The rules, for claims
@@ -42,13 +47,14 @@ pub spec fn saved(parts: [Part], is_off: [Bool], count: Int) -> Saved {
   }
 }
 
-// The box is short of the piece by no more than what's saved, and no part that stays on sticks out.
+// The box is short of the piece by no more than what's saved and squashed, and no part that stays
+// on sticks out.
 pub spec fn holds_the_rest(piece: Piece, is_off: [Bool], box: Dimensions) -> Bool {
   total = saved(piece.parts, is_off, piece.parts.size)
   is_off.size == piece.parts.size
-    and box.width + total.width >= piece.size.width
-    and box.depth + total.depth >= piece.size.depth
-    and box.height + total.height >= piece.size.height
+    and box.width + total.width + piece.squash.width >= piece.size.width
+    and box.depth + total.depth + piece.squash.depth >= piece.size.depth
+    and box.height + total.height + piece.squash.height >= piece.size.height
     and every i, part in piece.parts { is_off[i] or geometry.lies_within(part.size, box) }
 }
 
@@ -61,16 +67,18 @@ pub spec fn is_left(piece: Piece, is_off: [Bool], body: Dimensions) -> Bool {
 
 // ## The code
 
-// `is_off` has a flag for each part.
+// What's left, once it's strapped. `is_off` has a flag for each part.
 pub fn Piece.without(self, is_off: [Bool]) -> Dimensions {
   require is_off.size == @parts.size
   claim is_left(self, is_off, result)
 
-  var width: Int = @size.width, depth: Int = @size.depth, height: Int = @size.height
+  var width: Int = @size.width - @squash.width
+  var depth: Int = @size.depth - @squash.depth
+  var height: Int = @size.height - @squash.height
   for index, part in @parts {
-    invariant width + saved(@parts, is_off, index).width == @size.width
-    invariant depth + saved(@parts, is_off, index).depth == @size.depth
-    invariant height + saved(@parts, is_off, index).height == @size.height
+    invariant width + saved(@parts, is_off, index).width == @size.width - @squash.width
+    invariant depth + saved(@parts, is_off, index).depth == @size.depth - @squash.depth
+    invariant height + saved(@parts, is_off, index).height == @size.height - @squash.height
 
     if is_off[index] {
       width -= part.saves.width
@@ -80,6 +88,7 @@ pub fn Piece.without(self, is_off: [Bool]) -> Dimensions {
   }
 
   // Taking a bed's legs off saves nothing while a headboard that reaches the floor is still on.
+  // Nor do straps, since a part doesn't squash.
   var body = Dimensions { width, depth, height }
   for index, part in @parts {
     if not is_off[index] { body = body.enclosing(part.size) }

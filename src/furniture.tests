@@ -21,6 +21,20 @@ test "a piece is never smaller than a part that's still on it" {
   expect piece.without([true, true]) == Dimensions { width: 1_700, depth: 860, height: 690 }
 }
 
+test "a squash adds to the savings of the parts that are off" {
+  squash = Savings { width: 10, depth: 20, height: 30 }
+  piece = Piece { size: sofa, squash, keep_upright: false, parts: [legs()] }
+  expect piece.without([false]) == Dimensions { width: 1_890, depth: 880, height: 720 }
+  expect piece.without([true]) == Dimensions { width: 1_890, depth: 880, height: 620 }
+}
+
+test "straps don't squash a part that's still on" {
+  squash = Savings { depth: 50, height: 300 }
+  piece = Piece { size: sofa, squash, keep_upright: false, parts: [arm("left")] }
+  expect piece.without([false]) == Dimensions { width: 1_900, depth: 900, height: 500 }
+  expect piece.without([true]) == Dimensions { width: 1_750, depth: 850, height: 450 }
+}
+
 test "the parts can't be all of a piece" {
   expect leaves_a_body(Dimensions { ..sofa, width: 301 }, [arm("left"), arm("right")])
   expect not leaves_a_body(Dimensions { ..sofa, width: 300 }, [arm("left"), arm("right")])

@@ -138,6 +138,9 @@ pub fn answer(site: Home, piece: Piece, clearance: Int, trip: Trip) -> Answer? {
       is_off = List.filled_by(piece.parts.size, index => (choice >> index) % 2 == 1)
       loose = Rules { clearance, own_room: trip.spot.place, keep_upright: false, has_hoist }
       var body = piece.size, parts_get_there = true
+      body.width -= piece.squash.width
+      body.depth -= piece.squash.depth
+      body.height -= piece.squash.height
       for index, part in piece.parts {
         if not is_off[index] { continue }
         body.width -= part.saves.width

@@ -1,5 +1,6 @@
 // Decides how a piece makes a trip. It's carried intact if it can be, and otherwise with some parts
-// off. Only if neither works is it hoisted, again intact if it can be.
+// off. Only if neither works is it hoisted, again intact if it can be. A piece that's
+// only strapped is intact.
 import ./furniture { Part, Piece }
 import ./geometry { Clearance, Dimensions }
 import ./home { Home, Load, Step }
@@ -9,8 +10,8 @@ part proofs/planner
 
 pub data Terms { clearance: Clearance, has_hoist: Bool }
 
-// `route` is the one for `body`, which is what's left of the piece. `part_routes` has an entry for
-// each of the piece's parts, which is none if the part stays on.
+// `route` is the one for `body`, which is what's left of the piece, strapped. `part_routes` has an
+// entry for each of the piece's parts, which is none if the part stays on.
 pub data Method { body: Dimensions, route: List<Step>, part_routes: List<List<Step>?> }
 
 // Dismantling is no help to a piece that couldn't stand in its room when it's whole.
@@ -43,7 +44,8 @@ pub spec fn is_off(part_routes: [List<Step>?]) -> [Bool] {
   part_routes.map(route => route is not none)
 }
 
-// The body is only smaller by parts that have routes of their own, and every route is sound.
+// The body is only smaller by its squash and by parts that have routes of their own, and every
+// route is sound.
 pub spec fn works(site: Home, piece: Piece, terms: Terms, trip: Trip, method: Method) -> Bool {
   furniture.is_left(piece, is_off(method.part_routes), method.body)
     and search.is_route(site, as_body(piece, method.body, terms), trip, method.route)
@@ -57,6 +59,15 @@ pub spec fn works(site: Home, piece: Piece, terms: Terms, trip: Trip, method: Me
 // No choice of parts to take off, and no choice of routes, gets the whole piece there.
 pub spec fn nothing_works(site: Home, piece: Piece, terms: Terms, trip: Trip) -> Bool {
   every method: Method { not works(site, piece, terms, trip, method) }
+}
+
+// No route gets the piece there with all of its parts on, even though it's strapped.
+pub spec fn nothing_works_intact(site: Home, piece: Piece, terms: Terms, trip: Trip) -> Bool {
+  every method: Method {
+    if works(site, piece, terms, trip, method) {
+      any route in method.part_routes { route is not none }
+    }
+  }
 }
 
 pub spec fn uses_a_window(site: Home, method: Method) -> Bool {
@@ -180,7 +191,7 @@ pub fn plan(site: Home, piece: Piece, clearance: Clearance, trip: Trip) -> Plan 
 
   // Nobody takes apart a piece that could have been carried.
   claim if result is :possible(method) and any route in method.part_routes { route is not none } {
-    search.has_no_route(site, as_body(piece, piece.size, by_hand(clearance)), trip)
+    nothing_works_intact(site, piece, by_hand(clearance), trip)
   }
 
   // Nobody pays for a hoist that they could do without, or finds on the day that they need one.
@@ -196,7 +207,7 @@ pub fn plan(site: Home, piece: Piece, clearance: Clearance, trip: Trip) -> Plan 
   claim if result is :possible(method) and uses_a_window(site, method) {
     hoists_only_what_it_must(site, piece, with_hoist(clearance), trip, method)
       and if any route in method.part_routes { route is not none } {
-        search.has_no_route(site, as_body(piece, piece.size, with_hoist(clearance)), trip)
+        nothing_works_intact(site, piece, with_hoist(clearance), trip)
       }
   }
 
@@ -237,7 +248,7 @@ fn find_method(site: Home, piece: Piece, terms: Terms, trip: Trip) -> Method? {
   claim if result is some(method) { pivots_only_as_it_must(site, piece, terms, trip, method) }
   claim if result is some(method) { removes_only_what_it_must(site, piece, terms, trip, method) }
   claim if result is some(method) and method.is_dismantled() {
-    search.has_no_route(site, as_body(piece, piece.size, terms), trip)
+    nothing_works_intact(site, piece, terms, trip)
   }
 
   claim if result is none { nothing_works(site, piece, terms, trip) }

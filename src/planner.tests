@@ -115,6 +115,22 @@ test "a piece isn't brought in parts to a room where it couldn't be put together
   expect removed(site, piece) == [false, false]
 }
 
+test "a piece that's strapped stays intact, unless a part that doesn't squash is in the way" {
+  soft = Piece { ..sofa_with([legs()]), squash: Savings { height: 50 } }
+  expect removed(studio(720), soft) == [false]
+  expect removed(studio(719), soft) == [true]
+
+  back = Part { name: "back", size: Dimensions { ..sofa, depth: 100 }, saves: Savings {} }
+  expect removed(studio(720), Piece { ..soft, parts: [back] }) == [true]
+}
+
+test "straps don't help a piece to stand in its room" {
+  var site = studio(2_000)
+  site.rooms[0].space.east_west = 1_899
+  soft = Piece { ..sofa_with([]), squash: Savings { width: 200 } }
+  expect plan(site, soft, 20, from_lounge(each(search.Leg.all))) is :too_big_for_room
+}
+
 // ## Against the model
 // The lengths are small and close together, so that many fits are exact or miss by a millimeter.
 
@@ -198,6 +214,43 @@ test "plans agree with the model on the verdict, the parts, and the numbers of p
   }
 
   expect verdicts.size == 6 and verdicts.all((_, count) => count >= 20)
+}
+
+// The squash leaves at least a millimeter when every part is off.
+fn with_random_squash(edit rng: Rng, piece: Piece) -> Piece {
+  squash = Savings {
+    width: rng.below(piece.size.width - piece.parts.sum(part => part.saves.width)),
+    depth: rng.below(piece.size.depth - piece.parts.sum(part => part.saves.depth)),
+    height: rng.below(piece.size.height - piece.parts.sum(part => part.saves.height)),
+  }
+
+  Piece { ..piece, squash }
+}
+
+// These are in the order of the verdicts, from the least work to the most.
+fn work_in(site: Home, made: Plan) -> Int {
+  match made {
+    :possible(method) => Int(method.is_dismantled()) + 2 * Int(method.needs_hoist(site))
+    :stuck => 4
+    :too_big_for_room => 5
+  }
+}
+
+test "plans for pieces that squash agree with the model, and never take more work than without" {
+  set_time_limit(120s)
+  var rng = random.new(3), changes = Set<(Int, Int)>()
+  for _ in 0..1_500 {
+    (site, firm, clearance) = (random_home(edit rng), random_piece(edit rng), rng.below(2))
+    soft = with_random_squash(edit rng, firm)
+    var same_trip = copy rng
+    before = work_in(site, checked_plan(edit same_trip, site, firm, clearance))
+    after = work_in(site, checked_plan(edit rng, site, soft, clearance))
+    expect after <= before and (after == 5) == (before == 5)
+    changes.add((before, after))
+  }
+
+  // Straps alone save some piece from each kind of work.
+  expect [1, 2, 3, 4].all(before => changes.has((before, 0)))
 }
 
 // A row of narrow rooms, in which each opening leads one or two places nearer to the truck. So

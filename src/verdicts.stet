@@ -37,11 +37,11 @@ pub spec fn least_work(site: Home, piece: Piece, clearance: Clearance, trip: Tri
   standing = planner.as_body(piece, piece.size, planner.by_hand(0))
   if not home.may_be_at(site, standing, trip.spot.place, trip.spot) {
     :too_big_for_room
-  } else if not search.has_no_route(site, planner.as_body(piece, piece.size, by_hand), trip) {
+  } else if not planner.nothing_works_intact(site, piece, by_hand, trip) {
     :carry
   } else if not planner.nothing_works(site, piece, by_hand, trip) {
     :dismantle
-  } else if not search.has_no_route(site, planner.as_body(piece, piece.size, with_hoist), trip) {
+  } else if not planner.nothing_works_intact(site, piece, with_hoist, trip) {
     :hoist
   } else if not planner.nothing_works(site, piece, with_hoist, trip) {
     :dismantle_and_hoist
