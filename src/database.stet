@@ -94,5 +94,15 @@ pub Migrations is db.Schema {
           check (id <> 1 or token_hash is null)
         """,
     ),
+    // An item that's already saved doesn't squash.
+    db.step(
+      "item_has_a_squash",
+      """
+        alter table item
+          add column squash_width integer not null default 0 check (squash_width between 0 and 100000),
+          add column squash_depth integer not null default 0 check (squash_depth between 0 and 100000),
+          add column squash_height integer not null default 0 check (squash_height between 0 and 100000)
+        """,
+    ),
   ]
 }

@@ -9,7 +9,7 @@ import server/owned
 import server/row
 import server/verbs { Verbs }
 import ./access { Bearer, Employee, Surveyor }
-import ./furniture { Name, Part }
+import ./furniture { Name, Part, Saving, Savings }
 import ./geometry { Dimensions, Direction }
 import ./homes
 import ./listing { Listing, Spot }
@@ -33,6 +33,9 @@ SavedParts is Json { is_saved = true }
 data Columns is Row {
   name: Name,
   size: Dimensions,
+  squash_width: Saving,
+  squash_depth: Saving,
+  squash_height: Saving,
   keep_upright: Bool,
   parts: AsText<SavedParts>,
   from_room: Name,
@@ -50,6 +53,9 @@ fn Columns.of(new: Listing) -> Columns {
   Columns {
     name: new.name,
     size: new.size,
+    squash_width: new.squash.width,
+    squash_depth: new.squash.depth,
+    squash_height: new.squash.height,
     keep_upright: new.keep_upright,
     parts: AsText(SavedParts(new.parts)),
     from_room: new.from.room,
@@ -69,6 +75,11 @@ fn ItemRow.item(self) -> Item {
     listing: Listing {
       name: @columns.name,
       size: @columns.size,
+      squash: Savings {
+        width: @columns.squash_width,
+        depth: @columns.squash_depth,
+        height: @columns.squash_height,
+      },
       keep_upright: @columns.keep_upright,
       parts: @columns.parts.value.value,
       from: Spot { room: @columns.from_room, width_runs: @columns.from_width_runs },
@@ -138,14 +149,28 @@ fn add_item(surveyor: Surveyor, edit tx: Tx, move_id: Int, new: Listing) -> Crea
   }
 
   check_before_write(new)
-  Columns { name, size, keep_upright, parts, from_room, from_width_runs, to_room, to_width_runs } =
-    Columns.of(new)
+  Columns {
+    name,
+    size,
+    squash_width,
+    squash_depth,
+    squash_height,
+    keep_upright,
+    parts,
+    from_room,
+    from_width_runs,
+    to_room,
+    to_width_runs,
+  } = Columns.of(new)
+
   Created(row.required(tx.execute_one<Added>("""
     insert into {items} (
       move_id, name, width, depth, height, keep_upright, parts,
+      squash_width, squash_depth, squash_height,
       from_room, from_width_runs, to_room, to_width_runs)
     values (
       {move_id}, {name}, {size.width}, {size.depth}, {size.height}, {keep_upright}, {parts},
+      {squash_width}, {squash_depth}, {squash_height},
       {from_room}, {from_width_runs}, {to_room}, {to_width_runs})
     returning id
     """)))

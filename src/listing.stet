@@ -1,7 +1,7 @@
 // An item as the surveyor lists it: a piece of furniture, where it stands, and where it's going.
 import error
 import json { Json }
-import ./furniture { Name, Part, Piece }
+import ./furniture { Name, Part, Piece, Savings }
 import ./geometry { Dimension, Dimensions, Direction }
 import ./survey
 
@@ -12,10 +12,12 @@ pub data Spot is Json { room: Name, width_runs: Direction }
 
 pub type PartList = List<Part> where it.size <= max_parts, "can have at most 10 parts"
 
-// `to` may be left out until the new home has been surveyed.
+// `squash` is how much smaller the piece gets when it's strapped. `to` may be left out until the
+// new home has been surveyed.
 pub data Listing is Json {
   name: Name,
   size: Dimensions,
+  squash: Savings = Savings {},
   keep_upright: Bool = false,
   parts: PartList = [],
   from: Spot,
@@ -34,9 +36,9 @@ spec fn is_sound_part(item: Listing, index: Size) -> Bool {
 
 pub spec fn is_sound(item: Listing) -> Bool {
   (every index in 0..item.parts.size { is_sound_part(item, index) })
-    and item.parts.sum(part => part.saves.width) < item.size.width
-    and item.parts.sum(part => part.saves.depth) < item.size.depth
-    and item.parts.sum(part => part.saves.height) < item.size.height
+    and item.parts.sum(part => part.saves.width) + item.squash.width < item.size.width
+    and item.parts.sum(part => part.saves.depth) + item.squash.depth < item.size.depth
+    and item.parts.sum(part => part.saves.height) + item.squash.height < item.size.height
 }
 
 // This is asked of an item as it's saved. It's no part of `is_sound`, since older items may lack
@@ -50,12 +52,15 @@ pub spec fn has_possible_savings(item: Listing) -> Bool {
 }
 
 pub spec fn describes(item: Listing, piece: Piece) -> Bool {
-  piece.size == item.size and piece.keep_upright == item.keep_upright and piece.parts == item.parts
+  piece.size == item.size
+    and piece.squash == item.squash
+    and piece.keep_upright == item.keep_upright
+    and piece.parts == item.parts
 }
 
 // ## The code
 
-// Fails with 400 if the parts couldn't belong to the piece.
+// Fails with 400 if the parts or the squash couldn't belong to the piece.
 pub fn Listing.to_piece(self) -> Piece {
   claim succeeds == is_sound(self)
   claim if succeeds { describes(self, result) }
@@ -77,7 +82,11 @@ pub fn Listing.to_piece(self) -> Piece {
     fail error.with_field(error.bad_request("must leave something of the piece"), "parts")
   }
 
-  Piece { size: @size, keep_upright: @keep_upright, parts: @parts }
+  if not furniture.leaves_a_body(@size, @parts, @squash) {
+    fail error.with_field(error.bad_request("must leave something of the piece"), "squash")
+  }
+
+  Piece { size: @size, squash: @squash, keep_upright: @keep_upright, parts: @parts }
 }
 
 // Fails with 400 at the first saving that's larger than its part.

@@ -209,7 +209,8 @@ test "two surveys that are sent at once are never mixed" {
 // ## Items
 
 const sofa: Str = """
-  \{"name":"sofa","size":\{"width":1900,"depth":900,"height":750},"keep_upright":false,
+  \{"name":"sofa","size":\{"width":1900,"depth":900,"height":750},
+  "squash":\{"width":0,"depth":0,"height":0},"keep_upright":false,
   "parts":[\{"name":"legs","size":\{"width":200,"depth":200,"height":100},"saves":\{"width":0,"depth":0,"height":100}}],
   "from":\{"room":"lounge","width_runs":"north_south"},"to":\{"room":"parlor","width_runs":"east_west"}}
   """
@@ -271,8 +272,8 @@ test "an item with a mistake is refused" {
       (`"lounge"`, `"parlor"`, "from.room"),
       (`"parlor"`, `"lounge"`, "to.room"),
       (`"depth":200`, `"depth":901`, "parts[0].size"),
-      (`"depth":0`, `"depth":900`, "parts"),
-      (`"depth":0`, `"depth":-1`, "parts[0].saves.depth"),
+      (`"depth":0,"height":100`, `"depth":900,"height":100`, "parts"),
+      (`"depth":0,"height":100`, `"depth":-1,"height":100`, "parts[0].saves.depth"),
       (`"parts":[`, `"parts":[` + twin, "parts[1].name"),
       (`"parts":[`, `"parts":[` + twin.repeat(10), "parts"),
     ]
@@ -943,7 +944,8 @@ test "any other mistake in an item is reported before too large a saving" {
       (`"from":{"room":"snug"`, `"from":{"room":"attic"`, `"field":"from.room"`),
       (`"to":{"room":"snug"`, `"to":{"room":"attic"`, `"field":"to.room"`),
       (`"depth":200`, `"depth":601`, `"field":"parts[0].size"`),
-      (`"depth":0`, `"depth":600`, `"field":"parts"`),
+      (`"depth":0,"height":150`, `"depth":600,"height":150`, `"field":"parts"`),
+      (`"squash":{"width":0`, `"squash":{"width":1900`, `"field":"squash"`),
       ("}}]", "}}," + twin + "]", `"field":"parts[1].name"`),
       ("cupboard", `\u0000`, `{"error":"a value is invalid"}`),
       ("legs", `\u0000`, `{"error":"a value is invalid"}`),
@@ -959,6 +961,101 @@ test "any other mistake in an item is reported before too large a saving" {
   })
 }
 
+// ## Soft furniture
+
+const tight_door: Str = """
+  \{"rooms":[\{"name":"lounge","east_west":4000,"north_south":4000,"height":2400}],
+  "openings":[
+  \{"name":"front door","kind":"door","from":"lounge","to":"truck","travel":"north_south","width":740,"height":1975}]}
+  """
+
+fn armchair(squash: Savings) -> Listing {
+  Listing { ..standing_in("lounge", :east_west, box(850, 880, 760)), squash }
+}
+
+fn sofa_on_feet(height: Millimeters, squash: Savings) -> Listing {
+  feet = Part { name: "feet", size: box(200, 200, 110), saves: Savings { height: 110 } }
+  Listing { ..standing_in("lounge", :east_west, box(2_100, 920, height)), squash, parts: [feet] }
+}
+
+const no_squash: Str = `{"width":0,"depth":0,"height":0}`
+
+// Each of these replies has the first item's squash.
+fn expect_squash(move: Str, squash: Str) {
+  expect office().get("{move}/items/1").json_at("squash") == squash
+  expect office().get("{move}/items").json_at("items.0.squash") == squash
+}
+
+test "a squash is read back in full, and goes when the item is replaced by one without" {
+  with_server(() => {
+    move = move_within(tight_door)
+    firm = json.encode(armchair(Savings {})).replace(`"squash":` + no_squash + ",", "")
+    expect office().post("{move}/items", `{"squash":{"height":40},` + firm[1..]).status() == 201
+    expect_squash(move, `{"width":0,"depth":0,"height":40}`)
+    expect both_ways(office().get("{move}/items/1/routes")) == "carry"
+
+    expect office().put("{move}/items/1", firm).status() == 204
+    expect_squash(move, no_squash)
+    expect both_ways(office().get("{move}/items/1/routes")) == "stuck"
+
+    squash = `{"width":1,"depth":2,"height":3}`
+    expect office().put("{move}/items/1", `{"squash":` + squash + "," + firm[1..]).status() == 204
+    expect_squash(move, squash)
+  })
+}
+
+test "an item that was saved before there were squashes has none" {
+  test_db.run(
+    main,
+    database.Migrations.steps[..7],
+    inserts: [
+      "insert into move (name, clearance) values ('Okafor', 20)",
+      "insert into room values (1, 'old', 0, 'lounge', 4000, 4000, 2400)",
+      "insert into opening values (1, 'old', 0, 'front door', 'door', 'lounge', 'truck', 'north_south', 740, 1975)",
+      """
+        insert into item (
+          move_id, name, width, depth, height, keep_upright, parts, from_room, from_width_runs)
+        values (1, 'armchair', 850, 880, 760, false, '[]', 'lounge', 'east_west')
+        """,
+    ],
+    () => {
+      expect_squash("/moves/1", no_squash)
+      expect office().get("/moves/1/report").text_at("items.0.way_out.verdict") == "stuck"
+      soft = Listing { ..armchair(Savings { height: 40 }), to: none }
+      expect office().put("/moves/1/items/1", json.encode(soft)).status() == 204
+      expect office().get("/moves/1/report").text_at("items.0.way_out.verdict") == "carry"
+    },
+  )
+}
+
+test "a squash has to leave something of the piece, even with every part off" {
+  with_server(() => {
+    (move, softest) =
+      (move_within(tight_door), json.encode(sofa_on_feet(820, Savings { height: 709 })))
+    expect office().post("{move}/items", softest).status() == 201
+    expect both_ways(office().get("{move}/items/1/routes")) == "carry"
+    mistakes = [
+      (softest.replace("709", "710"), "squash"),
+      (json.encode(armchair(Savings { width: 850 })), "squash"),
+      (json.encode(armchair(Savings { depth: 880 })), "squash"),
+      (softest.replace("709", "100000"), "squash"),
+      (softest.replace("709", "100001"), "squash.height"),
+      (softest.replace("709", "70.9"), "squash.height"),
+      (softest.replace(`"depth":0,"height":709`, `"depth":-1`), "squash.depth"),
+      (json.encode(sofa_on_feet(110, Savings { height: 1 })), "parts"),
+      (softest.replace(`"saves"`, `"squash":{},"saves"`), "parts[0].squash"),
+    ]
+    for (body, field) in mistakes {
+      for reply in [office().post("{move}/items", body), office().put("{move}/items/1", body)] {
+        expect refused_field(reply) == field
+      }
+    }
+
+    expect office().get("{move}/items").int_at("items.size") == 1
+    expect office().get("{move}/items/1").body == `{"id":1,` + softest[1..]
+  })
+}
+
 // ## Against a plain record of what was sent
 // The answers are proved for the measurements that a request reads. These tests cover the rest:
 // that it reads just what was last accepted for that move.
@@ -968,6 +1065,7 @@ type House = flat | widened_flat | cottage
 
 data Thing {
   is_tall: Bool,
+  is_soft: Bool,
   keep_upright: Bool,
   has_legs: Bool,
   is_in_corridor: Bool,
@@ -1002,6 +1100,7 @@ fn Thing.listing(self) -> Listing {
     } else {
       samples.sofa
     },
+    squash: if @is_soft { Savings { width: 10, depth: 30, height: 70 } } else { Savings {} },
     keep_upright: @keep_upright,
     parts: if @has_legs { [samples.legs()] } else { [] },
     from: Spot {
