@@ -10,7 +10,8 @@ import ./verdicts { Answer, Verdict }
 
 part proofs/directions
 
-// `loads` has the piece itself, or what's left of it, and then each part that's in `remove`.
+// `loads` has the piece itself, or what's left of it, as it's strapped, and then each part that's
+// in `remove`.
 pub data Directions is Json {
   verdict: Verdict,
   remove: List<Text> = [],

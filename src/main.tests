@@ -984,6 +984,7 @@ const no_squash: Str = `{"width":0,"depth":0,"height":0}`
 fn expect_squash(move: Str, squash: Str) {
   expect office().get("{move}/items/1").json_at("squash") == squash
   expect office().get("{move}/items").json_at("items.0.squash") == squash
+  expect office().get("{move}/items/1/routes").json_at("squash") == squash
 }
 
 test "a squash is read back in full, and goes when the item is replaced by one without" {
@@ -1160,6 +1161,7 @@ fn Record.compare_with(self, move: Str) {
     path = "{move}/items/{item.id}"
     expect office().get(path).body == "\{\"id\":{item.id}," + json.encode(item.listing)[1..]
     routes = office().get("{path}/routes")
+    expect routes.json_at("squash") == json.encode(item.listing.squash)
     expect routes.json_at("way_out")
       == json.encode(directions.for_leg(old_home, item.listing, @clearance, :way_out))
     expect routes.json_at("way_in")

@@ -6,6 +6,7 @@ import server/http
 import server/verbs { Verbs }
 import ./access { Bearer, Employee }
 import ./directions { Directions }
+import ./furniture { Savings }
 import ./geometry { Clearance }
 import ./home { Home }
 import ./homes
@@ -26,10 +27,12 @@ pub fn add_routes(edit router: http.Router<Bearer>) {
 // A survey is none until that home has been measured.
 data Job { clearance: Clearance, old_survey: Survey?, new_survey: Survey? }
 
+// `squash` tells the crew to bring straps, since the routes are for the piece as it's strapped.
 data ItemRoutes is Json {
   id: Int,
   name: Text,
   clearance: Int,
+  squash: Savings,
   way_out: Directions,
   way_in: Directions,
 }
@@ -46,6 +49,7 @@ spec fn are_routes_for(routes: ItemRoutes, job: Job, item: Item) -> Bool {
   routes.id == item.id
     and routes.name == item.listing.name
     and routes.clearance == job.clearance
+    and routes.squash == item.listing.squash
     and any old_home: Home, new_home: Home {
       is_home_in(job.old_survey, old_home)
         and is_home_in(job.new_survey, new_home)
@@ -100,6 +104,7 @@ fn Job.routes(self, request: http.Request, item: Item) -> ItemRoutes {
     id: item.id,
     name: item.listing.name,
     clearance: @clearance,
+    squash: item.listing.squash,
     way_out: directions.for_leg(home_in(@old_survey), item.listing, @clearance, :way_out),
     way_in: directions.for_leg(home_in(@new_survey), item.listing, @clearance, :way_in),
   })
