@@ -978,6 +978,90 @@ fn sofa_on_feet(height: Millimeters, squash: Savings) -> Listing {
   Listing { ..standing_in("lounge", :east_west, box(2_100, 920, height)), squash, parts: [feet] }
 }
 
+fn expect_loads(routes: Reply, sizes: [Dimensions]) {
+  for leg in ["way_out", "way_in"] {
+    expect routes.int_at("{leg}.loads.size") == sizes.size
+    for index, size in sizes {
+      expect routes.json_at("{leg}.loads.{index}.size") == json.encode(size)
+    }
+  }
+}
+
+test "an armchair that's stuck is carried once it's strapped" {
+  with_server(() => {
+    _ = planned(tight_door, armchair(Savings {}), "stuck", [])
+    _ = planned(tight_door, armchair(Savings { height: 39 }), "stuck", [])
+    routes = planned(tight_door, armchair(Savings { height: 40 }), "carry", [])
+    expect_loads(routes, [box(850, 880, 720)])
+    expect sayings(routes, "way_out.loads.0") == [
+      "In lounge, tip it until it's on its end, with its height running east-west.",
+      "Carry it on its end through front door to truck, with its height across the opening.",
+    ]
+    expect spare_at(routes, "way_out.loads.0.steps.1") == (20, 1_125)
+  })
+}
+
+test "straps come before a hoist" {
+  with_server(() => {
+    window = `{"name":"bay","kind":"window","from":"lounge","to":"truck","travel":"north_south","width":1000,"height":1500}`
+    house = tight_door.replace("}]}", "}," + window + "]}")
+    _ = planned(house, armchair(Savings {}), "hoist", [])
+    move = move_within(house)
+    expect both_ways(routes_for(move, armchair(Savings { height: 40 }))) == "carry"
+    for totals in ["old_home", "new_home"] {
+      expect office().get("{move}/report").json_at(totals)
+        == `{"carry":1,"dismantle":0,"hoist":0,"no_way":0,"unplaced":0,"pivot":0}`
+    }
+  })
+}
+
+test "a sofa's feet stay on if straps are enough, and otherwise the two add up" {
+  with_server(() => {
+    _ = planned(tight_door, sofa_on_feet(820, Savings {}), "dismantle", [])
+    intact = planned(tight_door, sofa_on_feet(820, Savings { height: 100 }), "carry", [])
+    expect intact.json_at("way_out.remove") == "[]"
+    expect_loads(planned(tight_door, sofa_on_feet(820, Savings { height: 99 }), "dismantle", []), [
+      box(2_100, 920, 611),
+      box(200, 200, 110),
+    ])
+    expect_loads(planned(tight_door, sofa_on_feet(880, Savings { height: 50 }), "dismantle", []), [
+      box(2_100, 920, 720),
+      box(200, 200, 110),
+    ])
+    _ = planned(tight_door, sofa_on_feet(880, Savings { height: 49 }), "stuck", [])
+  })
+}
+
+test "a strapped armchair isn't sent through a door that its frame won't pass" {
+  with_server(() => {
+    soft = armchair(Savings { height: 100 })
+    frame = Part { name: "frame", size: box(800, 800, 720), saves: Savings {} }
+    expect_loads(planned(tight_door, Listing { ..soft, parts: [frame] }, "carry", []), [
+      box(850, 880, 720),
+    ])
+    taller = Part { ..frame, size: box(800, 800, 721) }
+    _ = planned(tight_door, Listing { ..soft, parts: [taller] }, "stuck", [])
+  })
+}
+
+test "an ottoman is pivoted as it's strapped" {
+  with_server(() => {
+    _ = planned(narrow_hall, Listing { ..chest(1_500), squash: Savings { depth: 8 } }, "carry", [
+      "lounge door",
+    ])
+    _ = planned(narrow_hall, Listing { ..chest(1_500), squash: Savings { depth: 7 } }, "stuck", [])
+  })
+}
+
+test "an armchair has to stand in its room at its full size" {
+  with_server(() => {
+    for (span, verdict) in [("850", "carry"), ("849", "too_big_for_room")] {
+      move = move_within(tight_door.replace(`"east_west":4000`, `"east_west":` + span))
+      expect both_ways(routes_for(move, armchair(Savings { width: 130 }))) == verdict
+    }
+  })
+}
+
 const no_squash: Str = `{"width":0,"depth":0,"height":0}`
 
 // Each of these replies has the first item's squash.
