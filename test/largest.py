@@ -60,7 +60,10 @@ def long_item(number):
     listed = item(number)
     for box in [listed, *listed["parts"]]:
         box["size"]["width"] = 2000 + number
-    return listed
+
+    # The piece is only that size once it's strapped.
+    squash = {side: 100_000 - length for side, length in listed["size"].items()}
+    return {**listed, "size": dict.fromkeys(squash, 100_000), "squash": squash}
 
 
 def timed(path):

@@ -95,8 +95,10 @@ def easiest(home, clearance, spot, size, keep_upright, may_hoist):
 
 
 def body(item, removed):
+    """The squash adds to the savings, but a part that's still on doesn't squash."""
     kept = [part for part in item["parts"] if part not in removed]
-    return {side: max([item["size"][side] - sum(part["saves"].get(side, 0) for part in removed)]
+    savings = [item.get("squash", {})] + [part["saves"] for part in removed]
+    return {side: max([item["size"][side] - sum(saves.get(side, 0) for saves in savings)]
                       + [part["size"][side] for part in kept]) for side in DIMENSIONS}
 
 

@@ -26,6 +26,8 @@ HEADINGS = {"carry": ["carry"], "dismantle": ["dismantle", "dismantle_and_hoist"
             "hoist": ["hoist", "dismantle_and_hoist"], "no_way": ["stuck", "too_big_for_room"],
             "unplaced": ["unplaced"]}
 
+BEST_FIRST = ["carry", "dismantle", "hoist", "dismantle_and_hoist", "stuck"]
+
 
 def length(least, most):
     return rng.randrange(least, most + 1, 10)
@@ -62,6 +64,13 @@ def narrow(homes, items):
     for item in items:
         item["size"] = {"width": length(1200, 2100), "depth": length(250, 500), "height": length(400, 900)}
         item["parts"] = [{"name": "end", "size": {**item["size"], "width": 300}, "saves": {"width": length(50, 300)}}]
+
+
+def soften(item):
+    """Gives the item a squash in one to three dimensions, which leaves something with every part off."""
+    bare = model.body(item, item["parts"])
+    sides = rng.sample(DIMENSIONS, rng.randint(1, 3))
+    return {**item, "squash": {side: rng.randrange(min(bare[side], 300)) for side in sides}}
 
 
 def tighten(home, clearance, items, end):
@@ -214,7 +223,7 @@ def check_leg(home, clearance, item, leg, directions):
 
 
 def check_move(clearance, homes, items):
-    """Returns how often each verdict was given."""
+    """Returns each item's two verdicts, in order."""
     move = "/moves/%d" % call("POST", "/moves", {"name": "random", "clearance": clearance})["id"]
     call("PUT", f"{move}/homes/old", homes["way_out"])
     call("PUT", f"{move}/homes/new", homes["way_in"])
@@ -224,6 +233,7 @@ def check_move(clearance, homes, items):
     report = call("GET", f"{move}/report")
     for item, line in zip(items, report["items"], strict=True):
         routes = call("GET", f"{move}/items/{line['id']}/routes")
+        assert routes["squash"] == {side: item.get("squash", {}).get(side, 0) for side in DIMENSIONS}
         for leg, home in homes.items():
             assert line[leg] == {key: routes[leg][key] for key in ["verdict", "remove", "pivot_at"]}
             check_leg(home, clearance, item, leg, routes[leg])
@@ -232,7 +242,7 @@ def check_move(clearance, homes, items):
         assert totals.pop("pivot") == sum(line[leg]["pivot_at"] != [] for line in report["items"])
         assert totals == {heading: sum(line[leg]["verdict"] in counted for line in report["items"])
                           for heading, counted in HEADINGS.items()}
-    return Counter(line[leg]["verdict"] for line in report["items"] for leg in homes)
+    return [line[leg]["verdict"] for line in report["items"] for leg in homes]
 
 
 with running():
@@ -245,14 +255,32 @@ with running():
             del rng.choice(items)["to"]
             for leg, home in homes.items():
                 tighten(home, clearance, items, ENDS[leg])
-        verdicts += check_move(clearance, homes, items)
+        verdicts.update(check_move(clearance, homes, items))
 
     for _ in range(25):
         clearance = rng.choice([0, 20, 50])
         homes = {"way_out": random_home(), "way_in": random_home()}
         items = [random_item() for _ in range(20)]
         narrow(homes.values(), items)
-        verdicts += check_move(clearance, homes, items)
+        verdicts.update(check_move(clearance, homes, items))
+
+    # Each item is listed twice, first without a squash and then with one.
+    helped = Counter()
+    for kind in ["plain", "tight", "narrow"] * 5:
+        clearance = rng.choice([0, 20, 50])
+        homes = {"way_out": random_home(), "way_in": random_home()}
+        items = [random_item() for _ in range(20)]
+        if kind == "narrow":
+            narrow(homes.values(), items)
+        soft = [soften(item) for item in items]
+        if kind == "tight":
+            for leg, home in homes.items():
+                tighten(home, clearance, soft, ENDS[leg])
+        for before, after in zip(check_move(clearance, homes, items), check_move(clearance, homes, soft), strict=True):
+            if after != before:
+                assert BEST_FIRST.index(after) < BEST_FIRST.index(before), (before, after)
+                helped[before] += 1
+    assert len(helped) == 4, "straps should spare some item each verdict that's worse than carry"
 
     print(dict(verdicts), dict(pivots_made))
     assert len(verdicts) == 7 and min(verdicts.values()) >= 20, "the random homes should reach every verdict"
