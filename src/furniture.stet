@@ -34,6 +34,8 @@ pub fn leaves_a_body(size: Dimensions, parts: [Part], squash: Savings = Savings 
 pub spec data Saved { width: Int, depth: Int, height: Int }
 
 pub spec fn saved(parts: [Part], is_off: [Bool], count: Int) -> Saved {
+  claim result.width >= 0 and result.depth >= 0 and result.height >= 0
+
   if count <= 0 or count > parts.size or count > is_off.size {
     return Saved { width: 0, depth: 0, height: 0 }
   }
@@ -63,6 +65,16 @@ pub spec fn is_left(piece: Piece, is_off: [Bool], body: Dimensions) -> Bool {
   holds_the_rest(piece, is_off, body) and every box: Dimensions {
     if holds_the_rest(piece, is_off, box) { geometry.lies_within(body, box) }
   }
+}
+
+// It's the same piece, but squashes at least as much in each dimension.
+pub spec fn is_as_soft(soft: Piece, firm: Piece) -> Bool {
+  soft.size == firm.size
+    and soft.keep_upright == firm.keep_upright
+    and soft.parts == firm.parts
+    and soft.squash.width >= firm.squash.width
+    and soft.squash.depth >= firm.squash.depth
+    and soft.squash.height >= firm.squash.height
 }
 
 // ## The code
@@ -115,4 +127,33 @@ pub proof fn no_parts_save_nothing(parts: [Part], is_off: [Bool], count: Int) {
   claim saved(parts, is_off, count) == Saved { width: 0, depth: 0, height: 0 }
 
   if count > 0 { no_parts_save_nothing(parts, is_off, count - 1) }
+}
+
+// There's always a smallest box, so a proof can name it.
+pub spec fn body_of(piece: Piece, is_off: [Bool]) -> Dimensions {
+  claim if is_off.size == piece.parts.size { is_left(piece, is_off, result) }
+
+  total = saved(piece.parts, is_off, piece.parts.size)
+  shrunk = Dimensions {
+    width: max(piece.size.width - total.width - piece.squash.width, 1),
+    depth: max(piece.size.depth - total.depth - piece.squash.depth, 1),
+    height: max(piece.size.height - total.height - piece.squash.height, 1),
+  }
+
+  around_parts(shrunk, piece.parts, is_off, piece.parts.size)
+}
+
+// The smallest box around `core` and the parts that are on, among the first `count`.
+spec fn around_parts(core: Dimensions, parts: [Part], is_off: [Bool], count: Int) -> Dimensions {
+  claim if count <= parts.size and count <= is_off.size {
+    every box: Dimensions {
+      geometry.lies_within(result, box)
+        == (geometry.lies_within(core, box)
+          and every i in 0..count { is_off[i] or geometry.lies_within(parts[i].size, box) })
+    }
+  }
+
+  if count <= 0 or count > parts.size or count > is_off.size { return core }
+  before = around_parts(core, parts, is_off, count - 1)
+  if is_off[count - 1] { before } else { before.enclosing(parts[count - 1].size) }
 }

@@ -255,7 +255,9 @@ fn find_method(site: Home, piece: Piece, terms: Terms, trip: Trip) -> Method? {
 
   all_on = List<List<Step>?>.filled(piece.parts.size, none)
   proof furniture.no_parts_save_nothing(piece.parts, is_off(all_on), piece.parts.size)
+  spec whole = all_on
   if try_method(site, piece, terms, trip, all_on) is some(intact) { return intact }
+  proof fewer_parts_are_no_help(site, piece, terms, trip, whole)
 
   // A smaller body goes wherever a larger one does, so the best chance is to take off every part
   // that can make the trip by itself.

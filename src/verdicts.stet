@@ -208,3 +208,37 @@ fn openings_to_pad(site: Home, method: Method) -> List<Text> {
 
   names
 }
+
+// ## The harm that those rules are there to prevent
+
+spec fn severity(word: Verdict) -> Int {
+  match word {
+    :carry => 0
+    :dismantle => 1
+    :hoist => 2
+    :dismantle_and_hoist => 3
+    :stuck => 4
+    :too_big_for_room => 5
+    :unplaced => 6
+  }
+}
+
+// A surveyor who adds a squash, or makes one larger, never gets a worse verdict for it. Nor does
+// that find room for a piece that had none.
+pub proof fn a_squash_never_hurts(
+  site: Home,
+  soft: Piece,
+  firm: Piece,
+  clearance: Clearance,
+  trip: Trip,
+) {
+  require furniture.is_as_soft(soft, firm)
+
+  spec before = least_work(site, firm, clearance, trip)
+  spec after = least_work(site, soft, clearance, trip)
+  claim severity(after) <= severity(before)
+  claim (after is :too_big_for_room) == (before is :too_big_for_room)
+
+  planner.straps_take_no_route_away(site, soft, firm, planner.by_hand(clearance), trip)
+  planner.straps_take_no_route_away(site, soft, firm, planner.with_hoist(clearance), trip)
+}

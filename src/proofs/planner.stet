@@ -1,4 +1,4 @@
-// Why the planner needn't try every choice of parts, and what a hoist adds.
+// Why the planner needn't try every choice of parts, and what straps and a hoist add.
 part of planner
 
 spec fn body_is_stuck(
@@ -140,6 +140,70 @@ proof fn it_cannot_stay_on(
   claim has_to_come_off(site, piece, terms, trip, part_routes, index)
 
   fewer_parts_are_no_help(site, piece, terms, trip, fewer)
+}
+
+// Whatever works for a piece also works if it squashes more, with the same parts and the same
+// steps.
+pub proof fn straps_take_no_route_away(
+  site: Home,
+  soft: Piece,
+  firm: Piece,
+  terms: Terms,
+  trip: Trip,
+) {
+  require furniture.is_as_soft(soft, firm)
+  claim if nothing_works(site, soft, terms, trip) { nothing_works(site, firm, terms, trip) }
+  claim if nothing_works_intact(site, soft, terms, trip) {
+    nothing_works_intact(site, firm, terms, trip)
+  }
+
+  prove every method: Method {
+    if works(site, firm, terms, trip, method) {
+      any body: Dimensions { works(site, soft, terms, trip, Method { ..method, body }) }
+    }
+  } by {
+    body = furniture.body_of(soft, is_off(method.part_routes))
+    route_stays_legal(
+      site,
+      as_body(soft, body, terms),
+      as_body(firm, method.body, terms),
+      trip,
+      method.route,
+    )
+    prove works(site, soft, terms, trip, Method { ..method, body })
+  }
+}
+
+// Nobody dismantles or hoists a piece that could go at its full size. If it doesn't squash, that's
+// the only size at which it goes intact.
+pub proof fn the_full_size_still_counts(site: Home, piece: Piece, terms: Terms, trip: Trip) {
+  spec is_stuck_at_full_size = search.has_no_route(site, as_body(piece, piece.size, terms), trip)
+  claim if nothing_works_intact(site, piece, terms, trip) { is_stuck_at_full_size }
+  claim if piece.squash == (furniture.Savings {}) and is_stuck_at_full_size {
+    nothing_works_intact(site, piece, terms, trip)
+  }
+
+  part_routes: [List<Step>?] = piece.parts.map(_ => none)
+  furniture.no_parts_save_nothing(piece.parts, is_off(part_routes), piece.parts.size)
+  body = furniture.body_of(piece, is_off(part_routes))
+  prove every route: List<Step> {
+    if search.is_route(site, as_body(piece, piece.size, terms), trip, route) {
+      not nothing_works_intact(site, piece, terms, trip)
+    }
+  } by {
+    route_stays_legal(
+      site,
+      as_body(piece, body, terms),
+      as_body(piece, piece.size, terms),
+      trip,
+      route,
+    )
+    prove works(site, piece, terms, trip, Method { body, route, part_routes })
+  }
+
+  if piece.squash == (furniture.Savings {}) and is_stuck_at_full_size {
+    fewer_parts_are_no_help(site, piece, terms, trip, part_routes)
+  }
 }
 
 // A hoist takes no route away.
