@@ -455,6 +455,8 @@ proof fn clears_the_bend(
 
   roots_keep_order(unit, cos + sin)
   roots_keep_order(2 * (cos + sin), 3 * unit)
+
+  // The first product is what the rule itself leaves spare.
   prove (5 * larger + 9 * smaller - 5 * (length + 2 * thickness)) * (sin * cos) >= 0
   prove (smaller - thickness) * ((cos - sin) * (cos - sin)) >= 0
   prove (larger - smaller) * (cos * (unit - sin)) >= 0  // What the larger side adds.

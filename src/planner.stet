@@ -273,8 +273,10 @@ fn find_method(site: Home, piece: Piece, terms: Terms, trip: Trip) -> Method? {
     // A part only goes back on if the body still has a route.
     invariant works(site, piece, terms, trip, method)
 
-    // Each load is still carried if it can be, and by its best route.
+    // Each load is still carried if it can be.
     invariant hoists_only_what_it_must(site, piece, terms, trip, method)
+
+    // Each load still has its best route.
     invariant pivots_only_as_it_must(site, piece, terms, trip, method)
 
     // The parts that haven't been tried yet are still off if they can be.

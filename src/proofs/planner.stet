@@ -170,7 +170,6 @@ pub proof fn straps_take_no_route_away(
       trip,
       method.route,
     )
-    prove works(site, soft, terms, trip, Method { ..method, body })
   }
 }
 
@@ -199,10 +198,6 @@ pub proof fn the_full_size_still_counts(site: Home, piece: Piece, terms: Terms, 
       route,
     )
     prove works(site, piece, terms, trip, Method { body, route, part_routes })
-  }
-
-  if piece.squash == (furniture.Savings {}) and is_stuck_at_full_size {
-    fewer_parts_are_no_help(site, piece, terms, trip, part_routes)
   }
 }
 
