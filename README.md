@@ -70,6 +70,12 @@ under their verdicts.
 There are two limits. The rule is cautious, so a crew may manage a turn that it refuses. And stairs
 are still taken as level, so a pivot onto a landing makes no allowance for their slope.
 
+## Straps
+An item that has a `squash` is strapped before its first step, and stays so until after its last, in
+both homes. Its routes give the `squash` beside `clearance`, so that the crew knows to bring straps.
+The first load's `size` and spare lengths are for the piece as it's strapped, and a loose part goes
+at its listed size. Strapping isn't dismantling, so a piece that only needs straps gets `carry`.
+
 ## Surveying
 Every length is in whole millimeters. Pick one of the home's walls to call north.
 - **A room** is the clear box of any space where a piece can be set down, such as a bedroom, a
@@ -87,6 +93,14 @@ Every length is in whole millimeters. Pick one of the home's walls to call north
   `keep_upright` if it mustn't be tipped. `to` can be left out until the new home is surveyed.
   Its own room is `from` in the old home and `to` in the new one. There it only has to fit, and
   needs the clearance just around the swing of a turn or a pivot.
+- **A squash** is how much smaller a soft piece gets when it's strapped, as in
+  `"squash": {"height": 40}`. It has any of `width`, `depth` and `height`. Still list the piece's full
+  `size`, since it has to stand in its room unstrapped.
+  - List only what the piece gives without harm. Folding or bending isn't planned.
+  - It adds to the savings of any parts that come off, and together they have to leave something of
+    the piece.
+  - A part doesn't squash, so the piece is never strapped smaller than a part that's still on it. If
+    a sofa's arms are listed at its full depth, a squash in depth only helps once they're off.
 - **A part** has its own box, measured as it sits on the piece, and what taking it off `saves`.
   What's left is never taken to be smaller than a part that's still on it. List first the parts that
   are easiest to take off.
@@ -120,9 +134,10 @@ rows and a `next`, to send as `?after=`. To retry a write safely, send an `idemp
 ## What's proved, and what's tested
 These are proved of the routes and the report, for boxes, quarter turns and pivots as above. The
 proofs run from the surveys, items and clearance that a request reads to the reply that its handler
-returns. They take each part's savings as listed, and treat a flight of stairs as a level opening,
-so they say nothing about leaning a piece to the slope. A route counts only if the piece fits wholly
-in each room on it, and each of its pivots meets the cautious rule.
+returns. They take each part's savings and each squash as listed, and treat a flight of stairs as a
+level opening, so they say nothing about leaning a piece to the slope. A route counts only if the
+piece, as it's strapped, fits wholly in each room on it, and each of its pivots meets the cautious
+rule.
 - The planner gets every room, opening and item just as it was read. The way out uses the old home,
   and the way in uses the new one.
 - The piece fits each opening and room on its route the way it's held, with the clearance to spare
@@ -139,9 +154,12 @@ in each room on it, and each of its pivots meets the cautious rule.
   tipped, though on stairs it's taken to lean with the slope.
 - The verdict is the least work that would do, in this order: `carry`, `dismantle`, `hoist`,
   `dismantle_and_hoist`. So dismantling is proposed only if no route by doors, halls and stairs
-  exists for the intact piece, even with pivots, and a hoisted piece stays intact if it can.
+  exists for the intact piece, even with pivots and straps, and a hoisted piece stays intact if it
+  can.
+- Adding a squash, or making one larger, never makes a verdict worse, in that order with `stuck` last.
 - A piece is `stuck` only if no choice of parts and routes would do, even with a hoist, and is
-  `too_big_for_room` just when it couldn't stand in its room whole, even with no clearance.
+  `too_big_for_room` just when it couldn't stand in its room whole and at its full size, even with
+  no clearance.
 - A hoist is called for just when a route passes a window. Even then, the body and each loose part
   are carried if they can be.
 - Each load's route has the fewest pivots, and then the fewest steps. That's among the routes without
@@ -149,7 +167,9 @@ in each room on it, and each of its pivots meets the cautious rule.
 - `pivot_at` names just the openings where a load pivots, once each, in the survey's order.
 - Each part that comes off is named in `remove` and has a route of its own. None could stay on,
   unless that took a hoist that isn't otherwise needed, or a later part came off instead.
-- What's left is smaller by just what those parts save, but never smaller than a part that stays on.
+- What's left is smaller by just what those parts save and the piece's squash, but never smaller than
+  a part that stays on. So a piece that's intact and doesn't squash is planned at its full size.
+- The routes give the item's `squash` as it was read.
 - Each step's names, `held`, `about` and spare lengths are those of the planned step, and its `say`
   puts them in words. No two ways to hold a piece through an opening get the same sentence, and
   nor do two turns from the same position, or two pivots from it through the same opening.
@@ -157,18 +177,21 @@ in each room on it, and each of its pivots meets the cautious rule.
 - A request plans from what it has just read, and never from an earlier answer.
 
 It's also proved that every route but `GET /healthz` is only for callers who have signed in, and that
-the checks of a survey's names and openings and of an item's parts refuse just what breaks a rule.
-The row for an added or replaced item is only made if no part saves more than its own size. Items
-that were saved before that check may still have such a part.
+the checks of a survey's names and openings and of an item's parts and squash refuse just what
+breaks a rule. The row for an added or replaced item is only made if no part saves more than its own
+size. Items that were saved before that check may still have such a part.
 
 The proofs say nothing about a request that panics or runs out of time, or about what a SQL statement
 does. So these are only tested:
 - That a request reads just what was last saved for its move, and that its reply is written
   correctly as JSON. A test makes random changes to two moves, and compares the answers after each.
-  A script checks the built program's answers for three thousand random trips against a plain model,
+  A script checks the built program's answers for four thousand random trips against a plain model,
   follows each route by its sentences alone, and measures each pivot a degree at a time.
+- Which of two equally good routes is given. Some tests spell out a route's steps.
 - That planning always finishes. It's compared with plain models, on thousands of homes.
-- That a survey is checked before it's saved, and so is an item for anything but its savings.
+- That a survey is checked before it's saved, and so is an item for anything but a saving that's
+  larger than its part.
+- That an item which was saved before there were squashes has none.
 - Which error and `field` a refusal gives, the limits on sizes, and retries.
 - That a survey is saved whole even if the server fails, and that callers who race never see or
   save a mixture.
