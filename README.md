@@ -132,63 +132,81 @@ clearance), `too_big_for_room`, or `unplaced` (it has no room in the new home ye
 rows and a `next`, to send as `?after=`. To retry a write safely, send an `idempotency-key` header.
 
 ## What's proved, and what's tested
-These are proved of the routes and the report, for boxes, quarter turns and pivots as above. The
-proofs run from the surveys, items and clearance that a request reads to the reply that its handler
-returns. They take each part's savings and each squash as listed, and treat a flight of stairs as a
-level opening, so they say nothing about leaning a piece to the slope. A route counts only if the
-piece, as it's strapped, fits wholly in each room on it, and each of its pivots meets the cautious
-rule.
+The proofs run from the surveys, items and clearance that a request reads to the routes or the report
+that it answers with. A *load* is the piece, or what's left of it, or a part that has come off.
+
+They take these things for granted, so every rule below has the same limits:
+- Savings and squashes are as listed, and add up. Nothing checks that they don't overlap, as when the
+  padding that squashes is on a part that comes off.
+- No part squashes, even while it's on. So straps are no help in a dimension that a part fills, until
+  that part is off.
+- Stairs are level. Nothing is proved about leaning a piece to the slope, even one that's kept upright.
+- The only routes are those made of passes, quarter turns and cautious pivots, in which the load fits
+  wholly in each room. A crew may find a way that isn't one of those.
+
+**Proved of each route**
 - The planner gets every room, opening and item just as it was read. The way out uses the old home,
   and the way in uses the new one.
-- The piece fits each opening and room on its route the way it's held, with the clearance to spare
-  everywhere but in its own room. So do what's left of it, and each loose part.
-- It's turned only where the swing keeps the clearance at every angle, even in its own room. There,
-  only the length along the turn's axis may be snug.
+- The route has no gaps, and joins the truck to where the piece stands.
+- Each load fits each opening and room the way it's held, with the clearance to spare everywhere but
+  in its own room.
+- The piece is planned at its full size, less its squash and the savings of the parts that come off,
+  but never smaller than a part that stays on.
+- A piece that's kept upright is never tipped. A part that has come off it may be.
+- A load is turned only where the swing keeps the clearance at every angle, even in its own room.
+  There, only the length along the turn's axis may be snug.
 - A pivot keeps the clearance at every angle, from the frame that it turns around and from the wall
-  or ceiling that it turns toward. That takes the crew to keep to the outside of the bend, and to
-  swing toward the side that has more room. It also takes the opening and the rooms to line up, so
-  that the narrowest of them is clear all the way through, since a survey can't show that.
-- Standing close to its own walls costs it no route, so long as it fits between them each way that
-  it's held, and doesn't swing toward them. A pivot swings crosswise in the rooms on both sides.
-- Its route has no gaps, and joins the truck to where it stands. If it has to stay upright, it's never
-  tipped, though on stairs it's taken to lean with the slope.
-- The verdict is the least work that would do, in this order: `carry`, `dismantle`, `hoist`,
-  `dismantle_and_hoist`. So dismantling is proposed only if no route by doors, halls and stairs
-  exists for the intact piece, even with pivots and straps, and a hoisted piece stays intact if it
-  can.
-- Adding a squash, or making one larger, never makes a verdict worse, in that order with `stuck` last.
-- A piece is `stuck` only if no choice of parts and routes would do, even with a hoist, and is
-  `too_big_for_room` just when it couldn't stand in its room whole and at its full size, even with
-  no clearance.
-- A hoist is called for just when a route passes a window. Even then, the body and each loose part
-  are carried if they can be.
-- Each load's route has the fewest pivots, and then the fewest steps. That's among the routes without
-  a hoist, if it has one, and for the parts that were chosen to come off.
+  or ceiling that it turns toward. This assumes that the crew keeps to the outside of the bend, and
+  swings toward the side with more room. It also assumes that the opening and the rooms line up, so
+  that the narrowest of them is clear all the way through. A survey can't show that.
+- Standing close to its own walls costs a load no route, so long as it fits between them each way
+  that it's held, and doesn't swing toward them. A pivot swings crosswise in the rooms on both sides.
+- A load is hoisted only if it can't be carried all the way. One that's hoisted may pass more windows
+  than it has to.
+- Each load has the fewest pivots, and then the fewest steps. That's for the parts that were chosen to
+  come off, and no load that can be carried is hoisted to save either.
+
+**Proved of each verdict**
+- It's the least work that would do, in this order: `carry`, `dismantle`, `hoist`,
+  `dismantle_and_hoist`. So dismantling is proposed only if the intact piece, as it's strapped, has no
+  route by doors, halls and stairs. And a hoisted piece stays intact if it can.
+- It calls for a hoist just when a route passes a window.
+- A piece is `stuck` only if no choice of parts and routes would do, even with a hoist.
+- A piece is `too_big_for_room` just when it couldn't stand in its room whole and unstrapped, with its
+  width running as listed, even with no clearance.
+- Adding a squash, or making one larger, never makes a verdict worse. `stuck` is worse than any of the
+  four above.
+- A part comes off only if leaving it on would leave no way, call for a hoist where none is needed, or
+  take off a part that's listed later.
+
+**Proved of the replies**
+- Each part that comes off is named in `remove`, and has a route of its own.
 - `pivot_at` names just the openings where a load pivots, once each, in the survey's order.
-- Each part that comes off is named in `remove` and has a route of its own. None could stay on,
-  unless that took a hoist that isn't otherwise needed, or a later part came off instead.
-- What's left is smaller by just what those parts save and the piece's squash, but never smaller than
-  a part that stays on. So a piece that's intact and doesn't squash is planned at its full size.
 - The routes give the item's `squash` as it was read.
 - Each step's names, `held`, `about` and spare lengths are those of the planned step, and its `say`
-  puts them in words. No two ways to hold a piece through an opening get the same sentence, and
-  nor do two turns from the same position, or two pivots from it through the same opening.
-- The report has a line for each item that was read, and counts it under the right headings.
+  puts them in words. No two ways to make the same pass, turn or pivot get the same sentence.
+- The report has a line for each item that was read, and each home's totals count it under its
+  verdict. `dismantle_and_hoist` counts under both, and `no_way` is `stuck` or `too_big_for_room`.
 - A request plans from what it has just read, and never from an earlier answer.
 
-It's also proved that every route but `GET /healthz` is only for callers who have signed in, and that
-the checks of a survey's names and openings and of an item's parts and squash refuse just what
-breaks a rule. The row for an added or replaced item is only made if no part saves more than its own
-size. Items that were saved before that check may still have such a part.
+**Proved of requests**
+- Only `GET /healthz` is open to a caller who hasn't signed in.
+- The checks of a survey's names and openings, and of an item's parts and squash, refuse just what
+  breaks a rule.
+- No item is added or replaced with a part that saves more than its own size. An item that was saved
+  before that check may still have one.
 
-The proofs say nothing about a request that panics or runs out of time, or about what a SQL statement
+**Only tested**
+
+The proofs say nothing about a request that fails or runs out of time, or about what a SQL statement
 does. So these are only tested:
 - That a request reads just what was last saved for its move, and that its reply is written
   correctly as JSON. A test makes random changes to two moves, and compares the answers after each.
   A script checks the built program's answers for four thousand random trips against a plain model,
   follows each route by its sentences alone, and measures each pivot a degree at a time.
-- Which of two equally good routes is given. Some tests spell out a route's steps.
-- That planning always finishes. It's compared with plain models, on thousands of homes.
+- Which of two equally good routes is given, and that the report and the routes choose the same one,
+  and so name the same openings to pad. Some tests spell out a route's steps.
+- That planning always ends in an answer. It's compared with plain models, on thousands of homes.
 - That a survey is checked before it's saved, and so is an item for anything but a saving that's
   larger than its part.
 - That an item which was saved before there were squashes has none.
