@@ -51,3 +51,59 @@ in a 4000 x 4000 x 2400 lounge, with a door to the truck that's 740 wide and 197
 6. **The report doesn't show straps.** The armchair is plain `carry`, as the ticket asks, so the
    office can't see there that the quote depends on them. The routes also strap a piece that would
    fit without.
+
+## 2027-01-09, a second look at the same code (c62f775)
+**No bug was found,** though gap 1 below gives wrong answers if an older build shares the database.
+This review looked where the last one didn't, over HTTP and with the program from `stet build`:
+- A failing database, with twelve writers on two copies. A proxy cut 1,700 connections, 391 of them
+  just after a commit, and also refused them all for 3 s and stalled for 12 s. The copies were killed
+  six times. None of 2,346 accepted items was lost or doubled, and no survey was mixed. Each 503 whose
+  item had been saved said that it might have been. Postgres itself wasn't crashed.
+- Three copies that start at once on an empty database. Tokens that are ended on another copy, 32 new
+  tokens at once for one account, a changed ADMIN_TOKEN, and retries after a deletion.
+- An upgrade straight from the first build (ef2b388), a rollback, and a restore from `pg_dump`.
+- Paging past a deleted row, bodies that aren't UTF-8, the largest survey with its names escaped
+  (1.3 MB), and README.md's example as it's written.
+- Very large replies: routes of 11 loads with 299 steps each (13 MB), and a report with 99 pivots for
+  each of 500 items (65 MB). Each took under a second.
+- Another move's routes and report took at most 0.03 s beside twelve of the hardest reports, and
+  abandoned reports stop. No write was refused with 32 surveyors on separate moves. With a million
+  items saved, each request that was tried took under 0.02 s.
+- 6,000 random items in homes of up to 12 rooms. The report and the routes always agreed, even on
+  `pivot_at`. Turning north by a quarter, and shuffling and reversing the openings, changed no verdict
+  or `remove`. More room or less clearance never made a verdict worse.
+
+### For the owner to decide
+These are besides the six above, and have the same defaults. The worst come first.
+
+1. **The build before squashes still runs on this database, and leaves a stale squash.** It keeps
+   serving through an upgrade, and also starts after one, as in a rollback. Add the ticket's armchair
+   with its squash of 40. Through the old build (4110a3a), replace it with an oak chest of the same
+   850 x 880 x 760 and no squash. Today's build reads the chest back with the squash, and gives it
+   `carry` where it should be `stuck`. Replace it the same way with a table top of 850 x 880 x 30, and
+   the whole move's report gets 400 with `field` `squash`, naming no item. It isn't listed as a bug,
+   since only the old build makes that write. Should that build be kept from starting, and README.md
+   say to stop it before an upgrade?
+2. **A survey that's saved from a stale copy undoes a correction.** Two surveyors read a survey. One
+   corrects the door from 740 to 700, and the other then adds a room. Both get 204, and the door is
+   740 again, so routes go by the wrong width. There's no version to send, and `If-Match` is ignored.
+   Should the second save be refused?
+3. **Each piece is planned as if the home were empty.** Two sofas of 2100 x 920 x 820 both go to a den
+   of 2200 x 1000, whose door is 1000 by 2000 with travel east-west. Both get `carry`, though only one
+   can stand there. README.md doesn't say that other furniture is left out, or that the order of
+   loading is up to the crew. Should it?
+4. **A flight that's listed as a room counts as level floor.** README.md tells surveyors to list one
+   so. Take a flight of 1000 x 3500 x 2000, with stairs 720 wide at its top and 620 at its bottom, and
+   landings too small to turn in. A fridge of 700 x 600 x 1800, kept upright, gets `carry`, by "In
+   flight, swing it a quarter turn". Should a survey be able to mark a room where nothing is turned?
+5. **A restore brings ended tokens back.** Take a backup, delete an office account, and restore. Its
+   token works again, and deleted a move. README.md says nothing of backups. Should it say to end
+   those tokens again?
+6. **The route or parts that are chosen can be far more work than another choice.**
+   - A cabinet of 720 x 600 x 1900 is sent through the 740 door with 20 to spare, though a patio door
+     of 1800 by 2100 is also one step. The one that's listed first wins.
+   - The pivot ticket's chest is sent over three flights of stairs, to save its one pivot.
+   - A unit of 2000 x 810 x 1900, kept upright, has nine parts that each save 10 of depth, and then
+     one that saves 90. All nine come off, where the last alone would do.
+7. **A survey with no opening to the truck is accepted.** Even a 300 mm stool is then `stuck`, and
+   nothing tells the office that a door was left out.
