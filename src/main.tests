@@ -1141,6 +1141,82 @@ test "a squash has to leave something of the piece, even with every part off" {
   })
 }
 
+// ## Saving from a stale copy
+
+fn tag_of(path: Str) -> Text { office().get(path).header("etag") }
+fn if_match(tag: Str) -> TestClient { office().with_header("if-match", tag) }
+
+fn with_room(house: Str, name: Str) -> Text {
+  room = `{"name":"` + name + `","east_west":2000,"north_south":2000,"height":2400}`
+  house.replace("}],", "}," + room + "],")
+}
+
+test "a survey that's saved from a stale copy doesn't undo a correction" {
+  with_server(() => {
+    (move, corrected) = (move_within(tight_door), tight_door.replace("740", "700"))
+    path = "{move}/homes/old"
+    stale = if_match(tag_of(path))
+    for _ in 0..2 {
+      expect stale.with_header("idempotency-key", "k").put(path, corrected).status() == 204
+    }
+
+    refusal = stale.put(path, with_room(tight_door, "den"))
+    expect refusal.status() == 412 and refusal.text_at("code") == "changed_since_read"
+    saved = office().get(path)
+    expect saved.int_at("openings.0.width") == 700 and saved.int_at("rooms.size") == 1
+
+    tag = saved.header("etag")
+    expect office().put("{move}/homes/new", with_room(tight_door, "den")).status() == 204
+    expect office().post("{move}/items", json.encode(armchair(Savings {}))).status() == 201
+    expect tag_of(path) == tag
+
+    client = if_match(tag)
+    statuses = tasks.map_index(8, i => client.put(path, with_room(corrected, "den {i}")).status())
+    expect statuses.sorted() == [204, 412, 412, 412, 412, 412, 412, 412]
+    expect office().put(path, tight_door).status() == 204
+  })
+}
+
+test "a home that has no survey matches no tag" {
+  with_server(() => {
+    _ = office().post("/moves", new_move)
+    _ = office().put("/moves/1/homes/old", tight_door)
+    for tag in [tag_of("/moves/1/homes/old"), "*"] {
+      expect if_match(tag).put("/moves/1/homes/new", tight_door).status() == 412
+    }
+
+    expect office().get("/moves/1/homes/new").status() == 404
+  })
+}
+
+test "an item or a move that has changed isn't replaced or deleted by its old tag" {
+  (firm, soft) = (json.encode(armchair(Savings {})), json.encode(armchair(Savings { height: 40 })))
+  (path, first, second, accepted) = each([
+    ("/moves/1/items/1", firm, soft, 204),
+    ("/moves/1", copy new_move, new_move.replace("20", "30"), 200),
+  ])
+
+  with_server(() => {
+    _ = office().post("{move_within(tight_door)}/items", firm)
+    stale = if_match(tag_of(path))
+    for _ in 0..2 {
+      expect stale.with_header("idempotency-key", "put").put(path, second).status() == accepted
+    }
+
+    saved = office().get(path)
+    expect stale.put(path, first).status() == 412 and stale.delete(path).status() == 412
+    expect office().get(path).body == saved.body
+
+    fresh = if_match(saved.header("etag"))
+    for _ in 0..2 {
+      expect fresh.with_header("idempotency-key", "delete").delete(path).status() == 204
+    }
+
+    expect office().get(path).status() == 404
+    expect fresh.put(path, first).status() == 404 and fresh.delete(path).status() == 404
+  })
+}
+
 // ## Against a plain record of what was sent
 // The answers are proved for the measurements that a request reads. These tests cover the rest:
 // that it reads just what was last accepted for that move.
