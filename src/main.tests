@@ -1217,6 +1217,154 @@ test "an item or a move that has changed isn't replaced or deleted by its old ta
   })
 }
 
+type Subject = move | old_home | new_home | first_item | second_item
+
+fn Subject.path(self) -> Str {
+  match self {
+    :move => "/moves/1"
+    :old_home => "/moves/1/homes/old"
+    :new_home => "/moves/1/homes/new"
+    :first_item => "/moves/1/items/1"
+    :second_item => "/moves/1/items/2"
+  }
+}
+
+type Version = Int where 0 <= it <= 5
+
+// Version 0 is what `set_up_subjects` saves, and each of the others changes one thing in it.
+fn Subject.body(self, version: Version) -> Text {
+  match self {
+    :move => match version {
+      0 => copy new_move
+      1 => new_move.replace("Okafor", "Lindqvist")
+      else => new_move.replace("20", "{version}")
+    }
+    :old_home | :new_home => match version {
+      0 => copy tight_door
+      1 => tight_door.replace("740", "700")
+      2 => tight_door.replace("2400", "2399")
+      3 => tight_door.replace(`"door"`, `"window"`)
+      4 => tight_door.replace("front", "back")
+      else => with_room(tight_door, "den")
+    }
+    :first_item | :second_item => {
+      firm = armchair(Savings {})
+      json.encode(match version {
+        0 => firm
+        1 => armchair(Savings { height: 40 })
+        2 => Listing { ..firm, name: "chest" }
+        3 => Listing { ..firm, keep_upright: true }
+        4 => Listing { ..firm, parts: [samples.legs()] }
+        else => Listing { ..firm, to: none }
+      })
+    }
+  }
+}
+
+fn set_up_subjects() {
+  move = move_within(tight_door)
+  for _ in 0..2 {
+    _ = office().post("{move}/items", Subject.first_item.body(0))
+  }
+}
+
+fn read_subjects() -> List<Reply> { Subject.all.map(subject => office().get(subject.path())) }
+
+type Visit = read | save(Version) | save_if_unchanged(Version) | delete_if_unchanged
+type Visits = List<(Subject, Visit)> where it.size <= 12
+
+test "a write with a tag is saved just if its sender has read what it replaces" (visits: Visits) {
+  set_time_limit(120s)
+  with_server(() => {
+    set_up_subjects()
+    var copies = read_subjects()
+    for (subject, visit) in visits {
+      (path, at, before) = (subject.path(), Int(subject), read_subjects())
+      if before[at].status() == 404 { continue }
+      sender = if_match(copies[at].header("etag"))
+      reply = match visit {
+        :read => {
+          copies[at] = before[at]
+          continue
+        }
+        :save(version) => office().put(path, subject.body(version))
+        :save_if_unchanged(version) => sender.put(path, subject.body(version))
+        :delete_if_unchanged => {
+          if subject is :old_home | :new_home { continue }
+          sender.delete(path)
+        }
+      }
+
+      is_refused = visit is not :save(_) and copies[at].body != before[at].body
+      expect if is_refused { reply.status() == 412 } else { reply.status() < 300 }
+
+      // Each tag changes just when its own body does.
+      for index, after in read_subjects() {
+        is_same = after.body == before[index].body
+        expect is_same or not is_refused
+        if after.status() == 200 {
+          expect is_same == (after.header("etag") == before[index].header("etag"))
+        }
+      }
+    }
+  })
+}
+
+test "however writes with the same tag race, just one is saved" {
+  set_time_limit(120s)
+  (subject, last_method) = each([
+    (Subject.old_home, "PUT"),
+    (Subject.first_item, "PUT"),
+    (Subject.first_item, "DELETE"),
+    (Subject.move, "PUT"),
+    (Subject.move, "DELETE"),
+  ])
+
+  with_server(() => {
+    set_up_subjects()
+    (path, methods) = (subject.path(), ["PUT", "PUT", last_method])
+    client = if_match(tag_of(path))
+    statuses = simulate(only: [], () => {
+      tasks.map_index(3, i => client.call(methods[i], path, subject.body(i + 1)).status())
+    })
+
+    winner = statuses.find_where(status => status < 300) else panic("one of them is first")
+    saved = office().get(path)
+    if methods[winner] == "DELETE" {
+      expect statuses.count(status => status == 404) == 2 and saved.status() == 404
+    } else {
+      expect statuses.count(status => status == 412) == 2
+      _ = office().put(path, subject.body(winner + 1))
+      expect office().get(path).body == saved.body
+    }
+  })
+}
+
+test "a tag outlasts a restart, and only If-Match makes a write depend on it" {
+  with_server(() => {
+    set_up_subjects()
+    tags = read_subjects().map(reply => reply.header("etag"))
+    kill()
+    start([])
+    for index, subject in Subject.all {
+      (path, tag, body) = (subject.path(), tags[index], subject.body(0))
+      for wrong in ["", "W/" + tag, tag.replace(`"`, ""), `"other"`] {
+        expect if_match(wrong).put(path, body).status() == 412
+      }
+
+      for right in [copy tag, `"other", ` + tag, "*"] {
+        expect if_match(right).put(path, body).status() < 300
+      }
+
+      for (name, value) in [("if-none-match", "*"), ("if-unmodified-since", "never")] {
+        expect office().with_header(name, value).put(path, body).status() < 300
+      }
+
+      expect office().with_header("if-none-match", tag).get(path).status() == 200
+    }
+  })
+}
+
 // ## Against a plain record of what was sent
 // The answers are proved for the measurements that a request reads. These tests cover the rest:
 // that it reads just what was last accepted for that move.
