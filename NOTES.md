@@ -1,7 +1,11 @@
 # Notes
 
 ## Open questions about the spec
-None.
+- Should deleting a move be refused if its surveys or items have changed since it was read? A move's
+  tag mustn't change when something else does, so it covers just the name and the clearance. A DELETE
+  that matches it still takes the surveys and items, as they are by then.
+- Should `If-Match: *` be refused? As in HTTP, it matches whatever is saved, so it guards nothing but
+  that the thing exists. It's taken as asking to overwrite, and so is outside rule 15.
 
 ## Rules that must always hold
 1. A crew is never sent through an opening, or into a room, that the piece doesn't fit the way it's
@@ -25,6 +29,8 @@ None.
     intact.
 13. An item that doesn't squash gets the verdicts and steps that it would if nothing could squash.
 14. Adding a squash never makes an item's verdict worse.
+15. A write with a tag in `If-Match` never overwrites a change that its sender hadn't read, even when
+    callers race.
 
 ## Other rules
 - The service is one company's. Everyone who is signed in can read every move.
@@ -78,6 +84,10 @@ None.
 - Names of rooms, of openings, and of one item's parts have to be unique, and are matched exactly.
   No room may be called `truck`.
 - An item's rooms have to be in the surveys, and a survey that leaves out a room in use gets 409.
+- A tag depends on the reply's body alone. So a save that changes nothing keeps it, and undoing a
+  change brings the old one back. A weak tag, or an empty `If-Match`, matches nothing.
+- A 412 comes after the 404 for a move or an item that isn't there, and after the 400 for a body whose
+  fields can't be read. It comes before the other checks of a survey or an item.
 - Deleting a move deletes its surveys and items. The admin's account can't be deleted.
 - A length is 1 to 100,000 mm, a clearance is 0 to 1,000 mm, and a name is 1 to 100 characters. A home
   has at most 100 rooms and 300 openings, a move 500 items, and an item 10 parts.

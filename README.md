@@ -131,6 +131,23 @@ A verdict is `carry`, `dismantle`, `hoist`, `dismantle_and_hoist`, `stuck` (no r
 clearance), `too_big_for_room`, or `unplaced` (it has no room in the new home yet). A list gives 100
 rows and a `next`, to send as `?after=`. To retry a write safely, send an `idempotency-key` header.
 
+## Saving safely
+Reading one survey, item or move gives an `ETag`, which changes just when that reply's body does.
+Send it as `If-Match` with a PUT or a DELETE of the same thing:
+
+    tag=$(api /moves/1/homes/old -o survey.json -w '%header{etag}')
+    # Edit survey.json, and then:
+    api /moves/1/homes/old -X PUT -H "If-Match: $tag" --json @survey.json
+
+If it has changed since you read it, you get 412 with the `code` `changed_since_read`, and nothing is
+saved. Read it again, and make your change to that copy. A save doesn't return the new tag, so read
+again before the next one too. A retry with the same `idempotency-key` still gets its first answer.
+
+**A write without `If-Match` isn't checked,** and overwrites whatever is there, even a colleague's
+correction. So does one with `If-Match: *`. A home's first survey has to be saved without, since it
+has no tag yet. And a move's tag covers just its name and clearance, though deleting it also deletes
+its surveys and items.
+
 ## What's proved, and what's tested
 The proofs run from the surveys, items and clearance that a request reads to the routes or the report
 that it answers with. A *load* is the piece, or what's left of it, or a part that has come off.
@@ -213,6 +230,8 @@ does. So these are only tested:
 - Which error and `field` a refusal gives, the limits on sizes, and retries.
 - That a survey is saved whole even if the server fails, and that callers who race never see or
   save a mixture.
+- That a tag changes just when its reply does, and that a write with a stale one changes nothing. A
+  script races eight writers through two copies of the service.
 - Who a token belongs to, and what each role may do. That test finds the routes by itself.
 - That a token stops working when it's ended, even for a write that's under way.
 - The largest move that the limits allow. Its report takes about 7 seconds when every search has to

@@ -55,6 +55,8 @@ pub type Employee = SignedIn<Bearer>
 pub check Surveyor { pub caller: Employee }  // or the office, which outranks them
 pub check Office { staff: Staff<Bearer> }
 
+pub fn Office.caller(self) -> Employee { http.caller_of_staff(@staff) }
+
 pub Surveyor is verbs.Caller<Bearer> {
   checks = ["surveyor", "live token"]
   role = Int(Role.surveyor)

@@ -8,6 +8,7 @@ import server/verbs { Verbs }
 import ./access { Bearer, Employee, Surveyor }
 import ./moves
 import ./survey { Survey, SurveyedOpening, SurveyedRoom }
+import ./tags
 
 pub fn add_routes(edit router: http.Router<Bearer>) {
   router.query("GET /moves/:move_id/homes/:which", show_survey)
@@ -45,12 +46,20 @@ pub fn has_room(edit tx: Tx, employee: Employee, move_id: Int, which: Which, nam
     is not none
 }
 
-fn show_survey(employee: Employee, edit tx: Tx, move_id: Int, which: Which) -> Survey {
-  error.found(find(edit tx, employee, move_id, which))
+fn show_survey(employee: Employee, edit tx: Tx, move_id: Int, which: Which) -> http.Response {
+  tags.reply(error.found(find(edit tx, employee, move_id, which)))
 }
 
-fn save_survey(surveyor: Surveyor, edit tx: Tx, move_id: Int, which: Which, new: Survey) {
+fn save_survey(
+  surveyor: Surveyor,
+  edit tx: Tx,
+  request: http.Request,
+  move_id: Int,
+  which: Which,
+  new: Survey,
+) {
   _ = moves.find(edit tx, surveyor.caller, move_id)
+  tags.check_unchanged(request, () => find(edit tx, surveyor.caller, move_id, which))
   _ = new.to_home()
   check_keeps_rooms(edit tx, surveyor.caller, move_id, which, new)
 

@@ -14,6 +14,7 @@ import ./geometry { Dimensions, Direction }
 import ./homes
 import ./listing { Listing, Spot }
 import ./moves
+import ./tags
 
 const max_items = 500
 
@@ -102,8 +103,8 @@ data ItemView is Json { id: Int, listing: Flat<Listing> }
 
 fn Item.view(self) -> ItemView { ItemView { id: @id, listing: Flat(@listing) } }
 
-fn show_item(employee: Employee, edit tx: Tx, move_id: Int, item_id: Int) -> ItemView {
-  find(edit tx, employee, move_id, item_id).view()
+fn show_item(employee: Employee, edit tx: Tx, move_id: Int, item_id: Int) -> http.Response {
+  tags.reply(find(edit tx, employee, move_id, item_id).view())
 }
 
 fn list_items(
@@ -176,14 +177,26 @@ fn add_item(surveyor: Surveyor, edit tx: Tx, move_id: Int, new: Listing) -> Crea
     """)))
 }
 
-fn replace_item(surveyor: Surveyor, edit tx: Tx, move_id: Int, item_id: Int, new: Listing) {
+fn replace_item(
+  surveyor: Surveyor,
+  edit tx: Tx,
+  request: http.Request,
+  move_id: Int,
+  item_id: Int,
+  new: Listing,
+) {
   items = access.editable_items(surveyor, move_id)
   saved = error.found(tx.find<ItemRow>(items, item_id))
+  tags.check_unchanged<ItemView>(request, () => saved.item().view())
   check_listing(edit tx, surveyor.caller, move_id, new)
   check_before_write(new)
   tx.save(items, saved, ItemRow { id: item_id, columns: Columns.of(new) })
 }
 
-fn delete_item(surveyor: Surveyor, edit tx: Tx, move_id: Int, item_id: Int) {
+fn delete_item(surveyor: Surveyor, edit tx: Tx, request: http.Request, move_id: Int, item_id: Int) {
+  tags.check_unchanged<ItemView>(
+    request,
+    () => find(edit tx, surveyor.caller, move_id, item_id).view(),
+  )
   tx.must_change("delete from {access.editable_items(surveyor, move_id)} where id = {item_id}")
 }

@@ -1348,7 +1348,7 @@ test "a tag outlasts a restart, and only If-Match makes a write depend on it" {
     start([])
     for index, subject in Subject.all {
       (path, tag, body) = (subject.path(), tags[index], subject.body(0))
-      for wrong in ["", "W/" + tag, tag.replace(`"`, ""), `"other"`] {
+      for wrong in ["W/" + tag, tag.replace(`"`, ""), `"other"`] {
         expect if_match(wrong).put(path, body).status() == 412
       }
 

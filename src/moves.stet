@@ -11,6 +11,7 @@ import server/verbs { Verbs }
 import ./access { Bearer, Employee, Moves, Office }
 import ./furniture { Name }
 import ./geometry { Clearance }
+import ./tags
 
 pub fn add_routes(edit router: http.Router<Bearer>) {
   router.change("POST /moves", add_move)
@@ -39,17 +40,25 @@ fn list_moves(employee: Employee, paging: owned.Wanted<100>) -> Page<Move> {
   db.page<Move>(access.moves(employee), "id desc", paging.page())
 }
 
-fn show_move(employee: Employee, edit tx: Tx, move_id: Int) -> Move {
-  find(edit tx, employee, move_id)
+fn show_move(employee: Employee, edit tx: Tx, move_id: Int) -> http.Response {
+  tags.reply(find(edit tx, employee, move_id))
 }
 
-fn replace_move(office: Office, edit tx: Tx, move_id: Int, new: NewMove) -> Move {
+fn replace_move(
+  office: Office,
+  edit tx: Tx,
+  request: http.Request,
+  move_id: Int,
+  new: NewMove,
+) -> Move {
+  tags.check_unchanged<Move>(request, () => find(edit tx, office.caller(), move_id))
   error.found(tx.execute_one<Move>("""
     update {access.editable_moves(office)} set name = {new.name}, clearance = {new.clearance}
     where id = {move_id} returning *
     """))
 }
 
-fn delete_move(office: Office, edit tx: Tx, move_id: Int) {
+fn delete_move(office: Office, edit tx: Tx, request: http.Request, move_id: Int) {
+  tags.check_unchanged<Move>(request, () => find(edit tx, office.caller(), move_id))
   tx.must_change("delete from {access.editable_moves(office)} where id = {move_id}")
 }

@@ -27,6 +27,7 @@ def item(number):
 def race(path, bodies):
     [tag] = {send("GET", path, copy=copy).headers["etag"] for copy in [0, 1]}
     assert tag, f"{path} has no ETag"
+    call("PUT", path, bodies[0], [412], headers={"if-match": ""})  # A scene's client can't send this.
     with ThreadPoolExecutor(WRITERS) as pool:
         statuses = list(pool.map(lambda n: send("PUT", path, bodies[n], {"if-match": tag}, n % 2).status, range(WRITERS)))
     assert statuses.count(412) == WRITERS - 1 and min(statuses) < 300, (path, statuses)
