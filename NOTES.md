@@ -64,8 +64,9 @@
   would go in as parts or strapped.
 - A piece with a `squash` is strapped from before its first step until after its last, in both homes,
   even where it would fit without. It's still intact, so straps alone leave its verdict at `carry`.
-- The squash adds to the savings of the parts that come off. A part doesn't squash, whether it's
-  loose or still on, so by rule 1 a strapped piece is never smaller than a part that's still on it.
+- The squash adds to the savings of the parts that come off, which are measured from the piece as
+  it's strapped. A part doesn't squash, whether it's loose or still on, so by rule 1 a strapped piece
+  is never smaller than a part that's still on it.
 - The two homes are planned separately. A piece that was dismantled to get out may be shown going in
   intact, and at the truck it can be turned any way.
 - A hoisted piece stays intact if it can. Whatever can be carried is still carried.

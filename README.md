@@ -104,6 +104,12 @@ Every length is in whole millimeters. Pick one of the home's walls to call north
 - **A part** has its own box, measured as it sits on the piece, and what taking it off `saves`.
   What's left is never taken to be smaller than a part that's still on it. List first the parts that
   are easiest to take off.
+  - **`saves` is what it saves from the piece as it's strapped.** Say that a sofa is 880 high, and
+    squashes by 80 because its cushions give. It's 800 strapped, and so is its bare frame, so the
+    cushions save nothing: list them with `"saves": {}`. If you put 80 there too, it's sent through a
+    740 door at 720, and jams. Feet don't give, so they do save their full height.
+  - The service can't check that, since a listing can't show what gives. So also look over any item
+    that's already listed with both a squash and a padded part.
   - Savings add up, so list things that only help together, such as four legs or two doors, as one
     part. Measure things that are listed as one part together, side by side: a pair of 150 mm arms
     is 300 mm wide.

@@ -10,7 +10,8 @@ pub type Saving = Int where 0 <= it <= 100_000
 // How much smaller the piece is without a part, or when it's strapped. These all add up.
 pub data Savings is Json, Row { width: Saving = 0, depth: Saving = 0, height: Saving = 0 }
 
-// `size` is the part's own box, measured as it sits on the piece.
+// `size` is the part's own box, measured as it sits on the piece. `saves` is what it saves from the
+// piece as it's strapped, so it leaves out any padding that the squash already counts.
 pub data Part is Json { name: Name, size: Dimensions, saves: Savings }
 
 // The parts are in the order that the crew would rather take them off. The piece stands in its

@@ -1032,6 +1032,16 @@ test "a sofa's feet stay on if straps are enough, and otherwise the two add up" 
   })
 }
 
+test "a sofa whose cushions are what gives isn't sent through a door that its frame won't pass" {
+  with_server(() => {
+    cushions = Part { name: "cushions", size: box(1_800, 200, 450), saves: Savings {} }
+    soft = Listing { ..sofa_on_feet(880, Savings { height: 80 }), parts: [cushions] }
+    for (door, verdict) in [("740", "stuck"), ("819", "stuck"), ("820", "carry")] {
+      _ = planned(tight_door.replace("740", door), soft, verdict, [])
+    }
+  })
+}
+
 test "a strapped armchair isn't sent through a door that its frame won't pass" {
   with_server(() => {
     soft = armchair(Savings { height: 100 })
