@@ -1375,6 +1375,63 @@ test "a tag outlasts a restart, and only If-Match makes a write depend on it" {
   })
 }
 
+// ## Rooms where nothing is turned
+
+const staircase: Str = """
+  \{"rooms":[
+  \{"name":"top","east_west":900,"north_south":800,"height":2400},
+  \{"name":"flight","east_west":1000,"north_south":3500,"height":2000},
+  \{"name":"foot","east_west":900,"north_south":800,"height":2400}],
+  "openings":[
+  \{"name":"upper","kind":"stairs","from":"top","to":"flight","travel":"north_south","width":720,"height":2000},
+  \{"name":"lower","kind":"stairs","from":"flight","to":"foot","travel":"north_south","width":620,"height":2000},
+  \{"name":"door","kind":"door","from":"foot","to":"truck","travel":"north_south","width":900,"height":2000}]}
+  """
+
+fn no_turning_in(room: Str, house: Str) -> Text {
+  name = `"name":"` + room + `",`
+  house.replace(name, name + `"no_turning":true,`)
+}
+
+fn fridge(width: Millimeters) -> Listing {
+  Listing { ..standing_in("top", :east_west, box(width, 600, 1_800)), keep_upright: true }
+}
+
+test "a fridge isn't swung halfway down a flight that's marked" {
+  with_server(() => {
+    unmarked = planned(staircase, fridge(700), "carry", [])
+    expect sayings(unmarked, "way_out.loads.0")[1].starts_with("In flight, swing it a quarter turn")
+
+    marked = no_turning_in("flight", staircase)
+    _ = planned(marked, fridge(700), "stuck", [])
+    expect actions(planned(marked, fridge(600), "carry", []), "way_out.loads.0")
+      == ["pass", "pass", "pass"]
+  })
+}
+
+test "a room that's marked may be a pivot's straight side, but not its turning room" {
+  with_server(() => {
+    ottoman = Listing { ..chest(1_500), size: box(1_500, 442, 800) }
+    _ = planned(no_turning_in("hall", narrow_hall), ottoman, "stuck", [])
+    _ = planned(no_turning_in("lounge", narrow_hall), ottoman, "carry", ["lounge door"])
+  })
+}
+
+test "nothing is turned in its own room if that's marked, even a loose part" {
+  with_server(() => {
+    marked = no_turning_in("lounge", tight_door)
+    chair = standing_in("lounge", :east_west, box(850, 880, 720))
+    _ = planned(tight_door, chair, "carry", [])
+    _ = planned(marked, chair, "stuck", [])
+
+    // With its arms off, it goes straight out. But they only do if they're narrow enough.
+    for (width, verdict) in [(720, "dismantle"), (721, "stuck")] {
+      arms = Part { name: "arms", size: box(width, 100, 100), saves: Savings { width: 130 } }
+      _ = planned(marked, Listing { ..chair, parts: [arms] }, verdict, [])
+    }
+  })
+}
+
 // ## Against a plain record of what was sent
 // The answers are proved for the measurements that a request reads. These tests cover the rest:
 // that it reads just what was last accepted for that move.
