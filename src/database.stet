@@ -104,5 +104,9 @@ pub Migrations is db.Schema {
           add column squash_height integer not null default 0 check (squash_height between 0 and 100000)
         """,
     ),
+    db.step(
+      "room_has_no_turning",
+      "alter table room add column no_turning boolean not null default false",
+    ),
   ]
 }

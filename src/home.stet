@@ -3,8 +3,9 @@ import json { Json }
 import sql { Row }
 import ./geometry { Axis, Clearance, Corner, Dimensions, Extent, Gap, Motion, Pose }
 
-// Anywhere that a piece can be set down, such as a bedroom, a landing or a yard.
-pub data Room { name: Text, space: Extent }
+// Anywhere that a piece can be set down, such as a bedroom, a landing or a yard. `no_turning` marks
+// one where nothing may be turned however large it is, such as a flight of stairs.
+pub data Room { name: Text, space: Extent, no_turning: Bool = false }
 
 // A room is known by its index in the home. The truck stands in the open, with room for anything.
 pub type Place = truck | room(Size)

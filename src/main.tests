@@ -138,8 +138,8 @@ test "everyone sees the moves, newest first, and only the office changes them" {
 // The lounge's door is in the side of a narrow corridor, and the front door is at its end.
 const flat: Str = """
   \{"rooms":[
-  \{"name":"lounge","east_west":4000,"north_south":4100,"height":2400},
-  \{"name":"corridor","east_west":1000,"north_south":5000,"height":2300}],
+  \{"name":"lounge","east_west":4000,"north_south":4100,"height":2400,"no_turning":false},
+  \{"name":"corridor","east_west":1000,"north_south":5000,"height":2300,"no_turning":false}],
   "openings":[
   \{"name":"lounge door","kind":"door","from":"lounge","to":"corridor","travel":"east_west","width":800,"height":2000},
   \{"name":"front door","kind":"door","from":"corridor","to":"truck","travel":"north_south","width":920,"height":1900},
@@ -147,7 +147,7 @@ const flat: Str = """
   """
 
 const cottage: Str = """
-  \{"rooms":[\{"name":"parlor","east_west":3000,"north_south":3000,"height":2300}],
+  \{"rooms":[\{"name":"parlor","east_west":3000,"north_south":3000,"height":2300,"no_turning":false}],
   "openings":[
   \{"name":"porch","kind":"hall","from":"truck","to":"parlor","travel":"north_south","width":700,"height":1900}]}
   """
@@ -184,6 +184,8 @@ test "a survey with a mistake is refused, and the last one is kept" {
       ("920", "0", "openings[1].width"),
       ("920", "920.5", "openings[1].width"),
       ("2300", "100001", "rooms[1].height"),
+      ("false", "null", "rooms[0].no_turning"),
+      ("false", `"yes"`, "rooms[0].no_turning"),
     ]
     for (right, wrong, field) in mistakes {
       reply = office().put("/moves/1/homes/old", flat.replace(right, wrong))
@@ -1239,7 +1241,7 @@ fn Subject.path(self) -> Str {
   }
 }
 
-type Version = Int where 0 <= it <= 5
+type Version = Int where 0 <= it <= 6
 
 // Version 0 is what `set_up_subjects` saves, and each of the others changes one thing in it.
 fn Subject.body(self, version: Version) -> Text {
@@ -1255,6 +1257,7 @@ fn Subject.body(self, version: Version) -> Text {
       2 => tight_door.replace("2400", "2399")
       3 => tight_door.replace(`"door"`, `"window"`)
       4 => tight_door.replace("front", "back")
+      5 => no_turning_in("lounge", tight_door)
       else => with_room(tight_door, "den")
     }
     :first_item | :second_item => {
@@ -1265,6 +1268,7 @@ fn Subject.body(self, version: Version) -> Text {
         2 => Listing { ..firm, name: "chest" }
         3 => Listing { ..firm, keep_upright: true }
         4 => Listing { ..firm, parts: [samples.legs()] }
+        5 => Listing { ..firm, size: samples.sofa }
         else => Listing { ..firm, to: none }
       })
     }
@@ -1397,6 +1401,43 @@ fn fridge(width: Millimeters) -> Listing {
   Listing { ..standing_in("top", :east_west, box(width, 600, 1_800)), keep_upright: true }
 }
 
+fn marks_in(path: Str) -> List<Text> {
+  saved = office().get(path)
+  List.filled_by(saved.int_at("rooms.size"), index => saved.json_at("rooms.{index}.no_turning"))
+}
+
+test "every room reads back with its mark, which goes when a survey leaves it out" {
+  with_server(() => {
+    path = "{move_within(no_turning_in("flight", staircase))}/homes/old"
+    expect marks_in(path) == ["false", "true", "false"]
+    _ = office().put(path, staircase)
+    expect marks_in(path) == ["false", "false", "false"]
+  })
+}
+
+test "an upgrade keeps what was saved before rooms had marks, and marks none of them" {
+  test_db.run(
+    main,
+    database.Migrations.steps[..8],
+    inserts: [
+      "insert into move (name, clearance) values ('Okafor', 20)",
+      "insert into room values (1, 'old', 0, 'lounge', 4000, 4000, 2400)",
+      "insert into opening values (1, 'old', 0, 'front door', 'door', 'lounge', 'truck', 'north_south', 740, 1975)",
+      """
+        insert into item (
+          move_id, name, width, depth, height, squash_height, keep_upright, parts,
+          from_room, from_width_runs)
+        values (1, 'armchair', 850, 880, 760, 40, false, '[]', 'lounge', 'east_west')
+        """,
+    ],
+    () => {
+      expect office().get("/moves/1").text_at("name") == "Okafor"
+      expect marks_in("/moves/1/homes/old") == ["false"]
+      expect office().get("/moves/1/report").text_at("items.0.way_out.verdict") == "carry"
+    },
+  )
+}
+
 test "a fridge isn't swung halfway down a flight that's marked" {
   with_server(() => {
     unmarked = planned(staircase, fridge(700), "carry", [])
@@ -1437,7 +1478,7 @@ test "nothing is turned in its own room if that's marked, even a loose part" {
 // that it reads just what was last accepted for that move.
 
 type Customer = okafor | lindqvist
-type House = flat | widened_flat | cottage
+type House = flat | widened_flat | marked_flat | cottage
 
 data Thing {
   is_tall: Bool,
@@ -1464,6 +1505,7 @@ fn House.survey(self) -> Survey {
   json.decode<Survey>(match self {
     :flat => copy flat
     :widened_flat => flat.replace("920", "1200").replace("corridor", "parlor")
+    :marked_flat => flat.replace(`2300,"no_turning":false`, `2300,"no_turning":true`)
     :cottage => copy cottage
   })
 }

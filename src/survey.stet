@@ -17,6 +17,7 @@ pub data SurveyedRoom is Json, Row {
   east_west: Millimeters,
   north_south: Millimeters,
   height: Millimeters,
+  no_turning: Bool = false,
 }
 
 pub data SurveyedOpening is Json {
@@ -77,6 +78,7 @@ spec fn is_same_room(surveyed: SurveyedRoom, room: Room) -> Bool {
     and room.space.east_west == surveyed.east_west
     and room.space.north_south == surveyed.north_south
     and room.space.height == surveyed.height
+    and room.no_turning == surveyed.no_turning
 }
 
 spec fn is_same_opening(rooms: [Room], surveyed: SurveyedOpening, opening: Opening) -> Bool {
@@ -119,7 +121,7 @@ pub fn Survey.to_home(self) -> Home {
 
     if find_room(site, room.name) is not none { fail used_twice(field) }
     space = Extent { east_west: room.east_west, north_south: room.north_south, height: room.height }
-    site.rooms.push(Room { name: room.name, space })
+    site.rooms.push(Room { name: room.name, space, no_turning: room.no_turning })
   }
 
   for index, opening in @openings {

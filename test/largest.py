@@ -22,7 +22,8 @@ def opening(number, kind, start, end, side):
 def home():
     """A chain of rooms. It ends at a window, which a piece only passes with half of its parts off."""
     places = [name("room", number) for number in range(ROOMS)]
-    rooms = [{"name": place, "east_west": 100_000, "north_south": 100_000, "height": 100_000} for place in places]
+    rooms = [{"name": place, "east_west": 100_000, "north_south": 100_000, "height": 100_000, "no_turning": False}
+             for place in places]
     places.append("truck")
     openings = [opening(0, "window", places[ROOMS - 1], "truck", 970)]
     for number in range(1, OPENINGS):
