@@ -19,6 +19,10 @@ fn spans(site: Home, place: Place) -> List<Int> {
   [space.east_west, space.north_south, space.height]
 }
 
+fn is_marked(site: Home, place: Place) -> Bool {
+  place is :room(index) and site.rooms[index].no_turning
+}
+
 fn is_clear(site: Home, rules: Rules, place: Place, held: Held) -> Bool {
   slack = if place == rules.own_room { 0 } else { rules.clearance }
   (not rules.keep_upright or held[2].0 == height_tag)
@@ -27,6 +31,7 @@ fn is_clear(site: Home, rules: Rules, place: Place, held: Held) -> Bool {
 
 // Swings the lengths on two axes into each other's place, and measures the box at each degree.
 fn swings(site: Home, rules: Rules, place: Place, held: Held, first: Int, second: Int) -> Bool {
+  if is_marked(site, place) { return false }
   (a, b, room) = (F64(held[first].1), F64(held[second].1), spans(site, place))
   for degrees in 0..=90 {
     (cos, sin) = (F64(degrees).to_radians().cos(), F64(degrees).to_radians().sin())
@@ -68,6 +73,7 @@ fn has_room_to_pivot(
   crosswise: Int,
 ) -> Bool {
   if opening.kind is :window or turning_room is :truck { return false }
+  if is_marked(site, turning_room) { return false }
   (along, c) = (if opening.gap.travel is :east_west { 0 } else { 1 }, rules.clearance)
   if straight[1 - along].1 + c > opening.gap.width or straight[2].1 + c > opening.gap.height {
     return false

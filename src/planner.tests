@@ -281,17 +281,21 @@ fn random_warren(edit rng: Rng) -> Home {
   site
 }
 
+fn random_long_piece(edit rng: Rng) -> Piece {
+  size = Dimensions {
+    width: between(edit rng, 11, 15),
+    depth: between(edit rng, 2, 4),
+    height: between(edit rng, 3, 6),
+  }
+
+  Piece { size, keep_upright: rng.below(4) == 0, parts: [] }
+}
+
 test "plans for long pieces in narrow homes agree with the model, however many pivots they take" {
   set_time_limit(120s)
   var rng = random.new(2), counts = Map<Int, Int>()
   for _ in 0..2_000 {
-    size = Dimensions {
-      width: between(edit rng, 11, 15),
-      depth: between(edit rng, 2, 4),
-      height: between(edit rng, 3, 6),
-    }
-
-    piece = Piece { size, keep_upright: rng.below(4) == 0, parts: [] }
+    piece = random_long_piece(edit rng)
     (site, clearance) = (random_warren(edit rng), rng.below(2))
     if checked_plan(edit rng, site, piece, clearance) is :possible(method) {
       counts.increment(min(pivots_in(method.route), 3))
@@ -299,4 +303,31 @@ test "plans for long pieces in narrow homes agree with the model, however many p
   }
 
   expect counts.size == 4 and counts.all((_, count) => count >= 20)
+}
+
+fn with_random_marks(edit rng: Rng, take site: Home) -> Home {
+  for edit place in site.rooms { place.no_turning = rng.below(3) == 0 }
+  site
+}
+
+test "plans for homes with rooms that are marked agree with the model" {
+  set_time_limit(120s)
+  var rng = random.new(4), changes = Set<(Int, Int)>()
+  for round in 0..1_500 {
+    (site, piece) = if round % 2 == 0 {
+      (random_home(edit rng), random_piece(edit rng))
+    } else {
+      (random_warren(edit rng), random_long_piece(edit rng))
+    }
+
+    (marked, clearance) = (with_random_marks(edit rng, site), rng.below(2))
+    var same_trip = copy rng
+    before = work_in(site, checked_plan(edit same_trip, site, piece, clearance))
+    after = work_in(marked, checked_plan(edit rng, marked, piece, clearance))
+    expect after >= before
+    changes.add((before, after))
+  }
+
+  // A mark alone leaves some piece that was carried to be dismantled, hoisted or stuck.
+  expect [1, 2, 4].all(after => changes.has((0, after)))
 }

@@ -371,3 +371,15 @@ pub proof fn a_route_keeps_its_clearance(site: Home, load: Load, trip: Trip, ste
     }
   }
 }
+
+// However a load comes to be held another way, that doesn't happen in a room that's marked, even
+// its own. A pivot happens in its turning room.
+pub proof fn nothing_turns_in_a_marked_room(site: Home, load: Load, trip: Trip, steps: [Step]) {
+  require is_route(site, load, trip, steps)
+  claim every step in steps {
+    at = if step.action is :pivot(pivot) { home.turned_end(step, pivot) } else { step.from }
+    if step.from.pose != step.to.pose and at.place is :room(index) {
+      not site.rooms[index].no_turning
+    }
+  }
+}

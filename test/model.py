@@ -19,6 +19,10 @@ def free_spans(home, clearance, place):
     return [room[span] - clearance for span in ["east_west", "north_south", "height"]]
 
 
+def is_marked(home, place):
+    return any(room["name"] == place and room.get("no_turning") for room in home["rooms"])
+
+
 def fits(home, clearance, size, place, held):
     return place == "truck" or all(size[side] <= span for side, span in zip(held, free_spans(home, clearance, place)))
 
@@ -38,6 +42,8 @@ def pivots(home, clearance, size, opening, straight_side, turning_room, held, al
     """`held` is how the load is held in the opening. Its lengths on the last two axes change places."""
     if opening["kind"] == "window" or turning_room == "truck" or not passes(opening, clearance, size, held):
         return False
+    if is_marked(home, turning_room):
+        return False
     length, thickness = size[held[along]], size[held[crosswise]]
     reach, sweep = (free_spans(home, clearance, turning_room)[axis] for axis in [along, crosswise])
     gap = min([opening["height" if crosswise == 2 else "width"] - clearance]
@@ -52,7 +58,7 @@ def neighbors(home, clearance, size, has_hoist, place, held):
     spans = free_spans(home, clearance, place)
     for first, second in combinations(range(3), 2):
         free = min(spans[first], spans[second])
-        if free > 0 and size[held[first]] ** 2 + size[held[second]] ** 2 <= free ** 2:
+        if not is_marked(home, place) and free > 0 and size[held[first]] ** 2 + size[held[second]] ** 2 <= free ** 2:
             yield (place, swapped(held, first, second)), False
 
     for opening in home["openings"]:

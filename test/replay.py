@@ -169,6 +169,7 @@ def follow(home, clearance, own_room, load, place, held, keep_upright):
         heard = understood(step["say"], openings, held)
         assert heard == {key: step[key] for key in heard}, step
         sayings[step["action"], step.get("about"), *step["held"].values()] += 1
+        assert step["action"] == "pass" or not rooms[step["room"]].get("no_turning"), step
         if step["action"] == "turn":
             first, second = [axis for axis in SPANS if axis != step["about"]]
             assert step["room"] == place and step["held"] == turned(held, step["about"])
@@ -281,6 +282,17 @@ with running():
                 assert BEST_FIRST.index(after) < BEST_FIRST.index(before), (before, after)
                 helped[before] += 1
     assert len(helped) == 4, "straps should spare some item each verdict that's worse than carry"
+
+    # A third of the rooms are marked.
+    for kind in ["plain", "narrow"] * 5:
+        homes = {"way_out": random_home(), "way_in": random_home()}
+        items = [random_item() for _ in range(20)]
+        if kind == "narrow":
+            narrow(homes.values(), items)
+        for home in homes.values():
+            for room in home["rooms"]:
+                room["no_turning"] = rng.random() < 1 / 3
+        verdicts.update(check_move(rng.choice([0, 20, 50]), homes, items))
 
     print(dict(verdicts), dict(pivots_made))
     assert len(verdicts) == 7 and min(verdicts.values()) >= 20, "the random homes should reach every verdict"
