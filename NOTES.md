@@ -31,6 +31,7 @@
 14. Adding a squash never makes an item's verdict worse.
 15. A write with a tag in `If-Match` never overwrites a change that its sender hadn't read, even when
     callers race.
+16. Nothing is turned in a room that's marked `no_turning`.
 
 ## Other rules
 - The service is one company's. Everyone who is signed in can read every move.
@@ -45,6 +46,9 @@
 - A quarter turn lies wholly in one room, unless it's a pivot. That's one step through a door, a hall
   or stairs, in either direction, and never through a window. It's a swing about the vertical axis,
   or a tip about the level axis that crosses the opening. What's kept upright may only swing.
+- In a room that's marked `no_turning`, no load makes a quarter turn, even a loose part, or a piece
+  whose own room it is. It's never a pivot's turning room, but may be its straight side. Verdicts and
+  parts follow from the routes that are left.
 - On a pivot's straight side, which may be the truck, the load is held as in the opening. In its
   turning room, which is never the truck, it's turned. It has to fit all three as it's held there.
 - In the opening, a load's length lies along the travel, and its thickness lies crosswise, which is

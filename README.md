@@ -80,6 +80,9 @@ at its listed size. Strapping isn't dismantling, so a piece that only needs stra
 Every length is in whole millimeters. Pick one of the home's walls to call north.
 - **A room** is the clear box of any space where a piece can be set down, such as a bedroom, a
   corridor, a landing or a yard.
+  - Set `"no_turning": true` where nothing may be turned, however large the room is. No load is then
+    swung or tipped there, even a loose part, or a piece that stands there. It may still lie straight
+    there while it pivots in the next room. The mark is false if it's left out.
 - **An opening** is a `door`, a `hall`, a flight of `stairs` or a `window`, between two rooms or a
   room and the `truck`. Give its tightest width and height, and the direction of `travel` through it.
   - A `hall` is a straight passage, which may be shorter than the piece. If a small lobby lies
@@ -87,7 +90,9 @@ Every length is in whole millimeters. Pick one of the home's walls to call north
   - Stairs that turn are two flights, with the landing as a room. Take their height at right angles
     to the slope.
   - List a flight between two small landings as a room, with stairs at each end, so that a long
-    piece can lie there between pivots.
+    piece can lie there between pivots. **Mark every flight that you list as a room `no_turning`,**
+    or a crew may be told to turn a piece halfway down it. Flights that were saved before there were
+    marks have none, so go back and mark those.
   - A `window` takes a hoist, so list one only where a hoist could be set up.
 - **An item** is a box. It stands upright in its room, and `width_runs` says which way. Set
   `keep_upright` if it mustn't be tipped. `to` can be left out until the new home is surveyed.
@@ -178,6 +183,7 @@ They take these things for granted, so every rule below has the same limits:
 - A piece that's kept upright is never tipped. A part that has come off it may be.
 - A load is turned only where the swing keeps the clearance at every angle, even in its own room.
   There, only the length along the turn's axis may be snug.
+- Nothing is turned in a room that's marked `no_turning`, and no pivot has one as its turning room.
 - A pivot keeps the clearance at every angle, from the frame that it turns around and from the wall
   or ceiling that it turns toward. This assumes that the crew keeps to the outside of the bend, and
   swings toward the side with more room. It also assumes that the opening and the rooms line up, so
@@ -232,7 +238,8 @@ does. So these are only tested:
 - That planning always ends in an answer. It's compared with plain models, on thousands of homes.
 - That a survey is checked before it's saved, and so is an item for anything but a saving that's
   larger than its part.
-- That an item which was saved before there were squashes has none.
+- That an item which was saved before there were squashes has none, and that a room which was saved
+  before there were marks has none.
 - Which error and `field` a refusal gives, the limits on sizes, and retries.
 - That a survey is saved whole even if the server fails, and that callers who race never see or
   save a mixture.

@@ -53,6 +53,7 @@ pub spec fn may_turn(home: Home, load: Load, from: Position, axis: Axis, to: Pos
 
   :room(index) = from.place else return true
   index < home.rooms.size
+    and not home.rooms[index].no_turning
     and geometry.has_room_to_turn(
       load.size,
       from.pose,
@@ -79,9 +80,11 @@ pub spec fn turned_end(step: Step, pivot: Pivot) -> Position {
   if pivot.turning_room is :far { step.to } else { step.from }
 }
 
-// This is none if the turning room would be the truck, or the home has no such opening or room.
+// This is none if the turning room would be the truck or is marked, or the home has no such opening
+// or room.
 pub spec fn corner_of(home: Home, step: Step, pivot: Pivot) -> Corner? {
   :room(turning) = turned_end(step, pivot).place else return none
+  if (try home.rooms.get(turning)).no_turning { return none }
   straight_side: Extent? = match straight_end(step, pivot).place {
     :truck => none
     :room(index) => (try home.rooms.get(index)).space
@@ -191,6 +194,7 @@ pub fn Home.allows(self, load: Load, own_room: Place, step: Step) -> Bool {
 fn Home.allows_turn(self, load: Load, from: Position, axis: Axis, to: Position) -> Bool {
   if to != (Position { ..from, pose: from.pose.turned(axis) }) { return false }
   :room(index) = from.place else return true
+  if @rooms[index].no_turning { return false }
   geometry.can_turn(load.size, from.pose, axis, @rooms[index].space, load.clearance)
 }
 
@@ -200,7 +204,7 @@ fn Home.allows_pivot(self, load: Load, step: Step, pivot: Pivot) -> Bool {
   opening = @openings[pivot.opening]
   (straight, turned) = pivot.ends(step)
   :room(turning) = turned.place else return false
-  if opening.kind is :window { return false }
+  if opening.kind is :window or @rooms[turning].no_turning { return false }
   if not opening.allows(load, straight, Position { ..straight, place: turned.place }) {
     return false
   }

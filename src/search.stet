@@ -299,6 +299,7 @@ pub proof fn a_snug_room_costs_no_route(
   require trip.spot.place == :room(own), own < site.rooms.size
   require imagined.openings == site.openings, imagined.rooms.size == site.rooms.size
   require every i, room in site.rooms { i == own or imagined.rooms[i] == room }
+  require imagined.rooms[own].no_turning == site.rooms[own].no_turning
   require is_route(imagined, load, trip, steps)
   require every step in steps {
     keeps_within(site, step, load, trip, site.rooms[own].space, imagined.rooms[own].space)
