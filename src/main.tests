@@ -1473,6 +1473,59 @@ test "nothing is turned in its own room if that's marked, even a loose part" {
   })
 }
 
+// ## A second hoist
+
+const back_door: Str = `{"name":"back door","kind":"door","from":"yard","to":"garage","travel":"north_south","width":1200,"height":2000},`
+
+const walled_yard: Str = """
+  \{"rooms":[
+  \{"name":"lounge","east_west":4000,"north_south":4000,"height":2400},
+  \{"name":"yard","east_west":5000,"north_south":5000,"height":9000},
+  \{"name":"garage","east_west":3000,"north_south":6000,"height":2400}],
+  "openings":[
+  \{"name":"sash","kind":"window","from":"lounge","to":"yard","travel":"north_south","width":1200,"height":1500},
+  \{"name":"wall","kind":"window","from":"yard","to":"truck","travel":"north_south","width":3000,"height":3000},
+  {back_door}
+  \{"name":"front door","kind":"door","from":"garage","to":"truck","travel":"north_south","width":1200,"height":2000}]}
+  """
+
+// Each step's action, and the opening or the room where it's taken.
+fn outline(routes: Reply, load: Str) -> List<Text> {
+  kinds = actions(routes, load)
+  List.filled_by(kinds.size, index => {
+    site = if kinds[index] == "turn" { "room" } else { "through" }
+    "{kinds[index]} {routes.text_at("{load}.steps.{index}.{site}")}"
+  })
+}
+
+test "an armchair isn't hoisted a second time to save a step" {
+  with_server(() => {
+    routes = planned(walled_yard, armchair(Savings {}), "hoist", [])
+    expect outline(routes, "way_out.loads.0") == ["pass sash", "pass back door", "pass front door"]
+    expect outline(routes, "way_in.loads.0") == ["pass front door", "pass back door", "pass sash"]
+
+    shut_in = planned(walled_yard.replace(back_door, ""), armchair(Savings {}), "hoist", [])
+    expect outline(shut_in, "way_out.loads.0") == ["pass sash", "pass wall"]
+  })
+}
+
+test "an ottoman is pivoted to save it a second hoist" {
+  with_server(() => {
+    side_door = back_door.replace("north_south", "east_west").replace("1200", "800")
+    house = walled_yard
+      .replace(back_door, side_door)
+      .replace("garage", "hall")
+      .replace(`"east_west":3000,"north_south":6000`, `"east_west":1000,"north_south":5000`)
+      .replace(`"width":1200,"height":2000`, `"width":900,"height":2000`)
+    ottoman = Listing { ..chest(1_500), size: box(1_500, 442, 800) }
+    routes = planned(house, ottoman, "hoist", ["back door"])
+    way_out = outline(routes, "way_out.loads.0")
+    expect way_out
+      == ["turn lounge", "pass sash", "turn yard", "pivot back door", "pass front door"]
+    expect outline(routes, "way_in.loads.0") == way_out.reversed()
+  })
+}
+
 // ## Against a plain record of what was sent
 // The answers are proved for the measurements that a request reads. These tests cover the rest:
 // that it reads just what was last accepted for that move.
