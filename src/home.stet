@@ -119,12 +119,12 @@ pub spec fn is_legal(home: Home, load: Load, own_room: Place, step: Step) -> Boo
     }
 }
 
+pub spec fn is_hoist(home: Home, action: Action) -> Bool {
+  action is :pass(index) and index < home.openings.size and home.openings[index].kind == :window
+}
+
 pub spec fn passes_a_window(home: Home, steps: [Step]) -> Bool {
-  any step in steps {
-    step.action is :pass(index)
-      and index < home.openings.size
-      and home.openings[index].kind == :window
-  }
+  any step in steps { is_hoist(home, step.action) }
 }
 
 pub spec fn pivots_at(steps: [Step], opening: Int) -> Bool {

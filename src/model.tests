@@ -5,7 +5,7 @@ import ./geometry { Dimensions }
 import ./home { Home, Opening, Place }
 import ./search { Trip }
 
-pub data Answer { is_off: List<Bool>, needs_hoist: Bool, pivots: Int, steps: Int }
+pub data Answer { is_off: List<Bool>, needs_hoist: Bool, windows: Int, pivots: Int, steps: Int }
 
 // Each length is tagged with the dimension that it is. They run east-west, north-south and up.
 type Held = List<(Int, Int)>
@@ -42,12 +42,13 @@ fn swings(site: Home, rules: Rules, place: Place, held: Held, first: Int, second
   true
 }
 
-fn neighbors(site: Home, rules: Rules, place: Place, held: Held) -> List<(Place, Held)> {
-  var found = List<(Place, Held)>()
+// Each comes with the number of windows that the step passes.
+fn neighbors(site: Home, rules: Rules, place: Place, held: Held) -> List<(Place, Held, Int)> {
+  var found = List<(Place, Held, Int)>()
   for (first, second) in [(0, 1), (0, 2), (1, 2)] {
     var turned = held
     turned.swap(first, second)
-    if swings(site, rules, place, held, first, second) { found.push((place, turned)) }
+    if swings(site, rules, place, held, first, second) { found.push((place, turned, 0)) }
   }
 
   for opening in site.openings {
@@ -55,11 +56,12 @@ fn neighbors(site: Home, rules: Rules, place: Place, held: Held) -> List<(Place,
     if across + rules.clearance > opening.gap.width { continue }
     if held[2].1 + rules.clearance > opening.gap.height { continue }
     if opening.kind is :window and not rules.has_hoist { continue }
-    if opening.from == place { found.push((opening.to, held)) }
-    if opening.to == place { found.push((opening.from, held)) }
+    windows = Int(opening.kind is :window)
+    if opening.from == place { found.push((opening.to, held, windows)) }
+    if opening.to == place { found.push((opening.from, held, windows)) }
   }
 
-  found.filter(((next, turned)) => is_clear(site, rules, next, turned))
+  found.filter(((next, turned, _)) => is_clear(site, rules, next, turned))
 }
 
 // `straight` is how the load is held in the opening. Its lengths on `along` and `crosswise` swap.
@@ -116,17 +118,19 @@ fn standing(size: Dimensions, trip: Trip) -> Held {
   held
 }
 
-// Returns the fewest pivots, and then the fewest steps. It improves on what it knows until it
+// Returns the fewest windows, then pivots, and then steps. It improves on what it knows until it
 // can't. The way in is the way out, backward.
-fn best_route(site: Home, rules: Rules, size: Dimensions, trip: Trip) -> (Int, Int)? {
+fn best_route(site: Home, rules: Rules, size: Dimensions, trip: Trip) -> (Int, Int, Int)? {
   if not is_clear(site, rules, trip.spot.place, standing(size, trip)) { return none }
-  var best = Map.of_pairs([((trip.spot.place, standing(size, trip)), (0, 0))])
+  var best = Map.of_pairs([((trip.spot.place, standing(size, trip)), (0, 0, 0))])
   loop {
     before = copy best
-    for (place, held), (pivots, steps) in before {
-      offers = neighbors(site, rules, place, held).map(next => (next, (pivots, steps + 1)))
-        + after_a_pivot(site, rules, place, held).map(next => (next, (pivots + 1, steps + 1)))
-      for (next, cost) in offers {
+    for (place, held), (windows, pivots, steps) in before {
+      straight = neighbors(site, rules, place, held)
+        .map(((next, turned, more)) => ((next, turned), (windows + more, pivots, steps + 1)))
+      pivoted = after_a_pivot(site, rules, place, held)
+        .map(next => (next, (windows, pivots + 1, steps + 1)))
+      for (next, cost) in straight + pivoted {
         if cost <= (best.get(next) else cost) { best[next] = cost }
       }
     }
@@ -163,10 +167,8 @@ pub fn answer(site: Home, piece: Piece, clearance: Int, trip: Trip) -> Answer? {
       }
 
       rules = Rules { ..loose, keep_upright: piece.keep_upright }
-      best = best_route(site, Rules { ..rules, has_hoist: false }, body, trip)
-        else best_route(site, rules, body, trip)
-      if parts_get_there and best is some((pivots, steps)) {
-        return Answer { is_off, needs_hoist: has_hoist, pivots, steps }
+      if parts_get_there and best_route(site, rules, body, trip) is some((windows, pivots, steps)) {
+        return Answer { is_off, needs_hoist: has_hoist, windows, pivots, steps }
       }
     }
   }

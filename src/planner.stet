@@ -81,12 +81,12 @@ pub spec fn has_a_pivot_at(method: Method, opening: Int) -> Bool {
     or any route in method.part_routes { route is some(steps) and home.pivots_at(steps, opening) }
 }
 
-// A route passes a window only if its load has no way without one.
-pub spec fn is_carried_if_possible(site: Home, load: Load, trip: Trip, steps: [Step]) -> Bool {
-  if home.passes_a_window(site, steps) {
-    search.has_no_route(site, Load { ..load, has_hoist: false }, trip)
-  } else {
-    true
+// No route passes fewer windows, so one passes none if its load can be carried all the way.
+pub spec fn is_hoisted_least(site: Home, load: Load, trip: Trip, steps: [Step]) -> Bool {
+  every other: List<Step> {
+    if search.is_route(site, Load { ..load, has_hoist: true }, trip, other) {
+      search.hoist_count(site, steps) <= search.hoist_count(site, other)
+    }
   }
 }
 
@@ -97,10 +97,10 @@ pub spec fn hoists_only_what_it_must(
   trip: Trip,
   method: Method,
 ) -> Bool {
-  is_carried_if_possible(site, as_body(piece, method.body, terms), trip, method.route)
+  is_hoisted_least(site, as_body(piece, method.body, terms), trip, method.route)
     and every i in 0..min(piece.parts.size, method.part_routes.size) {
       if method.part_routes[i] is some(route) {
-        is_carried_if_possible(site, as_loose(piece.parts[i], terms), trip, route)
+        is_hoisted_least(site, as_loose(piece.parts[i], terms), trip, route)
       }
     }
 }
@@ -203,7 +203,8 @@ pub fn plan(site: Home, piece: Piece, clearance: Clearance, trip: Trip) -> Plan 
     }
   }
 
-  // A piece that's hoisted stays intact if it can, and whatever can be carried is still carried.
+  // A piece that's hoisted stays intact if it can, and no load is hoisted more often than it has to
+  // be.
   claim if result is :possible(method) and uses_a_window(site, method) {
     hoists_only_what_it_must(site, piece, with_hoist(clearance), trip, method)
       and if any route in method.part_routes { route is not none } {
@@ -313,7 +314,7 @@ fn try_method(
     method.part_routes == part_routes
       and furniture.is_left(piece, is_off(part_routes), method.body)
       and search.is_route(site, as_body(piece, method.body, terms), trip, method.route)
-      and is_carried_if_possible(site, as_body(piece, method.body, terms), trip, method.route)
+      and is_hoisted_least(site, as_body(piece, method.body, terms), trip, method.route)
       and is_best_of_its_kind(site, as_body(piece, method.body, terms), trip, method.route)
   }
 
@@ -327,7 +328,7 @@ fn try_method(
 // Even with a hoist at hand, whatever can be carried is carried.
 fn easiest_route(site: Home, load: Load, trip: Trip) -> List<Step>? {
   claim if result is some(steps) { search.is_route(site, load, trip, steps) }
-  claim if result is some(steps) { is_carried_if_possible(site, load, trip, steps) }
+  claim if result is some(steps) { is_hoisted_least(site, load, trip, steps) }
   claim if result is some(steps) { is_best_of_its_kind(site, load, trip, steps) }
   claim if result is none { search.has_no_route(site, load, trip) }
 

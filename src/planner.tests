@@ -190,6 +190,7 @@ fn checked_plan(edit rng: Rng, site: Home, piece: Piece, clearance: Clearance) -
       expect model.answer(site, piece, clearance, trip) == model.Answer {
         is_off: method.part_routes.map(route => route is not none),
         needs_hoist: method.needs_hoist(site),
+        windows: windows_in(site, method.route),
         pivots: pivots_in(method.route),
         steps: method.route.size,
       }
@@ -199,6 +200,7 @@ fn checked_plan(edit rng: Rng, site: Home, piece: Piece, clearance: Clearance) -
   made
 }
 
+fn windows_in(site: Home, route: [Step]) -> Int { route.count(step => site.needs_hoist([step])) }
 fn pivots_in(route: [Step]) -> Int { route.count(step => step.action is :pivot(_)) }
 
 test "plans agree with the model on the verdict, the parts, and the numbers of pivots and steps" {
@@ -303,6 +305,25 @@ test "plans for long pieces in narrow homes agree with the model, however many p
   }
 
   expect counts.size == 4 and counts.all((_, count) => count >= 20)
+}
+
+test "plans for homes with many windows agree with the model, however many hoists they take" {
+  set_time_limit(120s)
+  var rng = random.new(5), counts = Map<(Int, Bool), Int>()
+  for _ in 0..1_500 {
+    var site = random_warren(edit rng)
+    for edit way in site.openings {
+      if rng.below(3) == 0 { way.kind = :window }
+    }
+
+    (piece, clearance) = (random_long_piece(edit rng), rng.below(2))
+    if checked_plan(edit rng, site, piece, clearance) is :possible(method) {
+      counts.increment((min(windows_in(site, method.route), 3), pivots_in(method.route) > 0))
+    }
+  }
+
+  // Each number of windows comes up with a pivot and without.
+  expect counts.size == 4 * 2
 }
 
 fn with_random_marks(edit rng: Rng, take site: Home) -> Home {

@@ -37,6 +37,10 @@ pub spec fn has_no_route(site: Home, load: Load, trip: Trip) -> Bool {
   every steps: List<Step> { not is_route(site, load, trip, steps) }
 }
 
+pub spec fn hoist_count(site: Home, steps: [Step]) -> Int {
+  steps.count(step => home.is_hoist(site, step.action))
+}
+
 pub spec fn pivot_count(steps: [Step]) -> Int { steps.count(step => step.action is :pivot(_)) }
 
 // No route has fewer pivots, and none with as few is shorter.

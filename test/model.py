@@ -54,49 +54,41 @@ def pivots(home, clearance, size, opening, straight_side, turning_room, held, al
 
 
 def neighbors(home, clearance, size, has_hoist, place, held):
-    """Yields each position that's a step away, and whether that step is a pivot."""
+    """Yields each position that's a step away, and whether that step is a hoist, and whether it's a pivot."""
     spans = free_spans(home, clearance, place)
     for first, second in combinations(range(3), 2):
         free = min(spans[first], spans[second])
         if not is_marked(home, place) and free > 0 and size[held[first]] ** 2 + size[held[second]] ** 2 <= free ** 2:
-            yield (place, swapped(held, first, second)), False
+            yield (place, swapped(held, first, second)), False, False
 
     for opening in home["openings"]:
         if place not in [opening["from"], opening["to"]]:
             continue
         [beyond] = {opening["from"], opening["to"]} - {place}
         if passes(opening, clearance, size, held) and (has_hoist or opening["kind"] != "window"):
-            yield (beyond, held), False
+            yield (beyond, held), opening["kind"] == "window", False
         along = 0 if opening["travel"] == "east_west" else 1
         for crosswise in [1 - along, 2]:
             turned = swapped(held, along, crosswise)
             if (pivots(home, clearance, size, opening, place, beyond, held, along, crosswise)
                     or pivots(home, clearance, size, opening, beyond, place, turned, along, crosswise)):
-                yield (beyond, turned), True
+                yield (beyond, turned), False, True
 
 
 def best_route(home, clearance, spot, size, keep_upright, has_hoist):
-    """Returns the fewest pivots and then the fewest steps, or None if there's no route."""
-    seen, edge = set(), [(0, 0, standing(spot))]
+    """Returns the fewest windows, then pivots and then steps, or None if there's no route."""
+    seen, edge = set(), [(0, 0, 0, standing(spot))]
     while edge:
         edge.sort()
-        pivot_count, steps, (place, held) = edge.pop(0)
+        windows, pivot_count, steps, (place, held) = edge.pop(0)
         if ((place, held) in seen or not fits(home, 0 if place == spot["room"] else clearance, size, place, held)
                 or (keep_upright and held[2] != "height")):
             continue
         if place == "truck":
-            return pivot_count, steps
+            return windows, pivot_count, steps
         seen.add((place, held))
-        edge += [(pivot_count + is_pivot, steps + 1, after)
-                 for after, is_pivot in neighbors(home, clearance, size, has_hoist, place, held)]
-    return None
-
-
-def easiest(home, clearance, spot, size, keep_upright, may_hoist):
-    """Returns whether a load is hoisted and how many pivots and steps it takes, or None if it can't go."""
-    for has_hoist in [False, True] if may_hoist else [False]:
-        if best := best_route(home, clearance, spot, size, keep_upright, has_hoist):
-            return has_hoist, *best
+        edge += [(windows + is_hoist, pivot_count + is_pivot, steps + 1, after)
+                 for after, is_hoist, is_pivot in neighbors(home, clearance, size, has_hoist, place, held)]
     return None
 
 
@@ -109,7 +101,7 @@ def body(item, removed):
 
 
 def answer(home, clearance, item, spot):
-    """Returns the verdict, the parts to remove, and what `easiest` says of the body and of each of those."""
+    """Returns the verdict, the parts to remove, and what `best_route` says of the body and of each of those."""
     if spot is None:
         return "unplaced", [], []
     if not fits(home, 0, item["size"], *standing(spot)):
@@ -120,7 +112,7 @@ def answer(home, clearance, item, spot):
         for choice in range(2 ** len(item["parts"])):
             removed = [part for index, part in enumerate(item["parts"]) if choice >> index & 1]
             loads = [(body(item, removed), item["keep_upright"])] + [(part["size"], False) for part in removed]
-            routes = [easiest(home, clearance, spot, *load, may_hoist) for load in loads]
+            routes = [best_route(home, clearance, spot, *load, may_hoist) for load in loads]
             if None not in routes:
                 work = ["dismantle"] * bool(removed) + ["hoist"] * may_hoist
                 return "_and_".join(work) or "carry", removed, routes

@@ -3,7 +3,7 @@
 
 It knows only the JSON that went in and came out, so it covers what the proofs leave out: saving
 the measurements, reading them back, and writing the replies. A plain model says which verdict is
-due, which parts have to come off, and how few pivots and steps each route can take.
+due, which parts have to come off, and how few windows, pivots and steps each route can take.
 """
 import math
 import random
@@ -16,7 +16,7 @@ import model
 from service import call, running
 
 rng = random.Random(1)
-sayings, pivots_made = Counter(), Counter()
+sayings, pivots_made, hoists_made = Counter(), Counter(), Counter()
 DIRECTIONS = ["east_west", "north_south"]
 DIMENSIONS = ["width", "depth", "height"]
 SPANS = {"east_west": "east_west", "north_south": "north_south", "vertical": "height"}
@@ -64,6 +64,16 @@ def narrow(homes, items):
     for item in items:
         item["size"] = {"width": length(1200, 2100), "depth": length(250, 500), "height": length(400, 900)}
         item["parts"] = [{"name": "end", "size": {**item["size"], "width": 300}, "saves": {"width": length(50, 300)}}]
+
+
+def glaze(home):
+    """Makes half of the openings into windows, and adds doors that may lead around them."""
+    for opening in home["openings"]:
+        if rng.random() < 0.5:
+            opening["kind"] = "window"
+    for n in range(3):
+        start, end = rng.sample([room["name"] for room in home["rooms"]], 2)
+        home["openings"].append({**rng.choice(home["openings"]), "name": f"extra {n}", "kind": "door", "from": start, "to": end})
 
 
 def soften(item):
@@ -153,10 +163,10 @@ def check_pivot(rooms, opening, clearance, size, step, lying):
 
 
 def follow(home, clearance, own_room, load, place, held, keep_upright):
-    """Checks each step. Returns where the load ends up, how it's held, and whether it was hoisted."""
+    """Checks each step. Returns where the load ends up, how it's held, and how often it was hoisted."""
     rooms = {room["name"]: room for room in home["rooms"]}
     openings = {opening["name"]: opening for opening in home["openings"]}
-    size, was_hoisted = load["size"], False
+    size, hoists = load["size"], 0
 
     def check_position():
         assert sorted(held.values()) == sorted(DIMENSIONS)
@@ -189,9 +199,9 @@ def follow(home, clearance, own_room, load, place, held, keep_upright):
             [across] = [lying[axis] for axis in DIRECTIONS if axis != opening["travel"]]
             assert step["spare_width"] == opening["width"] - size[across] >= clearance
             assert step["spare_height"] == opening["height"] - size[lying["vertical"]] >= clearance
-            place, was_hoisted = step["to"], was_hoisted or opening["kind"] == "window"
+            place, hoists = step["to"], hoists + (opening["kind"] == "window")
         check_position()
-    return place, held, was_hoisted
+    return place, held, hoists
 
 
 def check_leg(home, clearance, item, leg, directions):
@@ -213,12 +223,12 @@ def check_leg(home, clearance, item, leg, directions):
         first = load["steps"][0]
         at_truck = turned(first["held"], first["about"]) if first["action"] == "pivot" else first["held"]
         start = standing(spot) if leg == "way_out" else ("truck", at_truck)
-        place, held, was_hoisted = follow(home, clearance, spot["room"], load, *start,
-                                          item["keep_upright"] and index == 0)
+        place, held, hoists = follow(home, clearance, spot["room"], load, *start, item["keep_upright"] and index == 0)
         assert place == "truck" if leg == "way_out" else (place, held) == standing(spot)
         pivot_count = sum(step["action"] == "pivot" for step in load["steps"])
-        assert (was_hoisted, pivot_count, len(load["steps"])) == routes[index]
-        needs_hoist |= was_hoisted
+        assert (hoists, pivot_count, len(load["steps"])) == routes[index]
+        needs_hoist |= hoists > 0
+        hoists_made[hoists] += 1
     work = ["dismantle"] * bool(removed) + ["hoist"] * needs_hoist
     assert directions["verdict"] == ("_and_".join(work) or "carry")
 
@@ -293,6 +303,16 @@ with running():
             for room in home["rooms"]:
                 room["no_turning"] = rng.random() < 1 / 3
         verdicts.update(check_move(rng.choice([0, 20, 50]), homes, items))
+
+    for kind in ["plain", "narrow"] * 5:
+        homes = {"way_out": random_home(), "way_in": random_home()}
+        items = [random_item() for _ in range(20)]
+        if kind == "narrow":
+            narrow(homes.values(), items)
+        for home in homes.values():
+            glaze(home)
+        verdicts.update(check_move(rng.choice([0, 20, 50]), homes, items))
+    assert hoists_made[2] >= 20, "some loads should have to be hoisted twice"
 
     print(dict(verdicts), dict(pivots_made))
     assert len(verdicts) == 7 and min(verdicts.values()) >= 20, "the random homes should reach every verdict"
