@@ -24,7 +24,7 @@
 9. Nobody is told to dismantle or hoist a piece, or that it's stuck, just because it stands close to
    its own walls.
 10. No item is added or replaced with a part that saves more than its own size.
-11. No load is pivoted more often than it has to be.
+11. No load is pivoted more often than it has to be, unless that saves it a hoist.
 12. Nobody is told to dismantle or hoist a piece, or that it's stuck, if pivots would get it there
     intact.
 13. An item that doesn't squash gets the verdicts and steps that it would if nothing could squash.
@@ -32,6 +32,7 @@
 15. A write with a tag in `If-Match` never overwrites a change that its sender hadn't read, even when
     callers race.
 16. Nothing is turned in a room that's marked `no_turning`.
+17. No load is hoisted more often than it has to be.
 
 ## Other rules
 - The service is one company's. Everyone who is signed in can read every move.
@@ -60,8 +61,9 @@
   - a diagonal of length and thickness of at most the sweep for a tip, or half of (sweep + gap) for
     a swing.
 - Pivoting is carrying, so it comes before dismantling or a hoist. Once the verdict and the parts are
-  chosen, and what can be carried is, each load gets the fewest pivots and then the fewest steps. So
-  no part comes off, and nothing is hoisted, just to save a pivot.
+  chosen, each load passes the fewest windows, and then gets the fewest pivots and then the fewest
+  steps. So nothing is hoisted just to save a pivot, and no part comes off just to save a pivot or a
+  second hoist.
 - Stairs have no pitch. Any piece may lean with the slope, even one that's kept upright, and that
   isn't counted as a turn.
 - A piece that couldn't stand whole and at its full size in its room is `too_big_for_room`, even if it

@@ -61,7 +61,8 @@ swing about the vertical axis, or a tip about the level axis that crosses the op
 
 The step has a pass's fields, and also `about` and `room`, where the load is turned. `held` is how it
 ends up, and the spare lengths are for how it's held in the opening. Pivoting counts as carrying, but
-a load takes any number of other steps to save a pivot. NOTES.md says when there's room for one.
+a load takes any number of plain steps to save a pivot, and any number of pivots to save a hoist.
+NOTES.md says when there's room for one.
 
 In the routes and the report, `pivot_at` lists the openings to pad, which are those where any of the
 item's loads pivots. A home's `pivot` total counts the items that have any, and they still count
@@ -93,7 +94,8 @@ Every length is in whole millimeters. Pick one of the home's walls to call north
     piece can lie there between pivots. **Mark every flight that you list as a room `no_turning`,**
     or a crew may be told to turn a piece halfway down it. Flights that were saved before there were
     marks have none, so go back and mark those.
-  - A `window` takes a hoist, so list one only where a hoist could be set up.
+  - A `window` takes a hoist, so list one only where a hoist could be set up. Each load passes as
+    few as it can. That may still be several, which its route shows and the report doesn't.
 - **An item** is a box. It stands upright in its room, and `width_runs` says which way. Set
   `keep_upright` if it mustn't be tipped. `to` can be left out until the new home is surveyed.
   Its own room is `from` in the old home and `to` in the new one. There it only has to fit, and
@@ -190,10 +192,9 @@ They take these things for granted, so every rule below has the same limits:
   that the narrowest of them is clear all the way through. A survey can't show that.
 - Standing close to its own walls costs a load no route, so long as it fits between them each way
   that it's held, and doesn't swing toward them. A pivot swings crosswise in the rooms on both sides.
-- A load is hoisted only if it can't be carried all the way. One that's hoisted may pass more windows
-  than it has to.
-- Each load has the fewest pivots, and then the fewest steps. That's for the parts that were chosen to
-  come off, and no load that can be carried is hoisted to save either.
+- Each load passes the fewest windows that it can, so it's hoisted only if it can't be carried all the
+  way. Among those routes, it has the fewest pivots, and then the fewest steps. That's for the parts
+  that were chosen to come off, and taking off others might save a window or a pivot.
 
 **Proved of each verdict**
 - It's the least work that would do, in this order: `carry`, `dismantle`, `hoist`,
@@ -231,7 +232,7 @@ The proofs say nothing about a request that fails or runs out of time, or about 
 does. So these are only tested:
 - That a request reads just what was last saved for its move, and that its reply is written
   correctly as JSON. A test makes random changes to two moves, and compares the answers after each.
-  A script checks the built program's answers for four thousand random trips against a plain model,
+  A script checks the built program's answers for five thousand random trips against a plain model,
   follows each route by its sentences alone, and measures each pivot a degree at a time.
 - Which of two equally good routes is given, and that the report and the routes choose the same one,
   and so name the same openings to pad. Some tests spell out a route's steps.

@@ -35,6 +35,10 @@ pub data Pivot { opening: Size, motion: Motion, turning_room: Side }
 
 pub data Step { from: Position, action: Action, to: Position }
 
+// What an action takes, from the least to the most. A hoist is a pass through a window, and any
+// other pass or turn is plain.
+pub type Work = plain | pivot | hoist
+
 // ## The rules, for claims
 
 // `own_room` is where the piece stands in this home. There it only has to fit, however it's held.
@@ -121,6 +125,10 @@ pub spec fn is_legal(home: Home, load: Load, own_room: Place, step: Step) -> Boo
 
 pub spec fn is_hoist(home: Home, action: Action) -> Bool {
   action is :pass(index) and index < home.openings.size and home.openings[index].kind == :window
+}
+
+pub spec fn work_in(home: Home, action: Action) -> Work {
+  if is_hoist(home, action) { :hoist } else if action is :pivot(_) { :pivot } else { :plain }
 }
 
 pub spec fn passes_a_window(home: Home, steps: [Step]) -> Bool {
@@ -226,10 +234,20 @@ fn Opening.allows(self, load: Load, from: Position, to: Position) -> Bool {
   geometry.passes(load.size, from.pose, @gap, load.clearance)
 }
 
+pub fn Home.work(self, action: Action) -> Work {
+  claim result == work_in(self, action)
+
+  match action {
+    :turn(_) => :plain
+    :pass(index) => if @openings[index].kind is :window { :hoist } else { :plain }
+    :pivot(_) => :pivot
+  }
+}
+
 pub fn Home.needs_hoist(self, steps: [Step]) -> Bool {
   claim result == passes_a_window(self, steps)
 
-  steps.any(step => step.action is :pass(index) and @openings[index].kind is :window)
+  steps.any(step => @work(step.action) is :hoist)
 }
 
 // `flags` has one for each opening.
@@ -271,10 +289,6 @@ spec fn offers_passes(choices: Choices, openings: [Opening]) -> Bool {
   }
 }
 
-pub spec fn offers_no_pivots(choices: Choices) -> Bool {
-  every place: Place, pivot: Pivot { not offers(choices, place, :pivot(pivot)) }
-}
-
 pub spec fn misses_nothing(choices: Choices, home: Home) -> Bool {
   every load: Load, own_room: Place, step: Step {
     if is_legal(home, load, own_room, step) {
@@ -285,7 +299,7 @@ pub spec fn misses_nothing(choices: Choices, home: Home) -> Bool {
 }
 
 pub spec fn are_pivots_for(pivots: [Action], actions: [Action]) -> Bool {
-  (every action in pivots { action is :pivot(_) }) and every pivot: Pivot {
+  every pivot: Pivot {
     if actions.has(:pass(pivot.opening)) { pivots.has(:pivot(pivot)) }
   }
 }
@@ -294,11 +308,10 @@ pub spec fn are_pivots_for(pivots: [Action], actions: [Action]) -> Bool {
 // piece around, before tipping it.
 pub fn Home.choices(self) -> Choices {
   claim misses_nothing(result, self)
-  claim offers_no_pivots(result)
 
   var choices = Choices()
   for index, opening in @openings {
-    invariant offers_passes(choices, @openings[..index]) and offers_no_pivots(choices)
+    invariant offers_passes(choices, @openings[..index])
 
     offer(edit choices, opening.from, :pass(index))
     offer(edit choices, opening.to, :pass(index))
@@ -306,7 +319,7 @@ pub fn Home.choices(self) -> Choices {
 
   offer_turns(edit choices, :truck)
   for index in 0..@rooms.size {
-    invariant offers_passes(choices, @openings) and offers_no_pivots(choices)
+    invariant offers_passes(choices, @openings)
     invariant offers_turns(choices, index)
 
     offer_turns(edit choices, :room(index))
@@ -333,7 +346,6 @@ pub fn pivots_for(actions: [Action]) -> List<Action> {
 
 fn offer_turns(edit choices: Choices, place: Place) {
   claim every axis: Axis { offers(choices, place, :turn(axis)) }
-  claim if offers_no_pivots(old choices) { offers_no_pivots(choices) }
   claim every other: Place, earlier: Action {
     if offers(old choices, other, earlier) { offers(choices, other, earlier) }
   }
@@ -343,7 +355,6 @@ fn offer_turns(edit choices: Choices, place: Place) {
 
 fn offer(edit choices: Choices, place: Place, action: Action) {
   claim offers(choices, place, action)
-  claim if offers_no_pivots(old choices) and action is not :pivot(_) { offers_no_pivots(choices) }
   claim every other: Place, earlier: Action {
     if offers(old choices, other, earlier) { offers(choices, other, earlier) }
   }

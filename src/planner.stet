@@ -105,12 +105,8 @@ pub spec fn hoists_only_what_it_must(
     }
 }
 
-// The route has the fewest pivots, and then the fewest steps. One that's carried is only compared
-// with others that are, since no load is hoisted to save it a pivot.
-pub spec fn is_best_of_its_kind(site: Home, load: Load, trip: Trip, steps: [Step]) -> Bool {
-  search.is_best(site, Load { ..load, has_hoist: home.passes_a_window(site, steps) }, trip, steps)
-}
-
+// Of the routes that pass the fewest windows, each load's has the fewest pivots, and then the
+// fewest steps.
 pub spec fn pivots_only_as_it_must(
   site: Home,
   piece: Piece,
@@ -118,10 +114,10 @@ pub spec fn pivots_only_as_it_must(
   trip: Trip,
   method: Method,
 ) -> Bool {
-  is_best_of_its_kind(site, as_body(piece, method.body, terms), trip, method.route)
+  search.is_best(site, as_body(piece, method.body, terms), trip, method.route)
     and every i in 0..min(piece.parts.size, method.part_routes.size) {
       if method.part_routes[i] is some(route) {
-        is_best_of_its_kind(site, as_loose(piece.parts[i], terms), trip, route)
+        search.is_best(site, as_loose(piece.parts[i], terms), trip, route)
       }
     }
 }
@@ -218,7 +214,7 @@ pub fn plan(site: Home, piece: Piece, clearance: Clearance, trip: Trip) -> Plan 
     removes_only_what_it_must(site, piece, terms, trip, method)
   }
 
-  // No load is pivoted more often than it has to be.
+  // No load is pivoted more often than it has to be, unless that saves it a hoist.
   claim if result is :possible(method) {
     pivots_only_as_it_must(site, piece, with_hoist(clearance), trip, method)
   }
@@ -262,7 +258,7 @@ fn find_method(site: Home, piece: Piece, terms: Terms, trip: Trip) -> Method? {
 
   // A smaller body goes wherever a larger one does, so the best chance is to take off every part
   // that can make the trip by itself.
-  part_routes = piece.parts.map(part => easiest_route(site, terms.loose(part), trip))
+  part_routes = piece.parts.map(part => search.find_route(site, terms.loose(part), trip))
   spec tried = part_routes
   var method = try_method(site, piece, terms, trip, part_routes) else {
     proof smallest_body_decides(site, piece, terms, trip, tried)
@@ -274,7 +270,7 @@ fn find_method(site: Home, piece: Piece, terms: Terms, trip: Trip) -> Method? {
     // A part only goes back on if the body still has a route.
     invariant works(site, piece, terms, trip, method)
 
-    // Each load is still carried if it can be.
+    // Each load still passes the fewest windows.
     invariant hoists_only_what_it_must(site, piece, terms, trip, method)
 
     // Each load still has its best route.
@@ -315,25 +311,12 @@ fn try_method(
       and furniture.is_left(piece, is_off(part_routes), method.body)
       and search.is_route(site, as_body(piece, method.body, terms), trip, method.route)
       and is_hoisted_least(site, as_body(piece, method.body, terms), trip, method.route)
-      and is_best_of_its_kind(site, as_body(piece, method.body, terms), trip, method.route)
+      and search.is_best(site, as_body(piece, method.body, terms), trip, method.route)
   }
 
   claim if result is none { body_is_stuck(site, piece, terms, trip, part_routes) }
 
   body = piece.without(part_routes.map(route => route is not none))
-  route = try easiest_route(site, terms.body(piece, body), trip)
+  route = try search.find_route(site, terms.body(piece, body), trip)
   Method { body, route, part_routes }
-}
-
-// Even with a hoist at hand, whatever can be carried is carried.
-fn easiest_route(site: Home, load: Load, trip: Trip) -> List<Step>? {
-  claim if result is some(steps) { search.is_route(site, load, trip, steps) }
-  claim if result is some(steps) { is_hoisted_least(site, load, trip, steps) }
-  claim if result is some(steps) { is_best_of_its_kind(site, load, trip, steps) }
-  claim if result is none { search.has_no_route(site, load, trip) }
-
-  carried = Load { ..load, has_hoist: false }
-  if load.has_hoist and search.find_route(site, carried, trip) is some(steps) { return steps }
-
-  search.find_route(site, load, trip)
 }

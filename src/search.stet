@@ -1,6 +1,6 @@
 // Finds a route between a room and the truck, by a breadth-first search over places and poses.
 import ./geometry { Axis, Extent, Pose }
-import ./home { Action, Home, Load, Place, Position, Step }
+import ./home { Action, Home, Load, Place, Position, Step, Work }
 
 part proofs/search
 
@@ -43,28 +43,38 @@ pub spec fn hoist_count(site: Home, steps: [Step]) -> Int {
 
 pub spec fn pivot_count(steps: [Step]) -> Int { steps.count(step => step.action is :pivot(_)) }
 
-// No route has fewer pivots, and none with as few is shorter.
+// No route passes fewer windows. None that passes as few has fewer pivots, and none that has as few
+// of both is shorter.
 pub spec fn is_best(site: Home, load: Load, trip: Trip, steps: [Step]) -> Bool {
   every other: List<Step> {
-    if is_route(site, load, trip, other) {
-      pivot_count(steps) <= pivot_count(other)
-        and (pivot_count(steps) < pivot_count(other) or steps.size <= other.size)
+    if is_route(site, Load { ..load, has_hoist: true }, trip, other) {
+      hoist_count(site, steps) <= hoist_count(site, other)
+        and if hoist_count(site, steps) == hoist_count(site, other) {
+          pivot_count(steps) <= pivot_count(other)
+            and (pivot_count(steps) < pivot_count(other) or steps.size <= other.size)
+        }
     }
   }
 }
 
 // ## The code
 
-// One pivot counts for more than any number of steps.
-data Effort { pivots: Int, steps: Int }
+// One hoist counts for more than any number of pivots, and one pivot for more than any number of
+// steps.
+data Effort { hoists: Int, pivots: Int, steps: Int }
 
-const no_effort = Effort { pivots: 0, steps: 0 }
+const no_effort = Effort { hoists: 0, pivots: 0, steps: 0 }
 
-fn Effort.plus_step(self, is_pivot: Bool) -> Effort {
-  Effort { pivots: @pivots + if is_pivot { 1 } else { 0 }, steps: @steps + 1 }
+fn Effort.plus_step(self, work: Work) -> Effort {
+  Effort {
+    hoists: @hoists + Int(work is :hoist),
+    pivots: @pivots + Int(work is :pivot),
+    steps: @steps + 1,
+  }
 }
 
 fn Effort.is_at_most(self, other: Effort) -> Bool {
+  if @hoists != other.hoists { return @hoists < other.hoists }
   @pivots < other.pivots or (@pivots == other.pivots and @steps <= other.steps)
 }
 
@@ -124,7 +134,7 @@ spec fn is_sound(trail: Trail, site: Home, load: Load, trip: Trip) -> Bool {
       :unseen => true
       :start => may_begin(trip, at)
       :after(step, effort) => step.to == at
-        and is_a_step_beyond(effort, effort_at(trail, step.from), step.action is :pivot(_))
+        and is_a_step_beyond(effort, effort_at(trail, step.from), home.work_in(site, step.action))
         and home.is_legal(site, load, trip.spot.place, step)
         and is_reached(trail, step.from)
     }
@@ -147,12 +157,31 @@ fn Trip.ends_at(self, at: Position) -> Bool {
   }
 }
 
-// Returns a route that has the fewest pivots, and then the fewest steps.
+// For each kind of work, how many of the queue's positions have had their steps of that kind tried.
+type Progress = [Size; 3]
+
+// Returns the kind of work whose next step takes the least effort in all, unless none is left.
+fn easiest_work(trail: Trail, queue: [Position], tried: Progress) -> Work? {
+  claim (result is none) == every work: Work { tried[Int(work)] >= queue.size }
+  claim if result is some(work) { is_easiest(trail, queue, tried, work) }
+
+  var easiest: (Work, Effort)? = none
+  for work in Work.all {
+    here = queue.get(tried[Int(work)]) else continue
+    effort = trail.effort(here).plus_step(work)
+    if easiest is some((_, least)) and least.is_at_most(effort) { continue }
+    easiest = (work, effort)
+  }
+
+  (try easiest).0
+}
+
+// Returns a route that passes the fewest windows, then has the fewest pivots, and then the fewest
+// steps.
 //
-// Each position in the queue is explored twice, for its turns and passes and later for its pivots.
-// Whichever of the two takes less effort in all goes next, so the queue stays in order of effort,
-// and the first way to a position is the best. No pivot is tried while there may be a route
-// without.
+// Each position in the queue is explored once for each kind of work. Whichever takes the least
+// effort in all goes next, so the queue stays in order of effort, and the first way to a position
+// is the best. No pivot or hoist is tried while there may be a route without.
 pub fn find_route(site: Home, load: Load, trip: Trip) -> List<Step>? {
   require trip.spot.place is :room(_)
   claim if result is some(steps) { is_route(site, load, trip, steps) }
@@ -160,7 +189,7 @@ pub fn find_route(site: Home, load: Load, trip: Trip) -> List<Step>? {
   claim if result is none { has_no_route(site, load, trip) }
 
   choices = site.choices()
-  var queue = trip.starts(), next = 0, next_to_pivot = 0
+  var queue = trip.starts(), tried: Progress = [0; 3]
   var trail = Trail(site)
   for done, start in queue {
     invariant every at: Position {
@@ -170,50 +199,48 @@ pub fn find_route(site: Home, load: Load, trip: Trip) -> List<Step>? {
     trail.put(start, :start)
   }
 
-  while next_to_pivot < queue.size {
+  while easiest_work(trail, queue, tried) is some(work) {
     invariant is_sound(trail, site, load, trip) and has_every_start(trail, trip)
     invariant is_queue_of(trail, queue)
 
     // Each kind of step has been tried up to its own place in the queue.
-    invariant is_done_until(trail, site, load, trip, queue, next, false)
-    invariant is_done_until(trail, site, load, trip, queue, next_to_pivot, true)
-    invariant next_to_pivot <= next and every at in queue[..next] { not may_end(trip, at) }
+    invariant every kind: Work {
+      is_done_until(trail, site, load, trip, queue, tried[Int(kind)], kind)
+    }
+
+    invariant every at in queue[..tried[Int(Work.plain)]] { not may_end(trip, at) }
+
+    here = queue[tried[Int(work)]]
+    if work is :plain and trip.ends_at(here) {
+      proof no_easier_way(trail, site, load, trip, queue, tried)
+      proof a_hoist_only_adds_windows(site, load, trip)
+      return retrace(trail, site, load, trip, here)
+    }
 
     spec before = trail
     spec queued = queue
-    by_pivot = trail.effort(queue[next_to_pivot]).plus_step(true)
-    if next < queue.size and trail.effort(queue[next]).plus_step(false).is_at_most(by_pivot) {
-      here = queue[next]
-      if trip.ends_at(here) {
-        proof no_easier_way(trail, site, load, trip, queue, next, next_to_pivot)
-        return retrace(trail, site, load, trip, here)
-      }
-
-      effort = trail.effort(here).plus_step(false)
-      actions = choices[here.place]
-      proof choices_are_complete(choices, site, here.place)
-      explore(edit trail, edit queue, site, load, trip, here, actions, effort)
-      proof stays_done(before, trail, site, load, trip, queued, queue, effort, next, false)
-      proof stays_done(before, trail, site, load, trip, queued, queue, effort, next_to_pivot, true)
-      next += 1
-    } else {
-      here = queue[next_to_pivot]
+    effort = trail.effort(here).plus_step(work)
+    if work is :pivot {
       pivots = home.pivots_for(choices[here.place])
-      proof pivots_are_complete(choices, site, here.place, pivots)
-      explore(edit trail, edit queue, site, load, trip, here, pivots, by_pivot)
-      proof stays_done(before, trail, site, load, trip, queued, queue, by_pivot, next, false)
-      proof stays_done(
-        before, trail, site, load, trip, queued, queue, by_pivot, next_to_pivot, true,
-      )
-      next_to_pivot += 1
+      explore(edit trail, edit queue, site, load, trip, here, pivots, work, effort)
+    } else {
+      explore(edit trail, edit queue, site, load, trip, here, choices[here.place], work, effort)
     }
+
+    prove every kind: Work {
+      is_done_until(trail, site, load, trip, queue, tried[Int(kind)], kind)
+    } by {
+      stays_done(before, trail, site, load, trip, queued, queue, effort, tried[Int(kind)], kind)
+    }
+
+    tried[Int(work)] += 1
   }
 
   proof no_way_through(trail, site, load, trip)
   none
 }
 
-// Marks and queues each new position that's one legal step from here.
+// Marks and queues each new position that's one legal step of this kind from here.
 fn explore(
   edit trail: Trail,
   edit queue: List<Position>,
@@ -222,19 +249,17 @@ fn explore(
   trip: Trip,
   here: Position,
   actions: [Action],
+  work: Work,
   effort: Effort,
 ) {
   proved require is_sound(trail, site, load, trip) and is_reached(trail, here)
   proved require is_queue_of(trail, queue) and is_the_most(trail, effort)
-
-  // The actions are all of this place's pivots, or else all of its turns and passes.
-  spec by_pivot = effort.pivots > effort_at(old trail, here).pivots
-  proved require is_a_step_beyond(effort, effort_at(trail, here), by_pivot)
-  proved require is_complete(actions, site, here.place, by_pivot)
+  proved require is_a_step_beyond(effort, effort_at(trail, here), work)
+  proved require is_complete(actions, site, here.place, work)
   claim is_sound(trail, site, load, trip) and (old queue).is_prefix_of(queue)
   claim is_queue_of(trail, queue) and only_adds(old trail, trail, effort)
   claim every i in (old queue).size..queue.size { effort_at(trail, queue[i]) == effort }
-  claim is_explored(trail, site, load, trip, here, by_pivot)
+  claim is_explored(trail, site, load, trip, here, work)
 
   for done, action in actions {
     invariant is_sound(trail, site, load, trip) and (old queue).is_prefix_of(queue)
@@ -245,11 +270,13 @@ fn explore(
     invariant every step: Step {
       if step.from == here
           and actions[..done].has(step.action)
+          and home.work_in(site, step.action) == work
           and home.is_legal(site, load, trip.spot.place, step) {
         is_reached(trail, step.to)
       }
     }
 
+    if site.work(action) != work { continue }
     step = site.step(here, action)
     if trail.get(step.to) is :unseen and site.allows(load, trip.spot.place, step) {
       trail.put(step.to, :after(step, effort))
@@ -264,7 +291,8 @@ fn retrace(trail: Trail, site: Home, load: Load, trip: Trip, end: Position) -> L
     and not may_begin(trip, end)
   claim result.size > 0 and may_begin(trip, result[0].from) and result[result.size - 1].to == end
   claim is_walk(site, load, trip, result)
-  claim pivot_count(result) == effort_at(trail, end).pivots
+  claim hoist_count(site, result) == effort_at(trail, end).hoists
+    and pivot_count(result) == effort_at(trail, end).pivots
     and result.size == effort_at(trail, end).steps
 
   var steps = List<Step>(), at = end
@@ -277,6 +305,7 @@ fn retrace(trail: Trail, site: Home, load: Load, trip: Trip, end: Position) -> L
       steps[0].from == at and steps[steps.size - 1].to == end
     }
 
+    invariant effort_at(trail, at).hoists + hoist_count(site, steps) == effort_at(trail, end).hoists
     invariant effort_at(trail, at).pivots + pivot_count(steps) == effort_at(trail, end).pivots
     invariant effort_at(trail, at).steps + steps.size == effort_at(trail, end).steps
 

@@ -10,6 +10,7 @@ import random
 import re
 import sys
 from collections import Counter
+from itertools import product
 
 sys.dont_write_bytecode = True
 import model
@@ -66,14 +67,18 @@ def narrow(homes, items):
         item["parts"] = [{"name": "end", "size": {**item["size"], "width": 300}, "saves": {"width": length(50, 300)}}]
 
 
+def mark(home):
+    for room in home["rooms"]:
+        room["no_turning"] = rng.random() < 1 / 3
+
+
 def glaze(home):
-    """Makes half of the openings into windows, and adds doors that may lead around them."""
-    for opening in home["openings"]:
-        if rng.random() < 0.5:
-            opening["kind"] = "window"
-    for n in range(3):
-        start, end = rng.sample([room["name"] for room in home["rooms"]], 2)
-        home["openings"].append({**rng.choice(home["openings"]), "name": f"extra {n}", "kind": "door", "from": start, "to": end})
+    """Puts the rooms in a row. Each opening leads one or two places nearer to the truck, and half are windows."""
+    places = ["truck"] + [room["name"] for room in home["rooms"]]
+    home["openings"] = [{"name": f"way {at} {before}", "kind": rng.choice(["door", "window"]), "from": places[at],
+                         "to": places[before], "travel": rng.choice(DIRECTIONS), "width": length(650, 1500),
+                         "height": length(1500, 2100)}
+                        for at in range(1, len(places)) for before in range(max(at - 2, 0), at)]
 
 
 def soften(item):
@@ -293,28 +298,17 @@ with running():
                 helped[before] += 1
     assert len(helped) == 4, "straps should spare some item each verdict that's worse than carry"
 
-    # A third of the rooms are marked.
-    for kind in ["plain", "narrow"] * 5:
+    for kind, change in list(product(["plain", "narrow"], [mark, glaze])) * 6:
         homes = {"way_out": random_home(), "way_in": random_home()}
         items = [random_item() for _ in range(20)]
         if kind == "narrow":
             narrow(homes.values(), items)
         for home in homes.values():
-            for room in home["rooms"]:
-                room["no_turning"] = rng.random() < 1 / 3
-        verdicts.update(check_move(rng.choice([0, 20, 50]), homes, items))
-
-    for kind in ["plain", "narrow"] * 5:
-        homes = {"way_out": random_home(), "way_in": random_home()}
-        items = [random_item() for _ in range(20)]
-        if kind == "narrow":
-            narrow(homes.values(), items)
-        for home in homes.values():
-            glaze(home)
+            change(home)
         verdicts.update(check_move(rng.choice([0, 20, 50]), homes, items))
     assert hoists_made[2] >= 20, "some loads should have to be hoisted twice"
 
-    print(dict(verdicts), dict(pivots_made))
+    print(dict(verdicts), dict(pivots_made), dict(hoists_made))
     assert len(verdicts) == 7 and min(verdicts.values()) >= 20, "the random homes should reach every verdict"
     assert sum(action != "pivot" for action, *_ in sayings) == 6 * 4, \
         "they should reach each pose by a pass, and by a turn about each axis"

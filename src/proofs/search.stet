@@ -1,16 +1,39 @@
 // Why the search misses no route, and why the first one that it finds is the best.
 part of search
 
-spec fn is_within(effort: Effort, pivots: Int, steps: Int) -> Bool {
+spec fn is_within(effort: Effort, hoists: Int, pivots: Int, steps: Int) -> Bool {
+  if effort.hoists != hoists { return effort.hoists < hoists }
   effort.pivots < pivots or (effort.pivots == pivots and effort.steps <= steps)
 }
 
-spec fn is_a_step_beyond(effort: Effort, from: Effort, is_pivot: Bool) -> Bool {
-  effort.pivots == from.pivots + (if is_pivot { 1 } else { 0 }) and effort.steps == from.steps + 1
+spec fn is_no_more(effort: Effort, limit: Effort) -> Bool {
+  is_within(effort, limit.hoists, limit.pivots, limit.steps)
 }
 
-spec fn is_within_a_step(effort: Effort, from: Effort, is_pivot: Bool) -> Bool {
-  is_within(effort, from.pivots + (if is_pivot { 1 } else { 0 }), from.steps + 1)
+spec fn is_a_step_beyond(effort: Effort, from: Effort, work: Work) -> Bool {
+  effort.hoists == from.hoists + Int(work is :hoist)
+    and effort.pivots == from.pivots + Int(work is :pivot)
+    and effort.steps == from.steps + 1
+}
+
+spec fn is_within_a_step(effort: Effort, from: Effort, work: Work) -> Bool {
+  is_within(
+    effort,
+    from.hoists + Int(work is :hoist),
+    from.pivots + Int(work is :pivot),
+    from.steps + 1,
+  )
+}
+
+// There's a step of this kind left to try, and the next of any other kind takes no less effort.
+spec fn is_easiest(trail: Trail, queue: [Position], tried: Progress, work: Work) -> Bool {
+  here = queue.get(tried[Int(work)]) else return false
+  every effort: Effort, other: Work {
+    if is_a_step_beyond(effort, effort_at(trail, here), work)
+        and queue.get(tried[Int(other)]) is some(next) {
+      is_within_a_step(effort, effort_at(trail, next), other)
+    }
+  }
 }
 
 spec fn has_every_start(trail: Trail, trip: Trip) -> Bool {
@@ -22,16 +45,15 @@ spec fn has_every_start(trail: Trail, trip: Trip) -> Bool {
 // The queue has each position that has been reached, in order of effort.
 spec fn is_queue_of(trail: Trail, queue: [Position]) -> Bool {
   (every at: Position { is_reached(trail, at) == queue.has(at) }) and every j in 0..queue.size {
-    later = effort_at(trail, queue[j])
     every i in 0..j {
-      is_within(effort_at(trail, queue[i]), later.pivots, later.steps)
+      is_no_more(effort_at(trail, queue[i]), effort_at(trail, queue[j]))
     }
   }
 }
 
 spec fn is_the_most(trail: Trail, effort: Effort) -> Bool {
   every at: Position {
-    if is_reached(trail, at) { is_within(effort_at(trail, at), effort.pivots, effort.steps) }
+    if is_reached(trail, at) { is_no_more(effort_at(trail, at), effort) }
   }
 }
 
@@ -43,22 +65,22 @@ spec fn only_adds(before: Trail, trail: Trail, effort: Effort) -> Bool {
   }
 }
 
-// No step from this position is a better way to where it leads than the one that's marked. That's
-// said of its pivots, or else of its turns and passes.
+// No step of this kind from this position is a better way to where it leads than the one that's
+// marked.
 spec fn is_explored(
   trail: Trail,
   site: Home,
   load: Load,
   trip: Trip,
   at: Position,
-  by_pivot: Bool,
+  work: Work,
 ) -> Bool {
   every step: Step {
     if step.from == at
-        and (step.action is :pivot(_)) == by_pivot
+        and home.work_in(site, step.action) == work
         and home.is_legal(site, load, trip.spot.place, step) {
       is_reached(trail, step.to)
-        and is_within_a_step(effort_at(trail, step.to), effort_at(trail, at), by_pivot)
+        and is_within_a_step(effort_at(trail, step.to), effort_at(trail, at), work)
     }
   }
 }
@@ -72,44 +94,37 @@ spec fn is_done_until(
   trip: Trip,
   queue: [Position],
   next: Int,
-  by_pivot: Bool,
+  work: Work,
 ) -> Bool {
   0 <= next <= queue.size
-    and (every i in 0..next { is_explored(trail, site, load, trip, queue[i], by_pivot) })
+    and (every i in 0..next { is_explored(trail, site, load, trip, queue[i], work) })
     and every i in next..queue.size {
       every at: Position {
         if is_reached(trail, at) {
-          is_within_a_step(effort_at(trail, at), effort_at(trail, queue[i]), by_pivot)
+          is_within_a_step(effort_at(trail, at), effort_at(trail, queue[i]), work)
         }
       }
     }
 }
 
-// These are all the pivots that might be legal at this place, or else all the turns and passes.
-spec fn is_complete(actions: [Action], site: Home, place: Place, by_pivot: Bool) -> Bool {
-  (every action in actions { (action is :pivot(_)) == by_pivot })
-    and every load: Load, own_room: Place, step: Step {
-      if step.from.place == place
-          and (step.action is :pivot(_)) == by_pivot
-          and home.is_legal(site, load, own_room, step) {
-        actions.has(step.action)
-      }
+// These have each action of this kind that might be legal at this place.
+spec fn is_complete(actions: [Action], site: Home, place: Place, work: Work) -> Bool {
+  every load: Load, own_room: Place, step: Step {
+    if step.from.place == place
+        and home.work_in(site, step.action) == work
+        and home.is_legal(site, load, own_room, step) {
+      actions.has(step.action)
     }
-}
-
-proof fn choices_are_complete(choices: home.Choices, site: Home, place: Place) {
-  require home.misses_nothing(choices, site), home.offers_no_pivots(choices), choices.has(place)
-  claim is_complete(choices[place], site, place, false)
-
-  prove every action in choices[place] { action is not :pivot(_) } by {
-    if action is :pivot(pivot) { prove not home.offers(choices, place, :pivot(pivot)) }
   }
 }
 
-proof fn pivots_are_complete(choices: home.Choices, site: Home, place: Place, pivots: [Action]) {
-  require home.misses_nothing(choices, site), choices.has(place)
-  require home.are_pivots_for(pivots, choices[place])
-  claim is_complete(pivots, site, place, true)
+// So the best route by hand, if there is one, is also the best with a hoist.
+proof fn a_hoist_only_adds_windows(site: Home, load: Load, trip: Trip) {
+  claim every steps: List<Step> {
+    is_route(site, load, trip, steps)
+      == (is_route(site, Load { ..load, has_hoist: true }, trip, steps)
+        and (load.has_hoist or hoist_count(site, steps) == 0))
+  }
 }
 
 // What's done stays done when more positions are queued, if there was no easier step to take first.
@@ -123,14 +138,13 @@ proof fn stays_done(
   queue: [Position],
   effort: Effort,
   next: Int,
-  by_pivot: Bool,
+  work: Work,
 ) {
-  require is_queue_of(before, queued),
-    is_done_until(before, site, load, trip, queued, next, by_pivot)
+  require is_queue_of(before, queued), is_done_until(before, site, load, trip, queued, next, work)
   require is_the_most(before, effort), only_adds(before, trail, effort), queued.is_prefix_of(queue)
   require every i in queued.size..queue.size { effort_at(trail, queue[i]) == effort }
-  require next == queued.size or is_within_a_step(effort, effort_at(before, queued[next]), by_pivot)
-  claim is_done_until(trail, site, load, trip, queue, next, by_pivot)
+  require next == queued.size or is_within_a_step(effort, effort_at(before, queued[next]), work)
+  claim is_done_until(trail, site, load, trip, queue, next, work)
 }
 
 // Once every position in the trail is explored, no walk from a start can leave it.
@@ -140,8 +154,8 @@ proof fn no_way_through(trail: Trail, site: Home, load: Load, trip: Trip) {
     if is_reached(trail, at) { not may_end(trip, at) }
   }
 
-  require every at: Position, by_pivot: Bool {
-    if is_reached(trail, at) { is_explored(trail, site, load, trip, at, by_pivot) }
+  require every at: Position, work: Work {
+    if is_reached(trail, at) { is_explored(trail, site, load, trip, at, work) }
   }
 
   claim has_no_route(site, load, trip)
@@ -161,8 +175,8 @@ proof fn stays_on_trail(
   steps: [Step],
   last: Int,
 ) {
-  require every at: Position, by_pivot: Bool {
-    if is_reached(trail, at) { is_explored(trail, site, load, trip, at, by_pivot) }
+  require every at: Position, work: Work {
+    if is_reached(trail, at) { is_explored(trail, site, load, trip, at, work) }
   }
 
   require 0 <= last < steps.size, is_walk(site, load, trip, steps), is_reached(trail, steps[0].from)
@@ -171,15 +185,14 @@ proof fn stays_on_trail(
   if last > 0 { stays_on_trail(trail, site, load, trip, steps, last - 1) }
 }
 
-// Each position that took less effort than `goal` isn't the end. It's explored, except that its
-// pivots may be left if they'd take as much as `goal`.
+// Each position that took less effort than `goal` isn't the end. It's explored, except for steps
+// that would take as much as `goal`.
 spec fn is_done_below(trail: Trail, site: Home, load: Load, trip: Trip, goal: Effort) -> Bool {
-  every at: Position {
+  every at: Position, work: Work {
     effort = effort_at(trail, at)
-    if is_reached(trail, at) and not is_within(goal, effort.pivots, effort.steps) {
+    if is_reached(trail, at) and not is_no_more(goal, effort) {
       not may_end(trip, at)
-        and is_explored(trail, site, load, trip, at, false)
-        and (is_explored(trail, site, load, trip, at, true) or is_within_a_step(goal, effort, true))
+        and (is_explored(trail, site, load, trip, at, work) or is_within_a_step(goal, effort, work))
     }
   }
 }
@@ -191,17 +204,22 @@ proof fn no_easier_way(
   load: Load,
   trip: Trip,
   queue: [Position],
-  next: Int,
-  next_to_pivot: Int,
+  tried: Progress,
 ) {
-  require has_every_start(trail, trip), is_queue_of(trail, queue), next < queue.size
-  require is_done_until(trail, site, load, trip, queue, next, false)
-  require is_done_until(trail, site, load, trip, queue, next_to_pivot, true)
+  spec next = tried[Int(Work.plain)]
+
+  require has_every_start(trail, trip), is_queue_of(trail, queue), 0 <= next < queue.size
+  require every work: Work {
+    is_done_until(trail, site, load, trip, queue, tried[Int(work)], work)
+  }
+
   require every at in queue[..next] { not may_end(trip, at) }
 
   spec goal = effort_at(trail, queue[next])
   claim every steps: List<Step> {
-    if is_route(site, load, trip, steps) { is_within(goal, pivot_count(steps), steps.size) }
+    if is_route(site, load, trip, steps) {
+      is_within(goal, hoist_count(site, steps), pivot_count(steps), steps.size)
+    }
   } by {
     keeps_up(trail, site, load, trip, goal, steps, steps.size)
   }
@@ -222,9 +240,10 @@ proof fn keeps_up(
   require is_route(site, load, trip, steps), 0 <= count <= steps.size
 
   spec at = if count == 0 { steps[0].from } else { steps[count - 1].to }
+  spec hoists = hoist_count(site, steps[..count])
   spec pivots = pivot_count(steps[..count])
-  claim is_within(goal, pivots, count)
-    or (is_reached(trail, at) and is_within(effort_at(trail, at), pivots, count))
+  claim is_within(goal, hoists, pivots, count)
+    or (is_reached(trail, at) and is_within(effort_at(trail, at), hoists, pivots, count))
 
   if count > 0 { keeps_up(trail, site, load, trip, goal, steps, count - 1) }
 }
