@@ -1526,6 +1526,32 @@ test "an ottoman is pivoted to save it a second hoist" {
   })
 }
 
+// ## Going back to an earlier version
+
+type BeforeSquashes {}
+BeforeSquashes is Schema { steps = copy database.Migrations.steps[..7] }
+
+type BeforeMarks {}
+BeforeMarks is Schema { steps = copy database.Migrations.steps[..8] }
+
+// A version migrates before it serves, so it can't start if that fails.
+fn can_start<Build: Schema>() -> Bool {
+  var opened = test_db.of_scene()
+  opened.migrate<Build>() catch _ { return false }
+  true
+}
+
+test "once this version has started on a database, the last two don't, and this one still does" {
+  test_db.run(main, BeforeMarks.steps, () => {
+    move = surveyed_move()
+    kill()
+    expect not can_start<BeforeMarks>() and not can_start<BeforeSquashes>()
+    expect can_start<database.Migrations>()
+    start([])
+    expect office().get("{move}/homes/old").body == one_line(flat)
+  })
+}
+
 // ## Against a plain record of what was sent
 // The answers are proved for the measurements that a request reads. These tests cover the rest:
 // that it reads just what was last accepted for that move.
