@@ -33,6 +33,7 @@
     callers race.
 16. Nothing is turned in a room that's marked `no_turning`.
 17. No load is hoisted more often than it has to be.
+18. No version from before `no_turning` starts on a database that a later one has started on.
 
 ## Other rules
 - The service is one company's. Everyone who is signed in can read every move.

@@ -51,6 +51,14 @@ route gives the opening or the turn, how the piece is `held`, what's spare, and 
 > In corridor, tip it until it's upright, with its depth running east-west.
 > Carry it upright through front door to truck, with its depth across the opening.
 
+## Upgrading
+**Stop every copy of the earlier version before you start this one.** A copy that's already running
+isn't stopped for you, and it spoils what it saves: a survey loses its `no_turning` marks, and an item
+may keep the squash of the one that it replaced. It also ignores `If-Match`.
+
+Once this version has started on a database, every earlier one refuses to start on it. So take a
+backup first, if you may want to go back.
+
 ## Pivots
 Where a hall or a landing is too small to turn a piece in, it may be turned while it's partly in a
 door, a hall or stairs, though never a window. That's one step, whose `action` is `pivot`. It's a
@@ -241,6 +249,7 @@ does. So these are only tested:
   larger than its part.
 - That an item which was saved before there were squashes has none, and that a room which was saved
   before there were marks has none.
+- That a version which lacks the latest migration doesn't start.
 - Which error and `field` a refusal gives, the limits on sizes, and retries.
 - That a survey is saved whole even if the server fails, and that callers who race never see or
   save a mixture.

@@ -104,9 +104,11 @@ pub Migrations is db.Schema {
           add column squash_height integer not null default 0 check (squash_height between 0 and 100000)
         """,
     ),
+    // An earlier version would plan without a room's mark, and lose it at the next save. One from
+    // before squashes would also leave an item's squash on whatever replaces it. So none may start.
     db.step(
       "room_has_no_turning",
       "alter table room add column no_turning boolean not null default false",
-    ),
+    ).block_rollback(),
   ]
 }
