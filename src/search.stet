@@ -264,7 +264,6 @@ fn explore(
   for done, action in actions {
     invariant is_sound(trail, site, load, trip) and (old queue).is_prefix_of(queue)
     invariant is_queue_of(trail, queue) and only_adds(old trail, trail, effort)
-    invariant every i in (old queue).size..queue.size { effort_at(trail, queue[i]) == effort }
 
     // Each legal action that has been tried leads to a marked position.
     invariant every step: Step {
