@@ -257,7 +257,7 @@ does. So these are only tested:
   script races eight writers through two copies of the service.
 - Who a token belongs to, and what each role may do. That test finds the routes by itself.
 - That a token stops working when it's ended, even for a write that's under way.
-- The largest move that the limits allow. Its report takes about 7 seconds when every search has to
+- The largest move that the limits allow. Its report takes about 8 seconds when every search has to
   try every pivot, and is allowed 60. Other requests are still served during a large report.
 
 The database checks at each commit that an item's rooms are in the surveys.

@@ -5,7 +5,7 @@ import time
 from concurrent.futures import ThreadPoolExecutor
 
 sys.dont_write_bytecode = True
-from service import call, running
+from service import call, running, send
 
 ROOMS, OPENINGS, ITEMS, PARTS = 100, 300, 500, 10
 
@@ -67,6 +67,12 @@ def long_item(number):
     return {**listed, "size": dict.fromkeys(squash, 100_000), "squash": squash}
 
 
+def save_unchanged(path, body):
+    """Saves it again under its own tag, which a wrong one doesn't do."""
+    call("PUT", path, body, [412], headers={"if-match": '"stale"'})
+    call("PUT", path, body, headers={"if-match": send("GET", path).headers["etag"]})
+
+
 def timed(path):
     began = time.monotonic()
     reply = call("GET", path)
@@ -80,6 +86,7 @@ with running():
     for which in ["old", "new"]:
         call("PUT", f"{move}/homes/{which}", survey)
     assert timed(f"{move}/homes/new") == survey
+    save_unchanged(f"{move}/homes/new", survey)
     for key in ["rooms", "openings"]:
         extra = {**survey[key][0], "name": "one too many"}
         assert call("PUT", f"{move}/homes/old", {**survey, key: survey[key] + [extra]}, [400])["field"] == key
@@ -99,6 +106,7 @@ with running():
 
     first = timed(f"{move}/items")["items"][0]
     assert call("PUT", f"{move}/items/{first['id']}", slip, [400])["field"] == f"parts[{PARTS - 1}].saves.height"
+    save_unchanged(f"{move}/items/{first['id']}", item(0))
     routes = timed(f"{move}/items/{first['id']}/routes")
 
     # Others are still served while the report is worked out.
@@ -130,4 +138,10 @@ with running():
     assert report["old_home"] == report["new_home"] == {**totals, "pivot": ITEMS}
     for leg in ["way_out", "way_in"]:
         assert all(line[leg]["pivot_at"] == [name("opening", 2)] for line in report["items"])
+
+    # Every opening in the chain is a window now, so that a route takes the most hoists.
+    glazed = {**survey, "openings": [{**way, "kind": "window"} for way in survey["openings"]]}
+    call("PUT", f"{move}/homes/old", glazed)
+    body = timed(f"{move}/items/{report['items'][0]['id']}/routes")["way_out"]["loads"][0]
+    assert sum(step["say"].startswith("Hoist") for step in body["steps"]) == ROOMS
     call("DELETE", move)
