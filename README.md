@@ -69,8 +69,8 @@ swing about the vertical axis, or a tip about the level axis that crosses the op
 
 The step has a pass's fields, and also `about` and `room`, where the load is turned. `held` is how it
 ends up, and the spare lengths are for how it's held in the opening. Pivoting counts as carrying, but
-a load takes any number of plain steps to save a pivot, and any number of pivots to save a hoist.
-NOTES.md says when there's room for one.
+a load takes any number of passes and turns to save a pivot, and any number of pivots to save a
+hoist. NOTES.md says when there's room for one.
 
 In the routes and the report, `pivot_at` lists the openings to pad, which are those where any of the
 item's loads pivots. A home's `pivot` total counts the items that have any, and they still count
@@ -162,7 +162,8 @@ Send it as `If-Match` with a PUT or a DELETE of the same thing:
 
 If it has changed since you read it, you get 412 with the `code` `changed_since_read`, and nothing is
 saved. Read it again, and make your change to that copy. A save doesn't return the new tag, so read
-again before the next one too. A retry with the same `idempotency-key` still gets its first answer.
+again before the next one too. If a write was saved, a retry with the same `idempotency-key` still
+gets its first answer, and not 412.
 
 **A write without `If-Match` isn't checked,** and overwrites whatever is there, even a colleague's
 correction. So does one with `If-Match: *`. A home's first survey has to be saved without, since it
@@ -249,7 +250,7 @@ does. So these are only tested:
   larger than its part.
 - That an item which was saved before there were squashes has none, and that a room which was saved
   before there were marks has none.
-- That a version which lacks the latest migration doesn't start.
+- That a version from before `no_turning` doesn't start once this one has.
 - Which error and `field` a refusal gives, the limits on sizes, and retries.
 - That a survey is saved whole even if the server fails, and that callers who race never see or
   save a mixture.

@@ -38,6 +38,13 @@ def race(path, bodies):
     assert call("GET", path) == saved
 
 
+def race_retries(path, body, key):
+    """A retry gets the first answer and never 412, even if it overtakes the write that it repeats."""
+    headers = {"if-match": send("GET", path).headers["etag"], "idempotency-key": key}
+    with ThreadPoolExecutor(WRITERS) as pool:
+        list(pool.map(lambda n: call("PUT", path, body, headers=headers, copy=n % 2), range(WRITERS)))
+
+
 with running(0), running(1):
     path = "/moves/%d" % call("POST", "/moves", move(0))["id"]
     call("PUT", f"{path}/homes/old", survey(0))
@@ -45,3 +52,4 @@ with running(0), running(1):
     for first in range(1, ROUNDS * WRITERS, WRITERS):
         for suffix, body in [("", move), ("/homes/old", survey), (f"/items/{item_id}", item)]:
             race(path + suffix, [body(first + n) for n in range(WRITERS)])
+            race_retries(path + suffix, body(0), f"{first}{suffix}")
