@@ -16,47 +16,13 @@ import ./items { Item }
 import ./listing { Listing, PartList, Spot }
 import ./report
 import ./samples
+import ./scenes/accounts as account_scenes { Ending }
+import ./scenes/helpers/staff { hire, office, with_token }
 import ./survey { Survey }
 
-with scenarios
-
-const admin_token: Str = "the admin's token for tests"
-
-// The test database accepts any client, so its password is empty.
-with Keys, KeyChecks =
-  FakeKeys.with_keys([("DATABASE_URL", "".bytes), ("ADMIN_TOKEN", admin_token.bytes)])
-
-fn with_server(scene: fn()) { test_db.run(main, database.Migrations.steps, scene) }
-
-fn with_token(name: Str, token: Str) -> TestClient {
-  as_user(name).with_header("authorization", "Bearer {token}")
-}
-
-fn office() -> TestClient { with_token("admin", admin_token) }
-
-fn hire(name: Str, role: Str) -> TestClient {
-  body = json.object().text("name", name).text("role", role).finish()
-  id = office().post("/accounts", body).int_at("id")
-  with_token(name, office().post("/accounts/{id}/token", "").text_at("token"))
-}
+with main
 
 const new_move: Str = `{"name":"Okafor","clearance":20}`
-
-test "only the office hands out tokens, and a new token ends the last one" {
-  with_server(() => {
-    ann = hire("ann", "surveyor")
-    expect ann.post("/accounts/2/token", "").status() == 403
-    expect office().post("/accounts/2/token", "").status() == 201
-    expect ann.post("/accounts/2/token", "").status() == 401
-  })
-}
-
-test "the admin isn't issued a token, since that couldn't end ADMIN_TOKEN" {
-  with_server(() => {
-    expect office().post("/accounts/1/token", "").status() == 409
-    expect office().get("/accounts").status() == 200
-  })
-}
 
 test "an upgrade ends a token that was issued to the admin, and keeps everyone else's" {
   test_db.run(
@@ -72,65 +38,6 @@ test "an upgrade ends a token that was issued to the admin, and keeps everyone e
       expect office().get("/moves").status() == 200
     },
   )
-}
-
-test "only the office opens a move, whose clearance is in whole millimeters" {
-  with_server(() => {
-    expect anonymous().post("/moves", new_move).status() == 401
-    expect hire("ann", "surveyor").post("/moves", new_move).status() == 403
-    expect office().post("/moves", new_move).body == `{"id":1,"name":"Okafor","clearance":20}`
-    for clearance in ["-1", "1001", "2.5", "null"] {
-      expect office().post("/moves", new_move.replace("20", clearance)).status() == 400
-    }
-  })
-}
-
-test "someone who has left can't read the moves" {
-  with_server(() => {
-    bo = hire("bo", "crew")
-    expect bo.get("/moves").status() == 200 and bo.get("/accounts").status() == 403
-    expect bo.delete("/accounts/2").status() == 403
-    expect office().get("/accounts").json_at("items.1") == `{"id":2,"name":"bo","role":"crew"}`
-    expect office().delete("/accounts/2").status() == 204
-    expect bo.get("/moves").status() == 401
-    expect office().delete("/accounts/1").status() == 409
-  })
-}
-
-test "someone who has left can't get a new token by a request that they began earlier" {
-  with_server(() => {
-    (leaver, colleague) = (hire("di", "office"), hire("ed", "office"))
-    statuses = tasks.map_index(2, i => {
-      if i == 0 {
-        return leaver.with_slow_body(2s).post("/accounts/3/token", "\{}").status()
-      }
-
-      wait(1s)
-      office().delete("/accounts/2").status()
-    })
-
-    expect statuses == [401, 204]
-    expect colleague.get("/accounts").status() == 200
-  })
-}
-
-test "everyone sees the moves, newest first, and only the office changes them" {
-  with_server(() => {
-    for _ in 0..2 { _ = office().post("/moves", new_move) }
-    changed = `{"name":"Okafor","clearance":35}`
-    for employee in [hire("ann", "surveyor"), hire("bo", "crew")] {
-      expect employee.get("/moves").int_at("items.0.id") == 2
-      expect employee.put("/moves/1", changed).status() == 403
-      expect employee.delete("/moves/1").status() == 403
-    }
-
-    expect office().put("/moves/1", changed).status() == 200
-    expect office().get("/moves/1").int_at("clearance") == 35
-    expect office().delete("/moves/1").status() == 204
-    expect office().get("/moves/1").status() == 404
-      and office().put("/moves/1", changed).status() == 404
-    expect office().get("/moves/2").int_at("clearance") == 20
-  })
 }
 
 // ## Surveys
@@ -1710,55 +1617,6 @@ test "a name is never changed by being saved" (name: Name) { check_name(name) }
 
 test "a name may look like SQL or JSON, but can't have a NUL" {
   check_name(each("\x00", "NULL", `a"b\,{}'`, " "))
-}
-
-// ## Ending tokens
-
-type Ending = new_token | deleted_account
-
-fn Ending.send(self, account: Int) -> Reply {
-  match self {
-    :new_token => office().post("/accounts/{account}/token", "")
-    :deleted_account => office().delete("/accounts/{account}")
-  }
-}
-
-type AccountId = Int where 1 <= it <= 3
-type Endings = List<(AccountId, Ending)> where it.size <= 6
-
-data Issued { account: Int, client: TestClient, has_ended: Bool = false }
-
-test "a token works until the office is told that it has ended, and never after" (
-  endings: Endings,
-) {
-  set_time_limit(120s)
-  with_server(() => {
-    var tokens: List<Issued> = [
-      Issued { account: 1, client: office() },
-      Issued { account: 2, client: hire("di", "office") },
-      Issued { account: 3, client: hire("bo", "crew") },
-    ]
-    for (account, ending) in endings {
-      reply = ending.send(account)
-      if account != 1 and tokens.any(token => token.account == account and not token.has_ended) {
-        expect reply.status() < 300
-      }
-
-      if reply.status() < 300 {
-        for edit token in tokens {
-          if token.account == account { token.has_ended = true }
-        }
-
-        if ending is :new_token {
-          tokens.push(Issued { account, client: with_token("new", reply.text_at("token")) })
-        }
-      }
-
-      for token in tokens {
-        expect token.client.get("/moves").status() == if token.has_ended { 401 } else { 200 }
-      }
-    }
-  })
 }
 
 // ## Callers at the same time
