@@ -61,60 +61,6 @@ const cottage: Str = """
 
 fn one_line(body: Str) -> Text { body.replace("\n", "") }
 
-test "a survey reads back as it was sent, and a new one replaces it" {
-  with_server(() => {
-    (ann, bo) = (hire("ann", "surveyor"), hire("bo", "crew"))
-    expect ann.put("/moves/1/homes/old", flat).status() == 404
-    _ = office().post("/moves", new_move)
-    expect bo.put("/moves/1/homes/old", flat).status() == 403
-    expect ann.put("/moves/1/homes/other", flat).status() == 404
-    expect ann.put("/moves/1/homes/old", flat).status() == 204
-    expect bo.get("/moves/1/homes/new").status() == 404
-    expect office().put("/moves/1/homes/new", flat).status() == 204
-    expect ann.put("/moves/1/homes/new", cottage).status() == 204
-    expect bo.get("/moves/1/homes/old").body == one_line(flat)
-    expect bo.get("/moves/1/homes/new").body == one_line(cottage)
-  })
-}
-
-test "a survey with a mistake is refused, and the last one is kept" {
-  with_server(() => {
-    _ = office().post("/moves", new_move)
-    _ = office().put("/moves/1/homes/old", flat)
-    mistakes = [
-      (`"name":"corridor"`, `"name":"lounge"`, "rooms[1].name"),
-      (`"name":"corridor"`, `"name":"truck"`, "rooms[1].name"),
-      (`"name":"bay"`, `"name":"front door"`, "openings[2].name"),
-      (`"from":"corridor"`, `"from":"attic"`, "openings[1].from"),
-      (`"to":"corridor"`, `"to":"attic"`, "openings[0].to"),
-      (`"to":"corridor"`, `"to":"lounge"`, "openings[0].to"),
-      ("920", "0", "openings[1].width"),
-      ("920", "920.5", "openings[1].width"),
-      ("2300", "100001", "rooms[1].height"),
-      ("false", "null", "rooms[0].no_turning"),
-      ("false", `"yes"`, "rooms[0].no_turning"),
-    ]
-    for (right, wrong, field) in mistakes {
-      reply = office().put("/moves/1/homes/old", flat.replace(right, wrong))
-      expect reply.status() == 400 and reply.text_at("field") == field
-    }
-
-    expect office().put("/moves/1/homes/old", `{"rooms":[],"openings":[]}`).status() == 400
-    expect office().get("/moves/1/homes/old").body == one_line(flat)
-  })
-}
-
-test "two surveys that are sent at once are never mixed" {
-  with_server(() => {
-    _ = office().post("/moves", new_move)
-    (surveyors, surveys) = ([hire("ann", "surveyor"), hire("cy", "surveyor")], [flat, cottage])
-    expect tasks.map_index(2, i => surveyors[i].put("/moves/1/homes/old", surveys[i]).status())
-      == [204, 204]
-    saved = office().get("/moves/1/homes/old").body
-    expect saved == one_line(flat) or saved == one_line(cottage)
-  })
-}
-
 // ## Items
 
 const sofa: Str = """
@@ -1660,16 +1606,6 @@ test "however an item races a survey that drops its room, just one of them is sa
     expect statuses == [201, 409] or statuses == [400, 204]
     expect office().get("{move}/report").int_at("items.size")
       == if statuses[0] == 201 { 1 } else { 0 }
-  })
-}
-
-test "a survey is saved whole or not at all, whatever fails" {
-  set_time_limit(120s)
-  with_server(() => {
-    move = surveyed_move()
-    reply = simulate(() => office().put("{move}/homes/new", flat))
-    saved = office().get("{move}/homes/new").body
-    expect saved == one_line(flat) or (saved == one_line(cottage) and reply.end is not :status(204))
   })
 }
 

@@ -1,5 +1,7 @@
 // The requests that set a scene up, which the office sends.
 import json
+import server/scenarios { Reply }
+import /src/survey { Survey }
 import ./staff { office }
 
 pub fn move_body(name: Str = "Okafor", clearance: Int = 20) -> Text {
@@ -8,3 +10,13 @@ pub fn move_body(name: Str = "Okafor", clearance: Int = 20) -> Text {
 
 // Returns the new move's path.
 pub fn open_move() -> Text { "/moves/{office().post("/moves", move_body()).int_at("id")}" }
+
+pub fn save_survey(path: Str, house: Survey) -> Reply { office().put(path, json.encode(house)) }
+
+// Returns the path of a new move. Both homes have the same survey, unless the new one's is given.
+pub fn surveyed_move(old_home: Survey, new_home: Survey? = none) -> Text {
+  move = open_move()
+  expect save_survey("{move}/homes/old", old_home).status() == 204
+  expect save_survey("{move}/homes/new", new_home else old_home).status() == 204
+  move
+}
