@@ -1,5 +1,4 @@
 // These tests run the real server beside an empty database, on a simulated network and clock.
-import error
 import json
 import keys { FakeKeys }
 import tasks
@@ -16,7 +15,6 @@ import ./items { Item }
 import ./listing { Listing, PartList, Spot }
 import ./report
 import ./samples
-import ./scenes/accounts as account_scenes { Ending }
 import ./scenes/helpers/staff { hire, office, with_token }
 import ./survey { Survey }
 
@@ -85,109 +83,6 @@ fn surveyed_move() -> Text {
   expect office().put("{path}/homes/old", flat).status() == 204
   expect office().put("{path}/homes/new", cottage).status() == 204
   path
-}
-
-test "a surveyor lists, corrects and removes items, and a crew only reads them" {
-  with_server(() => {
-    (move, ann, bo) = (surveyed_move(), hire("ann", "surveyor"), hire("bo", "crew"))
-    expect ann.post("{move}/items", plain_item("chest", 900, 500, 700)).int_at("id") == 1
-    expect ann.put("{move}/items/1", sofa).status() == 204
-    expect bo.post("{move}/items", sofa).status() == 403
-    expect bo.put("{move}/items/1", sofa).status() == 403
-      and bo.delete("{move}/items/1").status() == 403
-    expect bo.get("{move}/items/1").body == `{"id":1,` + one_line(sofa)[1..]
-    expect bo.get("{move}/items").text_at("items.0.name") == "sofa"
-    expect ann.delete("{move}/items/1").status() == 204
-    expect bo.get("{move}/items").int_at("items.size") == 0
-  })
-}
-
-test "an item is reached only through its own move, and is deleted with it" {
-  with_server(() => {
-    (move, other) = (surveyed_move(), surveyed_move())
-    _ = office().post("{move}/items", sofa)
-    expect office().get("{other}/items/1").status() == 404
-    expect office().put("{other}/items/1", sofa).status() == 404
-    expect office().delete("{other}/items/1").status() == 404
-    expect office().get("{other}/items").int_at("items.size") == 0
-    expect office().delete(move).status() == 204
-    expect office().get("{move}/items").status() == 404
-      and office().post("{move}/items", sofa).status() == 404
-    expect test_db.rows("select id from item").is_empty()
-    expect test_db.rows("select name from room where move_id = 1").is_empty()
-  })
-}
-
-test "an item with a mistake is refused" {
-  with_server(() => {
-    move = surveyed_move()
-    _ = office().post("{move}/items", sofa)
-    twin = `{"name":"legs","size":{"width":1,"depth":1,"height":1},"saves":{}},`
-    mistakes = [
-      (`"lounge"`, `"parlor"`, "from.room"),
-      (`"parlor"`, `"lounge"`, "to.room"),
-      (`"depth":200`, `"depth":901`, "parts[0].size"),
-      (`"depth":0,"height":100`, `"depth":900,"height":100`, "parts"),
-      (`"depth":0,"height":100`, `"depth":-1,"height":100`, "parts[0].saves.depth"),
-      (`"parts":[`, `"parts":[` + twin, "parts[1].name"),
-      (`"parts":[`, `"parts":[` + twin.repeat(10), "parts"),
-    ]
-    for (right, wrong, field) in mistakes {
-      body = sofa.replace(right, wrong)
-      for reply in [office().post("{move}/items", body), office().put("{move}/items/1", body)] {
-        expect reply.status() == 400 and reply.text_at("field") == field
-      }
-    }
-  })
-}
-
-test "a name has 1 to 100 characters and is matched exactly, and a clearance may be 0 to 1,000" {
-  with_server(() => {
-    move = surveyed_move()
-    for (name, status) in [("", 400), ("é", 201), ("é".repeat(100), 201), ("é".repeat(101), 400)] {
-      expect office().post("{move}/items", sofa.replace("sofa", name)).status() == status
-    }
-
-    for near_miss in ["Lounge", "lounge "] {
-      expect office().post("{move}/items", sofa.replace("lounge", near_miss)).status() == 400
-    }
-
-    for clearance in [0, 1_000] {
-      _ = office().put(move, new_move.replace("20", "{clearance}"))
-      expect office().get("{move}/report").int_at("clearance") == clearance
-    }
-  })
-}
-
-test "a new survey can't leave out a room that an item needs" {
-  with_server(() => {
-    move = surveyed_move()
-    _ = office().post("{move}/items", plain_item("chest", 900, 500, 700))
-    expect office().put("{move}/homes/old", cottage).text_at("code") == "room_in_use"
-    expect office().put("{move}/homes/old", flat).status() == 204
-    expect office().put("{move}/homes/new", flat).status() == 204
-
-    // The item and the survey race, and whichever is second is refused.
-    ann = hire("ann", "surveyor")
-    statuses = tasks.map_index(2, i => {
-      if i == 0 {
-        return ann.post("{move}/items", sofa.replace("parlor", "lounge")).status()
-      }
-
-      office().put("{move}/homes/new", cottage).status()
-    })
-
-    expect statuses == [201, 409] or statuses == [400, 204]
-  })
-}
-
-test "a retry doesn't list an item twice, even if a reply is lost" {
-  with_server(() => {
-    (move, client) = (surveyed_move(), office().with_header("idempotency-key", "k"))
-    _ = simulate(only: [:lost_reply], () => client.post("{move}/items", sofa))
-    expect client.post("{move}/items", sofa).status() == 201
-    expect office().get("{move}/items").int_at("items.size") == 1
-  })
 }
 
 // ## Routes
@@ -1538,33 +1433,6 @@ test "after any changes, two moves each answer from their own latest measurement
   })
 }
 
-// Postgres can't store a NUL, so a name that has one is refused. Any other comes back as it was
-// sent.
-fn check_name(name: Str) {
-  with_server(() => {
-    (move, quoted) = (surveyed_move(), json.quote(name))
-    statuses = [
-      office().put("{move}/homes/new", cottage.replace(`"porch"`, quoted)).status(),
-      office().post("{move}/items", sofa.replace(`"legs"`, quoted)).status(),
-    ]
-    (saved, answers) = (office().get("{move}/homes/new"), office().get("{move}/report"))
-    if name.contains("\x00") {
-      expect statuses == [400, 400]
-      expect saved.body == one_line(cottage) and answers.int_at("items.size") == 0
-    } else {
-      expect statuses == [204, 201]
-      expect saved.text_at("openings.0.name") == name
-      expect answers.text_at("items.0.way_in.remove.0") == name
-    }
-  })
-}
-
-test "a name is never changed by being saved" (name: Name) { check_name(name) }
-
-test "a name may look like SQL or JSON, but can't have a NUL" {
-  check_name(each("\x00", "NULL", `a"b\,{}'`, " "))
-}
-
 // ## Callers at the same time
 
 test "a crew that reads during a new survey gets the old answer or the new, and never a mix" {
@@ -1591,69 +1459,6 @@ test "a crew that reads during a new survey gets the old answer or the new, and 
       expect after != before[i]
       expect replies[i].body == before[i] or replies[i].body == after
     }
-  })
-}
-
-test "however an item races a survey that drops its room, just one of them is saved" {
-  set_time_limit(120s)
-  with_server(() => {
-    (move, ann) = (surveyed_move(), hire("ann", "surveyor"))
-    statuses = simulate(only: [], () => tasks.map_index(2, i => {
-      if i == 0 { return ann.post("{move}/items", sofa).status() }
-      office().put("{move}/homes/new", flat).status()
-    }))
-
-    expect statuses == [201, 409] or statuses == [400, 204]
-    expect office().get("{move}/report").int_at("items.size")
-      == if statuses[0] == 201 { 1 } else { 0 }
-  })
-}
-
-// The planner panics on an item whose room is missing, so it counts on these keys.
-test "the database itself keeps the rooms that an item needs" {
-  with_server(() => {
-    move = surveyed_move()
-    _ = office().post("{move}/items", sofa)
-    with Db = test_db.of_scene() {
-      db.transaction(tx => tx.execute("delete from room where name = 'corridor'"))
-      for name in ["lounge", "parlor"] {
-        expect db.transaction(
-          tx => tx.execute("delete from room where name = {name}")
-        ) fails error.Error { .. }
-      }
-    }
-
-    expect test_db.rows("select name from room").size == 2
-  })
-}
-
-test "no write is saved once its token has ended, even if it began before that" {
-  set_time_limit(120s)
-  (method, path, body, status) = each([
-    ("POST", "/accounts", `{"name":"fay","role":"office"}`, 201),
-    ("POST", "/accounts/3/token", `{}`, 201),
-    ("DELETE", "/accounts/3", `{}`, 204),
-    ("POST", "/moves", new_move, 201),
-    ("PUT", "/moves/1", new_move, 200),
-    ("DELETE", "/moves/1", `{}`, 204),
-    ("PUT", "/moves/1/homes/old", flat, 204),
-    ("POST", "/moves/1/items", sofa, 201),
-    ("PUT", "/moves/1/items/1", sofa, 204),
-    ("DELETE", "/moves/1/items/1", `{}`, 204),
-  ])
-
-  ending = each(Ending.all)
-  with_server(() => {
-    (leaver, stayer) = (hire("di", "office"), hire("ed", "office"))
-    _ = office().post("{surveyed_move()}/items", sofa)
-    replies = tasks.map_index(2, i => {
-      if i == 0 { return leaver.with_slow_body(2s).call(method, path, body) }
-      wait(1s)
-      ending.send(2)
-    })
-
-    expect replies[0].status() == 401 and replies[1].status() < 300
-    expect stayer.with_slow_body(2s).call(method, path, body).status() == status
   })
 }
 

@@ -1,7 +1,11 @@
 // Accounts, and how long their tokens work.
+import json
 import tasks
 import server/scenarios { Reply, TestClient, wait }
 import ../main { with_server }
+import ./helpers/houses { bungalow, cottage }
+import ./helpers/pieces { sofa }
+import ./helpers/requests { add_item, move_body, surveyed_move }
 import ./helpers/staff { hire, office, with_token }
 
 with main
@@ -51,9 +55,9 @@ test "someone who has left can't get a new token by a request that they began ea
   })
 }
 
-pub type Ending = new_token | deleted_account
+type Ending = new_token | deleted_account
 
-pub fn Ending.send(self, account: Int) -> Reply {
+fn Ending.send(self, account: Int) -> Reply {
   match self {
     :new_token => office().post("/accounts/{account}/token", "")
     :deleted_account => office().delete("/accounts/{account}")
@@ -95,5 +99,35 @@ test "a token works until the office is told that it has ended, and never after"
         expect token.client.get("/moves").status() == if token.has_ended { 401 } else { 200 }
       }
     }
+  })
+}
+
+test "no write is saved once its token has ended, even if it began before that" {
+  set_time_limit(120s)
+  (method, path, body, status) = each([
+    ("POST", "/accounts", `{"name":"fay","role":"office"}`, 201),
+    ("POST", "/accounts/3/token", `{}`, 201),
+    ("DELETE", "/accounts/3", `{}`, 204),
+    ("POST", "/moves", move_body(), 201),
+    ("PUT", "/moves/1", move_body(), 200),
+    ("DELETE", "/moves/1", `{}`, 204),
+    ("PUT", "/moves/1/homes/old", json.encode(bungalow()), 204),
+    ("POST", "/moves/1/items", json.encode(sofa()), 201),
+    ("PUT", "/moves/1/items/1", json.encode(sofa()), 204),
+    ("DELETE", "/moves/1/items/1", `{}`, 204),
+  ])
+
+  ending = each(Ending.all)
+  with_server(() => {
+    (leaver, stayer) = (hire("di", "office"), hire("ed", "office"))
+    _ = add_item(surveyed_move(bungalow(), cottage()), sofa())
+    replies = tasks.map_index(2, i => {
+      if i == 0 { return leaver.with_slow_body(2s).call(method, path, body) }
+      wait(1s)
+      ending.send(2)
+    })
+
+    expect replies[0].status() == 401 and replies[1].status() < 300
+    expect stayer.with_slow_body(2s).call(method, path, body).status() == status
   })
 }

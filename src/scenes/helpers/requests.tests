@@ -1,6 +1,7 @@
 // The requests that set a scene up, which the office sends.
 import json
 import server/scenarios { Reply }
+import /src/listing { Listing }
 import /src/survey { Survey }
 import ./staff { office }
 
@@ -19,4 +20,13 @@ pub fn surveyed_move(old_home: Survey, new_home: Survey? = none) -> Text {
   expect save_survey("{move}/homes/old", old_home).status() == 204
   expect save_survey("{move}/homes/new", new_home else old_home).status() == 204
   move
+}
+
+pub fn add_item(move: Str, item: Listing) -> Reply {
+  office().post("{move}/items", json.encode(item))
+}
+
+// Sends the body both as a new item and in place of item 1, since both get the same checks.
+pub fn add_and_replace(move: Str, body: Str) -> [Reply; 2] {
+  [office().post("{move}/items", body), office().put("{move}/items/1", body)]
 }

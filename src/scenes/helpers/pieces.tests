@@ -1,0 +1,33 @@
+// The items that several files of scenes use. `piece` makes them all.
+import /src/furniture { Name }
+import /src/geometry { Dimensions, Direction, Millimeters }
+import /src/listing { Listing, Spot }
+import /src/samples
+
+pub fn box(width: Millimeters, depth: Millimeters, height: Millimeters) -> Dimensions {
+  Dimensions { width, depth, height }
+}
+
+// A firm piece with no parts, which stands the same way in both homes. For any other, change its
+// fields, as in `Listing { ..piece("safe", size), to: none }`.
+pub fn piece(
+  name: Name,
+  size: Dimensions,
+  room: Name = "lounge",
+  width_runs: Direction = :east_west,
+) -> Listing {
+  spot = Spot { room, width_runs }
+  Listing { name, size, from: spot, to: spot }
+}
+
+pub fn unplaced(item: Listing) -> Listing { Listing { ..item, to: none } }
+
+pub fn bound_for(item: Listing, room: Name) -> Listing {
+  Listing { ..item, to: Spot { room, width_runs: :east_west } }
+}
+
+// It leaves the bungalow intact, and goes into the cottage without its legs.
+pub fn sofa() -> Listing {
+  bare = bound_for(piece("sofa", samples.sofa, width_runs: :north_south), "parlor")
+  Listing { ..bare, parts: [samples.legs()] }
+}
