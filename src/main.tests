@@ -85,8 +85,6 @@ fn surveyed_move() -> Text {
   path
 }
 
-// ## Routes
-
 fn sayings(reply: Reply, load: Str) -> List<Text> {
   List.filled_by(
     reply.int_at("{load}.steps.size"),
@@ -99,132 +97,6 @@ fn actions(reply: Reply, load: Str) -> List<Text> {
     reply.int_at("{load}.steps.size"),
     index => reply.text_at("{load}.steps.{index}.action"),
   )
-}
-
-test "a crew gets the sofa's way out intact, and its way in without its legs" {
-  with_server(() => {
-    move = surveyed_move()
-    _ = office().post("{move}/items", sofa)
-    routes = hire("bo", "crew").get("{move}/items/1/routes")
-    expect routes.text_at("way_out.verdict") == "carry" and routes.int_at("way_out.loads.size") == 1
-    expect sayings(routes, "way_out.loads.0") == [
-      "In lounge, tip it until it's on its end, with its depth running east-west.",
-      "Carry it on its end through lounge door to corridor, with its height across the opening.",
-      "In corridor, tip it until it's upright, with its depth running east-west.",
-      "Carry it upright through front door to truck, with its depth across the opening.",
-    ]
-    expect routes.json_at("way_out.loads.0.steps.3").starts_with(one_line("""
-      \{"action":"pass","through":"front door","from":"corridor","to":"truck",
-      "held":\{"east_west":"depth","north_south":"width","vertical":"height"},
-      "spare_width":20,"spare_height":1150,
-      """))
-
-    expect routes.text_at("way_in.verdict") == "dismantle"
-      and routes.json_at("way_in.remove") == `["legs"]`
-    expect routes.int_at("way_in.loads.0.size.height") == 650
-    expect sayings(routes, "way_in.loads.0") == [
-      "Carry it on its back through porch to parlor, with its height across the opening.",
-      "In parlor, swing it a quarter turn, with its width running east-west.",
-      "In parlor, tip it until it's upright, with its width running east-west.",
-    ]
-    expect routes.text_at("way_in.loads.1.name") == "legs"
-    expect routes.text_at("way_in.loads.1.steps.0.through") == "porch"
-  })
-}
-
-test "a bed isn't sent through a gap that its headboard won't pass" {
-  with_server(() => {
-    move = surveyed_move()
-    _ = office().put("{move}/homes/new", cottage.replace("700", "1100"))
-
-    // The headboard reaches the floor, so taking the legs off leaves the bed as tall as it was.
-    _ = office().post(
-      "{move}/items",
-      """
-        \{"name":"bed","size":\{"width":1500,"depth":2000,"height":1200},"parts":[
-        \{"name":"legs","size":\{"width":200,"depth":200,"height":150},"saves":\{"height":150}},
-        \{"name":"headboard","size":\{"width":1500,"depth":60,"height":1200},"saves":\{"depth":60,"height":600}}],
-        "from":\{"room":"lounge","width_runs":"east_west"},"to":\{"room":"parlor","width_runs":"east_west"}}
-        """,
-    )
-    routes = office().get("{move}/items/1/routes")
-    expect routes.json_at("way_in.remove") == `["headboard"]`
-    expect routes.json_at("way_in.loads.0.size") == `{"width":1500,"depth":1940,"height":600}`
-    expect office().get("{move}/report").json_at("items.0.way_in.remove") == `["headboard"]`
-  })
-}
-
-test "routes follow each change to the clearance, the survey and the item" {
-  with_server(() => {
-    move = surveyed_move()
-    _ = office().post("{move}/items", sofa)
-    routes = "{move}/items/1/routes"
-    expect office().get(routes).text_at("way_out.verdict") == "carry"
-    _ = office().put(move, new_move.replace("20", "21"))
-    expect office().get(routes).text_at("way_out.verdict") == "dismantle"
-    narrowed = flat.replace("920", "600")
-    _ = office().put("{move}/homes/old", narrowed)
-    expect office().get(routes).text_at("way_out.verdict") == "hoist"
-    expect sayings(office().get(routes), "way_out.loads.0").last()
-      == "Hoist it upright through bay to truck, with its depth across the opening."
-    _ = office().put("{move}/homes/old", narrowed.replace("1200", "700"))
-    expect office().get(routes).text_at("way_out.verdict") == "dismantle_and_hoist"
-    _ = office().put("{move}/items/1", plain_item("safe", 1_000, 1_000, 1_000))
-    expect office().get(routes).text_at("way_out.verdict") == "stuck"
-    expect office().get(routes).text_at("way_in.verdict") == "unplaced"
-  })
-}
-
-// ## Reports
-
-test "the office learns what has to be dismantled or hoisted at each end" {
-  with_server(() => {
-    move = surveyed_move()
-    listed = [
-      copy sofa,
-      plain_item("chest", 900, 500, 700),
-      plain_item("safe", 1_000, 1_000, 1_000),
-      plain_item("statue", 1_600, 1_600, 1_600),
-      plain_item("canoe", 4_001, 700, 400),
-      sofa.replace(`"depth":900,"height":750`, `"depth":1400,"height":1250`),
-    ]
-    for item in listed { expect office().post("{move}/items", item).status() == 201 }
-    _ = office().post("{surveyed_move()}/items", sofa)
-
-    reply = office().get("{move}/report")
-    expect List.filled_by(
-      reply.int_at("items.size"),
-      index => reply.text_at("items.{index}.way_out.verdict"),
-    ) == ["carry", "carry", "hoist", "stuck", "too_big_for_room", "dismantle_and_hoist"]
-    expect reply.json_at("items.0") == one_line("""
-      \{"id":1,"name":"sofa","way_out":\{"verdict":"carry","remove":[],"pivot_at":[]},
-      "way_in":\{"verdict":"dismantle","remove":["legs"],"pivot_at":[]}}
-      """)
-    expect reply.json_at("old_home")
-      == `{"carry":2,"dismantle":1,"hoist":2,"no_way":2,"unplaced":0,"pivot":0}`
-    expect reply.json_at("new_home")
-      == `{"carry":0,"dismantle":1,"hoist":0,"no_way":1,"unplaced":4,"pivot":0}`
-  })
-}
-
-test "a move that hasn't been surveyed has an empty report" {
-  with_server(() => {
-    expect office().get("/moves/1/report").status() == 404
-    _ = office().post("/moves", new_move)
-    expect office().get("/moves/1/report").int_at("items.size") == 0
-  })
-}
-
-test "a fridge that has to stay upright isn't tipped under a low door" {
-  with_server(() => {
-    move = surveyed_move()
-    fridge = plain_item("fridge", 600, 650, 1_950)
-    _ = office().post("{move}/items", fridge)
-    _ = office().post("{move}/items", `{"keep_upright":true,` + fridge[1..])
-    reply = office().get("{move}/report")
-    expect reply.text_at("items.0.way_out.verdict") == "carry"
-    expect reply.text_at("items.1.way_out.verdict") == "stuck"
-  })
 }
 
 test "strangers read nothing, and what's saved outlasts a restart" {
@@ -242,8 +114,6 @@ test "strangers read nothing, and what's saved outlasts a restart" {
     }
   })
 }
-
-// ## A piece that stands close to its own walls
 
 const snug_home: Str = """
   \{"rooms":[
@@ -289,83 +159,6 @@ fn both_ways(routes: Reply) -> Text {
 
 fn spare_at(routes: Reply, step: Str) -> (Int, Int) {
   (routes.int_at("{step}.spare_width"), routes.int_at("{step}.spare_height"))
-}
-
-const upright_through_snug_door: Str =
-  "Carry it upright through snug door to truck, with its depth across the opening."
-
-test "a sideboard that only just fits its room is carried straight out" {
-  with_server(() => {
-    move = move_within(snug_home)
-    routes = routes_for(move, sideboard(1_990))
-    expect both_ways(routes) == "carry"
-    expect sayings(routes, "way_out.loads.0") == [upright_through_snug_door]
-    expect spare_at(routes, "way_out.loads.0.steps.0") == (350, 1_200)
-    expect both_ways(routes_for(move, sideboard(2_000))) == "carry"
-    expect both_ways(routes_for(move, sideboard(2_001))) == "too_big_for_room"
-  })
-}
-
-test "nothing comes off a piece just because it stands close to its own walls" {
-  with_server(() => {
-    panel = Part { name: "end panel", size: box(20, 450, 800), saves: Savings { width: 20 } }
-    routes = routes_for(move_within(snug_home), Listing { ..sideboard(1_990), parts: [panel] })
-    expect both_ways(routes) == "carry" and routes.json_at("way_out.remove") == "[]"
-  })
-}
-
-test "a mattress may be snug along the axis that it's tipped about, but not in its swing" {
-  with_server(() => {
-    mattress = in_snug("mattress", box(1_990, 900, 200))
-    routes = routes_for(move_within(snug_home.replace("3000", "942")), mattress)
-    expect both_ways(routes) == "carry"
-    expect sayings(routes, "way_out.loads.0") == [
-      "In snug, tip it until it's on its back, with its width running east-west.",
-      "Carry it on its back through snug door to truck, with its height across the opening.",
-    ]
-    expect routes.text_at("way_out.loads.0.steps.0.about") == "east_west"
-    expect spare_at(routes, "way_out.loads.0.steps.1") == (600, 1_100)
-    expect both_ways(routes_for(move_within(snug_home.replace("3000", "941")), mattress)) == "stuck"
-  })
-}
-
-test "a piece needs the clearance in a room that isn't its own in that home" {
-  with_server(() => {
-    (move, lounge) = (move_within(snug_home), Spot { room: "lounge", width_runs: :east_west })
-
-    // It's kept upright, since it could otherwise be pivoted onto its end in the snug.
-    for (width, verdict) in [(1_990, "stuck"), (1_980, "carry")] {
-      item = Listing { ..sideboard(width), keep_upright: true, from: lounge, to: lounge }
-      expect both_ways(routes_for(move, item)) == verdict
-    }
-
-    routes = routes_for(move, Listing { ..sideboard(1_990), keep_upright: true, to: lounge })
-    expect routes.text_at("way_out.verdict") == "carry"
-    expect routes.text_at("way_in.verdict") == "stuck"
-  })
-}
-
-test "a sideboard that's too long to cross the snug is pivoted onto its end there, and back" {
-  with_server(() => {
-    lounge = Spot { room: "lounge", width_runs: :east_west }
-    routes =
-      routes_for(move_within(snug_home), Listing { ..sideboard(1_990), from: lounge, to: lounge })
-    expect both_ways(routes) == "carry"
-    expect actions(routes, "way_out.loads.0") == ["pivot", "pivot"]
-  })
-}
-
-test "what's left of a piece, and each loose part, may be snug in its room too" {
-  with_server(() => {
-    top = Part { name: "top", size: box(1_990, 450, 1_000), saves: Savings { height: 1_000 } }
-    dresser = Listing { ..in_snug("dresser", box(1_990, 450, 2_100), [top]), keep_upright: true }
-    routes = routes_for(move_within(snug_home), dresser)
-    expect both_ways(routes) == "dismantle" and routes.json_at("way_out.remove") == `["top"]`
-    expect routes.json_at("way_out.loads.0.size") == json.encode(box(1_990, 450, 1_100))
-    for load in 0..2 {
-      expect sayings(routes, "way_out.loads.{load}") == [upright_through_snug_door]
-    }
-  })
 }
 
 // ## Pivots

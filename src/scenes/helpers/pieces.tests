@@ -1,5 +1,5 @@
 // The items that several files of scenes use. `piece` makes them all.
-import /src/furniture { Name }
+import /src/furniture { Name, Part, Savings }
 import /src/geometry { Dimensions, Direction, Millimeters }
 import /src/listing { Listing, Spot }
 import /src/samples
@@ -20,6 +20,7 @@ pub fn piece(
   Listing { name, size, from: spot, to: spot }
 }
 
+pub fn upright(item: Listing) -> Listing { Listing { ..item, keep_upright: true } }
 pub fn unplaced(item: Listing) -> Listing { Listing { ..item, to: none } }
 
 pub fn bound_for(item: Listing, room: Name) -> Listing {
@@ -30,4 +31,14 @@ pub fn bound_for(item: Listing, room: Name) -> Listing {
 pub fn sofa() -> Listing {
   bare = bound_for(piece("sofa", samples.sofa, width_runs: :north_south), "parlor")
   Listing { ..bare, parts: [samples.legs()] }
+}
+
+// In the snug, its width runs from wall to wall.
+pub fn sideboard(width: Millimeters, room: Name = "snug") -> Listing {
+  piece("sideboard", box(width, 450, 800), room)
+}
+
+// It fits the end of a sideboard or a chest.
+pub fn end_panel() -> Part {
+  Part { name: "end panel", size: box(20, 450, 800), saves: Savings { width: 20 } }
 }

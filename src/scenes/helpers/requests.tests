@@ -30,3 +30,8 @@ pub fn add_item(move: Str, item: Listing) -> Reply {
 pub fn add_and_replace(move: Str, body: Str) -> [Reply; 2] {
   [office().post("{move}/items", body), office().put("{move}/items/1", body)]
 }
+
+// Adds the item, and returns its routes.
+pub fn routes_for(move: Str, item: Listing) -> Reply {
+  office().get("{move}/items/{add_item(move, item).int_at("id")}/routes")
+}
