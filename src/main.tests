@@ -161,8 +161,6 @@ fn spare_at(routes: Reply, step: Str) -> (Int, Int) {
   (routes.int_at("{step}.spare_width"), routes.int_at("{step}.spare_height"))
 }
 
-// ## Pivots
-
 const narrow_hall: Str = """
   \{"rooms":[
   \{"name":"lounge","east_west":4000,"north_south":4000,"height":2400},
@@ -196,185 +194,6 @@ fn planned(house: Str, item: Listing, verdict: Str, pivot_at: [Str]) -> Reply {
   }
 
   routes
-}
-
-fn fields(routes: Reply, step: Str, names: [Str]) -> Text {
-  names.map(name => routes.text_at("{step}.{name}")).join(", ")
-}
-
-fn pivot_in(routes: Reply, step: Str) -> Text {
-  fields(routes, step, ["through", "from", "to", "room", "about"])
-}
-
-test "a chest is pivoted into a narrow hall, and the office learns which door to pad" {
-  with_server(() => {
-    routes = planned(narrow_hall, chest(1_484), "carry", ["lounge door"])
-    expect actions(routes, "way_out.loads.0") == ["pivot", "pass"]
-    expect actions(routes, "way_in.loads.0") == ["pass", "pivot"]
-    (out, back) = ("way_out.loads.0.steps.0", "way_in.loads.0.steps.1")
-    expect pivot_in(routes, out) == "lounge door, lounge, hall, hall, vertical"
-    expect pivot_in(routes, back) == "lounge door, hall, lounge, hall, vertical"
-    expect spare_at(routes, out) == (350, 1_200) and spare_at(routes, back) == (350, 1_200)
-    expect routes.text_at("{out}.held.north_south") == "width"
-    expect routes.text_at("{back}.held.east_west") == "width"
-    expect routes.text_at("way_out.loads.0.steps.1.through") == "front door"
-    _ = planned(narrow_hall, chest(1_485), "stuck", [])
-  })
-}
-
-test "an item with no place in the new home has nothing to pad there" {
-  with_server(() => {
-    move = move_within(narrow_hall)
-    routes = routes_for(move, Listing { ..chest(1_484), to: none })
-    expect routes.json_at("way_in") == `{"verdict":"unplaced","remove":[],"pivot_at":[],"loads":[]}`
-    summary = office().get("{move}/report")
-    expect summary.int_at("old_home.pivot") == 1 and summary.int_at("new_home.pivot") == 0
-  })
-}
-
-test "a pivot needs room to sweep, room on its straight side, and an opening that isn't a window" {
-  with_server(() => {
-    (short_hall, narrow_lounge) = (`"north_south":5000`, `"north_south":4000`)
-    for (was, enough) in [(short_hall, 2_342), (narrow_lounge, 800)] {
-      house = narrow_hall.replace(was, `"north_south":` + "{enough}")
-      _ = planned(house, chest(1_484), "carry", ["lounge door"])
-      _ = planned(
-        narrow_hall.replace(was, `"north_south":` + "{enough - 1}"),
-        chest(1_484),
-        "stuck",
-        [],
-      )
-    }
-
-    glazed = narrow_hall.replace(`"door","from":"lounge"`, `"window","from":"lounge"`)
-    _ = planned(glazed, chest(1_484), "stuck", [])
-  })
-}
-
-test "a tall bookcase is tipped upright as it comes through the door" {
-  with_server(() => {
-    bookcase = standing_in("lounge", :east_west, box(800, 300, 2_020))
-    routes = planned(narrow_hall, bookcase, "carry", ["lounge door"])
-    expect sayings(routes, "way_out.loads.0") == [
-      "In lounge, tip it until it's on its end, with its height running east-west.",
-      "Pivot it through lounge door to hall: tip it in hall as it comes out. "
-        + "In the opening it's on its end, with its depth across. "
-        + "It ends up upright, with its width running east-west.",
-      "In hall, tip it until it's on its back, with its width running east-west.",
-      "Carry it on its back through front door to truck, with its width across the opening.",
-    ]
-    expect pivot_in(routes, "way_out.loads.0.steps.1")
-      == "lounge door, lounge, hall, hall, north_south"
-    expect spare_at(routes, "way_out.loads.0.steps.1") == (500, 1_200)
-    _ = planned(narrow_hall, Listing { ..bookcase, keep_upright: true }, "stuck", [])
-  })
-}
-
-fn pivot_count(routes: Reply, load: Str) -> Int {
-  actions(routes, load).count(action => action == "pivot")
-}
-
-test "a pivot comes before dismantling, and each load pivots only if it has to" {
-  with_server(() => {
-    panel = Part { name: "end panel", size: box(20, 450, 800), saves: Savings { width: 20 } }
-    intact =
-      planned(narrow_hall, Listing { ..chest(1_484), parts: [panel] }, "carry", ["lounge door"])
-    expect intact.json_at("way_out.remove") == "[]"
-
-    wide =
-      planned(narrow_hall, Listing { ..chest(1_500), parts: [panel] }, "dismantle", ["lounge door"])
-    top = Part { name: "top", size: box(1_400, 450, 1_000), saves: Savings { height: 1_000 } }
-    dresser = Listing { ..chest(1_400), size: box(1_400, 450, 2_100), parts: [top] }
-    tall = planned(narrow_hall, dresser, "dismantle", ["lounge door"])
-    for leg in ["way_out", "way_in"] {
-      expect pivot_count(wide, "{leg}.loads.0") == 1 and pivot_count(wide, "{leg}.loads.1") == 0
-      expect pivot_count(tall, "{leg}.loads.0") == 1
-    }
-  })
-}
-
-test "an opening is padded even if only a loose part pivots there" {
-  with_server(() => {
-    rail = Part { name: "rail", size: box(2_100, 100, 100), saves: Savings { width: 1_300 } }
-    routes =
-      planned(narrow_hall, Listing { ..chest(2_100), parts: [rail] }, "dismantle", ["lounge door"])
-    for leg in ["way_out", "way_in"] {
-      expect pivot_count(routes, "{leg}.loads.0") == 0 and pivot_count(routes, "{leg}.loads.1") == 1
-    }
-  })
-}
-
-test "more steps come before a pivot, and a pivot comes before a hoist" {
-  with_server(() => {
-    roomy = planned(
-      narrow_hall.replace(`"east_west":1000`, `"east_west":2000`),
-      chest(1_484),
-      "carry",
-      [],
-    )
-    expect actions(roomy, "way_out.loads.0") == ["pass", "turn", "pass"]
-
-    window = `{"name":"bay","kind":"window","from":"lounge","to":"truck","travel":"north_south","width":800,"height":2000}`
-    routes = planned(narrow_hall.replace("}]}", "}," + window + "]}"), chest(1_484), "carry", [
-      "lounge door",
-    ])
-    without = planned(narrow_hall, chest(1_484), "carry", ["lounge door"])
-    for leg in ["way_out", "way_in"] { expect routes.json_at(leg) == without.json_at(leg) }
-  })
-}
-
-const porch: Str = """
-  \{"rooms":[\{"name":"porch","east_west":1000,"north_south":5000,"height":2400}],
-  "openings":[
-  \{"name":"side door","kind":"door","from":"porch","to":"truck","travel":"east_west","width":800,"height":2000}]}
-  """
-
-test "a piece pivots straight out of its own room, and needs the clearance there" {
-  with_server(() => {
-    item = Listing {
-      ..standing_in("porch", :north_south, box(1_484, 450, 800)),
-      keep_upright: true,
-    }
-
-    routes = planned(porch, item, "carry", ["side door"])
-    for leg in ["way_out", "way_in"] {
-      expect actions(routes, "{leg}.loads.0") == ["pivot"]
-      expect routes.text_at("{leg}.loads.0.steps.0.room") == "porch"
-    }
-
-    _ = planned(porch.replace("1000", "999"), item, "stuck", [])
-  })
-}
-
-const two_flights: Str = """
-  \{"rooms":[
-  \{"name":"lounge","east_west":4000,"north_south":4000,"height":2400},
-  \{"name":"landing","east_west":2200,"north_south":1150,"height":2600}],
-  "openings":[
-  \{"name":"flight 1","kind":"stairs","from":"truck","to":"landing","travel":"north_south","width":1000,"height":1750},
-  \{"name":"flight 2","kind":"stairs","from":"landing","to":"lounge","travel":"north_south","width":1000,"height":1750}]}
-  """
-
-test "a sideboard is stood on its end on a small landing, between two pivots" {
-  with_server(() => {
-    (item, flights) =
-      (standing_in("lounge", :north_south, box(1_800, 450, 800)), ["flight 1", "flight 2"])
-    routes = planned(two_flights, item, "carry", flights)
-    for leg in ["way_out", "way_in"] {
-      expect actions(routes, "{leg}.loads.0") == ["pivot", "pivot"]
-      expect routes.text_at("{leg}.loads.0.steps.0.held.vertical") == "width"
-      for step in 0..2 {
-        expect fields(routes, "{leg}.loads.0.steps.{step}", ["room", "about"])
-          == "landing, east_west"
-      }
-    }
-
-    _ = planned(two_flights, Listing { ..item, keep_upright: true }, "stuck", [])
-    low = planned(two_flights.replace("2600", "1876"), item, "carry", flights)
-    expect actions(low, "way_out.loads.0") == ["turn", "pivot", "pivot"]
-    expect low.text_at("way_out.loads.0.steps.0.held.vertical") == "depth"
-    _ = planned(two_flights.replace("2600", "1875"), item, "stuck", [])
-  })
 }
 
 // ## A part that saves more than its own size
@@ -1011,59 +830,6 @@ test "nothing is turned in its own room if that's marked, even a loose part" {
       arms = Part { name: "arms", size: box(width, 100, 100), saves: Savings { width: 130 } }
       _ = planned(marked, Listing { ..chair, parts: [arms] }, verdict, [])
     }
-  })
-}
-
-// ## A second hoist
-
-const back_door: Str = `{"name":"back door","kind":"door","from":"yard","to":"garage","travel":"north_south","width":1200,"height":2000},`
-
-const walled_yard: Str = """
-  \{"rooms":[
-  \{"name":"lounge","east_west":4000,"north_south":4000,"height":2400},
-  \{"name":"yard","east_west":5000,"north_south":5000,"height":9000},
-  \{"name":"garage","east_west":3000,"north_south":6000,"height":2400}],
-  "openings":[
-  \{"name":"sash","kind":"window","from":"lounge","to":"yard","travel":"north_south","width":1200,"height":1500},
-  \{"name":"wall","kind":"window","from":"yard","to":"truck","travel":"north_south","width":3000,"height":3000},
-  {back_door}
-  \{"name":"front door","kind":"door","from":"garage","to":"truck","travel":"north_south","width":1200,"height":2000}]}
-  """
-
-// Each step's action, and the opening or the room where it's taken.
-fn outline(routes: Reply, load: Str) -> List<Text> {
-  kinds = actions(routes, load)
-  List.filled_by(kinds.size, index => {
-    site = if kinds[index] == "turn" { "room" } else { "through" }
-    "{kinds[index]} {routes.text_at("{load}.steps.{index}.{site}")}"
-  })
-}
-
-test "an armchair isn't hoisted a second time to save a step" {
-  with_server(() => {
-    routes = planned(walled_yard, armchair(Savings {}), "hoist", [])
-    expect outline(routes, "way_out.loads.0") == ["pass sash", "pass back door", "pass front door"]
-    expect outline(routes, "way_in.loads.0") == ["pass front door", "pass back door", "pass sash"]
-
-    shut_in = planned(walled_yard.replace(back_door, ""), armchair(Savings {}), "hoist", [])
-    expect outline(shut_in, "way_out.loads.0") == ["pass sash", "pass wall"]
-  })
-}
-
-test "an ottoman is pivoted to save it a second hoist" {
-  with_server(() => {
-    side_door = back_door.replace("north_south", "east_west").replace("1200", "800")
-    house = walled_yard
-      .replace(back_door, side_door)
-      .replace("garage", "hall")
-      .replace(`"east_west":3000,"north_south":6000`, `"east_west":1000,"north_south":5000`)
-      .replace(`"width":1200,"height":2000`, `"width":900,"height":2000`)
-    ottoman = Listing { ..chest(1_500), size: box(1_500, 442, 800) }
-    routes = planned(house, ottoman, "hoist", ["back door"])
-    way_out = outline(routes, "way_out.loads.0")
-    expect way_out
-      == ["turn lounge", "pass sash", "turn yard", "pivot back door", "pass front door"]
-    expect outline(routes, "way_in.loads.0") == way_out.reversed()
   })
 }
 

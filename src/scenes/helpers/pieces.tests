@@ -38,6 +38,17 @@ pub fn sideboard(width: Millimeters, room: Name = "snug") -> Listing {
   piece("sideboard", box(width, 450, 800), room)
 }
 
+// It pivots into the narrow hall if it's at most 1,484 wide.
+pub fn chest(width: Millimeters) -> Listing { upright(piece("chest", box(width, 450, 800))) }
+
+// It only just pivots into the narrow hall.
+pub fn ottoman() -> Listing { upright(piece("ottoman", box(1_500, 442, 800))) }
+
+// It passes the studio's door if it squashes by 40 in height.
+pub fn armchair(squash: Savings = Savings {}) -> Listing {
+  Listing { ..piece("armchair", box(850, 880, 760)), squash }
+}
+
 // It fits the end of a sideboard or a chest.
 pub fn end_panel() -> Part {
   Part { name: "end panel", size: box(20, 450, 800), saves: Savings { width: 20 } }

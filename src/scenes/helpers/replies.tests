@@ -35,3 +35,12 @@ pub fn both_ways(routes: Reply) -> Text {
 pub fn spare_at(routes: Reply, step: Str) -> (Int, Int) {
   (routes.int_at("{step}.spare_width"), routes.int_at("{step}.spare_height"))
 }
+
+// Each step's action, and the opening or the room where it's taken.
+pub fn outline(routes: Reply, load: Str) -> List<Text> {
+  kinds = actions(routes, load)
+  List.filled_by(kinds.size, index => {
+    site = if kinds[index] == "turn" { "room" } else { "through" }
+    "{kinds[index]} {routes.text_at("{load}.steps.{index}.{site}")}"
+  })
+}

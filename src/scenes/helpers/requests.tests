@@ -3,6 +3,7 @@ import json
 import server/scenarios { Reply }
 import /src/listing { Listing }
 import /src/survey { Survey }
+import ./replies { both_ways }
 import ./staff { office }
 
 pub fn move_body(name: Str = "Okafor", clearance: Int = 20) -> Text {
@@ -34,4 +35,21 @@ pub fn add_and_replace(move: Str, body: Str) -> [Reply; 2] {
 // Adds the item, and returns its routes.
 pub fn routes_for(move: Str, item: Listing) -> Reply {
   office().get("{move}/items/{add_item(move, item).int_at("id")}/routes")
+}
+
+// Plans a move of just this item, and returns its routes. Both ways have to get this verdict and
+// these pivots, in the routes and in the report, and be counted under `pivot` if there are any.
+pub fn planned(house: Survey, item: Listing, verdict: Str, pivot_at: [Str] = []) -> Reply {
+  move = surveyed_move(house)
+  (routes, summary) = (routes_for(move, item), office().get("{move}/report"))
+  expect both_ways(routes) == verdict
+  for (leg, totals) in [("way_out", "old_home"), ("way_in", "new_home")] {
+    expect routes.json_at("{leg}.pivot_at") == json.encode(pivot_at)
+    expect summary.json_at("items.0.{leg}.pivot_at") == json.encode(pivot_at)
+    expect summary.text_at("items.0.{leg}.verdict") == verdict
+    expect summary.int_at("{totals}.{if verdict == "stuck" { "no_way" } else { verdict }}") == 1
+    expect summary.int_at("{totals}.pivot") == if pivot_at.is_empty() { 0 } else { 1 }
+  }
+
+  routes
 }
