@@ -196,135 +196,6 @@ fn planned(house: Str, item: Listing, verdict: Str, pivot_at: [Str]) -> Reply {
   routes
 }
 
-// ## A part that saves more than its own size
-
-fn cupboard(leg_height: Millimeters) -> Listing {
-  legs = Part { name: "legs", size: box(200, 200, leg_height), saves: Savings { height: 150 } }
-  Listing { ..in_snug("cupboard", box(1_900, 600, 2_100), [legs]), keep_upright: true }
-}
-
-fn refused_field(reply: Reply) -> Text {
-  expect reply.status() == 400
-  reply.text_at("field")
-}
-
-test "a cupboard is refused if its legs save more than their own height" {
-  with_server(() => {
-    move = move_within(snug_home)
-    for leg_height in [15, 149] {
-      expect refused_field(office().post("{move}/items", json.encode(cupboard(leg_height))))
-        == "parts[0].saves.height"
-      expect office().get("{move}/items").int_at("items.size") == 0
-    }
-
-    expect office().post("{move}/items", json.encode(cupboard(150))).status() == 201
-    expect both_ways(office().get("{move}/items/1/routes")) == "dismantle"
-  })
-}
-
-test "a sofa isn't replaced by one whose arms save more than their own width" {
-  with_server(() => {
-    move = move_within(snug_home)
-    var listed = in_snug("sofa", samples.sofa, [
-      Part { name: "legs", size: box(200, 200, 150), saves: Savings { height: 150 } },
-      Part { name: "arms", size: box(300, 900, 600), saves: Savings { width: 300 } },
-    ])
-    expect office().post("{move}/items", json.encode(listed)).status() == 201
-    listed.parts[1].size.width = 150
-    expect refused_field(office().put("{move}/items/1", json.encode(listed)))
-      == "parts[1].saves.width"
-    expect office().get("{move}/items/1").int_at("parts.1.size.width") == 300
-  })
-}
-
-test "an item that was saved with too large a saving is planned as listed, until it's replaced" {
-  with_server(() => {
-    (move, listed) = (move_within(snug_home), json.encode(cupboard(15)))
-    with Db = test_db.of_scene() {
-      db.transaction(tx => tx.execute("""
-        insert into item (
-          move_id, name, width, depth, height, keep_upright, parts,
-          from_room, from_width_runs, to_room, to_width_runs)
-        values (
-          1, 'cupboard', 1900, 600, 2100, true,
-          '[\{"name":"legs","size":\{"width":200,"depth":200,"height":15},"saves":\{"width":0,"depth":0,"height":150}}]',
-          'snug', 'east_west', 'snug', 'east_west')
-        """))
-    }
-
-    expect office().get("{move}/items/1").body == `{"id":1,` + listed[1..]
-    expect both_ways(office().get("{move}/items/1/routes")) == "dismantle"
-    expect office().get("{move}/report").text_at("items.0.way_out.verdict") == "dismantle"
-    expect refused_field(office().put("{move}/items/1", listed)) == "parts[0].saves.height"
-    expect office().put("{move}/items/1", json.encode(cupboard(150))).status() == 204
-  })
-}
-
-// Each of a part's width, depth and height is drawn with how much more than that it saves.
-type SmallLength = Int where 2 <= it <= 50
-type Excess = Int where -2 <= it <= 1
-type DrawnParts = List<[(SmallLength, Excess); 3]> where it.size <= 4
-
-test "an item is saved just if no part saves more than its size, or else the first is named" (
-  drawn: DrawnParts,
-) {
-  set_time_limit(120s)
-  var parts = List<Part>(), mistakes = List<Text>()
-  for index, sides in drawn {
-    saves = sides.map(((length, excess)) => length + excess)
-    parts.push(Part {
-      name: "part {index}",
-      size: box(sides[0].0, sides[1].0, sides[2].0),
-      saves: Savings { width: saves[0], depth: saves[1], height: saves[2] },
-    })
-
-    for at, side in ["width", "depth", "height"] {
-      if sides[at].1 > 0 { mistakes.push("parts[{index}].saves.{side}") }
-    }
-  }
-
-  with_server(() => {
-    (move, body) = (move_within(snug_home), json.encode(Listing { ..sideboard(1_000), parts }))
-    _ = office().post("{move}/items", json.encode(sideboard(900)))
-    before = office().get("{move}/items").body
-    replies = [office().post("{move}/items", body), office().put("{move}/items/1", body)]
-    if mistakes.first() is some(field) {
-      for reply in replies { expect refused_field(reply) == field }
-      expect office().get("{move}/items").body == before
-    } else {
-      expect replies[0].status() == 201 and replies[1].status() == 204
-    }
-  })
-}
-
-test "any other mistake in an item is reported before too large a saving" {
-  with_server(() => {
-    move = move_within(snug_home)
-    _ = office().post("{move}/items", json.encode(cupboard(150)))
-    twin = `{"name":"legs","size":{"width":1,"depth":1,"height":1},"saves":{}}`
-    mistakes = [
-      (`"from":{"room":"snug"`, `"from":{"room":"attic"`, `"field":"from.room"`),
-      (`"to":{"room":"snug"`, `"to":{"room":"attic"`, `"field":"to.room"`),
-      (`"depth":200`, `"depth":601`, `"field":"parts[0].size"`),
-      (`"depth":0,"height":150`, `"depth":600,"height":150`, `"field":"parts"`),
-      (`"squash":{"width":0`, `"squash":{"width":1900`, `"field":"squash"`),
-      ("}}]", "}}," + twin + "]", `"field":"parts[1].name"`),
-      ("cupboard", `\u0000`, `{"error":"a value is invalid"}`),
-      ("legs", `\u0000`, `{"error":"a value is invalid"}`),
-    ]
-    for (right, wrong, said) in mistakes {
-      body = json.encode(cupboard(15)).replace(right, wrong)
-      for reply in [office().post("{move}/items", body), office().put("{move}/items/1", body)] {
-        expect reply.status() == 400 and reply.body.contains(said)
-      }
-    }
-
-    expect office().put("{move}/items/2", json.encode(cupboard(15))).status() == 404
-  })
-}
-
-// ## Soft furniture
-
 const tight_door: Str = """
   \{"rooms":[\{"name":"lounge","east_west":4000,"north_south":4000,"height":2400}],
   "openings":[
@@ -335,105 +206,6 @@ fn armchair(squash: Savings) -> Listing {
   Listing { ..standing_in("lounge", :east_west, box(850, 880, 760)), squash }
 }
 
-fn sofa_on_feet(height: Millimeters, squash: Savings) -> Listing {
-  feet = Part { name: "feet", size: box(200, 200, 110), saves: Savings { height: 110 } }
-  Listing { ..standing_in("lounge", :east_west, box(2_100, 920, height)), squash, parts: [feet] }
-}
-
-fn expect_loads(routes: Reply, sizes: [Dimensions]) {
-  for leg in ["way_out", "way_in"] {
-    expect routes.int_at("{leg}.loads.size") == sizes.size
-    for index, size in sizes {
-      expect routes.json_at("{leg}.loads.{index}.size") == json.encode(size)
-    }
-  }
-}
-
-test "an armchair that's stuck is carried once it's strapped" {
-  with_server(() => {
-    _ = planned(tight_door, armchair(Savings {}), "stuck", [])
-    _ = planned(tight_door, armchair(Savings { height: 39 }), "stuck", [])
-    routes = planned(tight_door, armchair(Savings { height: 40 }), "carry", [])
-    expect_loads(routes, [box(850, 880, 720)])
-    expect sayings(routes, "way_out.loads.0") == [
-      "In lounge, tip it until it's on its end, with its height running east-west.",
-      "Carry it on its end through front door to truck, with its height across the opening.",
-    ]
-    expect spare_at(routes, "way_out.loads.0.steps.1") == (20, 1_125)
-  })
-}
-
-test "straps come before a hoist" {
-  with_server(() => {
-    window = `{"name":"bay","kind":"window","from":"lounge","to":"truck","travel":"north_south","width":1000,"height":1500}`
-    house = tight_door.replace("}]}", "}," + window + "]}")
-    _ = planned(house, armchair(Savings {}), "hoist", [])
-    move = move_within(house)
-    expect both_ways(routes_for(move, armchair(Savings { height: 40 }))) == "carry"
-    for totals in ["old_home", "new_home"] {
-      expect office().get("{move}/report").json_at(totals)
-        == `{"carry":1,"dismantle":0,"hoist":0,"no_way":0,"unplaced":0,"pivot":0}`
-    }
-  })
-}
-
-test "a sofa's feet stay on if straps are enough, and otherwise the two add up" {
-  with_server(() => {
-    _ = planned(tight_door, sofa_on_feet(820, Savings {}), "dismantle", [])
-    intact = planned(tight_door, sofa_on_feet(820, Savings { height: 100 }), "carry", [])
-    expect intact.json_at("way_out.remove") == "[]"
-    expect_loads(planned(tight_door, sofa_on_feet(820, Savings { height: 99 }), "dismantle", []), [
-      box(2_100, 920, 611),
-      box(200, 200, 110),
-    ])
-    expect_loads(planned(tight_door, sofa_on_feet(880, Savings { height: 50 }), "dismantle", []), [
-      box(2_100, 920, 720),
-      box(200, 200, 110),
-    ])
-    _ = planned(tight_door, sofa_on_feet(880, Savings { height: 49 }), "stuck", [])
-  })
-}
-
-test "a sofa whose cushions are what gives isn't sent through a door that its frame won't pass" {
-  with_server(() => {
-    cushions = Part { name: "cushions", size: box(1_800, 200, 450), saves: Savings {} }
-    soft = Listing { ..sofa_on_feet(880, Savings { height: 80 }), parts: [cushions] }
-    for (door, verdict) in [("740", "stuck"), ("819", "stuck"), ("820", "carry")] {
-      _ = planned(tight_door.replace("740", door), soft, verdict, [])
-    }
-  })
-}
-
-test "a strapped armchair isn't sent through a door that its frame won't pass" {
-  with_server(() => {
-    soft = armchair(Savings { height: 100 })
-    frame = Part { name: "frame", size: box(800, 800, 720), saves: Savings {} }
-    expect_loads(planned(tight_door, Listing { ..soft, parts: [frame] }, "carry", []), [
-      box(850, 880, 720),
-    ])
-    taller = Part { ..frame, size: box(800, 800, 721) }
-    _ = planned(tight_door, Listing { ..soft, parts: [taller] }, "stuck", [])
-  })
-}
-
-test "an ottoman is pivoted as it's strapped" {
-  with_server(() => {
-    _ = planned(narrow_hall, Listing { ..chest(1_500), squash: Savings { depth: 8 } }, "carry", [
-      "lounge door",
-    ])
-    _ = planned(narrow_hall, Listing { ..chest(1_500), squash: Savings { depth: 7 } }, "stuck", [])
-  })
-}
-
-test "an armchair has to stand in its room at its full size" {
-  with_server(() => {
-    for (span, verdict) in [("850", "carry"), ("849", "too_big_for_room")] {
-      move = move_within(tight_door.replace(`"east_west":4000`, `"east_west":` + span))
-      expect both_ways(routes_for(move, armchair(Savings { width: 130 }))) == verdict
-    }
-  })
-}
-
 const no_squash: Str = `{"width":0,"depth":0,"height":0}`
 
 // Each of these replies has the first item's squash.
@@ -441,24 +213,6 @@ fn expect_squash(move: Str, squash: Str) {
   expect office().get("{move}/items/1").json_at("squash") == squash
   expect office().get("{move}/items").json_at("items.0.squash") == squash
   expect office().get("{move}/items/1/routes").json_at("squash") == squash
-}
-
-test "a squash is read back in full, and goes when the item is replaced by one without" {
-  with_server(() => {
-    move = move_within(tight_door)
-    firm = json.encode(armchair(Savings {})).replace(`"squash":` + no_squash + ",", "")
-    expect office().post("{move}/items", `{"squash":{"height":40},` + firm[1..]).status() == 201
-    expect_squash(move, `{"width":0,"depth":0,"height":40}`)
-    expect both_ways(office().get("{move}/items/1/routes")) == "carry"
-
-    expect office().put("{move}/items/1", firm).status() == 204
-    expect_squash(move, no_squash)
-    expect both_ways(office().get("{move}/items/1/routes")) == "stuck"
-
-    squash = `{"width":1,"depth":2,"height":3}`
-    expect office().put("{move}/items/1", `{"squash":` + squash + "," + firm[1..]).status() == 204
-    expect_squash(move, squash)
-  })
 }
 
 test "an item that was saved before there were squashes has none" {
@@ -483,34 +237,6 @@ test "an item that was saved before there were squashes has none" {
       expect office().get("/moves/1/report").text_at("items.0.way_out.verdict") == "carry"
     },
   )
-}
-
-test "a squash has to leave something of the piece, even with every part off" {
-  with_server(() => {
-    (move, softest) =
-      (move_within(tight_door), json.encode(sofa_on_feet(820, Savings { height: 709 })))
-    expect office().post("{move}/items", softest).status() == 201
-    expect both_ways(office().get("{move}/items/1/routes")) == "carry"
-    mistakes = [
-      (softest.replace("709", "710"), "squash"),
-      (json.encode(armchair(Savings { width: 850 })), "squash"),
-      (json.encode(armchair(Savings { depth: 880 })), "squash"),
-      (softest.replace("709", "100000"), "squash"),
-      (softest.replace("709", "100001"), "squash.height"),
-      (softest.replace("709", "70.9"), "squash.height"),
-      (softest.replace(`"depth":0,"height":709`, `"depth":-1`), "squash.depth"),
-      (json.encode(sofa_on_feet(110, Savings { height: 1 })), "parts"),
-      (softest.replace(`"saves"`, `"squash":{},"saves"`), "parts[0].squash"),
-    ]
-    for (body, field) in mistakes {
-      for reply in [office().post("{move}/items", body), office().put("{move}/items/1", body)] {
-        expect refused_field(reply) == field
-      }
-    }
-
-    expect office().get("{move}/items").int_at("items.size") == 1
-    expect office().get("{move}/items/1").body == `{"id":1,` + softest[1..]
-  })
 }
 
 // ## Saving from a stale copy

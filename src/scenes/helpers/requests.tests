@@ -53,3 +53,12 @@ pub fn planned(house: Survey, item: Listing, verdict: Str, pivot_at: [Str] = [])
 
   routes
 }
+
+pub const no_squash: Str = `{"width":0,"depth":0,"height":0}`
+
+// Each of these replies has the first item's squash.
+pub fn expect_squash(move: Str, squash: Str) {
+  expect office().get("{move}/items/1").json_at("squash") == squash
+  expect office().get("{move}/items").json_at("items.0.squash") == squash
+  expect office().get("{move}/items/1/routes").json_at("squash") == squash
+}
