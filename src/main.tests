@@ -22,22 +22,6 @@ with main
 
 const new_move: Str = `{"name":"Okafor","clearance":20}`
 
-test "an upgrade ends a token that was issued to the admin, and keeps everyone else's" {
-  test_db.run(
-    main,
-    database.Migrations.steps[..6],
-    inserts: [
-      "update account set token_hash = sha256('an old token for the admin')",
-      "insert into account (name, role, token_hash) values ('bo', 'crew', sha256('an old token for a crew'))",
-    ],
-    () => {
-      expect with_token("admin", "an old token for the admin").get("/moves").status() == 401
-      expect with_token("bo", "an old token for a crew").get("/moves").status() == 200
-      expect office().get("/moves").status() == 200
-    },
-  )
-}
-
 // ## Surveys
 
 // The lounge's door is in the side of a narrow corridor, and the front door is at its end.
@@ -204,39 +188,6 @@ const tight_door: Str = """
 
 fn armchair(squash: Savings) -> Listing {
   Listing { ..standing_in("lounge", :east_west, box(850, 880, 760)), squash }
-}
-
-const no_squash: Str = `{"width":0,"depth":0,"height":0}`
-
-// Each of these replies has the first item's squash.
-fn expect_squash(move: Str, squash: Str) {
-  expect office().get("{move}/items/1").json_at("squash") == squash
-  expect office().get("{move}/items").json_at("items.0.squash") == squash
-  expect office().get("{move}/items/1/routes").json_at("squash") == squash
-}
-
-test "an item that was saved before there were squashes has none" {
-  test_db.run(
-    main,
-    database.Migrations.steps[..7],
-    inserts: [
-      "insert into move (name, clearance) values ('Okafor', 20)",
-      "insert into room values (1, 'old', 0, 'lounge', 4000, 4000, 2400)",
-      "insert into opening values (1, 'old', 0, 'front door', 'door', 'lounge', 'truck', 'north_south', 740, 1975)",
-      """
-        insert into item (
-          move_id, name, width, depth, height, keep_upright, parts, from_room, from_width_runs)
-        values (1, 'armchair', 850, 880, 760, false, '[]', 'lounge', 'east_west')
-        """,
-    ],
-    () => {
-      expect_squash("/moves/1", no_squash)
-      expect office().get("/moves/1/report").text_at("items.0.way_out.verdict") == "stuck"
-      soft = Listing { ..armchair(Savings { height: 40 }), to: none }
-      expect office().put("/moves/1/items/1", json.encode(soft)).status() == 204
-      expect office().get("/moves/1/report").text_at("items.0.way_out.verdict") == "carry"
-    },
-  )
 }
 
 // ## Saving from a stale copy
@@ -465,124 +416,9 @@ test "a tag outlasts a restart, and only If-Match makes a write depend on it" {
   })
 }
 
-// ## Rooms where nothing is turned
-
-const staircase: Str = """
-  \{"rooms":[
-  \{"name":"top","east_west":900,"north_south":800,"height":2400},
-  \{"name":"flight","east_west":1000,"north_south":3500,"height":2000},
-  \{"name":"foot","east_west":900,"north_south":800,"height":2400}],
-  "openings":[
-  \{"name":"upper","kind":"stairs","from":"top","to":"flight","travel":"north_south","width":720,"height":2000},
-  \{"name":"lower","kind":"stairs","from":"flight","to":"foot","travel":"north_south","width":620,"height":2000},
-  \{"name":"door","kind":"door","from":"foot","to":"truck","travel":"north_south","width":900,"height":2000}]}
-  """
-
 fn no_turning_in(room: Str, house: Str) -> Text {
   name = `"name":"` + room + `",`
   house.replace(name, name + `"no_turning":true,`)
-}
-
-fn fridge(width: Millimeters) -> Listing {
-  Listing { ..standing_in("top", :east_west, box(width, 600, 1_800)), keep_upright: true }
-}
-
-fn marks_in(path: Str) -> List<Text> {
-  saved = office().get(path)
-  List.filled_by(saved.int_at("rooms.size"), index => saved.json_at("rooms.{index}.no_turning"))
-}
-
-test "every room reads back with its mark, which goes when a survey leaves it out" {
-  with_server(() => {
-    path = "{move_within(no_turning_in("flight", staircase))}/homes/old"
-    expect marks_in(path) == ["false", "true", "false"]
-    _ = office().put(path, staircase)
-    expect marks_in(path) == ["false", "false", "false"]
-  })
-}
-
-test "an upgrade keeps what was saved before rooms had marks, and marks none of them" {
-  test_db.run(
-    main,
-    database.Migrations.steps[..8],
-    inserts: [
-      "insert into move (name, clearance) values ('Okafor', 20)",
-      "insert into room values (1, 'old', 0, 'lounge', 4000, 4000, 2400)",
-      "insert into opening values (1, 'old', 0, 'front door', 'door', 'lounge', 'truck', 'north_south', 740, 1975)",
-      """
-        insert into item (
-          move_id, name, width, depth, height, squash_height, keep_upright, parts,
-          from_room, from_width_runs)
-        values (1, 'armchair', 850, 880, 760, 40, false, '[]', 'lounge', 'east_west')
-        """,
-    ],
-    () => {
-      expect office().get("/moves/1").text_at("name") == "Okafor"
-      expect marks_in("/moves/1/homes/old") == ["false"]
-      expect office().get("/moves/1/report").text_at("items.0.way_out.verdict") == "carry"
-    },
-  )
-}
-
-test "a fridge isn't swung halfway down a flight that's marked" {
-  with_server(() => {
-    unmarked = planned(staircase, fridge(700), "carry", [])
-    expect sayings(unmarked, "way_out.loads.0")[1].starts_with("In flight, swing it a quarter turn")
-
-    marked = no_turning_in("flight", staircase)
-    _ = planned(marked, fridge(700), "stuck", [])
-    expect actions(planned(marked, fridge(600), "carry", []), "way_out.loads.0")
-      == ["pass", "pass", "pass"]
-  })
-}
-
-test "a room that's marked may be a pivot's straight side, but not its turning room" {
-  with_server(() => {
-    ottoman = Listing { ..chest(1_500), size: box(1_500, 442, 800) }
-    _ = planned(no_turning_in("hall", narrow_hall), ottoman, "stuck", [])
-    _ = planned(no_turning_in("lounge", narrow_hall), ottoman, "carry", ["lounge door"])
-  })
-}
-
-test "nothing is turned in its own room if that's marked, even a loose part" {
-  with_server(() => {
-    marked = no_turning_in("lounge", tight_door)
-    chair = standing_in("lounge", :east_west, box(850, 880, 720))
-    _ = planned(tight_door, chair, "carry", [])
-    _ = planned(marked, chair, "stuck", [])
-
-    // With its arms off, it goes straight out. But they only do if they're narrow enough.
-    for (width, verdict) in [(720, "dismantle"), (721, "stuck")] {
-      arms = Part { name: "arms", size: box(width, 100, 100), saves: Savings { width: 130 } }
-      _ = planned(marked, Listing { ..chair, parts: [arms] }, verdict, [])
-    }
-  })
-}
-
-// ## Going back to an earlier version
-
-type BeforeSquashes {}
-BeforeSquashes is Schema { steps = copy database.Migrations.steps[..7] }
-
-type BeforeMarks {}
-BeforeMarks is Schema { steps = copy database.Migrations.steps[..8] }
-
-// A version migrates before it serves, so it can't start if that fails.
-fn can_start<Build: Schema>() -> Bool {
-  var opened = test_db.of_scene()
-  opened.migrate<Build>() catch _ { return false }
-  true
-}
-
-test "once this version has started on a database, the last two don't, and this one still does" {
-  test_db.run(main, BeforeMarks.steps, () => {
-    move = surveyed_move()
-    kill()
-    expect not can_start<BeforeMarks>() and not can_start<BeforeSquashes>()
-    expect can_start<database.Migrations>()
-    start([])
-    expect office().get("{move}/homes/old").body == one_line(flat)
-  })
 }
 
 // ## Against a plain record of what was sent

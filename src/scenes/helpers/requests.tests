@@ -62,3 +62,9 @@ pub fn expect_squash(move: Str, squash: Str) {
   expect office().get("{move}/items").json_at("items.0.squash") == squash
   expect office().get("{move}/items/1/routes").json_at("squash") == squash
 }
+
+// Each room's `no_turning`, in the survey at this path.
+pub fn marks_in(path: Str) -> List<Text> {
+  saved = office().get(path)
+  List.filled_by(saved.int_at("rooms.size"), index => saved.json_at("rooms.{index}.no_turning"))
+}
