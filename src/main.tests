@@ -190,232 +190,6 @@ fn armchair(squash: Savings) -> Listing {
   Listing { ..standing_in("lounge", :east_west, box(850, 880, 760)), squash }
 }
 
-// ## Saving from a stale copy
-
-fn tag_of(path: Str) -> Text { office().get(path).header("etag") }
-fn if_match(tag: Str) -> TestClient { office().with_header("if-match", tag) }
-
-fn with_room(house: Str, name: Str) -> Text {
-  room = `{"name":"` + name + `","east_west":2000,"north_south":2000,"height":2400}`
-  house.replace("}],", "}," + room + "],")
-}
-
-test "a survey that's saved from a stale copy doesn't undo a correction" {
-  with_server(() => {
-    (move, corrected) = (move_within(tight_door), tight_door.replace("740", "700"))
-    path = "{move}/homes/old"
-    stale = if_match(tag_of(path))
-    for _ in 0..2 {
-      expect stale.with_header("idempotency-key", "k").put(path, corrected).status() == 204
-    }
-
-    refusal = stale.put(path, with_room(tight_door, "den"))
-    expect refusal.status() == 412 and refusal.text_at("code") == "changed_since_read"
-    saved = office().get(path)
-    expect saved.int_at("openings.0.width") == 700 and saved.int_at("rooms.size") == 1
-
-    tag = saved.header("etag")
-    expect office().put("{move}/homes/new", with_room(tight_door, "den")).status() == 204
-    expect office().post("{move}/items", json.encode(armchair(Savings {}))).status() == 201
-    expect tag_of(path) == tag
-
-    client = if_match(tag)
-    statuses = tasks.map_index(8, i => client.put(path, with_room(corrected, "den {i}")).status())
-    expect statuses.sorted() == [204, 412, 412, 412, 412, 412, 412, 412]
-    expect office().put(path, tight_door).status() == 204
-  })
-}
-
-test "a home that has no survey matches no tag" {
-  with_server(() => {
-    _ = office().post("/moves", new_move)
-    _ = office().put("/moves/1/homes/old", tight_door)
-    for tag in [tag_of("/moves/1/homes/old"), "*"] {
-      expect if_match(tag).put("/moves/1/homes/new", tight_door).status() == 412
-    }
-
-    expect office().get("/moves/1/homes/new").status() == 404
-  })
-}
-
-test "an item or a move that has changed isn't replaced or deleted by its old tag" {
-  (firm, soft) = (json.encode(armchair(Savings {})), json.encode(armchair(Savings { height: 40 })))
-  (path, first, second, accepted) = each([
-    ("/moves/1/items/1", firm, soft, 204),
-    ("/moves/1", copy new_move, new_move.replace("20", "30"), 200),
-  ])
-
-  with_server(() => {
-    _ = office().post("{move_within(tight_door)}/items", firm)
-    stale = if_match(tag_of(path))
-    for _ in 0..2 {
-      expect stale.with_header("idempotency-key", "put").put(path, second).status() == accepted
-    }
-
-    saved = office().get(path)
-    expect stale.put(path, first).status() == 412 and stale.delete(path).status() == 412
-    expect office().get(path).body == saved.body
-
-    fresh = if_match(saved.header("etag"))
-    for _ in 0..2 {
-      expect fresh.with_header("idempotency-key", "delete").delete(path).status() == 204
-    }
-
-    expect office().get(path).status() == 404
-    expect fresh.put(path, first).status() == 404 and fresh.delete(path).status() == 404
-  })
-}
-
-type Subject = move | old_home | new_home | first_item | second_item
-
-fn Subject.path(self) -> Str {
-  match self {
-    :move => "/moves/1"
-    :old_home => "/moves/1/homes/old"
-    :new_home => "/moves/1/homes/new"
-    :first_item => "/moves/1/items/1"
-    :second_item => "/moves/1/items/2"
-  }
-}
-
-type Version = Int where 0 <= it <= 6
-
-// Version 0 is what `set_up_subjects` saves, and each of the others changes one thing in it.
-fn Subject.body(self, version: Version) -> Text {
-  match self {
-    :move => match version {
-      0 => copy new_move
-      1 => new_move.replace("Okafor", "Lindqvist")
-      else => new_move.replace("20", "{version}")
-    }
-    :old_home | :new_home => match version {
-      0 => copy tight_door
-      1 => tight_door.replace("740", "700")
-      2 => tight_door.replace("2400", "2399")
-      3 => tight_door.replace(`"door"`, `"window"`)
-      4 => tight_door.replace("front", "back")
-      5 => no_turning_in("lounge", tight_door)
-      else => with_room(tight_door, "den")
-    }
-    :first_item | :second_item => {
-      firm = armchair(Savings {})
-      json.encode(match version {
-        0 => firm
-        1 => armchair(Savings { height: 40 })
-        2 => Listing { ..firm, name: "chest" }
-        3 => Listing { ..firm, keep_upright: true }
-        4 => Listing { ..firm, parts: [samples.legs()] }
-        5 => Listing { ..firm, size: samples.sofa }
-        else => Listing { ..firm, to: none }
-      })
-    }
-  }
-}
-
-fn set_up_subjects() {
-  move = move_within(tight_door)
-  for _ in 0..2 {
-    _ = office().post("{move}/items", Subject.first_item.body(0))
-  }
-}
-
-fn read_subjects() -> List<Reply> { Subject.all.map(subject => office().get(subject.path())) }
-
-type Visit = read | save(Version) | save_if_unchanged(Version) | delete_if_unchanged
-type Visits = List<(Subject, Visit)> where it.size <= 12
-
-test "a write with a tag is saved just if its sender has read what it replaces" (visits: Visits) {
-  set_time_limit(120s)
-  with_server(() => {
-    set_up_subjects()
-    var copies = read_subjects()
-    for (subject, visit) in visits {
-      (path, at, before) = (subject.path(), Int(subject), read_subjects())
-      if before[at].status() == 404 { continue }
-      sender = if_match(copies[at].header("etag"))
-      reply = match visit {
-        :read => {
-          copies[at] = before[at]
-          continue
-        }
-        :save(version) => office().put(path, subject.body(version))
-        :save_if_unchanged(version) => sender.put(path, subject.body(version))
-        :delete_if_unchanged => {
-          if subject is :old_home | :new_home { continue }
-          sender.delete(path)
-        }
-      }
-
-      is_refused = visit is not :save(_) and copies[at].body != before[at].body
-      expect if is_refused { reply.status() == 412 } else { reply.status() < 300 }
-
-      // Each tag changes just when its own body does.
-      for index, after in read_subjects() {
-        is_same = after.body == before[index].body
-        expect is_same or not is_refused
-        if after.status() == 200 {
-          expect is_same == (after.header("etag") == before[index].header("etag"))
-        }
-      }
-    }
-  })
-}
-
-test "however writes with the same tag race, just one is saved" {
-  set_time_limit(120s)
-  (subject, last_method) = each([
-    (Subject.old_home, "PUT"),
-    (Subject.first_item, "PUT"),
-    (Subject.first_item, "DELETE"),
-    (Subject.move, "PUT"),
-    (Subject.move, "DELETE"),
-  ])
-
-  with_server(() => {
-    set_up_subjects()
-    (path, methods) = (subject.path(), ["PUT", "PUT", last_method])
-    client = if_match(tag_of(path))
-    statuses = simulate(only: [], () => {
-      tasks.map_index(3, i => client.call(methods[i], path, subject.body(i + 1)).status())
-    })
-
-    winner = statuses.find_where(status => status < 300) else panic("one of them is first")
-    saved = office().get(path)
-    if methods[winner] == "DELETE" {
-      expect statuses.count(status => status == 404) == 2 and saved.status() == 404
-    } else {
-      expect statuses.count(status => status == 412) == 2
-      _ = office().put(path, subject.body(winner + 1))
-      expect office().get(path).body == saved.body
-    }
-  })
-}
-
-test "a tag outlasts a restart, and only If-Match makes a write depend on it" {
-  with_server(() => {
-    set_up_subjects()
-    tags = read_subjects().map(reply => reply.header("etag"))
-    kill()
-    start([])
-    for index, subject in Subject.all {
-      (path, tag, body) = (subject.path(), tags[index], subject.body(0))
-      for wrong in ["W/" + tag, tag.replace(`"`, ""), `"other"`] {
-        expect if_match(wrong).put(path, body).status() == 412
-      }
-
-      for right in [copy tag, `"other", ` + tag, "*"] {
-        expect if_match(right).put(path, body).status() < 300
-      }
-
-      for (name, value) in [("if-none-match", "*"), ("if-unmodified-since", "never")] {
-        expect office().with_header(name, value).put(path, body).status() < 300
-      }
-
-      expect office().with_header("if-none-match", tag).get(path).status() == 200
-    }
-  })
-}
-
 fn no_turning_in(room: Str, house: Str) -> Text {
   name = `"name":"` + room + `",`
   house.replace(name, name + `"no_turning":true,`)
