@@ -1,8 +1,10 @@
 // A load that has to be hoisted passes as few windows as it can.
+import ../furniture { Part, Savings }
+import ../listing { Listing }
 import ../main { with_server }
 import ../survey { Survey, SurveyedOpening, SurveyedRoom }
 import ./helpers/houses { opening, room }
-import ./helpers/pieces { armchair, ottoman }
+import ./helpers/pieces { armchair, box, ottoman }
 import ./helpers/replies { outline }
 import ./helpers/requests { planned }
 
@@ -45,5 +47,20 @@ test "an ottoman is pivoted to save it a second hoist" {
     expect way_out
       == ["turn lounge", "pass sash", "turn yard", "pivot back door", "pass front door"]
     expect outline(routes, "way_in.loads.0") == way_out.reversed()
+  })
+}
+
+test "an armchair keeps its feet, though taking them off would save it a second hoist" {
+  with_server(() => {
+    gate = opening("gate", :door, "yard", "truck", :north_south, 740, 1_975)
+    feet = Part { name: "feet", size: box(200, 200, 110), saves: Savings { height: 110 } }
+    house = walled_yard(ways_around: [gate])
+    on_feet = planned(house, Listing { ..armchair(), parts: [feet] }, "hoist")
+    expect on_feet.json_at("way_out.remove") == "[]"
+    expect outline(on_feet, "way_out.loads.0") == ["pass sash", "pass wall"]
+
+    low = planned(house, Listing { ..armchair(), size: box(850, 880, 650) }, "hoist")
+    expect outline(low, "way_out.loads.0").filter(step => step.starts_with("pass"))
+      == ["pass sash", "pass gate"]
   })
 }

@@ -3,11 +3,12 @@ import error
 import json
 import tasks
 import server/db { Db }
+import server/scenarios { Reply }
 import server/test_db
 import ../listing { Listing }
 import ../main { with_server }
-import ./helpers/houses { bungalow, cottage }
-import ./helpers/pieces { bound_for, box, piece, sofa, unplaced }
+import ./helpers/houses { bungalow, cottage, studio }
+import ./helpers/pieces { bound_for, box, piece, sofa, stool, unplaced }
 import ./helpers/replies { one_line, refused_field }
 import ./helpers/requests { add_and_replace, add_item, save_survey, surveyed_move }
 import ./helpers/staff { hire, office }
@@ -94,6 +95,22 @@ test "a retry doesn't list an item twice, even if a reply is lost" {
     _ = simulate(only: [:lost_reply], () => client.post("{move}/items", sofa_json))
     expect client.post("{move}/items", sofa_json).status() == 201
     expect office().get("{move}/items").int_at("items.size") == 1
+  })
+}
+
+fn ids_in(reply: Reply) -> List<Int> {
+  List.filled_by(reply.int_at("items.size"), index => reply.int_at("items.{index}.id"))
+}
+
+test "the list comes 100 items at a time, oldest first, and the report has them all" {
+  with_server(() => {
+    move = surveyed_move(studio())
+    ids = List.filled_by(101, _ => add_item(move, stool()).int_at("id"))
+    first = office().get("{move}/items")
+    expect ids_in(first) == ids[..100]
+    last = office().get("{move}/items?after={first.text_at("next").percent_encode()}")
+    expect ids_in(last) == ids[100..] and not last.contains(`"next"`)
+    expect ids_in(office().get("{move}/report")) == ids
   })
 }
 

@@ -10,7 +10,8 @@ import ../survey { Survey }
 import ./helpers/houses {
   no_turning_in, room, studio, vary_opening, vary_room, with_room, with_width,
 }
-import ./helpers/pieces { armchair, unplaced, upright }
+import ./helpers/pieces { armchair, box, piece, stool, unplaced, upright }
+import ./helpers/replies { refused_field }
 import ./helpers/requests { add_item, move_body, open_move, save_survey, surveyed_move }
 import ./helpers/staff { office }
 
@@ -87,6 +88,56 @@ test "an item or a move that has changed isn't replaced or deleted by its old ta
 
     expect office().get(path).status() == 404
     expect fresh.put(path, first).status() == 404 and fresh.delete(path).status() == 404
+  })
+}
+
+test "a stale tag is reported after a field that can't be read, and before any other mistake" {
+  with_server(() => {
+    move = surveyed_move(studio())
+    (survey_path, item_path) = ("{move}/homes/old", "{move}/items/1")
+    _ = add_item(move, stool())
+    stale = [if_match(tag_of(survey_path)), if_match(tag_of(item_path))]
+    _ = save_survey(survey_path, with_width(studio(), "front door", 700))
+    _ = office().put(item_path, json.encode(armchair()))
+    right = [if_match(tag_of(survey_path)), if_match(tag_of(item_path))]
+
+    no_width = json.encode(studio()).replace("740", "0")
+    for client in [stale[0], right[0]] {
+      expect refused_field(client.put(survey_path, no_width)) == "openings[0].width"
+    }
+
+    from_attic = json.encode(vary_opening(studio(), "front door", door => door.from = "attic"))
+    expect stale[0].put(survey_path, from_attic).status() == 412
+    expect refused_field(right[0].put(survey_path, from_attic)) == "openings[0].from"
+
+    in_attic = json.encode(piece("stool", box(300, 300, 300), "attic"))
+    expect stale[1].put(item_path, in_attic).status() == 412
+    expect refused_field(right[1].put(item_path, in_attic)) == "from.room"
+  })
+}
+
+test "an item or a move that was read is saved once its id is out, and keeps its tag" {
+  (path, accepted) = each([("/moves/1/items/1", 204), ("/moves/1", 200)])
+  with_server(() => {
+    _ = add_item(surveyed_move(studio()), stool())
+    saved = office().get(path)
+    client = if_match(saved.header("etag"))
+    expect refused_field(client.put(path, saved.body)) == "id"
+    expect client.put(path, saved.body.replace(`"id":1,`, "")).status() == accepted
+    expect tag_of(path) == saved.header("etag")
+  })
+}
+
+test "a move is deleted by its tag, though its surveys and items have changed since" {
+  with_server(() => {
+    move = surveyed_move(studio())
+    client = if_match(tag_of(move))
+    expect save_survey("{move}/homes/old", with_width(studio(), "front door", 700)).status() == 204
+    expect add_item(move, stool()).status() == 201
+    expect client.delete(move).status() == 204
+    for path in ["", "/homes/old", "/items", "/items/1"] {
+      expect office().get("{move}{path}").status() == 404
+    }
   })
 }
 

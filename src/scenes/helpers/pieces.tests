@@ -49,6 +49,8 @@ pub fn armchair(squash: Savings = Savings {}) -> Listing {
   Listing { ..piece("armchair", box(850, 880, 760)), squash }
 }
 
+pub fn stool() -> Listing { piece("stool", box(300, 300, 300)) }
+
 // It fits the end of a sideboard or a chest.
 pub fn end_panel() -> Part {
   Part { name: "end panel", size: box(20, 450, 800), saves: Savings { width: 20 } }
