@@ -81,33 +81,9 @@ pub spec fn has_a_pivot_at(method: Method, opening: Int) -> Bool {
     or any route in method.part_routes { route is some(steps) and home.pivots_at(steps, opening) }
 }
 
-// No route passes fewer windows, so one passes none if its load can be carried all the way.
-pub spec fn is_hoisted_least(site: Home, load: Load, trip: Trip, steps: [Step]) -> Bool {
-  every other: List<Step> {
-    if search.is_route(site, Load { ..load, has_hoist: true }, trip, other) {
-      search.hoist_count(site, steps) <= search.hoist_count(site, other)
-    }
-  }
-}
-
-pub spec fn hoists_only_what_it_must(
-  site: Home,
-  piece: Piece,
-  terms: Terms,
-  trip: Trip,
-  method: Method,
-) -> Bool {
-  is_hoisted_least(site, as_body(piece, method.body, terms), trip, method.route)
-    and every i in 0..min(piece.parts.size, method.part_routes.size) {
-      if method.part_routes[i] is some(route) {
-        is_hoisted_least(site, as_loose(piece.parts[i], terms), trip, route)
-      }
-    }
-}
-
-// Of the routes that pass the fewest windows, each load's has the fewest pivots, and then the
-// fewest steps.
-pub spec fn pivots_only_as_it_must(
+// Each load's route passes the fewest windows, then has the fewest pivots, and then the fewest
+// steps.
+pub spec fn has_best_routes(
   site: Home,
   piece: Piece,
   terms: Terms,
@@ -199,13 +175,11 @@ pub fn plan(site: Home, piece: Piece, clearance: Clearance, trip: Trip) -> Plan 
     }
   }
 
-  // A piece that's hoisted stays intact if it can, and no load is hoisted more often than it has to
-  // be.
-  claim if result is :possible(method) and uses_a_window(site, method) {
-    hoists_only_what_it_must(site, piece, with_hoist(clearance), trip, method)
-      and if any route in method.part_routes { route is not none } {
-        nothing_works_intact(site, piece, with_hoist(clearance), trip)
-      }
+  // A piece that's hoisted stays intact if it can.
+  claim if result is :possible(method)
+      and uses_a_window(site, method)
+      and any route in method.part_routes { route is not none } {
+    nothing_works_intact(site, piece, with_hoist(clearance), trip)
   }
 
   // No part comes off that could stay on, unless keeping it would call for a hoist.
@@ -214,20 +188,20 @@ pub fn plan(site: Home, piece: Piece, clearance: Clearance, trip: Trip) -> Plan 
     removes_only_what_it_must(site, piece, terms, trip, method)
   }
 
-  // No load is pivoted more often than it has to be, unless that saves it a hoist.
+  // No load is hoisted more often than it has to be, or pivoted more often unless that saves a
+  // hoist.
   claim if result is :possible(method) {
-    pivots_only_as_it_must(site, piece, with_hoist(clearance), trip, method)
+    has_best_routes(site, piece, with_hoist(clearance), trip, method)
   }
 
+  proof search.a_hoist_only_adds_windows(site, trip)
   standing = Terms { clearance: 0, has_hoist: false }.body(piece, piece.size)
   if not site.holds(standing, trip.spot.place, trip.spot) { return :too_big_for_room }
   if find_method(site, piece, Terms { clearance, has_hoist: false }, trip) is some(carried) {
-    proof hoist_is_optional(site, piece, clearance, trip, carried)
     return :possible(carried)
   }
 
   hoisted = find_method(site, piece, Terms { clearance, has_hoist: true }, trip) else return :stuck
-  proof route_without_hoist(site, as_body(piece, piece.size, by_hand(clearance)), trip)
   :possible(hoisted)
 }
 
@@ -241,8 +215,7 @@ fn Terms.loose(self, part: Part) -> Load {
 
 fn find_method(site: Home, piece: Piece, terms: Terms, trip: Trip) -> Method? {
   claim if result is some(method) { works(site, piece, terms, trip, method) }
-  claim if result is some(method) { hoists_only_what_it_must(site, piece, terms, trip, method) }
-  claim if result is some(method) { pivots_only_as_it_must(site, piece, terms, trip, method) }
+  claim if result is some(method) { has_best_routes(site, piece, terms, trip, method) }
   claim if result is some(method) { removes_only_what_it_must(site, piece, terms, trip, method) }
   claim if result is some(method) and method.is_dismantled() {
     nothing_works_intact(site, piece, terms, trip)
@@ -270,11 +243,8 @@ fn find_method(site: Home, piece: Piece, terms: Terms, trip: Trip) -> Method? {
     // A part only goes back on if the body still has a route.
     invariant works(site, piece, terms, trip, method)
 
-    // Each load still passes the fewest windows.
-    invariant hoists_only_what_it_must(site, piece, terms, trip, method)
-
     // Each load still has its best route.
-    invariant pivots_only_as_it_must(site, piece, terms, trip, method)
+    invariant has_best_routes(site, piece, terms, trip, method)
 
     // The parts that haven't been tried yet are still off if they can be.
     invariant every earlier in 0..index { method.part_routes[earlier] == tried[earlier] }
@@ -310,7 +280,6 @@ fn try_method(
     method.part_routes == part_routes
       and furniture.is_left(piece, is_off(part_routes), method.body)
       and search.is_route(site, as_body(piece, method.body, terms), trip, method.route)
-      and is_hoisted_least(site, as_body(piece, method.body, terms), trip, method.route)
       and search.is_best(site, as_body(piece, method.body, terms), trip, method.route)
   }
 

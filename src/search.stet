@@ -57,6 +57,16 @@ pub spec fn is_best(site: Home, load: Load, trip: Trip, steps: [Step]) -> Bool {
   }
 }
 
+// The routes by hand are just those with a hoist that pass no window. So a hoist takes no route
+// away, and the best route by hand, if there is one, is also the best with a hoist.
+pub proof fn a_hoist_only_adds_windows(site: Home, trip: Trip) {
+  claim every load: Load, steps: List<Step> {
+    is_route(site, load, trip, steps)
+      == (is_route(site, Load { ..load, has_hoist: true }, trip, steps)
+        and (load.has_hoist or hoist_count(site, steps) == 0))
+  }
+}
+
 // ## The code
 
 // One hoist counts for more than any number of pivots, and one pivot for more than any number of
@@ -213,7 +223,7 @@ pub fn find_route(site: Home, load: Load, trip: Trip) -> List<Step>? {
     here = queue[tried[Int(work)]]
     if work is :plain and trip.ends_at(here) {
       proof no_easier_way(trail, site, load, trip, queue, tried)
-      proof a_hoist_only_adds_windows(site, load, trip)
+      proof a_hoist_only_adds_windows(site, trip)
       return retrace(trail, site, load, trip, here)
     }
 

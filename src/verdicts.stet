@@ -101,8 +101,7 @@ pub spec fn settles(
   answer.verdict is not :stuck | :too_big_for_room
     and planner.works(site, piece, terms, trip, method)
     and planner.uses_a_window(site, method) == terms.has_hoist
-    and planner.hoists_only_what_it_must(site, piece, terms, trip, method)
-    and planner.pivots_only_as_it_must(site, piece, terms, trip, method)
+    and planner.has_best_routes(site, piece, terms, trip, method)
     and planner.removes_only_what_it_must(site, piece, terms, trip, method)
     and names_parts_off(answer.remove, piece.parts, method, piece.parts.size)
     and names_pivots(answer.pivot_at, site, method, site.openings.size)

@@ -1,4 +1,4 @@
-// Why the planner needn't try every choice of parts, and what straps and a hoist add.
+// Why the planner needn't try every choice of parts, and what straps add.
 part of planner
 
 spec fn body_is_stuck(
@@ -198,32 +198,5 @@ pub proof fn the_full_size_still_counts(site: Home, piece: Piece, terms: Terms, 
       route,
     )
     prove works(site, piece, terms, trip, Method { body, route, part_routes })
-  }
-}
-
-// A hoist takes no route away.
-proof fn route_without_hoist(site: Home, load: Load, trip: Trip) {
-  claim if search.has_no_route(site, Load { ..load, has_hoist: true }, trip) {
-    search.has_no_route(site, load, trip)
-  }
-}
-
-// A method works by hand just if it works with a hoist and passes no window.
-proof fn hoist_is_optional(
-  site: Home,
-  piece: Piece,
-  clearance: Clearance,
-  trip: Trip,
-  method: Method,
-) {
-  claim works(site, piece, by_hand(clearance), trip, method)
-    == (works(site, piece, with_hoist(clearance), trip, method) and not uses_a_window(site, method))
-
-  prove every i in 0..min(piece.parts.size, method.part_routes.size) {
-    if method.part_routes[i] is some(steps) {
-      search.is_route(site, as_loose(piece.parts[i], by_hand(clearance)), trip, steps)
-        == (search.is_route(site, as_loose(piece.parts[i], with_hoist(clearance)), trip, steps)
-          and not home.passes_a_window(site, steps))
-    }
   }
 }

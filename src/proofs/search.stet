@@ -118,15 +118,6 @@ spec fn is_complete(actions: [Action], site: Home, place: Place, work: Work) -> 
   }
 }
 
-// So the best route by hand, if there is one, is also the best with a hoist.
-proof fn a_hoist_only_adds_windows(site: Home, load: Load, trip: Trip) {
-  claim every steps: List<Step> {
-    is_route(site, load, trip, steps)
-      == (is_route(site, Load { ..load, has_hoist: true }, trip, steps)
-        and (load.has_hoist or hoist_count(site, steps) == 0))
-  }
-}
-
 // What's done stays done when more positions are queued, if there was no easier step to take first.
 proof fn stays_done(
   before: Trail,
