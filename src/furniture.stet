@@ -2,8 +2,7 @@
 import json { Json }
 import sql { Row }
 import ./geometry { Dimensions }
-
-pub type Name = Text where 1 <= it.char_count() <= 100
+import ./names { Name }
 
 pub type Saving = Int where 0 <= it <= 100_000
 

@@ -9,11 +9,13 @@ import server/owned
 import server/row
 import server/verbs { Verbs }
 import ./access { Bearer, Employee, Surveyor }
-import ./furniture { Name, Part, Saving, Savings }
+import ./added { Added }
+import ./furniture { Part, Saving, Savings }
 import ./geometry { Dimensions, Direction }
 import ./homes
 import ./listing { Listing, Spot }
 import ./moves
+import ./names { Name }
 import ./tags
 
 const max_items = 500
@@ -138,8 +140,6 @@ fn check_before_write(new: Listing) {
 
   new.check_savings()
 }
-
-data Added is Json, Row { id: Int }
 
 fn add_item(surveyor: Surveyor, edit tx: Tx, move_id: Int, new: Listing) -> Created<Added> {
   _ = moves.find(edit tx, surveyor.caller, move_id)

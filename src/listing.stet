@@ -1,9 +1,9 @@
 // An item as the surveyor lists it: a piece of furniture, where it stands, and where it's going.
 import error
 import json { Json }
-import ./furniture { Name, Part, Piece, Savings }
+import ./furniture { Part, Piece, Savings }
 import ./geometry { Dimension, Dimensions, Direction }
-import ./survey
+import ./names { Name }
 
 const max_parts = 10
 
@@ -67,7 +67,7 @@ pub fn Listing.to_piece(self) -> Piece {
 
   for index, part in @parts {
     if @parts[..index].any(earlier => earlier.name == part.name) {
-      fail survey.used_twice("parts[{index}].name")
+      fail names.used_twice("parts[{index}].name")
     }
 
     if not @size.encloses(part.size) {

@@ -9,8 +9,8 @@ import server/row
 import server/row_ids { Id }
 import server/verbs { Verbs }
 import ./access { Bearer, Employee, Moves, Office }
-import ./furniture { Name }
 import ./geometry { Clearance }
+import ./names { Name }
 import ./tags
 
 pub fn add_routes(edit router: http.Router<Bearer>) {

@@ -2,9 +2,9 @@
 import error
 import json { Json }
 import sql { Row }
-import ./furniture { Name }
 import ./geometry { Direction, Extent, Gap, Millimeters }
 import ./home { Home, Kind, Opening, Place, Room }
+import ./names { Name }
 
 const max_rooms = 100
 const max_openings = 300
@@ -119,7 +119,7 @@ pub fn Survey.to_home(self) -> Home {
       fail error.with_field(error.bad_request("can't be truck"), field)
     }
 
-    if find_room(site, room.name) is not none { fail used_twice(field) }
+    if find_room(site, room.name) is not none { fail names.used_twice(field) }
     space = Extent { east_west: room.east_west, north_south: room.north_south, height: room.height }
     site.rooms.push(Room { name: room.name, space, no_turning: room.no_turning })
   }
@@ -131,7 +131,7 @@ pub fn Survey.to_home(self) -> Home {
 
     field = "openings[{index}]"
     if site.openings.any(earlier => earlier.name == opening.name) {
-      fail used_twice("{field}.name")
+      fail names.used_twice("{field}.name")
     }
 
     from = find_place(site, opening.from, "{field}.from")
@@ -145,10 +145,6 @@ pub fn Survey.to_home(self) -> Home {
   }
 
   site
-}
-
-pub fn used_twice(field: Str) -> error.Error {
-  error.with_field(error.bad_request("is used twice"), field)
 }
 
 pub fn find_room(site: Home, name: Str) -> Place? {

@@ -2,9 +2,10 @@
 import json
 import tasks
 import server/scenarios { Reply, TestClient, kill, start }
-import ../furniture { Name, Savings }
+import ../furniture { Savings }
 import ../listing { Listing }
 import ../main { with_server }
+import ../names { Name }
 import ../samples
 import ../survey { Survey }
 import ./helpers/houses {

@@ -1,7 +1,7 @@
 // The surveys that several files of scenes use, and the ways to vary one.
-import /src/furniture { Name }
 import /src/geometry { Direction, Millimeters }
 import /src/home { Kind }
+import /src/names { Name }
 import /src/survey { Survey, SurveyedOpening, SurveyedRoom }
 
 pub fn room(

@@ -1,7 +1,8 @@
 // The items that several files of scenes use. `piece` makes them all.
-import /src/furniture { Name, Part, Savings }
+import /src/furniture { Part, Savings }
 import /src/geometry { Dimensions, Direction, Millimeters }
 import /src/listing { Listing, Spot }
+import /src/names { Name }
 import /src/samples
 
 pub fn box(width: Millimeters, depth: Millimeters, height: Millimeters) -> Dimensions {

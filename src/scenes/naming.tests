@@ -1,8 +1,9 @@
 // What a name may be, and that it comes back as it was sent.
 import json
-import ../furniture { Name, Part }
+import ../furniture { Part }
 import ../listing { Listing, Spot }
 import ../main { with_server }
+import ../names { Name }
 import ../samples
 import ./helpers/houses { bungalow, cottage, vary_opening }
 import ./helpers/pieces { sofa }
