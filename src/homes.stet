@@ -60,7 +60,7 @@ fn save_survey(
 ) {
   _ = moves.find(edit tx, surveyor.caller, move_id)
   tags.check_unchanged(request, () => find(edit tx, surveyor.caller, move_id, which))
-  _ = new.to_home()
+  new.check_names_and_openings()
   check_keeps_rooms(edit tx, surveyor.caller, move_id, which, new)
 
   (rooms, openings) = (access.editable_rooms(surveyor), access.editable_openings(surveyor))

@@ -49,7 +49,6 @@ data Columns is Row {
 
 data ItemRow is Row { id: Int, columns: Columns }
 
-// Every write of an item gets its columns from here.
 fn Columns.of(new: Listing) -> Columns {
   proved require listing.has_possible_savings(new)
 
@@ -120,8 +119,25 @@ fn list_items(
   Page { items: page.items.map(saved => saved.item().view()), next: page.next }
 }
 
-fn check_listing(edit tx: Tx, employee: Employee, move_id: Int, new: Listing) {
-  _ = new.to_piece()
+type Write = add | replace
+
+// Every write of an item gets its columns from here, so this is the order of its errors.
+fn checked_columns(
+  edit tx: Tx,
+  employee: Employee,
+  move_id: Int,
+  new: Listing,
+  write: Write,
+) -> Columns {
+  new.check_parts_and_squash()
+  check_rooms(edit tx, employee, move_id, new)
+  if write is :add { check_not_full(edit tx, employee, move_id) }
+  check_no_nul(new)
+  new.check_savings()
+  Columns.of(new)
+}
+
+fn check_rooms(edit tx: Tx, employee: Employee, move_id: Int, new: Listing) {
   if not homes.has_room(edit tx, employee, move_id, :old, new.from.room) {
     fail error.with_field(error.bad_request("isn't in the old home's survey"), "from.room")
   }
@@ -131,25 +147,23 @@ fn check_listing(edit tx: Tx, employee: Employee, move_id: Int, new: Listing) {
   }
 }
 
-// Any other error comes before one about savings, so call this last. Postgres would only refuse a
-// NUL at the write, so that's refused here first, in the same words.
-fn check_before_write(new: Listing) {
+fn check_not_full(edit tx: Tx, employee: Employee, move_id: Int) {
+  count = row.required(tx.one<Int>("select count(*) from {access.items(employee, move_id)}"))
+  if count >= max_items {
+    fail error.conflict("a move can have at most {max_items} items", code: "too_many_items")
+  }
+}
+
+// Postgres would refuse a NUL in the same words, but only at the write, after every other check.
+fn check_no_nul(new: Listing) {
   if new.name.contains("\x00") or new.parts.any(part => part.name.contains("\x00")) {
     fail error.bad_request("a value is invalid")
   }
-
-  new.check_savings()
 }
 
 fn add_item(surveyor: Surveyor, edit tx: Tx, move_id: Int, new: Listing) -> Created<Added> {
   _ = moves.find(edit tx, surveyor.caller, move_id)
-  check_listing(edit tx, surveyor.caller, move_id, new)
   items = access.editable_items(surveyor, move_id)
-  if row.required(tx.one<Int>("select count(*) from {items}")) >= max_items {
-    fail error.conflict("a move can have at most {max_items} items", code: "too_many_items")
-  }
-
-  check_before_write(new)
   Columns {
     name,
     size,
@@ -162,7 +176,7 @@ fn add_item(surveyor: Surveyor, edit tx: Tx, move_id: Int, new: Listing) -> Crea
     from_width_runs,
     to_room,
     to_width_runs,
-  } = Columns.of(new)
+  } = checked_columns(edit tx, surveyor.caller, move_id, new, :add)
 
   Created(row.required(tx.execute_one<Added>("""
     insert into {items} (
@@ -188,9 +202,8 @@ fn replace_item(
   items = access.editable_items(surveyor, move_id)
   saved = error.found(tx.find<ItemRow>(items, item_id))
   tags.check_unchanged<ItemView>(request, () => saved.item().view())
-  check_listing(edit tx, surveyor.caller, move_id, new)
-  check_before_write(new)
-  tx.save(items, saved, ItemRow { id: item_id, columns: Columns.of(new) })
+  columns = checked_columns(edit tx, surveyor.caller, move_id, new, :replace)
+  tx.save(items, saved, ItemRow { id: item_id, columns })
 }
 
 fn delete_item(surveyor: Surveyor, edit tx: Tx, request: http.Request, move_id: Int, item_id: Int) {

@@ -60,10 +60,17 @@ pub spec fn describes(item: Listing, piece: Piece) -> Bool {
 
 // ## The code
 
-// Fails with 400 if the parts or the squash couldn't belong to the piece.
 pub fn Listing.to_piece(self) -> Piece {
   claim succeeds == is_sound(self)
   claim if succeeds { describes(self, result) }
+
+  @check_parts_and_squash()
+  Piece { size: @size, squash: @squash, keep_upright: @keep_upright, parts: @parts }
+}
+
+// Fails with 400 if they couldn't belong to the piece.
+pub fn Listing.check_parts_and_squash(self) {
+  claim succeeds == is_sound(self)
 
   for index, part in @parts {
     if @parts[..index].any(earlier => earlier.name == part.name) {
@@ -85,8 +92,6 @@ pub fn Listing.to_piece(self) -> Piece {
   if not furniture.leaves_a_body(@size, @parts, @squash) {
     fail error.with_field(error.bad_request("must leave something of the piece"), "squash")
   }
-
-  Piece { size: @size, squash: @squash, keep_upright: @keep_upright, parts: @parts }
 }
 
 // Fails with 400 at the first saving that's larger than its part.

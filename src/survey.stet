@@ -104,6 +104,12 @@ pub spec fn describes(survey: Survey, site: Home) -> Bool {
 // ## The code
 
 // Fails with 400 if a name is ambiguous, or an opening doesn't join two of the survey's places.
+pub fn Survey.check_names_and_openings(self) {
+  claim succeeds == is_sound(self)
+
+  _ = @to_home()  // Those mistakes are found as the names are looked up.
+}
+
 pub fn Survey.to_home(self) -> Home {
   claim succeeds == is_sound(self)
   claim if succeeds { describes(self, result) }
