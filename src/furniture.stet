@@ -7,7 +7,14 @@ import ./names { Name }
 pub type Saving = Int where 0 <= it <= 100_000
 
 // How much smaller the piece is without a part, or when it's strapped. These all add up.
-pub data Savings is Json, Row { width: Saving = 0, depth: Saving = 0, height: Saving = 0 }
+pub data Savings is Json { width: Saving = 0, depth: Saving = 0, height: Saving = 0 }
+
+// Only a squash is kept in columns. A part's savings are kept with the part, as JSON.
+pub Savings is Row {
+  width as "squash_width"
+  depth as "squash_depth"
+  height as "squash_height"
+}
 
 // `size` is the part's own box, measured as it sits on the piece. `saves` is what it saves from the
 // piece as it's strapped, so it leaves out any padding that the squash already counts.

@@ -10,7 +10,7 @@ import server/row
 import server/verbs { Verbs }
 import ./access { Bearer, Employee, Surveyor }
 import ./added { Added }
-import ./furniture { Part, Saving, Savings }
+import ./furniture { Part, Savings }
 import ./geometry { Dimensions, Direction }
 import ./homes
 import ./listing { Listing, Spot }
@@ -36,9 +36,7 @@ SavedParts is Json { is_saved = true }
 data Columns is Row {
   name: Name,
   size: Dimensions,
-  squash_width: Saving,
-  squash_depth: Saving,
-  squash_height: Saving,
+  squash: Savings,
   keep_upright: Bool,
   parts: AsText<SavedParts>,
   from_room: Name,
@@ -55,9 +53,7 @@ fn Columns.of(new: Listing) -> Columns {
   Columns {
     name: new.name,
     size: new.size,
-    squash_width: new.squash.width,
-    squash_depth: new.squash.depth,
-    squash_height: new.squash.height,
+    squash: new.squash,
     keep_upright: new.keep_upright,
     parts: AsText(SavedParts(new.parts)),
     from_room: new.from.room,
@@ -77,11 +73,7 @@ fn ItemRow.item(self) -> Item {
     listing: Listing {
       name: @columns.name,
       size: @columns.size,
-      squash: Savings {
-        width: @columns.squash_width,
-        depth: @columns.squash_depth,
-        height: @columns.squash_height,
-      },
+      squash: @columns.squash,
       keep_upright: @columns.keep_upright,
       parts: @columns.parts.value.value,
       from: Spot { room: @columns.from_room, width_runs: @columns.from_width_runs },
@@ -163,32 +155,23 @@ fn check_no_nul(new: Listing) {
 
 fn add_item(surveyor: Surveyor, edit tx: Tx, move_id: Int, new: Listing) -> Created<Added> {
   _ = moves.find(edit tx, surveyor.caller, move_id)
-  items = access.editable_items(surveyor, move_id)
-  Columns {
-    name,
-    size,
-    squash_width,
-    squash_depth,
-    squash_height,
-    keep_upright,
-    parts,
-    from_room,
-    from_width_runs,
-    to_room,
-    to_width_runs,
-  } = checked_columns(edit tx, surveyor.caller, move_id, new, :add)
+  columns = checked_columns(edit tx, surveyor.caller, move_id, new, :add)
+  Created(insert(edit tx, surveyor, move_id, columns))
+}
 
-  Created(row.required(tx.execute_one<Added>("""
-    insert into {items} (
-      move_id, name, width, depth, height, keep_upright, parts,
-      squash_width, squash_depth, squash_height,
-      from_room, from_width_runs, to_room, to_width_runs)
-    values (
-      {move_id}, {name}, {size.width}, {size.depth}, {size.height}, {keep_upright}, {parts},
-      {squash_width}, {squash_depth}, {squash_height},
-      {from_room}, {from_width_runs}, {to_room}, {to_width_runs})
+// `tx.insert` could take the record as it is, but the id would then cost a second statement.
+fn insert(edit tx: Tx, surveyor: Surveyor, move_id: Int, new: Columns) -> Added {
+  row.required(tx.execute_one<Added>("""
+    insert into {access.editable_items(surveyor, move_id)} set
+      move_id = {move_id}, name = {new.name},
+      width = {new.size.width}, depth = {new.size.depth}, height = {new.size.height},
+      squash_width = {new.squash.width}, squash_depth = {new.squash.depth},
+      squash_height = {new.squash.height},
+      keep_upright = {new.keep_upright}, parts = {new.parts},
+      from_room = {new.from_room}, from_width_runs = {new.from_width_runs},
+      to_room = {new.to_room}, to_width_runs = {new.to_width_runs}
     returning id
-    """)))
+    """))
 }
 
 fn replace_item(
