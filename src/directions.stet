@@ -4,8 +4,8 @@ import ./geometry { Axis, Clearance, Dimension, Dimensions, Motion, Pose }
 import ./home { Home, Opening, Place, Side, Step }
 import ./listing { Listing }
 import ./planner { Method }
-import ./search { Leg }
 import ./survey
+import ./trips { Leg }
 import ./verdicts { Answer, Verdict }
 
 part proofs/directions

@@ -3,7 +3,7 @@
 import ./furniture { Piece }
 import ./geometry { Dimensions }
 import ./home { Home, Opening, Place }
-import ./search { Trip }
+import ./trips { Trip }
 
 pub data Answer { is_off: List<Bool>, needs_hoist: Bool, windows: Int, pivots: Int, steps: Int }
 

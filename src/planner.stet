@@ -4,7 +4,8 @@
 import ./furniture { Part, Piece }
 import ./geometry { Clearance, Dimensions }
 import ./home { Home, Load, Step }
-import ./search { Trip }
+import ./search
+import ./trips { Trip }
 
 part proofs/planner
 
@@ -48,10 +49,10 @@ pub spec fn is_off(part_routes: [List<Step>?]) -> [Bool] {
 // route is sound.
 pub spec fn works(site: Home, piece: Piece, terms: Terms, trip: Trip, method: Method) -> Bool {
   furniture.is_left(piece, is_off(method.part_routes), method.body)
-    and search.is_route(site, as_body(piece, method.body, terms), trip, method.route)
+    and trips.is_route(site, as_body(piece, method.body, terms), trip, method.route)
     and every i in 0..piece.parts.size {
       if method.part_routes[i] is some(route) {
-        search.is_route(site, as_loose(piece.parts[i], terms), trip, route)
+        trips.is_route(site, as_loose(piece.parts[i], terms), trip, route)
       }
     }
 }
@@ -90,10 +91,10 @@ pub spec fn has_best_routes(
   trip: Trip,
   method: Method,
 ) -> Bool {
-  search.is_best(site, as_body(piece, method.body, terms), trip, method.route)
+  trips.is_best(site, as_body(piece, method.body, terms), trip, method.route)
     and every i in 0..min(piece.parts.size, method.part_routes.size) {
       if method.part_routes[i] is some(route) {
-        search.is_best(site, as_loose(piece.parts[i], terms), trip, route)
+        trips.is_best(site, as_loose(piece.parts[i], terms), trip, route)
       }
     }
 }
@@ -194,7 +195,7 @@ pub fn plan(site: Home, piece: Piece, clearance: Clearance, trip: Trip) -> Plan 
     has_best_routes(site, piece, with_hoist(clearance), trip, method)
   }
 
-  proof search.a_hoist_only_adds_windows(site, trip)
+  proof trips.a_hoist_only_adds_windows(site, trip)
   standing = Terms { clearance: 0, has_hoist: false }.body(piece, piece.size)
   if not site.holds(standing, trip.spot.place, trip.spot) { return :too_big_for_room }
   if find_method(site, piece, Terms { clearance, has_hoist: false }, trip) is some(carried) {
@@ -279,8 +280,8 @@ fn try_method(
   claim if result is some(method) {
     method.part_routes == part_routes
       and furniture.is_left(piece, is_off(part_routes), method.body)
-      and search.is_route(site, as_body(piece, method.body, terms), trip, method.route)
-      and search.is_best(site, as_body(piece, method.body, terms), trip, method.route)
+      and trips.is_route(site, as_body(piece, method.body, terms), trip, method.route)
+      and trips.is_best(site, as_body(piece, method.body, terms), trip, method.route)
   }
 
   claim if result is none { body_is_stuck(site, piece, terms, trip, part_routes) }

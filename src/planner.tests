@@ -5,7 +5,7 @@ import ./home { Kind, Place, Position }
 import ./model
 import ./samples { arm, legs, opening, room, sofa }
 
-fn from_lounge(leg: search.Leg) -> Trip {
+fn from_lounge(leg: trips.Leg) -> Trip {
   Trip { leg, spot: Position { place: :room(0), pose: :upright_east_west } }
 }
 
@@ -21,7 +21,7 @@ fn sofa_with(parts: [Part]) -> Piece {
 }
 
 fn method_for(site: Home, piece: Piece) -> Method? {
-  :possible(method) = plan(site, piece, 20, from_lounge(each(search.Leg.all))) else return none
+  :possible(method) = plan(site, piece, 20, from_lounge(each(trips.Leg.all))) else return none
   method
 }
 
@@ -102,7 +102,7 @@ test "a hoist is needed even if it's only for a part" {
 }
 
 test "a piece that fits no door or window is stuck" {
-  expect plan(with_window(600, 600), sofa_with([legs()]), 20, from_lounge(each(search.Leg.all)))
+  expect plan(with_window(600, 600), sofa_with([legs()]), 20, from_lounge(each(trips.Leg.all)))
     is :stuck
 }
 
@@ -128,7 +128,7 @@ test "straps don't help a piece to stand in its room" {
   var site = studio(2_000)
   site.rooms[0].space.east_west = 1_899
   soft = Piece { ..sofa_with([]), squash: Savings { width: 200 } }
-  expect plan(site, soft, 20, from_lounge(each(search.Leg.all))) is :too_big_for_room
+  expect plan(site, soft, 20, from_lounge(each(trips.Leg.all))) is :too_big_for_room
 }
 
 // ## Against the model
@@ -181,7 +181,7 @@ fn random_piece(edit rng: Rng) -> Piece {
 
 fn checked_plan(edit rng: Rng, site: Home, piece: Piece, clearance: Clearance) -> Plan {
   spot = Position { place: :room(0), pose: Pose.upright(Direction.all[rng.below(2)]) }
-  trip = Trip { leg: search.Leg.all[rng.below(2)], spot }
+  trip = Trip { leg: trips.Leg.all[rng.below(2)], spot }
   made = plan(site, piece, clearance, trip)
   match made {
     :too_big_for_room => {}

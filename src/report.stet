@@ -4,7 +4,7 @@ import ./geometry { Clearance }
 import ./home { Home }
 import ./items { Item }
 import ./listing { Listing }
-import ./search { Leg }
+import ./trips { Leg }
 import ./verdicts { Answer, Verdict }
 
 pub data Report is Json { clearance: Int, old_home: Totals, new_home: Totals, items: List<Line> }

@@ -1,5 +1,6 @@
 import ./geometry { Dimensions }
 import ./samples { carried, flat, opening, room, sofa }
+import ./trips { Leg }
 
 const lounge = Position { place: :room(0), pose: :upright_north_south }
 

@@ -5,8 +5,8 @@ import ./geometry { Clearance, Pose }
 import ./home { Home, Position }
 import ./listing { Listing, Spot }
 import ./planner { Method, Plan, Terms }
-import ./search { Leg, Trip }
 import ./survey
+import ./trips { Leg, Trip }
 
 // `unplaced` means that the item has no room in the new home yet.
 pub type Verdict =

@@ -8,10 +8,10 @@ proof fn a_walk_has_spare(
   site: Home,
   name: Str,
   load: home.Load,
-  trip: search.Trip,
+  trip: trips.Trip,
   route: [Step],
 ) {
-  require tells_route(told, site, name, load.size, route), search.is_walk(site, load, trip, route)
+  require tells_route(told, site, name, load.size, route), trips.is_walk(site, load, trip, route)
   claim has_spare(told, load.clearance)
 }
 
@@ -23,7 +23,7 @@ proof fn every_load_has_spare(
   clearance: Clearance,
 ) {
   require tells_method(loads, site, item, method, item.parts.size)
-  claim every piece: furniture.Piece, terms: planner.Terms, trip: search.Trip {
+  claim every piece: furniture.Piece, terms: planner.Terms, trip: trips.Trip {
     if piece.parts == item.parts
         and terms.clearance == clearance
         and planner.works(site, piece, terms, trip, method) {

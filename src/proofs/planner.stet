@@ -10,7 +10,7 @@ spec fn body_is_stuck(
 ) -> Bool {
   any body: Dimensions {
     furniture.is_left(piece, is_off(part_routes), body)
-      and search.has_no_route(site, as_body(piece, body, terms), trip)
+      and trips.has_no_route(site, as_body(piece, body, terms), trip)
   }
 }
 
@@ -45,8 +45,8 @@ proof fn step_stays_legal(site: Home, easy: Load, hard: Load, trip: Trip, step: 
 }
 
 proof fn route_stays_legal(site: Home, easy: Load, hard: Load, trip: Trip, steps: [Step]) {
-  require is_no_harder(easy, hard), search.is_route(site, hard, trip, steps)
-  claim search.is_route(site, easy, trip, steps)
+  require is_no_harder(easy, hard), trips.is_route(site, hard, trip, steps)
+  claim trips.is_route(site, easy, trip, steps)
 
   prove every step in steps { home.is_legal(site, easy, trip.spot.place, step) } by {
     step_stays_legal(site, easy, hard, trip, step)
@@ -70,7 +70,7 @@ proof fn smallest_body_decides(
   require body_is_stuck(site, piece, terms, trip, part_routes)
   require every i in 0..piece.parts.size {
     if part_routes[i] is none {
-      search.has_no_route(site, as_loose(piece.parts[i], terms), trip)
+      trips.has_no_route(site, as_loose(piece.parts[i], terms), trip)
     }
   }
 
@@ -96,7 +96,7 @@ proof fn fewer_parts_are_no_help(
     if takes_off_no_more(method, part_routes)
         and works(site, piece, terms, trip, method)
         and furniture.is_left(piece, is_off(part_routes), body) {
-      search.is_route(site, as_body(piece, body, terms), trip, method.route)
+      trips.is_route(site, as_body(piece, body, terms), trip, method.route)
     }
   } by {
     furniture.more_parts_save_more(
@@ -133,7 +133,7 @@ proof fn it_cannot_stay_on(
 
   require every i in 0..index {
     if part_routes[i] is none {
-      search.has_no_route(site, as_loose(piece.parts[i], terms), trip)
+      trips.has_no_route(site, as_loose(piece.parts[i], terms), trip)
     }
   }
 
@@ -176,7 +176,7 @@ pub proof fn straps_take_no_route_away(
 // Nobody dismantles or hoists a piece that could go at its full size. If it doesn't squash, that's
 // the only size at which it goes intact.
 pub proof fn the_full_size_still_counts(site: Home, piece: Piece, terms: Terms, trip: Trip) {
-  spec is_stuck_at_full_size = search.has_no_route(site, as_body(piece, piece.size, terms), trip)
+  spec is_stuck_at_full_size = trips.has_no_route(site, as_body(piece, piece.size, terms), trip)
   claim if nothing_works_intact(site, piece, terms, trip) { is_stuck_at_full_size }
   claim if piece.squash == (furniture.Savings {}) and is_stuck_at_full_size {
     nothing_works_intact(site, piece, terms, trip)
@@ -186,7 +186,7 @@ pub proof fn the_full_size_still_counts(site: Home, piece: Piece, terms: Terms, 
   furniture.no_parts_save_nothing(piece.parts, is_off(part_routes), piece.parts.size)
   body = furniture.body_of(piece, is_off(part_routes))
   prove every route: List<Step> {
-    if search.is_route(site, as_body(piece, piece.size, terms), trip, route) {
+    if trips.is_route(site, as_body(piece, piece.size, terms), trip, route) {
       not nothing_works_intact(site, piece, terms, trip)
     }
   } by {

@@ -38,7 +38,7 @@ spec fn is_easiest(trail: Trail, queue: [Position], tried: Progress, work: Work)
 
 spec fn has_every_start(trail: Trail, trip: Trip) -> Bool {
   every at: Position {
-    if may_begin(trip, at) { mark_at(trail, at) is :start }
+    if trips.may_begin(trip, at) { mark_at(trail, at) is :start }
   }
 }
 
@@ -142,17 +142,17 @@ proof fn stays_done(
 proof fn no_way_through(trail: Trail, site: Home, load: Load, trip: Trip) {
   require has_every_start(trail, trip)
   require every at: Position {
-    if is_reached(trail, at) { not may_end(trip, at) }
+    if is_reached(trail, at) { not trips.may_end(trip, at) }
   }
 
   require every at: Position, work: Work {
     if is_reached(trail, at) { is_explored(trail, site, load, trip, at, work) }
   }
 
-  claim has_no_route(site, load, trip)
+  claim trips.has_no_route(site, load, trip)
 
-  prove every steps: List<Step> { not is_route(site, load, trip, steps) } by {
-    if is_route(site, load, trip, steps) {
+  prove every steps: List<Step> { not trips.is_route(site, load, trip, steps) } by {
+    if trips.is_route(site, load, trip, steps) {
       stays_on_trail(trail, site, load, trip, steps, steps.size - 1)
     }
   }
@@ -170,7 +170,9 @@ proof fn stays_on_trail(
     if is_reached(trail, at) { is_explored(trail, site, load, trip, at, work) }
   }
 
-  require 0 <= last < steps.size, is_walk(site, load, trip, steps), is_reached(trail, steps[0].from)
+  require 0 <= last < steps.size,
+    trips.is_walk(site, load, trip, steps),
+    is_reached(trail, steps[0].from)
   claim is_reached(trail, steps[last].to)
 
   if last > 0 { stays_on_trail(trail, site, load, trip, steps, last - 1) }
@@ -182,7 +184,7 @@ spec fn is_done_below(trail: Trail, site: Home, load: Load, trip: Trip, goal: Ef
   every at: Position, work: Work {
     effort = effort_at(trail, at)
     if is_reached(trail, at) and not is_no_more(goal, effort) {
-      not may_end(trip, at)
+      not trips.may_end(trip, at)
         and (is_explored(trail, site, load, trip, at, work) or is_within_a_step(goal, effort, work))
     }
   }
@@ -204,12 +206,12 @@ proof fn no_easier_way(
     is_done_until(trail, site, load, trip, queue, tried[Int(work)], work)
   }
 
-  require every at in queue[..next] { not may_end(trip, at) }
+  require every at in queue[..next] { not trips.may_end(trip, at) }
 
   spec goal = effort_at(trail, queue[next])
   claim every steps: List<Step> {
-    if is_route(site, load, trip, steps) {
-      is_within(goal, hoist_count(site, steps), pivot_count(steps), steps.size)
+    if trips.is_route(site, load, trip, steps) {
+      is_within(goal, trips.hoist_count(site, steps), trips.pivot_count(steps), steps.size)
     }
   } by {
     keeps_up(trail, site, load, trip, goal, steps, steps.size)
@@ -228,11 +230,11 @@ proof fn keeps_up(
   count: Int,
 ) {
   require has_every_start(trail, trip), is_done_below(trail, site, load, trip, goal)
-  require is_route(site, load, trip, steps), 0 <= count <= steps.size
+  require trips.is_route(site, load, trip, steps), 0 <= count <= steps.size
 
   spec at = if count == 0 { steps[0].from } else { steps[count - 1].to }
-  spec hoists = hoist_count(site, steps[..count])
-  spec pivots = pivot_count(steps[..count])
+  spec hoists = trips.hoist_count(site, steps[..count])
+  spec pivots = trips.pivot_count(steps[..count])
   claim is_within(goal, hoists, pivots, count)
     or (is_reached(trail, at) and is_within(effort_at(trail, at), hoists, pivots, count))
 
