@@ -35,9 +35,8 @@ pub data Pivot { opening: Size, motion: Motion, turning_room: Side }
 
 pub data Step { from: Position, action: Action, to: Position }
 
-// What an action takes, from the least to the most. A hoist is a pass through a window, and any
-// other pass or turn is plain.
-pub type Work = plain | pivot | hoist
+// A hoist is a pass through a window, and any other pass or turn is plain.
+pub type StepKind = plain | pivot | hoist
 
 // ## The rules, for claims
 
@@ -127,7 +126,7 @@ pub spec fn is_hoist(home: Home, action: Action) -> Bool {
   action is :pass(index) and index < home.openings.size and home.openings[index].kind == :window
 }
 
-pub spec fn work_in(home: Home, action: Action) -> Work {
+pub spec fn kind_of(home: Home, action: Action) -> StepKind {
   if is_hoist(home, action) { :hoist } else if action is :pivot(_) { :pivot } else { :plain }
 }
 
@@ -234,8 +233,8 @@ fn Opening.allows(self, load: Load, from: Position, to: Position) -> Bool {
   geometry.passes(load.size, from.pose, @gap, load.clearance)
 }
 
-pub fn Home.work(self, action: Action) -> Work {
-  claim result == work_in(self, action)
+pub fn Home.step_kind(self, action: Action) -> StepKind {
+  claim result == kind_of(self, action)
 
   match action {
     :turn(_) => :plain
@@ -247,7 +246,7 @@ pub fn Home.work(self, action: Action) -> Work {
 pub fn Home.needs_hoist(self, steps: [Step]) -> Bool {
   claim result == passes_a_window(self, steps)
 
-  steps.any(step => @work(step.action) is :hoist)
+  steps.any(step => @step_kind(step.action) is :hoist)
 }
 
 // `flags` has one for each opening.

@@ -1,5 +1,5 @@
 // Finds a load's best route, by reaching places and poses in order of the effort that they take.
-import ./home { Action, Home, Load, Place, Position, Step, Work }
+import ./home { Action, Home, Load, Place, Position, Step, StepKind }
 import ./trips { Trip }
 
 part proofs/search
@@ -10,10 +10,10 @@ data Effort { hoists: Int, pivots: Int, steps: Int }
 
 const no_effort = Effort { hoists: 0, pivots: 0, steps: 0 }
 
-fn Effort.plus_step(self, work: Work) -> Effort {
+fn Effort.plus_step(self, kind: StepKind) -> Effort {
   Effort {
-    hoists: @hoists + Int(work is :hoist),
-    pivots: @pivots + Int(work is :pivot),
+    hoists: @hoists + Int(kind is :hoist),
+    pivots: @pivots + Int(kind is :pivot),
     steps: @steps + 1,
   }
 }
@@ -79,27 +79,43 @@ spec fn is_sound(trail: Trail, site: Home, load: Load, trip: Trip) -> Bool {
       :unseen => true
       :start => trips.may_begin(trip, at)
       :after(step, effort) => step.to == at
-        and is_a_step_beyond(effort, effort_at(trail, step.from), home.work_in(site, step.action))
+        and is_a_step_beyond(effort, effort_at(trail, step.from), home.kind_of(site, step.action))
         and home.is_legal(site, load, trip.spot.place, step)
         and is_reached(trail, step.from)
     }
   }
 }
 
-// For each kind of work, how many of the queue's positions have had their steps of that kind tried.
-type Progress = [Size; 3]
+// For each kind of step, how many of the queue's positions have had their steps of that kind tried.
+data Progress { plain: Size = 0, pivot: Size = 0, hoist: Size = 0 }
 
-// Returns the kind of work whose next step takes the least effort in all, unless none is left.
-fn easiest_work(trail: Trail, queue: [Position], tried: Progress) -> Work? {
-  claim (result is none) == every work: Work { tried[Int(work)] >= queue.size }
-  claim if result is some(work) { is_easiest(trail, queue, tried, work) }
+fn Progress.of(self, kind: StepKind) -> Size {
+  match kind {
+    :plain => @plain
+    :pivot => @pivot
+    :hoist => @hoist
+  }
+}
 
-  var easiest: (Work, Effort)? = none
-  for work in Work.all {
-    here = queue.get(tried[Int(work)]) else continue
-    effort = trail.effort(here).plus_step(work)
+fn Progress.advance(edit self, kind: StepKind) {
+  match kind {
+    :plain => @plain += 1
+    :pivot => @pivot += 1
+    :hoist => @hoist += 1
+  }
+}
+
+// Returns the kind of step whose next step takes the least effort in all, unless none is left.
+fn easiest_kind(trail: Trail, queue: [Position], tried: Progress) -> StepKind? {
+  claim (result is none) == every kind: StepKind { tried.of(kind) >= queue.size }
+  claim if result is some(kind) { is_easiest(trail, queue, tried, kind) }
+
+  var easiest: (StepKind, Effort)? = none
+  for kind in StepKind.all {
+    here = queue.get(tried.of(kind)) else continue
+    effort = trail.effort(here).plus_step(kind)
     if easiest is some((_, least)) and least.is_at_most(effort) { continue }
-    easiest = (work, effort)
+    easiest = (kind, effort)
   }
 
   (try easiest).0
@@ -108,7 +124,7 @@ fn easiest_work(trail: Trail, queue: [Position], tried: Progress) -> Work? {
 // Returns a route that passes the fewest windows, then has the fewest pivots, and then the fewest
 // steps.
 //
-// Each position in the queue is explored once for each kind of work. Whichever takes the least
+// Each position in the queue is explored once for each kind of step. Whichever takes the least
 // effort in all goes next, so the queue stays in order of effort, and the first way to a position
 // is the best. No pivot or hoist is tried while there may be a route without.
 pub fn find_route(site: Home, load: Load, trip: Trip) -> List<Step>? {
@@ -118,7 +134,7 @@ pub fn find_route(site: Home, load: Load, trip: Trip) -> List<Step>? {
   claim if result is none { trips.has_no_route(site, load, trip) }
 
   choices = site.choices()
-  var queue = trip.starts(), tried: Progress = [0; 3]
+  var queue = trip.starts(), tried = Progress {}
   var trail = Trail(site)
   for done, start in queue {
     invariant every at: Position {
@@ -128,19 +144,19 @@ pub fn find_route(site: Home, load: Load, trip: Trip) -> List<Step>? {
     trail.put(start, :start)
   }
 
-  while easiest_work(trail, queue, tried) is some(work) {
+  while easiest_kind(trail, queue, tried) is some(kind) {
     invariant is_sound(trail, site, load, trip) and has_every_start(trail, trip)
     invariant is_queue_of(trail, queue)
 
     // Each kind of step has been tried up to its own place in the queue.
-    invariant every kind: Work {
-      is_done_until(trail, site, load, trip, queue, tried[Int(kind)], kind)
+    invariant every other: StepKind {
+      is_done_until(trail, site, load, trip, queue, tried.of(other), other)
     }
 
-    invariant every at in queue[..tried[Int(Work.plain)]] { not trips.may_end(trip, at) }
+    invariant every at in queue[..tried.plain] { not trips.may_end(trip, at) }
 
-    here = queue[tried[Int(work)]]
-    if work is :plain and trip.ends_at(here) {
+    here = queue[tried.of(kind)]
+    if kind is :plain and trip.ends_at(here) {
       proof no_easier_way(trail, site, load, trip, queue, tried)
       proof trips.a_hoist_only_adds_windows(site, trip)
       return retrace(trail, site, load, trip, here)
@@ -148,21 +164,21 @@ pub fn find_route(site: Home, load: Load, trip: Trip) -> List<Step>? {
 
     spec before = trail
     spec queued = queue
-    effort = trail.effort(here).plus_step(work)
-    if work is :pivot {
+    effort = trail.effort(here).plus_step(kind)
+    if kind is :pivot {
       pivots = home.pivots_for(choices[here.place])
-      explore(edit trail, edit queue, site, load, trip, here, pivots, work, effort)
+      explore(edit trail, edit queue, site, load, trip, here, pivots, kind, effort)
     } else {
-      explore(edit trail, edit queue, site, load, trip, here, choices[here.place], work, effort)
+      explore(edit trail, edit queue, site, load, trip, here, choices[here.place], kind, effort)
     }
 
-    prove every kind: Work {
-      is_done_until(trail, site, load, trip, queue, tried[Int(kind)], kind)
+    prove every other: StepKind {
+      is_done_until(trail, site, load, trip, queue, tried.of(other), other)
     } by {
-      stays_done(before, trail, site, load, trip, queued, queue, effort, tried[Int(kind)], kind)
+      stays_done(before, trail, site, load, trip, queued, queue, effort, tried.of(other), other)
     }
 
-    tried[Int(work)] += 1
+    tried.advance(kind)
   }
 
   proof no_way_through(trail, site, load, trip)
@@ -178,17 +194,17 @@ fn explore(
   trip: Trip,
   here: Position,
   actions: [Action],
-  work: Work,
+  kind: StepKind,
   effort: Effort,
 ) {
   proved require is_sound(trail, site, load, trip) and is_reached(trail, here)
   proved require is_queue_of(trail, queue) and is_the_most(trail, effort)
-  proved require is_a_step_beyond(effort, effort_at(trail, here), work)
-  proved require is_complete(actions, site, here.place, work)
+  proved require is_a_step_beyond(effort, effort_at(trail, here), kind)
+  proved require is_complete(actions, site, here.place, kind)
   claim is_sound(trail, site, load, trip) and (old queue).is_prefix_of(queue)
   claim is_queue_of(trail, queue) and only_adds(old trail, trail, effort)
   claim every i in (old queue).size..queue.size { effort_at(trail, queue[i]) == effort }
-  claim is_explored(trail, site, load, trip, here, work)
+  claim is_explored(trail, site, load, trip, here, kind)
 
   for done, action in actions {
     invariant is_sound(trail, site, load, trip) and (old queue).is_prefix_of(queue)
@@ -198,13 +214,13 @@ fn explore(
     invariant every step: Step {
       if step.from == here
           and actions[..done].has(step.action)
-          and home.work_in(site, step.action) == work
+          and home.kind_of(site, step.action) == kind
           and home.is_legal(site, load, trip.spot.place, step) {
         is_reached(trail, step.to)
       }
     }
 
-    if site.work(action) != work { continue }
+    if site.step_kind(action) != kind { continue }
     step = site.step(here, action)
     if trail.get(step.to) is :unseen and site.allows(load, trip.spot.place, step) {
       trail.put(step.to, :after(step, effort))

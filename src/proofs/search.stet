@@ -10,27 +10,27 @@ spec fn is_no_more(effort: Effort, limit: Effort) -> Bool {
   is_within(effort, limit.hoists, limit.pivots, limit.steps)
 }
 
-spec fn is_a_step_beyond(effort: Effort, from: Effort, work: Work) -> Bool {
-  effort.hoists == from.hoists + Int(work is :hoist)
-    and effort.pivots == from.pivots + Int(work is :pivot)
+spec fn is_a_step_beyond(effort: Effort, from: Effort, kind: StepKind) -> Bool {
+  effort.hoists == from.hoists + Int(kind is :hoist)
+    and effort.pivots == from.pivots + Int(kind is :pivot)
     and effort.steps == from.steps + 1
 }
 
-spec fn is_within_a_step(effort: Effort, from: Effort, work: Work) -> Bool {
+spec fn is_within_a_step(effort: Effort, from: Effort, kind: StepKind) -> Bool {
   is_within(
     effort,
-    from.hoists + Int(work is :hoist),
-    from.pivots + Int(work is :pivot),
+    from.hoists + Int(kind is :hoist),
+    from.pivots + Int(kind is :pivot),
     from.steps + 1,
   )
 }
 
 // There's a step of this kind left to try, and the next of any other kind takes no less effort.
-spec fn is_easiest(trail: Trail, queue: [Position], tried: Progress, work: Work) -> Bool {
-  here = queue.get(tried[Int(work)]) else return false
-  every effort: Effort, other: Work {
-    if is_a_step_beyond(effort, effort_at(trail, here), work)
-        and queue.get(tried[Int(other)]) is some(next) {
+spec fn is_easiest(trail: Trail, queue: [Position], tried: Progress, kind: StepKind) -> Bool {
+  here = queue.get(tried.of(kind)) else return false
+  every effort: Effort, other: StepKind {
+    if is_a_step_beyond(effort, effort_at(trail, here), kind)
+        and queue.get(tried.of(other)) is some(next) {
       is_within_a_step(effort, effort_at(trail, next), other)
     }
   }
@@ -73,14 +73,14 @@ spec fn is_explored(
   load: Load,
   trip: Trip,
   at: Position,
-  work: Work,
+  kind: StepKind,
 ) -> Bool {
   every step: Step {
     if step.from == at
-        and home.work_in(site, step.action) == work
+        and home.kind_of(site, step.action) == kind
         and home.is_legal(site, load, trip.spot.place, step) {
       is_reached(trail, step.to)
-        and is_within_a_step(effort_at(trail, step.to), effort_at(trail, at), work)
+        and is_within_a_step(effort_at(trail, step.to), effort_at(trail, at), kind)
     }
   }
 }
@@ -94,24 +94,24 @@ spec fn is_done_until(
   trip: Trip,
   queue: [Position],
   next: Int,
-  work: Work,
+  kind: StepKind,
 ) -> Bool {
   0 <= next <= queue.size
-    and (every i in 0..next { is_explored(trail, site, load, trip, queue[i], work) })
+    and (every i in 0..next { is_explored(trail, site, load, trip, queue[i], kind) })
     and every i in next..queue.size {
       every at: Position {
         if is_reached(trail, at) {
-          is_within_a_step(effort_at(trail, at), effort_at(trail, queue[i]), work)
+          is_within_a_step(effort_at(trail, at), effort_at(trail, queue[i]), kind)
         }
       }
     }
 }
 
 // These have each action of this kind that might be legal at this place.
-spec fn is_complete(actions: [Action], site: Home, place: Place, work: Work) -> Bool {
+spec fn is_complete(actions: [Action], site: Home, place: Place, kind: StepKind) -> Bool {
   every load: Load, own_room: Place, step: Step {
     if step.from.place == place
-        and home.work_in(site, step.action) == work
+        and home.kind_of(site, step.action) == kind
         and home.is_legal(site, load, own_room, step) {
       actions.has(step.action)
     }
@@ -129,13 +129,13 @@ proof fn stays_done(
   queue: [Position],
   effort: Effort,
   next: Int,
-  work: Work,
+  kind: StepKind,
 ) {
-  require is_queue_of(before, queued), is_done_until(before, site, load, trip, queued, next, work)
+  require is_queue_of(before, queued), is_done_until(before, site, load, trip, queued, next, kind)
   require is_the_most(before, effort), only_adds(before, trail, effort), queued.is_prefix_of(queue)
   require every i in queued.size..queue.size { effort_at(trail, queue[i]) == effort }
-  require next == queued.size or is_within_a_step(effort, effort_at(before, queued[next]), work)
-  claim is_done_until(trail, site, load, trip, queue, next, work)
+  require next == queued.size or is_within_a_step(effort, effort_at(before, queued[next]), kind)
+  claim is_done_until(trail, site, load, trip, queue, next, kind)
 }
 
 // Once every position in the trail is explored, no walk from a start can leave it.
@@ -145,8 +145,8 @@ proof fn no_way_through(trail: Trail, site: Home, load: Load, trip: Trip) {
     if is_reached(trail, at) { not trips.may_end(trip, at) }
   }
 
-  require every at: Position, work: Work {
-    if is_reached(trail, at) { is_explored(trail, site, load, trip, at, work) }
+  require every at: Position, kind: StepKind {
+    if is_reached(trail, at) { is_explored(trail, site, load, trip, at, kind) }
   }
 
   claim trips.has_no_route(site, load, trip)
@@ -166,8 +166,8 @@ proof fn stays_on_trail(
   steps: [Step],
   last: Int,
 ) {
-  require every at: Position, work: Work {
-    if is_reached(trail, at) { is_explored(trail, site, load, trip, at, work) }
+  require every at: Position, kind: StepKind {
+    if is_reached(trail, at) { is_explored(trail, site, load, trip, at, kind) }
   }
 
   require 0 <= last < steps.size,
@@ -181,11 +181,11 @@ proof fn stays_on_trail(
 // Each position that took less effort than `goal` isn't the end. It's explored, except for steps
 // that would take as much as `goal`.
 spec fn is_done_below(trail: Trail, site: Home, load: Load, trip: Trip, goal: Effort) -> Bool {
-  every at: Position, work: Work {
+  every at: Position, kind: StepKind {
     effort = effort_at(trail, at)
     if is_reached(trail, at) and not is_no_more(goal, effort) {
       not trips.may_end(trip, at)
-        and (is_explored(trail, site, load, trip, at, work) or is_within_a_step(goal, effort, work))
+        and (is_explored(trail, site, load, trip, at, kind) or is_within_a_step(goal, effort, kind))
     }
   }
 }
@@ -199,11 +199,11 @@ proof fn no_easier_way(
   queue: [Position],
   tried: Progress,
 ) {
-  spec next = tried[Int(Work.plain)]
+  spec next = tried.plain
 
   require has_every_start(trail, trip), is_queue_of(trail, queue), 0 <= next < queue.size
-  require every work: Work {
-    is_done_until(trail, site, load, trip, queue, tried[Int(work)], work)
+  require every kind: StepKind {
+    is_done_until(trail, site, load, trip, queue, tried.of(kind), kind)
   }
 
   require every at in queue[..next] { not trips.may_end(trip, at) }
