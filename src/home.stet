@@ -288,18 +288,15 @@ spec fn offers_passes(choices: Choices, openings: [Opening]) -> Bool {
   }
 }
 
+pub spec fn offered_as(action: Action) -> Action {
+  if action is :pivot(pivot) { :pass(pivot.opening) } else { action }
+}
+
 pub spec fn misses_nothing(choices: Choices, home: Home) -> Bool {
   every load: Load, own_room: Place, step: Step {
     if is_legal(home, load, own_room, step) {
-      action: Action = if step.action is :pivot(pivot) { :pass(pivot.opening) } else { step.action }
-      offers(choices, step.from.place, action)
+      offers(choices, step.from.place, offered_as(step.action))
     }
-  }
-}
-
-pub spec fn are_pivots_for(pivots: [Action], actions: [Action]) -> Bool {
-  every pivot: Pivot {
-    if actions.has(:pass(pivot.opening)) { pivots.has(:pivot(pivot)) }
   }
 }
 
@@ -309,6 +306,7 @@ pub fn Home.choices(self) -> Choices {
   claim misses_nothing(result, self)
 
   var choices = Choices()
+  choices.reserve(@rooms.size + 1)
   for index, opening in @openings {
     invariant offers_passes(choices, @openings[..index])
 
@@ -327,20 +325,30 @@ pub fn Home.choices(self) -> Choices {
   choices
 }
 
-// The four ways to pivot in place of each of these passes. A swing comes before a tip.
-pub fn pivots_for(actions: [Action]) -> List<Action> {
-  claim are_pivots_for(result, actions)
-
-  var pivots = List<Action>()
-  for action in actions {
-    :pass(opening) = action else continue
-    for motion in [Motion.swing, :tip] {
-      pivots.push(:pivot(Pivot { opening, motion, turning_room: :far }))
-      pivots.push(:pivot(Pivot { opening, motion, turning_room: :near }))
-    }
+// Replaces `actions` with the ones of this kind, for a place that offers these. It fills the
+// caller's list since a search asks at each position, and a new list each time would slow it down.
+pub fn Home.list_actions(self, edit actions: List<Action>, kind: StepKind, offered: [Action]) {
+  claim every action: Action {
+    actions.has(action) == (kind_of(self, action) == kind and offered.has(offered_as(action)))
   }
 
-  pivots
+  actions.clear()
+  match kind {
+    :plain | :hoist => for action in offered {
+      if @step_kind(action) == kind { actions.push(action) }
+    }
+    :pivot => for action in offered {
+      if action is :pass(opening) { add_pivots(edit actions, opening) }
+    }
+  }
+}
+
+// The four ways to pivot in place of a pass. A swing comes before a tip.
+fn add_pivots(edit actions: List<Action>, opening: Size) {
+  for motion in [Motion.swing, :tip] {
+    actions.push(:pivot(Pivot { opening, motion, turning_room: :far }))
+    actions.push(:pivot(Pivot { opening, motion, turning_room: :near }))
+  }
 }
 
 fn offer_turns(edit choices: Choices, place: Place) {
@@ -349,7 +357,8 @@ fn offer_turns(edit choices: Choices, place: Place) {
     if offers(old choices, other, earlier) { offers(choices, other, earlier) }
   }
 
-  for axis in [Axis.vertical, :east_west, :north_south] { offer(edit choices, place, :turn(axis)) }
+  turns = [Action.turn(:vertical), :turn(:east_west), :turn(:north_south)]
+  choices.get_or_insert(place, []).extend(turns)
 }
 
 fn offer(edit choices: Choices, place: Place, action: Action) {

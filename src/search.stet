@@ -135,7 +135,7 @@ pub fn find_route(site: Home, load: Load, trip: Trip) -> List<Step>? {
 
   choices = site.choices()
   var queue = trip.starts(), tried = Progress {}
-  var trail = Trail(site)
+  var trail = Trail(site), actions = List<Action>()
   for done, start in queue {
     invariant every at: Position {
       mark_at(trail, at) == if queue[..done].has(at) { Mark.start } else { Mark.unseen }
@@ -165,12 +165,8 @@ pub fn find_route(site: Home, load: Load, trip: Trip) -> List<Step>? {
     spec before = trail
     spec queued = queue
     effort = trail.effort(here).plus_step(kind)
-    if kind is :pivot {
-      pivots = home.pivots_for(choices[here.place])
-      explore(edit trail, edit queue, site, load, trip, here, pivots, kind, effort)
-    } else {
-      explore(edit trail, edit queue, site, load, trip, here, choices[here.place], kind, effort)
-    }
+    site.list_actions(edit actions, kind, choices[here.place])
+    explore(edit trail, edit queue, site, load, trip, here, actions, kind, effort)
 
     prove every other: StepKind {
       is_done_until(trail, site, load, trip, queue, tried.of(other), other)
@@ -201,6 +197,7 @@ fn explore(
   proved require is_queue_of(trail, queue) and is_the_most(trail, effort)
   proved require is_a_step_beyond(effort, effort_at(trail, here), kind)
   proved require is_complete(actions, site, here.place, kind)
+  proved require every action in actions { home.kind_of(site, action) == kind }
   claim is_sound(trail, site, load, trip) and (old queue).is_prefix_of(queue)
   claim is_queue_of(trail, queue) and only_adds(old trail, trail, effort)
   claim every i in (old queue).size..queue.size { effort_at(trail, queue[i]) == effort }
@@ -220,7 +217,6 @@ fn explore(
       }
     }
 
-    if site.step_kind(action) != kind { continue }
     step = site.step(here, action)
     if trail.get(step.to) is :unseen and site.allows(load, trip.spot.place, step) {
       trail.put(step.to, :after(step, effort))
