@@ -1,30 +1,33 @@
 // Finds a load's best route, by reaching places and poses in order of the effort that they take.
 import ./home { Action, Home, Load, Place, Position, Step, StepKind }
-import ./trips { Trip }
+import ./trips { Effort, Trip, is_no_more }
 
 part proofs/search
 
-// One hoist counts for more than any number of pivots, and one pivot for more than any number of
-// steps.
-data Effort { hoists: Int, pivots: Int, steps: Int }
+// The code's own count of an effort. Claims use an Effort, whose numbers can't overflow.
+data Tally { hoists: Int = 0, pivots: Int = 0, steps: Int = 0 }
 
-const no_effort = Effort { hoists: 0, pivots: 0, steps: 0 }
+spec fn as_effort(tally: Tally) -> Effort {
+  Effort { hoists: tally.hoists, pivots: tally.pivots, steps: tally.steps }
+}
 
-fn Effort.plus_step(self, kind: StepKind) -> Effort {
-  Effort {
+fn Tally.plus_step(self, kind: StepKind) -> Tally {
+  Tally {
     hoists: @hoists + Int(kind is :hoist),
     pivots: @pivots + Int(kind is :pivot),
     steps: @steps + 1,
   }
 }
 
-fn Effort.is_at_most(self, other: Effort) -> Bool {
+fn Tally.is_at_most(self, other: Tally) -> Bool {
+  claim result == is_no_more(as_effort(self), as_effort(other))
+
   if @hoists != other.hoists { return @hoists < other.hoists }
   @pivots < other.pivots or (@pivots == other.pivots and @steps <= other.steps)
 }
 
 // How the search got to a position, and what that took in all.
-type Mark = unseen | start | after(Step, Effort)
+type Mark = unseen | start | after(Step, Tally)
 
 // A mark for each pose at each place. This is several times as fast as a Map.
 type Trail { marks: List<Mark> }
@@ -50,7 +53,7 @@ spec fn mark_at(trail: Trail, at: Position) -> Mark { trail.marks.get(slot(at)) 
 spec fn is_reached(trail: Trail, at: Position) -> Bool { mark_at(trail, at) is not :unseen }
 
 spec fn effort_at(trail: Trail, at: Position) -> Effort {
-  if mark_at(trail, at) is :after(_, effort) { effort } else { no_effort }
+  as_effort(if mark_at(trail, at) is :after(_, tally) { tally } else { Tally {} })
 }
 
 fn Trail.get(self, at: Position) -> Mark {
@@ -59,10 +62,10 @@ fn Trail.get(self, at: Position) -> Mark {
   @marks[slot(at)]
 }
 
-fn Trail.effort(self, at: Position) -> Effort {
-  claim result == effort_at(self, at)
+fn Trail.tally(self, at: Position) -> Tally {
+  claim as_effort(result) == effort_at(self, at)
 
-  if @get(at) is :after(_, effort) { effort } else { no_effort }
+  if @get(at) is :after(_, tally) { tally } else { Tally {} }
 }
 
 fn Trail.put(edit self, at: Position, mark: Mark) {
@@ -71,19 +74,6 @@ fn Trail.put(edit self, at: Position, mark: Mark) {
   }
 
   @marks[slot(at)] = mark
-}
-
-spec fn is_sound(trail: Trail, site: Home, load: Load, trip: Trip) -> Bool {
-  every at: Position {
-    match mark_at(trail, at) {
-      :unseen => true
-      :start => trips.may_begin(trip, at)
-      :after(step, effort) => step.to == at
-        and is_a_step_beyond(effort, effort_at(trail, step.from), home.kind_of(site, step.action))
-        and home.is_legal(site, load, trip.spot.place, step)
-        and is_reached(trail, step.from)
-    }
-  }
 }
 
 // For each kind of step, how many of the queue's positions have had their steps of that kind tried.
@@ -105,17 +95,17 @@ fn Progress.advance(edit self, kind: StepKind) {
   }
 }
 
-// Returns the kind of step whose next step takes the least effort in all, unless none is left.
+// Returns the kind whose next step takes the least effort in all, unless none is left.
 fn easiest_kind(trail: Trail, queue: [Position], tried: Progress) -> StepKind? {
   claim (result is none) == every kind: StepKind { tried.of(kind) >= queue.size }
   claim if result is some(kind) { is_easiest(trail, queue, tried, kind) }
 
-  var easiest: (StepKind, Effort)? = none
+  var easiest: (StepKind, Tally)? = none
   for kind in StepKind.all {
     here = queue.get(tried.of(kind)) else continue
-    effort = trail.effort(here).plus_step(kind)
-    if easiest is some((_, least)) and least.is_at_most(effort) { continue }
-    easiest = (kind, effort)
+    tally = trail.tally(here).plus_step(kind)
+    if easiest is some((_, least)) and least.is_at_most(tally) { continue }
+    easiest = (kind, tally)
   }
 
   (try easiest).0
@@ -164,9 +154,10 @@ pub fn find_route(site: Home, load: Load, trip: Trip) -> List<Step>? {
 
     spec before = trail
     spec queued = queue
-    effort = trail.effort(here).plus_step(kind)
+    spec effort = effort_beyond(trail, here, kind)
+    tally = trail.tally(here).plus_step(kind)
     site.list_actions(edit actions, kind, choices[here.place])
-    explore(edit trail, edit queue, site, load, trip, here, actions, kind, effort)
+    explore(edit trail, edit queue, site, load, trip, here, actions, kind, tally)
 
     prove every other: StepKind {
       is_done_until(trail, site, load, trip, queue, tried.of(other), other)
@@ -191,11 +182,13 @@ fn explore(
   here: Position,
   actions: [Action],
   kind: StepKind,
-  effort: Effort,
+  tally: Tally,
 ) {
+  spec effort = as_effort(tally)
+
   proved require is_sound(trail, site, load, trip) and is_reached(trail, here)
   proved require is_queue_of(trail, queue) and is_the_most(trail, effort)
-  proved require is_a_step_beyond(effort, effort_at(trail, here), kind)
+  proved require effort == effort_beyond(trail, here, kind)
   proved require is_complete(actions, site, here.place, kind)
   proved require every action in actions { home.kind_of(site, action) == kind }
   claim is_sound(trail, site, load, trip) and (old queue).is_prefix_of(queue)
@@ -219,7 +212,7 @@ fn explore(
 
     step = site.step(here, action)
     if trail.get(step.to) is :unseen and site.allows(load, trip.spot.place, step) {
-      trail.put(step.to, :after(step, effort))
+      trail.put(step.to, :after(step, tally))
       queue.push(step.to)
     }
   }
@@ -233,9 +226,7 @@ fn retrace(trail: Trail, site: Home, load: Load, trip: Trip, end: Position) -> L
     and trips.may_begin(trip, result[0].from)
     and result[result.size - 1].to == end
   claim trips.is_walk(site, load, trip, result)
-  claim trips.hoist_count(site, result) == effort_at(trail, end).hoists
-    and trips.pivot_count(result) == effort_at(trail, end).pivots
-    and result.size == effort_at(trail, end).steps
+  claim trips.effort_of(site, result) == effort_at(trail, end)
 
   var steps = List<Step>(), at = end
   while trail.get(at) is :after(step, _) {
@@ -247,10 +238,7 @@ fn retrace(trail: Trail, site: Home, load: Load, trip: Trip, end: Position) -> L
       steps[0].from == at and steps[steps.size - 1].to == end
     }
 
-    invariant effort_at(trail, at).hoists + trips.hoist_count(site, steps)
-      == effort_at(trail, end).hoists
-    invariant effort_at(trail, at).pivots + trips.pivot_count(steps) == effort_at(trail, end).pivots
-    invariant effort_at(trail, at).steps + steps.size == effort_at(trail, end).steps
+    invariant plus(effort_at(trail, at), trips.effort_of(site, steps)) == effort_at(trail, end)
 
     steps.insert(0, step)
     at = step.from

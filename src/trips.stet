@@ -36,22 +36,29 @@ pub spec fn has_no_route(site: Home, load: Load, trip: Trip) -> Bool {
   every steps: List<Step> { not is_route(site, load, trip, steps) }
 }
 
-pub spec fn hoist_count(site: Home, steps: [Step]) -> Int {
-  steps.count(step => home.is_hoist(site, step.action))
+pub spec data Effort { hoists: Int, pivots: Int, steps: Int }
+
+pub spec fn effort_of(site: Home, steps: [Step]) -> Effort {
+  Effort {
+    hoists: steps.count(step => home.is_hoist(site, step.action)),
+    pivots: steps.count(step => step.action is :pivot(_)),
+    steps: steps.size,
+  }
 }
 
-pub spec fn pivot_count(steps: [Step]) -> Int { steps.count(step => step.action is :pivot(_)) }
+// One hoist counts for more than any number of pivots, and one pivot for more than any number of
+// steps.
+pub spec fn is_no_more(effort: Effort, limit: Effort) -> Bool {
+  if effort.hoists != limit.hoists { return effort.hoists < limit.hoists }
+  if effort.pivots != limit.pivots { return effort.pivots < limit.pivots }
+  effort.steps <= limit.steps
+}
 
-// No route passes fewer windows. None that passes as few has fewer pivots, and none that has as few
-// of both is shorter.
+// No route takes less effort, even one with a hoist.
 pub spec fn is_best(site: Home, load: Load, trip: Trip, steps: [Step]) -> Bool {
   every other: List<Step> {
     if is_route(site, Load { ..load, has_hoist: true }, trip, other) {
-      hoist_count(site, steps) <= hoist_count(site, other)
-        and if hoist_count(site, steps) == hoist_count(site, other) {
-          pivot_count(steps) <= pivot_count(other)
-            and (pivot_count(steps) < pivot_count(other) or steps.size <= other.size)
-        }
+      is_no_more(effort_of(site, steps), effort_of(site, other))
     }
   }
 }
@@ -62,7 +69,7 @@ pub proof fn a_hoist_only_adds_windows(site: Home, trip: Trip) {
   claim every load: Load, steps: List<Step> {
     is_route(site, load, trip, steps)
       == (is_route(site, Load { ..load, has_hoist: true }, trip, steps)
-        and (load.has_hoist or hoist_count(site, steps) == 0))
+        and (load.has_hoist or effort_of(site, steps).hoists == 0))
   }
 }
 

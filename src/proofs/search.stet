@@ -1,37 +1,40 @@
 // Why the search misses no route, and why the first one that it finds is the best.
 part of search
 
-spec fn is_within(effort: Effort, hoists: Int, pivots: Int, steps: Int) -> Bool {
-  if effort.hoists != hoists { return effort.hoists < hoists }
-  effort.pivots < pivots or (effort.pivots == pivots and effort.steps <= steps)
+spec fn plus(first: Effort, second: Effort) -> Effort {
+  Effort {
+    hoists: first.hoists + second.hoists,
+    pivots: first.pivots + second.pivots,
+    steps: first.steps + second.steps,
+  }
 }
 
-spec fn is_no_more(effort: Effort, limit: Effort) -> Bool {
-  is_within(effort, limit.hoists, limit.pivots, limit.steps)
+// What it takes to reach this position, and then to go on by one step of this kind.
+spec fn effort_beyond(trail: Trail, at: Position, kind: StepKind) -> Effort {
+  step = Effort { hoists: Int(kind is :hoist), pivots: Int(kind is :pivot), steps: 1 }
+  plus(effort_at(trail, at), step)
 }
 
-spec fn is_a_step_beyond(effort: Effort, from: Effort, kind: StepKind) -> Bool {
-  effort.hoists == from.hoists + Int(kind is :hoist)
-    and effort.pivots == from.pivots + Int(kind is :pivot)
-    and effort.steps == from.steps + 1
-}
-
-spec fn is_within_a_step(effort: Effort, from: Effort, kind: StepKind) -> Bool {
-  is_within(
-    effort,
-    from.hoists + Int(kind is :hoist),
-    from.pivots + Int(kind is :pivot),
-    from.steps + 1,
-  )
+// Each mark is a start, or a legal step from another mark.
+spec fn is_sound(trail: Trail, site: Home, load: Load, trip: Trip) -> Bool {
+  every at: Position {
+    match mark_at(trail, at) {
+      :unseen => true
+      :start => trips.may_begin(trip, at)
+      :after(step, tally) => step.to == at
+        and as_effort(tally) == effort_beyond(trail, step.from, home.kind_of(site, step.action))
+        and home.is_legal(site, load, trip.spot.place, step)
+        and is_reached(trail, step.from)
+    }
+  }
 }
 
 // There's a step of this kind left to try, and the next of any other kind takes no less effort.
 spec fn is_easiest(trail: Trail, queue: [Position], tried: Progress, kind: StepKind) -> Bool {
   here = queue.get(tried.of(kind)) else return false
-  every effort: Effort, other: StepKind {
-    if is_a_step_beyond(effort, effort_at(trail, here), kind)
-        and queue.get(tried.of(other)) is some(next) {
-      is_within_a_step(effort, effort_at(trail, next), other)
+  every other: StepKind {
+    if queue.get(tried.of(other)) is some(next) {
+      is_no_more(effort_beyond(trail, here, kind), effort_beyond(trail, next, other))
     }
   }
 }
@@ -80,7 +83,7 @@ spec fn is_explored(
         and home.kind_of(site, step.action) == kind
         and home.is_legal(site, load, trip.spot.place, step) {
       is_reached(trail, step.to)
-        and is_within_a_step(effort_at(trail, step.to), effort_at(trail, at), kind)
+        and is_no_more(effort_at(trail, step.to), effort_beyond(trail, at, kind))
     }
   }
 }
@@ -101,7 +104,7 @@ spec fn is_done_until(
     and every i in next..queue.size {
       every at: Position {
         if is_reached(trail, at) {
-          is_within_a_step(effort_at(trail, at), effort_at(trail, queue[i]), kind)
+          is_no_more(effort_at(trail, at), effort_beyond(trail, queue[i], kind))
         }
       }
     }
@@ -134,7 +137,7 @@ proof fn stays_done(
   require is_queue_of(before, queued), is_done_until(before, site, load, trip, queued, next, kind)
   require is_the_most(before, effort), only_adds(before, trail, effort), queued.is_prefix_of(queue)
   require every i in queued.size..queue.size { effort_at(trail, queue[i]) == effort }
-  require next == queued.size or is_within_a_step(effort, effort_at(before, queued[next]), kind)
+  require next == queued.size or is_no_more(effort, effort_beyond(before, queued[next], kind))
   claim is_done_until(trail, site, load, trip, queue, next, kind)
 }
 
@@ -182,10 +185,10 @@ proof fn stays_on_trail(
 // that would take as much as `goal`.
 spec fn is_done_below(trail: Trail, site: Home, load: Load, trip: Trip, goal: Effort) -> Bool {
   every at: Position, kind: StepKind {
-    effort = effort_at(trail, at)
-    if is_reached(trail, at) and not is_no_more(goal, effort) {
+    if is_reached(trail, at) and not is_no_more(goal, effort_at(trail, at)) {
       not trips.may_end(trip, at)
-        and (is_explored(trail, site, load, trip, at, kind) or is_within_a_step(goal, effort, kind))
+        and (is_explored(trail, site, load, trip, at, kind)
+          or is_no_more(goal, effort_beyond(trail, at, kind)))
     }
   }
 }
@@ -210,9 +213,7 @@ proof fn no_easier_way(
 
   spec goal = effort_at(trail, queue[next])
   claim every steps: List<Step> {
-    if trips.is_route(site, load, trip, steps) {
-      is_within(goal, trips.hoist_count(site, steps), trips.pivot_count(steps), steps.size)
-    }
+    if trips.is_route(site, load, trip, steps) { is_no_more(goal, trips.effort_of(site, steps)) }
   } by {
     keeps_up(trail, site, load, trip, goal, steps, steps.size)
   }
@@ -233,10 +234,9 @@ proof fn keeps_up(
   require trips.is_route(site, load, trip, steps), 0 <= count <= steps.size
 
   spec at = if count == 0 { steps[0].from } else { steps[count - 1].to }
-  spec hoists = trips.hoist_count(site, steps[..count])
-  spec pivots = trips.pivot_count(steps[..count])
-  claim is_within(goal, hoists, pivots, count)
-    or (is_reached(trail, at) and is_within(effort_at(trail, at), hoists, pivots, count))
+  spec so_far = trips.effort_of(site, steps[..count])
+  claim is_no_more(goal, so_far)
+    or (is_reached(trail, at) and is_no_more(effort_at(trail, at), so_far))
 
   if count > 0 { keeps_up(trail, site, load, trip, goal, steps, count - 1) }
 }
