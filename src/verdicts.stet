@@ -8,7 +8,8 @@ import ./planner { Method, Plan, Terms }
 import ./survey
 import ./trips { Leg, Trip }
 
-// `unplaced` means that the item has no room in the new home yet.
+// These go from the best to the worst. `unplaced` means that the item has no room in the new home
+// yet.
 pub type Verdict =
   | carry
   | dismantle
@@ -159,7 +160,7 @@ fn settle(site: Home, piece: Piece, clearance: Clearance, trip: Trip) -> Answer 
   }
 }
 
-fn verdict(site: Home, plan: Plan) -> Verdict {
+pub fn verdict(site: Home, plan: Plan) -> Verdict {
   claim (result is :dismantle | :dismantle_and_hoist)
     == (plan is :possible(method) and any route in method.part_routes { route is not none })
   claim (result is :hoist | :dismantle_and_hoist)
