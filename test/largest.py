@@ -8,6 +8,8 @@ sys.dont_write_bytecode = True
 from service import call, running, send
 
 ROOMS, OPENINGS, ITEMS, PARTS = 100, 300, 500, 10
+LEGS = ["way_out", "way_in"]
+ALL_DISMANTLED_AND_HOISTED = {"carry": 0, "dismantle": ITEMS, "hoist": ITEMS, "no_way": 0, "unplaced": 0, "pivot": 0}
 
 
 def name(kind, number):
@@ -80,36 +82,47 @@ def timed(path):
     return reply
 
 
-with running():
-    move = "/moves/%d" % call("POST", "/moves", {"name": "largest", "clearance": 20})["id"]
+def open_move(title, old_home, new_home):
+    move = "/moves/%d" % call("POST", "/moves", {"name": title, "clearance": 20})["id"]
+    call("PUT", f"{move}/homes/old", old_home)
+    call("PUT", f"{move}/homes/new", new_home)
+    return move
+
+
+def first_item_of(move):
+    return f"{move}/items/%d" % timed(f"{move}/items")["items"][0]["id"]
+
+
+def check_largest_survey(move):
+    """It reads back and is saved by its tag, but not with one more room or opening."""
     survey = home()
-    for which in ["old", "new"]:
-        call("PUT", f"{move}/homes/{which}", survey)
     assert timed(f"{move}/homes/new") == survey
     save_unchanged(f"{move}/homes/new", survey)
     for key in ["rooms", "openings"]:
         extra = {**survey[key][0], "name": "one too many"}
         assert call("PUT", f"{move}/homes/old", {**survey, key: survey[key] + [extra]}, [400])["field"] == key
 
+
+def fill_list(move):
+    """Four surveyors race for its last place, and just one of them gets it."""
     for number in range(ITEMS - 1):
         call("POST", f"{move}/items", item(number))
-
-    # Four surveyors race for the last place on the list.
     with ThreadPoolExecutor(4) as pool:
         replies = list(pool.map(lambda _: call("POST", f"{move}/items", item(ITEMS), [201, 409]), range(4)))
     assert [reply.get("code") for reply in replies].count("too_many_items") == 3, replies
 
-    # A full list is reported before a saving that's larger than its part.
-    slip = item(ITEMS)
+
+def check_full_list(move):
+    """Its 409 comes before a saving that's larger than its part, and doesn't stop an item being replaced."""
+    first_item, slip = first_item_of(move), item(ITEMS)
     slip["parts"][-1]["saves"]["height"] = 101
     assert call("POST", f"{move}/items", slip, [409])["code"] == "too_many_items"
+    assert call("PUT", first_item, slip, [400])["field"] == f"parts[{PARTS - 1}].saves.height"
+    save_unchanged(first_item, item(0))
 
-    first = timed(f"{move}/items")["items"][0]
-    assert call("PUT", f"{move}/items/{first['id']}", slip, [400])["field"] == f"parts[{PARTS - 1}].saves.height"
-    save_unchanged(f"{move}/items/{first['id']}", item(0))
-    routes = timed(f"{move}/items/{first['id']}/routes")
 
-    # Others are still served while the report is worked out.
+def report_while_serving(move):
+    """Returns the report. Others have to be served while it's worked out."""
     with ThreadPoolExecutor(1) as pool:
         pending, longest_wait = pool.submit(timed, f"{move}/report"), 0
         while not pending.done():
@@ -117,31 +130,55 @@ with running():
             call("GET", move)
             longest_wait = max(longest_wait, time.monotonic() - began)
             time.sleep(0.05)
-    report = pending.result()
     print(f"the longest wait beside it: {longest_wait:.2f} s")
     assert longest_wait < 5
+    return pending.result()
 
-    for leg in ["way_out", "way_in"]:
+
+def check_most_dismantling(move):
+    """Every item has half of its parts taken off, and crosses every room to be hoisted."""
+    routes, report = timed(f"{first_item_of(move)}/routes"), report_while_serving(move)
+    for leg in LEGS:
         assert [len(load["steps"]) for load in routes[leg]["loads"]] == [ROOMS] * 6
         assert all(line[leg]["remove"] == [name("part", part) for part in range(5)] for line in report["items"])
-    totals = {"carry": 0, "dismantle": ITEMS, "hoist": ITEMS, "no_way": 0, "unplaced": 0, "pivot": 0}
-    assert report["old_home"] == report["new_home"] == totals
-    call("DELETE", move)
+    assert report["old_home"] == report["new_home"] == ALL_DISMANTLED_AND_HOISTED
 
-    move = "/moves/%d" % call("POST", "/moves", {"name": "largest with pivots", "clearance": 20})["id"]
-    call("PUT", f"{move}/homes/old", home_with_a_bend(name("room", 0), "truck"))
-    call("PUT", f"{move}/homes/new", home_with_a_bend("truck", name("room", 0)))
-    for number in range(ITEMS):
-        call("POST", f"{move}/items", long_item(number))
 
+def check_most_pivoting(move):
+    """This is the hardest report, since every search tries every pivot."""
     report = timed(f"{move}/report")
-    assert report["old_home"] == report["new_home"] == {**totals, "pivot": ITEMS}
-    for leg in ["way_out", "way_in"]:
+    assert report["old_home"] == report["new_home"] == {**ALL_DISMANTLED_AND_HOISTED, "pivot": ITEMS}
+    for leg in LEGS:
         assert all(line[leg]["pivot_at"] == [name("opening", 2)] for line in report["items"])
 
-    # Every opening in the chain is a window now, so that a route takes the most hoists.
-    glazed = {**survey, "openings": [{**way, "kind": "window"} for way in survey["openings"]]}
-    call("PUT", f"{move}/homes/old", glazed)
-    body = timed(f"{move}/items/{report['items'][0]['id']}/routes")["way_out"]["loads"][0]
+
+def check_most_hoisting(move):
+    """Makes every opening in the old home's chain a window, so that a route takes the most hoists."""
+    survey = home()
+    call("PUT", f"{move}/homes/old", {**survey, "openings": [{**way, "kind": "window"} for way in survey["openings"]]})
+    body = timed(f"{first_item_of(move)}/routes")["way_out"]["loads"][0]
     assert sum(step["say"].startswith("Hoist") for step in body["steps"]) == ROOMS
+
+
+def check_move_along_a_chain():
+    move = open_move("largest", home(), home())
+    check_largest_survey(move)
+    fill_list(move)
+    check_full_list(move)
+    check_most_dismantling(move)
     call("DELETE", move)
+
+
+def check_move_around_a_bend():
+    start = name("room", 0)
+    move = open_move("largest with pivots", home_with_a_bend(start, "truck"), home_with_a_bend("truck", start))
+    for number in range(ITEMS):
+        call("POST", f"{move}/items", long_item(number))
+    check_most_pivoting(move)
+    check_most_hoisting(move)
+    call("DELETE", move)
+
+
+with running():
+    check_move_along_a_chain()
+    check_move_around_a_bend()
