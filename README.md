@@ -303,7 +303,8 @@ does. So these are only tested:
   save a mixture.
 - That a tag changes just when its reply does, and that a write with a stale one changes nothing. A
   script races eight writers through two copies of the service.
-- Who a token belongs to, and what each role may do. That test finds the routes by itself.
+- Who a token belongs to, and what each role may do. That test finds each kind of request by itself.
+- That a long list comes in pages, and that a report still has every item.
 - That a token stops working when it's ended, even for a write that's under way.
 - The largest move that the limits allow. Its report takes about 8 seconds when every search has to
   try every pivot, and is allowed 60. Other requests are still served during a large report.

@@ -1,4 +1,4 @@
-"""A slow, plain planner that works from the JSON of a survey and an item, as NOTES.md words it.
+"""A slow, plain planner that works from the JSON of a survey and an item, as README.md and NOTES.md word it.
 
 It shares nothing with the program. A position is a place's name, and which dimension runs along
 each axis. It only searches outward, since the way in is the way out backward.
